@@ -1,0 +1,16 @@
+# Notes
+
+## Open questions about the spec
+- The spec sets no limit on a graph's rates, but a plan has to count its samples. A consistent graph
+  whose period would move more than 2^56 samples is refused as too large. Is that enough?
+- The spec doesn't say whether a filter's own state, such as a lowpass filter's past inputs, belongs
+  in the shared block. It's kept outside, and the memory figures count queues only.
+
+## Rules that must always hold
+1. What I hear is, sample for sample, what a naive run with separate growing queues gives.
+2. No node reads a sample that isn't there yet, and no queue holds more than it has room for.
+3. Two queues that are live together never share memory.
+4. The rates are solved exactly: a period leaves every queue as full as it found it, so the plan can
+   loop forever, and no shorter period would do.
+5. A graph with inconsistent rates or a deadlock is refused, and I'm told which queues are to blame.
+   A graph that could run is never refused for either.
