@@ -1,0 +1,29 @@
+// A dataflow graph: nodes that take and give a fixed number of samples in each firing, and the
+// queues between them. Nodes and queues are known by their positions in the graph's lists.
+import ./kinds { Count, Kind }
+
+pub data Graph { nodes: List<Node>, queues: List<Queue> }
+
+pub data Node {
+  name: Text,
+  kind: Kind,
+  inputs: List<Size> = [],  // the queue on each port
+  outputs: List<Size> = [],
+}
+
+pub data Queue {
+  from: Size,
+  to: Size,
+  produced: Count,                 // by each firing of `from`
+  consumed: Count,                 // by each firing of `to`
+  initial: Size = 0,               // how many samples it starts with
+  initial_values: List<Run> = [],  // those samples, oldest first
+  line: Int = 0,                   // where the graph's file declares it
+}
+
+// The same sample, several times over.
+pub data Run { count: Count, value: F32 }
+
+pub fn Graph.queue_name(self, queue: Queue) -> Text {
+  "{@nodes[queue.from].name} -> {@nodes[queue.to].name}"
+}

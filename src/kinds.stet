@@ -1,0 +1,91 @@
+// The kinds of node that a graph can have, their settings and their rates.
+
+// Counts of samples and firings stay within the size of a list, which keeps sums of them exact.
+pub const max_count = 1 << 56
+
+pub type Count = Int where 1 <= it <= max_count
+
+pub type Kind = block(inputs: List<Count>, outputs: List<Count>) | speaker(rate: SampleRate)
+
+// A WAV file's header has 32 bits for the bytes in a second, and a sample takes two.
+pub type SampleRate = Int where 1 <= it < 1 << 31
+
+// The samples that one firing takes from each input and gives to each output.
+pub data Rates { inputs: List<Count>, outputs: List<Count> }
+
+pub fn Kind.rates(self) -> Rates {
+  match self {
+    :block(inputs, outputs) => Rates { inputs, outputs }
+    :speaker(_) => Rates { inputs: [1], outputs: [] }
+  }
+}
+
+// What's wrong with a line of a graph's file, in words for its author.
+pub data Mistake { message: Text }
+
+pub fn mistake(take message: Text) -> Mistake { Mistake { message } }
+
+// Reads a kind from its name and its settings, which are words such as "rate=8000".
+pub fn parse(name: Str, words: [Str]) -> Kind {
+  var settings = Settings.parse(words)
+  kind: Kind = match name {
+    "block" => parse_block(edit settings)
+    "speaker" => {
+      rate =
+        SampleRate.of(settings.count("rate", 8000)) else fail mistake("`rate` has to be below 2^31")
+      :speaker(rate)
+    }
+    else => fail mistake("`{name}` isn't a kind of node")
+  }
+
+  if settings.unread.keys() is [key, ..] { fail mistake("`{name}` has no setting `{key}`") }
+  kind
+}
+
+fn parse_block(edit settings: Settings) -> Kind {
+  inputs = settings.counts("in")
+  outputs = settings.counts("out")
+  if inputs.is_empty() and outputs.is_empty() { fail mistake("a block needs `in` or `out`") }
+  :block(inputs, outputs)
+}
+
+pub fn parse_count(word: Str) -> Count {
+  number = word.parse_digits(10) else 0
+  Count.of(number) else fail mistake("`{word}` isn't a whole number from 1 to 2^56")
+}
+
+// Reads a decimal, or a fraction such as 3000/24000.
+pub fn parse_number(word: Str) -> F64 {
+  (top, bottom) = word.cut('/')
+  if top.to_float() is some(numerator) and (bottom else "1").to_float() is some(denominator) {
+    number = numerator / denominator
+    if F32(number).is_finite() { return number }
+  }
+
+  fail mistake("`{word}` isn't a number that a sample can hold")
+}
+
+// Reading a setting removes it, so those that are left at the end are unknown.
+type Settings { unread: Map<Text, Text> }
+
+fn Settings.parse(words: [Str]) -> Settings {
+  var unread = Map<Text, Text>()
+  for word in words {
+    (key, some(value)) = word.cut('=') else fail mistake("expected NAME=VALUE, but found `{word}`")
+    if unread.has(key) { fail mistake("`{key}` is set twice") }
+    unread[key] = value
+  }
+
+  Settings { unread }
+}
+
+// A setting with no default is required.
+fn Settings.count(edit self, key: Str, default: Count? = none) -> Count {
+  if @unread.swap_remove(key) is some(value) { return parse_count(value) }
+  default else fail mistake("`{key}` has to be set")
+}
+
+fn Settings.counts(edit self, key: Str) -> List<Count> {
+  value = @unread.swap_remove(key) else return []
+  value.split(',').map(word => parse_count(word))
+}

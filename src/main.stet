@@ -1,0 +1,43 @@
+// The command line. Only this module reads or writes anything.
+import cli
+import io
+import ./dataflow { Graph }
+import ./notation
+
+// Compiles a multirate filter graph into a looped schedule and one block of queue memory.
+type Command =
+  | compile(graph: cli.File)  // print a graph's plan
+
+Command is cli.Cli
+
+// Ends the program with this exit code and message.
+type Stop { code: u8, message: Text }
+
+const refused_code = 1
+const file_code = 2
+
+fn load(file: cli.File) -> Graph {
+  text = io.read_text(file.path()) catch e { fail Stop { code: file_code, message: "{e}" } }
+  notation.parse(text) catch e {
+    fail Stop { code: refused_code, message: "line {e.line}: {e.message}" }
+  }
+}
+
+fn perform(command: Command) {
+  match command {
+    :compile(file) => {
+      graph = load(file)
+      Console.print("{graph.nodes.size.with_noun("node")}, {graph.queues.size.with_noun("queue")}")
+    }
+  }
+}
+
+fn main() -> u8 {
+  command = cli.read<Command>("radioflow") catch e { return cli.report(e) }
+  perform(command) catch stop {
+    io.print_error("radioflow: {stop.message}")
+    return stop.code
+  }
+
+  0
+}

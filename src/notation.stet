@@ -1,0 +1,130 @@
+// Reads a graph's file, in which each line declares a node or connects some:
+//
+//   half = block in=2 out=1       # a node: its name, its kind and its settings
+//   source -> half -> sink        # a queue for each arrow
+//   late -> early initial 3*0 1   # a queue that starts with the samples 0, 0, 0 and 1
+//
+// A node's ports are connected in the order that its arrows are written.
+import ./dataflow { Graph, Node, Queue, Run }
+import ./kinds { Mistake, mistake }
+
+pub data Error { line: Int, message: Text }
+
+// A queue whose rates aren't known yet, since some depend on how many arrows a node has.
+data Arrow { from: Size, to: Size, initial_values: List<Run>, initial: Size, line: Int }
+
+type Draft {
+  nodes: List<Node> = [],
+  node_lines: List<Int> = [],
+  by_name: Map<Text, Size> = Map(),
+  arrows: List<Arrow> = [],
+}
+
+pub fn parse(text: Str) -> Graph {
+  var draft = Draft {}
+  for index, line in text.lines() {
+    draft.add_line(line.cut('#').0.words().list(), index + 1) catch Mistake(e) {
+      fail Error { line: index + 1, message: e.message }
+    }
+  }
+
+  draft.finish()
+}
+
+fn Draft.add_line(edit self, words: [Str], line: Int) {
+  match words {
+    [] => {}
+    [name, "=", kind, ..] => @add_node(name, kinds.parse(kind, words[3..]), line)
+    [_, "->", _, ..] => @add_arrows(words, line)
+    else => fail mistake("expected `NAME = KIND` or `NAME -> NAME`, with spaces between the words")
+  }
+}
+
+fn Draft.add_node(edit self, name: Str, take kind: kinds.Kind, line: Int) {
+  if not is_name(name) {
+    fail mistake("a name is a letter and then letters, digits or _, but found `{name}`")
+  }
+
+  if @by_name.get(name) is some(earlier) {
+    fail mistake("`{name}` is already declared on line {@node_lines[earlier]}")
+  }
+
+  @by_name[name] = @nodes.size
+  @nodes.push(Node { name, kind })
+  @node_lines.push(line)
+}
+
+fn is_name(word: Str) -> Bool {
+  word.get(0) is some(first)
+    and first.is_letter()
+    and word.bytes.all(byte => byte.is_letter() or byte.is_digit() or byte == '_')
+}
+
+fn Draft.add_arrows(edit self, words: [Str], line: Int) {
+  var rest = words
+  while rest is [from, "->", to, ..] {
+    arrow = Arrow { from: @find(from), to: @find(to), initial_values: [], initial: 0, line }
+    @nodes[arrow.from].outputs.push(@arrows.size)
+    @nodes[arrow.to].inputs.push(@arrows.size)
+    @arrows.push(arrow)
+    rest = rest[2..]
+  }
+
+  if rest.size == 1 { return }
+  if rest is not [_, "initial", _, ..] {
+    fail mistake("expected `-> NAME` or `initial SAMPLES` after `{rest[0]}`")
+  }
+
+  edit last = @arrows[@arrows.size - 1]
+  for word in rest[2..] {
+    run = parse_run(word)
+    last.initial = Size.of(last.initial + run.count)
+      else fail mistake("there are more than 2^56 initial samples")
+    last.initial_values.push(run)
+  }
+}
+
+fn Draft.find(self, name: Str) -> Size {
+  @by_name.get(name) else fail mistake("`{name}` isn't declared above this line")
+}
+
+// Reads VALUE or COUNT*VALUE.
+fn parse_run(word: Str) -> Run {
+  (count, some(value)) = word.cut('*')
+    else return Run { count: 1, value: F32(kinds.parse_number(word)) }
+  Run { count: kinds.parse_count(count), value: F32(kinds.parse_number(value)) }
+}
+
+// Checks that every port has one queue, and gives each queue the rates of its two ports.
+fn Draft.finish(self) -> Graph {
+  if @nodes.is_empty() { fail Error { line: 1, message: "the graph has no nodes" } }
+
+  var queues = @arrows.map(arrow => Queue {
+    from: arrow.from,
+    to: arrow.to,
+    produced: 1,
+    consumed: 1,
+    initial: arrow.initial,
+    initial_values: arrow.initial_values,
+    line: arrow.line,
+  })
+
+  for index, node in @nodes {
+    rates = node.kind.rates()
+    if rates.inputs.size != node.inputs.size or rates.outputs.size != node.outputs.size {
+      wanted = port_counts(rates.inputs.size, rates.outputs.size)
+      found = port_counts(node.inputs.size, node.outputs.size)
+      message = "`{node.name}` needs {wanted}, but has {found}"
+      fail Error { line: @node_lines[index], message }
+    }
+
+    for port, queue in node.inputs { queues[queue].consumed = rates.inputs[port] }
+    for port, queue in node.outputs { queues[queue].produced = rates.outputs[port] }
+  }
+
+  Graph { nodes: @nodes, queues }
+}
+
+fn port_counts(inputs: Int, outputs: Int) -> Text {
+  "{inputs.with_noun("input")} and {outputs.with_noun("output")}"
+}

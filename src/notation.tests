@@ -1,0 +1,63 @@
+const pair = "a = block out=2\nb = block in=3\n"
+
+fn error_of(text: Str) -> Text {
+  _ = parse(text) catch e { return "{e.line}: {e.message}" }
+  "accepted"
+}
+
+test "ports take their queues in the order of the arrows" {
+  graph = parse("""
+    # Blank lines and comments are skipped.
+
+    a = block in=7 out=2,3
+    b = block in=4,5 out=6  # so is this
+    a -> b -> a initial 2*0.5 -1/4
+    a -> b
+    """)
+  expect graph.queues.map(queue => (queue.from, queue.produced, queue.to, queue.consumed))
+    == [(0, 2, 1, 4), (1, 6, 0, 7), (0, 3, 1, 5)]
+  expect graph.nodes[0].outputs == [0, 2] and graph.nodes[0].inputs == [1]
+  expect graph.queues.map(queue => queue.line) == [5, 5, 6]
+
+  // Initial samples go on the line's last arrow.
+  expect graph.queues.map(queue => queue.initial) == [0, 3, 0]
+  expect graph.queues[1].initial_values
+    == [Run { count: 2, value: 0.5 }, Run { count: 1, value: -0.25 }]
+}
+
+test "a mistake in a node is reported with its line" {
+  expect error_of("") == "1: the graph has no nodes"
+  expect error_of("\na=block")
+    == "2: expected `NAME = KIND` or `NAME -> NAME`, with spaces between the words"
+  expect error_of("a = valve") == "1: `valve` isn't a kind of node"
+  expect error_of("2a = speaker")
+    == "1: a name is a letter and then letters, digits or _, but found `2a`"
+  expect error_of(pair + "a = speaker") == "3: `a` is already declared on line 1"
+  expect error_of("a = block") == "1: a block needs `in` or `out`"
+  expect error_of("a = block in") == "1: expected NAME=VALUE, but found `in`"
+  expect error_of("a = block in=1 in=2") == "1: `in` is set twice"
+  expect error_of("a = speaker loud=1") == "1: `speaker` has no setting `loud`"
+  expect error_of("a = speaker rate=2147483648") == "1: `rate` has to be below 2^31"
+
+  count = each("0", "-1", "", "1.5", "72057594037927937", "99999999999999999999")
+  expect error_of("a = block in={count}") == "1: `{count}` isn't a whole number from 1 to 2^56"
+}
+
+test "a mistake in a connection is reported with its line" {
+  expect error_of(pair + "a -> c") == "3: `c` isn't declared above this line"
+  expect error_of(pair) == "1: `a` needs 0 inputs and 1 output, but has 0 inputs and 0 outputs"
+  expect error_of(pair + "a -> b -> b")
+    == "2: `b` needs 1 input and 0 outputs, but has 2 inputs and 1 output"
+  expect error_of(pair + "a -> b initial 72057594037927936*0 0")
+    == "3: there are more than 2^56 initial samples"
+
+  for tail in ["->", "initial", "c"] {
+    expect error_of(pair + "a -> b {tail}")
+      == "3: expected `-> NAME` or `initial SAMPLES` after `b`"
+  }
+
+  for value in ["x", "1/0", "0/0", "1e39"] {
+    expect error_of(pair + "a -> b initial {value}")
+      == "3: `{value}` isn't a number that a sample can hold"
+  }
+}
