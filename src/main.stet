@@ -1,7 +1,9 @@
 // The command line. Only this module reads or writes anything.
 import cli
 import io
+import ./balance
 import ./dataflow { Graph }
+import ./explain
 import ./notation
 
 // Compiles a multirate filter graph into a looped schedule and one block of queue memory.
@@ -23,11 +25,22 @@ fn load(file: cli.File) -> Graph {
   }
 }
 
+fn compile(graph: Graph) -> List<Int> {
+  balance.solve(graph).map(count => Int(count)) catch e {
+    message = match e {
+      balance.Inconsistent(problem) => explain.inconsistent(graph, problem)
+      balance.TooLarge(_) => explain.too_large
+    }
+
+    fail Stop { code: refused_code, message }
+  }
+}
+
 fn perform(command: Command) {
   match command {
     :compile(file) => {
       graph = load(file)
-      Console.print("{graph.nodes.size.with_noun("node")}, {graph.queues.size.with_noun("queue")}")
+      for node, count in compile(graph) { Console.print("{graph.nodes[node].name} {count}") }
     }
   }
 }

@@ -12,7 +12,7 @@ fn refusal(message: Str) -> CommandResult {
 
 test "compile prints the plan" with scenarios {
   with_graph("a = block out=2\nb = speaker\na -> b", () => {
-    expect run_command("compile g") == CommandResult { stdout: "2 nodes, 1 queue\n" }
+    expect run_command("compile g") == CommandResult { stdout: "a 1\nb 2\n" }
   })
 }
 
@@ -22,5 +22,42 @@ test "a mistake in the graph exits with 1, and a missing file with 2" with scena
     expect run_command("compile x")
       == CommandResult { exit_code: 2, stderr: "radioflow: \"x\": no such file or folder\n" }
     expect run_command("--help").stdout.contains("usage")
+  })
+}
+
+test "inconsistent rates are explained" with scenarios {
+  graph = """
+    fork = block out=1,1
+    half = block in=2 out=1
+    join = block in=1,1
+    fork -> half -> join
+    fork -> join
+    """
+  with_graph(graph, () => {
+    expect run_command("compile g") == refusal("""
+      the rates are inconsistent, so a queue would run dry or grow forever
+        half and join fire in the ratio 1:1, going by
+          line 4: half -> join gives 1 and takes 1
+        but half and join fire in the ratio 1:2, going by
+          line 4: fork -> half gives 1 and takes 2
+          line 5: fork -> join gives 1 and takes 1
+      """)
+  })
+}
+
+test "a node that unbalances its own queue is explained" with scenarios {
+  with_graph("a = block in=1 out=2\na -> a initial 0", () => {
+    expect run_command("compile g") == refusal("""
+      the rates are inconsistent, so a queue would run dry or grow forever
+        a has to take from its own queue as many samples as it gives:
+          line 2: a -> a gives 2 and takes 1
+      """)
+  })
+}
+
+test "a period that's too long to count is refused" with scenarios {
+  with_graph("a = block out=1000000007\nb = block in=1000000009\na -> b", () => {
+    expect run_command("compile g")
+      == refusal("the rates are consistent, but one period would move more than 2^56 samples")
   })
 }

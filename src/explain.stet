@@ -1,0 +1,33 @@
+// Says why a graph was refused, in words for its designer.
+import ./balance { Inconsistent, Ratio }
+import ./dataflow { Graph }
+
+pub fn inconsistent(graph: Graph, problem: Inconsistent) -> Text {
+  queue = graph.queues[problem.queue]
+  from = graph.nodes[queue.from].name
+  to = graph.nodes[queue.to].name
+
+  var lines: List<Text> = ["the rates are inconsistent, so a queue would run dry or grow forever"]
+  if problem.others.is_empty() {
+    lines.push("  {from} has to take from its own queue as many samples as it gives:")
+    lines.push(rates_line(graph, problem.queue))
+  } else {
+    lines.push("  {firings(from, to, problem.by_queue)}, going by")
+    lines.push(rates_line(graph, problem.queue))
+    lines.push("  but {firings(from, to, problem.by_others)}, going by")
+    for other in problem.others { lines.push(rates_line(graph, other)) }
+  }
+
+  lines.join("\n")
+}
+
+fn firings(from: Str, to: Str, ratio: Ratio) -> Text {
+  "{from} and {to} fire in the ratio {ratio.bottom}:{ratio.top}"
+}
+
+fn rates_line(graph: Graph, index: Size) -> Text {
+  queue = graph.queues[index]
+  "    line {queue.line}: {graph.queue_name(queue)} gives {queue.produced} and takes {queue.consumed}"
+}
+
+pub const too_large = "the rates are consistent, but one period would move more than 2^56 samples"

@@ -1,0 +1,63 @@
+// Graphs for other modules' tests.
+import random
+import ./dataflow { Graph }
+import ./notation
+
+pub data Link { from: Int, to: Int, produced: Int, consumed: Int, initial: Int = 0 }
+
+pub fn link(from: Int, produced: Int, to: Int, consumed: Int, initial: Int = 0) -> Link {
+  Link { from, to, produced, consumed, initial }
+}
+
+// Returns a graph of blocks named n0, n1 and so on, leaving out any number that has no link.
+pub fn graph_of(links: [Link]) -> Graph { notation.parse(text_of(links)) }
+
+pub fn text_of(links: [Link]) -> Text {
+  var text = ""
+  for node in Set.of(links.flat_map(each_link => [each_link.from, each_link.to])).keys().sorted() {
+    inputs = links.filter(l => l.to == node).map(l => "{l.consumed}").join(",")
+    outputs = links.filter(l => l.from == node).map(l => "{l.produced}").join(",")
+    text.add("n{node} = block")
+    if not inputs.is_empty() { text.add(" in={inputs}") }
+    if not outputs.is_empty() { text.add(" out={outputs}") }
+    text.add("\n")
+  }
+
+  for index, l in links {
+    text.add("n{l.from} -> n{l.to}")
+    if l.initial > 0 { text.add(" initial {index + 1}/8") }
+    if l.initial > 1 { text.add(" {l.initial - 1}*-{index + 1}/16") }
+    text.add("\n")
+  }
+
+  text
+}
+
+// Returns links whose rates are consistent. There may be parallel links, loops from a node to
+// itself and unconnected parts. With feedback, about half of these graphs deadlock.
+pub fn random_links(seed: Int, has_feedback: Bool) -> List<Link> {
+  var rng = random.new(seed)
+  counts = [1, 1, 2, 3, 4, 5, 6, 8, 9, 12]
+  firings = List.filled_by(rng.between(2, 7), _ => counts[rng.below(counts.size)])
+
+  // The order in which the nodes are declared has nothing to do with the flow.
+  var names = List.filled_by(firings.size, node => node)
+  rng.shuffle(edit names)
+
+  List.filled_by(rng.between(1, 2 * firings.size), _ => {
+    first = rng.below(firings.size - 1)
+    second = rng.between(first + 1, firings.size - 1)
+    is_back = has_feedback and rng.chance(0.35)
+    (from, to) = if not is_back {
+      (first, second)
+    } else if rng.chance(0.15) {
+      (second, second)
+    } else {
+      (second, first)
+    }
+
+    samples = firings[from] * firings[to] / firings[from].gcd(firings[to]) * rng.between(1, 2)
+    initial = if is_back or rng.chance(0.25) { rng.between(0, samples * 3 / 2) } else { 0 }
+    link(names[from], samples / firings[from], names[to], samples / firings[to], initial)
+  })
+}
