@@ -5,6 +5,8 @@ import ./balance
 import ./dataflow { Graph }
 import ./explain
 import ./notation
+import ./schedule
+import ./scheduler
 
 // Compiles a multirate filter graph into a looped schedule and one block of queue memory.
 type Command =
@@ -25,11 +27,12 @@ fn load(file: cli.File) -> Graph {
   }
 }
 
-fn compile(graph: Graph) -> List<Int> {
-  balance.solve(graph).map(count => Int(count)) catch e {
+fn compile(graph: Graph) -> List<schedule.Step> {
+  scheduler.build(graph, balance.solve(graph)) catch e {
     message = match e {
       balance.Inconsistent(problem) => explain.inconsistent(graph, problem)
       balance.TooLarge(_) => explain.too_large
+      scheduler.HasFeedback(_) => "feedback isn't supported yet"
     }
 
     fail Stop { code: refused_code, message }
@@ -40,7 +43,7 @@ fn perform(command: Command) {
   match command {
     :compile(file) => {
       graph = load(file)
-      for node, count in compile(graph) { Console.print("{graph.nodes[node].name} {count}") }
+      Console.print(schedule.text(graph, compile(graph)))
     }
   }
 }

@@ -12,7 +12,7 @@ fn refusal(message: Str) -> CommandResult {
 
 test "compile prints the plan" with scenarios {
   with_graph("a = block out=2\nb = speaker\na -> b", () => {
-    expect run_command("compile g") == CommandResult { stdout: "a 1\nb 2\n" }
+    expect run_command("compile g") == CommandResult { stdout: "a 2(b)\n" }
   })
 }
 

@@ -20,7 +20,7 @@ expect_text() {
 
 printf 'a = block out=2\nb = speaker\na -> b\n' > pair.flow
 expect_exit 0 "$PROGRAM" compile pair.flow
-expect_text out 'b 2'
+expect_text out 'a 2(b)'
 
 expect_exit 2 "$PROGRAM" compile missing
 expect_text err 'no such file or folder'

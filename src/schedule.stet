@@ -1,0 +1,27 @@
+// A looped schedule: the order in which the nodes fire in one period.
+import ./dataflow { Graph }
+import ./kinds { Count }
+
+pub type Step = fire(count: Count, node: Size) | repeat(count: Count, body: List<Step>)
+
+// Returns steps that do `body` several times, with no loop that could be left out or merged.
+pub fn looped(count: Count, take body: List<Step>) -> List<Step> {
+  if count == 1 { return body }
+
+  match body {
+    [:fire(inner, node)] => [:fire(count * inner, node)]
+    [:repeat(inner, steps)] => [:repeat(count * inner, steps)]
+    else => [:repeat(count, body)]
+  }
+}
+
+// Writes a schedule such as "2(a 3(b)) c", which stands for a b b b a b b b c.
+pub fn text(graph: Graph, steps: [Step]) -> Text {
+  steps
+    .map(step => match step {
+      :fire(1, node) => graph.nodes[node].name
+      :fire(count, node) => "{count}({graph.nodes[node].name})"
+      :repeat(count, body) => "{count}({text(graph, body)})"
+    })
+    .join(" ")
+}
