@@ -1,7 +1,8 @@
-// Graphs for other modules' tests.
+// Graphs and schedules for other modules' tests.
 import random
 import ./dataflow { Graph }
 import ./notation
+import ./schedule { Step }
 
 pub data Link { from: Int, to: Int, produced: Int, consumed: Int, initial: Int = 0 }
 
@@ -59,5 +60,22 @@ pub fn random_links(seed: Int, has_feedback: Bool) -> List<Link> {
     samples = firings[from] * firings[to] / firings[from].gcd(firings[to]) * rng.between(1, 2)
     initial = if is_back or rng.chance(0.25) { rng.between(0, samples * 3 / 2) } else { 0 }
     link(names[from], samples / firings[from], names[to], samples / firings[to], initial)
+  })
+}
+
+// Returns nested loops over the nodes 0 to 3, which needn't be a valid schedule of any graph.
+pub fn random_steps(seed: Int) -> List<Step> {
+  var rng = random.new(seed)
+  steps_to_depth(edit rng, 3)
+}
+
+fn steps_to_depth(edit rng: random.Rng, depth: Int) -> List<Step> {
+  List.filled_by(rng.between(1, 3), _ => {
+    count = rng.between(1, 3)
+    if depth > 0 and rng.chance(0.4) {
+      Step.repeat(count, steps_to_depth(edit rng, depth - 1))
+    } else {
+      Step.fire(count, rng.below(4))
+    }
   })
 }
