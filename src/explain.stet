@@ -1,6 +1,7 @@
 // Says why a graph was refused, in words for its designer.
 import ./balance { Inconsistent, Ratio }
 import ./dataflow { Graph }
+import ./feedback { Deadlock }
 
 pub fn inconsistent(graph: Graph, problem: Inconsistent) -> Text {
   queue = graph.queues[problem.queue]
@@ -31,3 +32,16 @@ fn rates_line(graph: Graph, index: Size) -> Text {
 }
 
 pub const too_large = "the rates are consistent, but one period would move more than 2^56 samples"
+
+pub fn deadlock(graph: Graph, problem: Deadlock) -> Text {
+  var lines: List<Text> = ["the graph deadlocks, with these nodes waiting in a circle"]
+  for wait in problem.waits {
+    queue = wait.queue
+    needs = "{graph.nodes[queue.to].name} needs {queue.consumed.with_noun("sample")}"
+    has = "{graph.queue_name(queue)} has {wait.level.with_commas()}"
+    lines.push("    line {queue.line}: {needs}, but {has}")
+  }
+
+  lines.push("  Give one of those queues more initial samples.")
+  lines.join("\n")
+}

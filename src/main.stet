@@ -4,6 +4,7 @@ import io
 import ./balance
 import ./dataflow { Graph }
 import ./explain
+import ./feedback
 import ./notation
 import ./schedule
 import ./scheduler
@@ -32,7 +33,7 @@ fn compile(graph: Graph) -> List<schedule.Step> {
     message = match e {
       balance.Inconsistent(problem) => explain.inconsistent(graph, problem)
       balance.TooLarge(_) => explain.too_large
-      scheduler.HasFeedback(_) => "feedback isn't supported yet"
+      feedback.Deadlock(problem) => explain.deadlock(graph, problem)
     }
 
     fail Stop { code: refused_code, message }

@@ -61,3 +61,22 @@ test "a period that's too long to count is refused" with scenarios {
       == refusal("the rates are consistent, but one period would move more than 2^56 samples")
   })
 }
+
+test "a deadlock is explained by its circle, without the nodes that only wait for it"
+    with scenarios {
+  graph = """
+    out = speaker
+    a = block in=2 out=2,1
+    b = block in=3 out=3
+    a -> b -> a initial 3*0
+    a -> out
+    """
+  with_graph(graph, () => {
+    expect run_command("compile g") == refusal("""
+      the graph deadlocks, with these nodes waiting in a circle
+          line 4: a needs 2 samples, but b -> a has 1
+          line 4: b needs 3 samples, but a -> b has 2
+        Give one of those queues more initial samples.
+      """)
+  })
+}

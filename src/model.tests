@@ -32,3 +32,16 @@ pub fn fire(graph: Graph, edit levels: [Int], node: Size) {
   for queue in graph.nodes[node].inputs { levels[queue] -= graph.queues[queue].consumed }
   for queue in graph.nodes[node].outputs { levels[queue] += graph.queues[queue].produced }
 }
+
+// Fires any node that can, one at a time, until each has had its firings or none can go on.
+pub fn deadlocks(graph: Graph, repetitions: [Int]) -> Bool {
+  var levels = initial_levels(graph), left = copy repetitions
+  nodes = List<Size>.filled_by(left.size, node => node)
+  while nodes.find_last_where(node => left[node] > 0 and can_fire(graph, levels, node))
+      is some(node) {
+    fire(graph, edit levels, node)
+    left[node] -= 1
+  }
+
+  left.any(count => count > 0)
+}

@@ -1,33 +1,72 @@
 // Builds a looped schedule, by putting the nodes in order and then nesting loops around them.
+//
+// A queue with enough initial samples for a whole period never makes its consumer wait, so the
+// order can ignore it. Nodes that still wait for one another in a circle become a cluster. A
+// cluster's own period may be shorter, and then more queues can be ignored, so it's scheduled in
+// the same way. Only a circle that won't come apart is left to the feedback module.
 import graph as digraph
-import ./dataflow { Graph }
+import ./dataflow { Graph, Queue }
+import ./feedback { Member }
 import ./kinds { Count }
 import ./nesting { Cluster, Traffic }
 import ./schedule { Step }
 
-// The graph has a feedback path.
-pub data HasFeedback {}
-
 // Returns one period, in which each node fires as often as `repetitions` says.
 pub fn build(graph: Graph, repetitions: [Count]) -> List<Step> {
-  groups = in_order(graph.nodes.size, graph.queues.map(queue => (Int(queue.to), Int(queue.from))))
-  if groups.size < graph.nodes.size or graph.queues.any(queue => queue.from == queue.to) {
-    fail HasFeedback {}
+  whole = cluster(graph, repetitions, List.filled_by(graph.nodes.size, node => node))
+  schedule.looped(whole.repetitions, whole.steps)
+}
+
+// Schedules the shortest period of some nodes, as if the others weren't there.
+fn cluster(graph: Graph, repetitions: [Count], nodes: [Size]) -> Cluster {
+  var periods = repetitions[nodes[0]]
+  var place = Map<Size, Size>()
+  for index, node in nodes {
+    periods = periods.gcd(repetitions[node])
+    place[node] = index
   }
 
-  var place = List<Size>.filled(graph.nodes.size, 0)
-  for index, group in groups { place[group[0]] = index }
-
-  clusters =
-    groups.map(group => Cluster { steps: [:fire(1, group[0])], repetitions: repetitions[group[0]] })
-  traffic = graph.queues.map(queue => Traffic {
-    from: place[queue.from],
-    to: place[queue.to],
-    samples: repetitions[queue.from] * queue.produced,
+  members = nodes.map(node => {
+    firings = repetitions[node] / periods
+    inputs = graph.nodes[node].inputs.map(queue => graph.queues[queue])
+    Member {
+      node,
+      firings,
+      inputs: inputs.filter(queue => place.has(queue.from) and may_wait(queue, firings)),
+    }
   })
 
-  whole = nesting.nest(clusters, traffic)
-  schedule.looped(whole.repetitions, whole.steps)
+  var waits = List<(Int, Int)>()
+  for index, member in members {
+    for queue in member.inputs { waits.push((index, place[queue.from])) }
+  }
+
+  groups = in_order(nodes.size, waits).map(group => group.map(index => nodes[index]))
+  if groups.size == 1 {
+    return Cluster { steps: feedback.untangle(members, graph.nodes.size), repetitions: periods }
+  }
+
+  clusters = groups.map(group => cluster(graph, repetitions, group))
+  nesting.nest(clusters, traffic_between(graph, repetitions, groups))
+}
+
+// Whether a queue's initial samples may run out within this many firings of its consumer.
+fn may_wait(queue: Queue, firings: Count) -> Bool {
+  // A queue from a node to itself is refilled by each firing.
+  queue.initial < queue.consumed * if queue.from == queue.to { 1 } else { firings }
+}
+
+fn traffic_between(graph: Graph, repetitions: [Count], groups: [List<Size>]) -> List<Traffic> {
+  var group_of = Map<Size, Size>()
+  for index, group in groups {
+    for node in group { group_of[node] = index }
+  }
+
+  graph.queues.filter_map(queue => Traffic {
+    from: try group_of.get(queue.from),
+    to: try group_of.get(queue.to),
+    samples: repetitions[queue.from] * queue.produced,
+  })
 }
 
 // Groups the nodes that wait for one another in a circle, and puts each group after those that it

@@ -34,3 +34,70 @@ test "with no feedback, a schedule is one period and names each node once" (seed
   expect_one_period(graph, repetitions, steps)
   expect schedule.text(graph, steps).count("n") == graph.nodes.size
 }
+
+test "a feedback path with a period's samples is scheduled as if it weren't there" {
+  expect schedule_of([link(0, 1, 1, 4), link(1, 4, 0, 1, initial: 4)]) == "4(n0) n1"
+}
+
+test "a feedback loop with a shorter period of its own becomes a loop" {
+  links = [link(0, 1, 1, 1), link(1, 1, 0, 1, initial: 1), link(1, 1, 2, 64)]
+  expect schedule_of(links) == "64(n0 n1) n2"
+}
+
+test "a tight loop takes turns, and deadlocks with one sample fewer" {
+  expect schedule_of([link(0, 2, 1, 3), link(1, 3, 0, 2, initial: 4)]) == "2(n0) n1 n0 n1"
+  expect schedule_of([link(0, 2, 1, 3), link(1, 3, 0, 2, initial: 3)]) fails feedback.Deadlock {
+    ..,
+  }
+}
+
+test "a tight loop of billions of firings is folded without trying each" {
+  inner = [link(1, 1, 2, 1), link(2, 1, 1, 1, initial: 1)]
+  big = 5_000_000_000
+  outer = [link(0, 2 * big, 1, 3), link(2, 3, 0, 2 * big, initial: 2 * big + 2)]
+  expect schedule_of(inner[..] + outer) == "3(n0 3333333333(n1 n2)) n1 n2"
+}
+
+fn expect_verdict(graph: Graph) {
+  repetitions = balance.solve(graph)
+  is_deadlocked = model.deadlocks(graph, repetitions.map(count => Int(count)))
+  steps = build(graph, repetitions) catch feedback.Deadlock(problem) {
+    expect is_deadlocked and not problem.waits.is_empty()
+    for index, wait in problem.waits {
+      expect graph.queues.has(wait.queue) and 0 <= wait.level < wait.queue.consumed
+      expect wait.queue.from == problem.waits[(index + 1) % problem.waits.size].queue.to
+    }
+
+    return
+  }
+
+  expect not is_deadlocked
+  expect_one_period(graph, repetitions, steps)
+}
+
+test "a graph is scheduled unless it deadlocks, and then a circle is blamed" (seed: u32) {
+  for offset in 0..10 {
+    expect_verdict(graph_of(random_links(Int(seed) + offset, has_feedback: true)))
+  }
+}
+
+// A circle of two needs produced + consumed - gcd initial samples, which is a known result.
+test "every small circle of two, on both sides of the least samples that it needs" {
+  for produced in 1..=21 {
+    for consumed in 1..=21 {
+      needed = produced + consumed - produced.gcd(consumed)
+      for initial in needed - 1..=needed + 1 {
+        links = [link(0, produced, 1, consumed), link(1, consumed, 0, produced, initial)]
+        expect_verdict(graph_of(links))
+        is_refused = {
+          _ = schedule_of(links)
+          false
+        } catch _ {
+          true
+        }
+
+        expect is_refused == (initial < needed)
+      }
+    }
+  }
+}

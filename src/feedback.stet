@@ -1,0 +1,123 @@
+// Schedules a tight feedback loop, whose initial samples are too few to let any node do all its
+// firings at once. It tries the firings out, and folds those that repeat into loops.
+//
+// A firing never takes samples that another node could use. So if this order gets stuck, every
+// order does, and the graph has a deadlock.
+import ./dataflow { Queue }
+import ./kinds { Count }
+import ./levels
+import ./schedule { Step }
+
+// Each queue's consumer is waiting for its producer, which is the consumer of the next queue. The
+// last one's producer is the first one's consumer.
+pub data Deadlock { waits: List<Wait> }
+
+// A queue that has too few samples for its consumer to fire.
+pub data Wait { queue: Queue, level: Int }
+
+// A node of the loop, and the queues that it may have to wait for.
+pub data Member { node: Size, firings: Count, inputs: List<Queue> }
+
+// Returns steps that fire each member `firings` times. `node_count` is that of the whole graph.
+pub fn untangle(members: [Member], node_count: Size) -> List<Step> {
+  var trial = Trial { members, fired: List.filled(node_count, 0) }
+  while members.any(member => trial.firings_left(member) > 0) {
+    var is_stuck = true
+    for member in members {
+      count = Count.of(trial.firings_ready(member)) else continue
+      trial.fire(count, member.node)
+      is_stuck = false
+    }
+
+    if is_stuck { fail trial.deadlock() }
+  }
+
+  trial.steps
+}
+
+type Trial { members: [Member], fired: List<Int>, steps: List<Step> = [] }
+
+fn Trial.level(self, queue: Queue) -> Int {
+  queue.initial + @fired[queue.from] * queue.produced - @fired[queue.to] * queue.consumed
+}
+
+fn Trial.firings_left(self, member: Member) -> Int { member.firings - @fired[member.node] }
+
+fn Trial.firings_ready(self, member: Member) -> Int {
+  var ready = @firings_left(member)
+  for queue in member.inputs { ready = min(ready, @level(queue) / queue.consumed) }
+  ready
+}
+
+fn Trial.fire(edit self, count: Count, node: Size) {
+  @fired[node] += count
+  @steps.push(:fire(count, node))
+
+  // Once some steps have run twice in a row, run them as many more times as they can, all at once.
+  while @repeated_length() is some(length) {
+    body = @steps.split_off(@steps.size - length)
+    @steps.truncate(@steps.size - length)
+
+    var firings = List.filled(@fired.size, 0)
+    count_firings(body, 1, edit firings)
+    more = @possible_runs(body, firings)
+    for member in @members { @fired[member.node] += more * firings[member.node] }
+    @steps.append(schedule.looped(2 + more, body))
+  }
+}
+
+// Returns the length of a run of steps that the schedule ends with twice. Looking back only a few
+// rounds keeps this quick, and missing a longer run only makes the schedule longer to write down.
+fn Trial.repeated_length(self) -> Int? {
+  end = @steps.size
+  for length in 1..=min(end / 2, 16 * @members.size) {
+    if @steps[end - length..] == @steps[end - 2 * length..end - length] { return length }
+  }
+
+  none
+}
+
+// Returns how many times in a row `body` could run now, given its firings of each node.
+fn Trial.possible_runs(self, body: [Step], firings: [Int]) -> Int {
+  var runs = Int.max_value()
+  for member in @members {
+    if firings[member.node] == 0 { continue }
+    runs = min(runs, @firings_left(member) / firings[member.node])
+    for queue in member.inputs {
+      swing = levels.swing(body, queue)
+      spare = @level(queue) + swing.lowest
+      if spare < 0 { return 0 }
+      if swing.net < 0 { runs = min(runs, 1 + spare / -swing.net) }
+    }
+  }
+
+  runs
+}
+
+fn count_firings(steps: [Step], times: Int, edit firings: [Int]) {
+  for step in steps {
+    match step {
+      :fire(count, node) => firings[node] += times * count
+      :repeat(count, body) => count_firings(body, times * count, edit firings)
+    }
+  }
+}
+
+// A stuck node waits for a producer that's stuck too, since one that had finished would have given
+// it enough. So following the waits leads into a circle.
+fn Trial.deadlock(self) -> Deadlock {
+  var waits = List<Wait>()
+  var stuck = @members.find_where(member => @firings_left(member) > 0)
+  while stuck is some(index) {
+    member = @members[index]
+    if waits.find_where(wait => wait.queue.to == member.node) is some(start) {
+      return Deadlock { waits: waits.split_off(start) }
+    }
+
+    queue = member.inputs.first_where(input => @level(input) < input.consumed) else break
+    waits.push(Wait { queue, level: @level(queue) })
+    stuck = @members.find_where(other => other.node == queue.from)
+  }
+
+  panic("a stuck node waits for another")
+}
