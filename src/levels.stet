@@ -13,7 +13,7 @@ pub fn swing(steps: [Step], queue: Queue) -> Swing {
   total
 }
 
-fn step_swing(step: Step, queue: Queue) -> Swing {
+pub fn step_swing(step: Step, queue: Queue) -> Swing {
   match step {
     :fire(count, node) => {
       taken = if node == queue.to { Int(queue.consumed) } else { 0 }
