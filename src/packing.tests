@@ -1,0 +1,35 @@
+type Length = Int where 1 <= it <= 6
+type Node = Int where 0 <= it < 5
+
+fn slot(size: Size, nodes: [Size]) -> Slot { Slot { size, lifetime: BitSet.of(nodes) } }
+
+test "a chain needs room for only two neighbors" {
+  slots = pack([slot(4, [0, 1]), slot(4, [1, 2]), slot(4, [2, 3]), slot(4, [3, 4])])
+  expect slots.map(placed => placed.offset) == [0, 4, 0, 4] and block_size(slots) == 8
+}
+
+test "a gap is used if it's just large enough" {
+  taken: List<Span> = [
+    Span { start: 7, end: 9 },
+    Span { start: 0, end: 4 },
+    Span { start: 1, end: 2 },
+  ]
+  expect lowest_gap(taken, 3) == 4 and lowest_gap(taken, 4) == 9
+}
+
+test "no sample of the block has two owners at once" (wanted: List<(Length, Node, Node)>) {
+  slots = pack(wanted.map(((size, first, second)) => slot(size, [first, second])))
+  expect slots.map(placed => placed.size) == wanted.map(request => Size(request.0))
+  expect block_size(slots) <= wanted.sum(request => Int(request.0))
+
+  for node in 0..5 {
+    var is_owned = List.filled(block_size(slots), false)
+    for index, (size, first, second) in wanted {
+      if node != first and node != second { continue }
+      for address in slots[index].offset..slots[index].offset + size {
+        expect not is_owned[address]
+        is_owned[address] = true
+      }
+    }
+  }
+}
