@@ -6,8 +6,8 @@ import ./dataflow { Graph }
 import ./explain
 import ./feedback
 import ./notation
-import ./schedule
-import ./scheduler
+import ./plan { Plan }
+import ./report
 
 // Compiles a multirate filter graph into a looped schedule and one block of queue memory.
 type Command =
@@ -28,8 +28,8 @@ fn load(file: cli.File) -> Graph {
   }
 }
 
-fn compile(graph: Graph) -> List<schedule.Step> {
-  scheduler.build(graph, balance.solve(graph)) catch e {
+fn compile(graph: Graph) -> Plan {
+  plan.compile(graph) catch e {
     message = match e {
       balance.Inconsistent(problem) => explain.inconsistent(graph, problem)
       balance.TooLarge(_) => explain.too_large
@@ -44,7 +44,7 @@ fn perform(command: Command) {
   match command {
     :compile(file) => {
       graph = load(file)
-      Console.print(schedule.text(graph, compile(graph)))
+      Console.print(report.describe(graph, compile(graph)))
     }
   }
 }

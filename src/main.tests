@@ -10,9 +10,40 @@ fn refusal(message: Str) -> CommandResult {
   CommandResult { exit_code: 1, stderr: "radioflow: {message}\n" }
 }
 
-test "compile prints the plan" with scenarios {
-  with_graph("a = block out=2\nb = speaker\na -> b", () => {
-    expect run_command("compile g") == CommandResult { stdout: "a 2(b)\n" }
+test "compile prints the schedule, the layout and the memory saved" with scenarios {
+  graph = """
+    a = block out=1
+    b = block in=4 out=1
+    c = block in=3 out=5
+    d = speaker
+    a -> b -> c -> d
+    """
+  expected = """
+    Schedule of one period, with 21 firings
+      3(4(a) b) c 5(d)
+
+    Nodes, in the order that they first fire
+      node  firings
+      a          12
+      b           3
+      c           1
+      d           5
+
+    Queues, in samples
+      queue   gives  takes  initial  size  offset  live
+      a -> b      1      4        0     4       0  a..b
+      b -> c      1      3        0     3       5  a..c
+      c -> d      5      1        0     5       0  c..d
+
+    Queue memory
+      separate queues, each holding a whole period  20 samples  80 bytes
+      separate queues, with this schedule           12 samples  48 bytes
+      one shared block                               8 samples  32 bytes
+      saved by nesting the loops                     8 samples  32 bytes  40.0%
+      saved by sharing the block                     4 samples  16 bytes  33.3%
+    """
+  with_graph(graph, () => {
+    expect run_command("compile g") == CommandResult { stdout: "{expected}\n" }
   })
 }
 

@@ -1,0 +1,131 @@
+// Writes a plan out for the graph's designer.
+import bitset { BitSet }
+import unicode
+import ./dataflow { Graph }
+import ./packing
+import ./plan { Plan }
+import ./schedule { Step }
+
+const page_width = 100
+const sample_bytes = 4
+
+pub fn describe(graph: Graph, plan: Plan) -> Text {
+  order = first_firings(plan.steps)
+  firings = plan.repetitions.sum(count => i128(count))
+  [
+    "Schedule of one period, with {Int(firings).with_noun("firing")}",
+    indented(wrapped(schedule.text(graph, plan.steps))),
+    "Nodes, in the order that they first fire",
+    indented(node_table(graph, plan, order)),
+    "Queues, in samples",
+    indented(queue_table(graph, plan, order)),
+    "Queue memory",
+    indented(memory_table(graph, plan)),
+  ].join("\n").trim_end()
+}
+
+fn first_firings(steps: [Step]) -> List<Size> {
+  var nodes = Set<Size>()
+  for step in steps {
+    match step {
+      :fire(_, node) => nodes.add(node)
+      :repeat(_, body) => nodes.extend(first_firings(body))
+    }
+  }
+
+  nodes.keys()
+}
+
+fn node_table(graph: Graph, plan: Plan, order: [Size]) -> Text {
+  var rows: List<List<Text>> = [["node", "firings"]]
+  for node in order {
+    rows.push([graph.nodes[node].name, plan.repetitions[node].with_commas()])
+  }
+
+  unicode.format_table(rows, [:left, :right])
+}
+
+fn queue_table(graph: Graph, plan: Plan, order: [Size]) -> Text {
+  var rows: List<List<Text>> = [["queue", "gives", "takes", "initial", "size", "offset", "live"]]
+  for index, queue in graph.queues {
+    slot = plan.slots[index]
+    numbers: List<Int> = [queue.produced, queue.consumed, queue.initial, slot.size, slot.offset]
+    var row: List<Text> = [graph.queue_name(queue)]
+    row.append(numbers.map(number => number.with_commas()))
+    row.push(lifetime_text(graph, slot.lifetime, order))
+    rows.push(row)
+  }
+
+  unicode.format_table(rows, [:left, :right, :right, :right, :right, :right, :left])
+}
+
+// Writes a lifetime as stretches of `order`, such as "a..c, f".
+fn lifetime_text(graph: Graph, lifetime: BitSet, order: [Size]) -> Text {
+  if lifetime.count() == order.size { return "always" }
+
+  stretches = order.chunks_by(node => lifetime.has(node)).filter(nodes => lifetime.has(nodes[0]))
+  stretches
+    .map(nodes => {
+      first = graph.nodes[nodes[0]].name
+      if nodes.size == 1 { first } else { "{first}..{graph.nodes[nodes[nodes.size - 1]].name}" }
+    })
+    .join(", ")
+}
+
+fn memory_table(graph: Graph, plan: Plan) -> Text {
+  flat = graph.queues.sum(queue => queue.initial + plan.repetitions[queue.from] * queue.produced)
+  separate = plan.slots.sum(slot => Int(slot.size))
+  block = packing.block_size(plan.slots)
+  unicode.format_table(
+    [
+      memory_row("separate queues, each holding a whole period", flat),
+      memory_row("separate queues, with this schedule", separate),
+      memory_row("one shared block", block),
+      memory_row("saved by nesting the loops", flat - separate) + [percent(flat - separate, flat)],
+      memory_row("saved by sharing the block", separate - block)
+        + [percent(separate - block, separate)],
+    ],
+    [:left, :right, :right, :right],
+  )
+}
+
+fn memory_row(label: Str, samples: Int) -> List<Text> {
+  [label, samples.with_noun("sample"), (samples * sample_bytes).with_noun("byte")]
+}
+
+// This rounds down, so that it never says 100% while some memory is still needed.
+fn percent(part: Int, whole: Int) -> Text {
+  tenths = Int(i128(part) * 1000 / whole)
+  "{tenths / 10}.{tenths % 10}%"
+}
+
+fn wrapped(text: Str) -> Text {
+  var lines = "", width = 0
+  for word in text.words() {
+    if width > 0 {
+      is_full = width + 1 + word.size > page_width - 2
+      lines.push(if is_full { '\n' } else { ' ' })
+      width = if is_full { 0 } else { width + 1 }
+    }
+
+    lines.add(word)
+    width += word.size
+  }
+
+  lines
+}
+
+fn indented(text: Str) -> Text { text.trim_end().lines().map(line => "  {line}\n").join("") }
+
+test "a long schedule is wrapped between its words" {
+  expect wrapped("abcdefghij ".repeat(10)).lines().map(line => line.size) == [98, 10]
+}
+
+test "a lifetime with a gap is written as two stretches" {
+  graph = Graph {
+    nodes: ["a", "b", "c", "d"].map(name => dataflow.Node { name, kind: :speaker(1) }),
+    queues: [],
+  }
+
+  expect lifetime_text(graph, BitSet.of([0, 2, 3]), [3, 2, 1, 0]) == "d..c, a"
+}
