@@ -13,11 +13,18 @@ pub fn link(from: Int, produced: Int, to: Int, consumed: Int, initial: Int = 0) 
 // Returns a graph of blocks named n0, n1 and so on, leaving out any number that has no link.
 pub fn graph_of(links: [Link]) -> Graph { notation.parse(text_of(links)) }
 
-pub fn text_of(links: [Link]) -> Text {
-  var text = ""
+// With speakers, each block has one more output, which leads to a speaker of its own.
+pub fn text_of(links: [Link], has_speakers: Bool = false) -> Text {
+  var text = "", speakers = ""
   for node in Set.of(links.flat_map(each_link => [each_link.from, each_link.to])).keys().sorted() {
     inputs = links.filter(l => l.to == node).map(l => "{l.consumed}").join(",")
-    outputs = links.filter(l => l.from == node).map(l => "{l.produced}").join(",")
+    var rates = links.filter(l => l.from == node).map(l => "{l.produced}")
+    if has_speakers {
+      rates.push("1")
+      speakers.add("s{node} = speaker\nn{node} -> s{node}\n")
+    }
+
+    outputs = rates.join(",")
     text.add("n{node} = block")
     if not inputs.is_empty() { text.add(" in={inputs}") }
     if not outputs.is_empty() { text.add(" out={outputs}") }
@@ -31,7 +38,7 @@ pub fn text_of(links: [Link]) -> Text {
     text.add("\n")
   }
 
-  text
+  text + speakers
 }
 
 // Returns links whose rates are consistent. There may be parallel links, loops from a node to

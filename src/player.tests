@@ -1,0 +1,51 @@
+import ./feedback
+import ./naive { Naive }
+import ./notation
+import ./samples { link, random_links, text_of }
+
+// Whether every speaker plays the naive run's samples, and as many as the plan says.
+fn matches_naive(graph: Graph, compiled: Plan, periods: Count) -> Bool {
+  var heard = List.filled(graph.nodes.size, List<F32>())
+  play(graph, compiled, periods, (speaker, samples) => heard[speaker].extend(samples))
+
+  var reference = Naive.new(graph)
+  for index, node in graph.nodes {
+    if node.kind is not :speaker(_) { continue }
+    if heard[index] != reference.listen(index, periods * compiled.repetitions[index]) {
+      return false
+    }
+  }
+
+  true
+}
+
+test "initial samples come out first, in their order" {
+  graph = notation.parse("a = block out=2\nb = speaker\na -> b initial 2*0.5 -1")
+  var heard = List<F32>()
+  play(graph, plan.compile(graph), 3, (_, samples) => heard.extend(samples))
+  expect heard.size == 6 and heard[..3] == [0.5, 0.5, -1.0]
+  expect Naive.new(graph).listen(1, 6) == heard
+}
+
+test "any graph plays what the naive run does" (seed: u32) {
+  links = random_links(seed, has_feedback: each(false, true))
+  graph = notation.parse(text_of(links, has_speakers: true))
+  compiled = plan.compile(graph) catch feedback.Deadlock(_) { return }
+  expect matches_naive(graph, compiled, 4)
+}
+
+test "a run of several batches loses nothing between them" {
+  graph = notation.parse(text_of([link(0, 7, 1, 3, initial: 2)], has_speakers: true))
+  expect matches_naive(graph, plan.compile(graph), 1500)
+}
+
+test "the comparison notices a queue that's too small, and two that overlap" {
+  graph = notation.parse(text_of([link(0, 2, 1, 3), link(0, 2, 1, 3)], has_speakers: true))
+  var small = plan.compile(graph)
+  small.slots[0].size -= 1
+  expect not matches_naive(graph, small, 4)
+
+  var overlapping = plan.compile(graph)
+  overlapping.slots[0].offset = overlapping.slots[1].offset
+  expect not matches_naive(graph, overlapping, 4)
+}
