@@ -27,3 +27,7 @@ pub data Run { count: Count, value: F32 }
 pub fn Graph.queue_name(self, queue: Queue) -> Text {
   "{@nodes[queue.from].name} -> {@nodes[queue.to].name}"
 }
+
+pub fn Graph.speakers(self) -> List<Size> {
+  List<Size>.filled_by(@nodes.size, node => node).filter(node => @nodes[node].kind is :speaker(_))
+}

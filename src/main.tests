@@ -111,3 +111,25 @@ test "a deadlock is explained by its circle, without the nodes that only wait fo
       """)
   })
 }
+
+test "run prints the plan, and then plays whole periods" with scenarios {
+  with_graph("a = block out=2\nb = speaker\na -> b initial 0.5 3*-0.5", () => {
+    plan_text = run_command("compile g").stdout
+    summary = """
+      Ran 2 periods, with 4 samples in the busiest queue
+        speaker  samples    peak     rms
+        b              4  0.5000  0.5000
+      """
+    expect run_command("run g -n 3") == CommandResult { stdout: "{plan_text}\n{summary}\n" }
+    expect run_command("run g --samples 4 --check").stdout
+      == "{plan_text}\n{summary}\nEvery sample matches the naive run's.\n"
+    expect run_command("run g -n 0").exit_code == 2
+  })
+}
+
+test "a graph with no speaker compiles, but isn't run" with scenarios {
+  with_graph("a = block out=2\nb = block in=3\na -> b", () => {
+    expect run_command("compile g").exit_code == 0
+    expect run_command("run g") == refusal("the graph has no speaker, so there's nothing to hear")
+  })
+}

@@ -1,10 +1,11 @@
-// Writes a plan out for the graph's designer.
+// Writes a plan and its run out for the graph's designer.
 import bitset { BitSet }
 import unicode
 import ./dataflow { Graph }
 import ./packing
 import ./plan { Plan }
 import ./schedule { Step }
+import ./session { Summary }
 
 const page_width = 100
 const sample_bytes = 4
@@ -22,6 +23,20 @@ pub fn describe(graph: Graph, plan: Plan) -> Text {
     "Queue memory",
     indented(memory_table(graph, plan)),
   ].join("\n").trim_end()
+}
+
+// `samples` is how many went through the busiest queue.
+pub fn describe_run(graph: Graph, periods: Int, samples: Int, summaries: [Summary]) -> Text {
+  var rows: List<List<Text>> = [["speaker", "samples", "peak", "rms"]]
+  for summary in summaries {
+    rms = (summary.energy / F64(summary.samples)).sqrt()
+    name = graph.nodes[summary.speaker].name
+    rows.push([name, summary.samples.with_commas(), summary.peak.to_fixed(4), rms.to_fixed(4)])
+  }
+
+  heading =
+    "Ran {periods.with_noun("period")}, with {samples.with_noun("sample")} in the busiest queue"
+  "{heading}\n{indented(unicode.format_table(rows, [:left, :right, :right, :right])).trim_end()}"
 }
 
 fn first_firings(steps: [Step]) -> List<Size> {
