@@ -5,7 +5,20 @@ pub const max_count = 1 << 56
 
 pub type Count = Int where 1 <= it <= max_count
 
-pub type Kind = block(inputs: List<Count>, outputs: List<Count>) | speaker(rate: SampleRate)
+// Frequencies are in cycles per sample.
+pub type Kind =
+  | oscillator(frequency: F64, phase: F64)
+  | mixer
+  | add
+  | gain(F32)
+  | split
+  | lowpass(Lowpass)
+  | block(inputs: List<Count>, outputs: List<Count>)
+  | speaker(rate: SampleRate)
+
+// Each firing takes `down` samples and gives `up`. Each output is a weighted sum of `taps` inputs,
+// and `cutoff` is in cycles per input sample.
+pub data Lowpass { taps: Count, cutoff: F64, up: Count, down: Count }
 
 // A WAV file's header has 32 bits for the bytes in a second, and a sample takes two.
 pub type SampleRate = Int where 1 <= it < 1 << 31
@@ -13,8 +26,15 @@ pub type SampleRate = Int where 1 <= it < 1 << 31
 // The samples that one firing takes from each input and gives to each output.
 pub data Rates { inputs: List<Count>, outputs: List<Count> }
 
-pub fn Kind.rates(self) -> Rates {
+// `add` and `split` have a port for each arrow, so this is told how many lead in and out.
+pub fn Kind.rates(self, arrows_in: Size, arrows_out: Size) -> Rates {
   match self {
+    :oscillator(_, _) => Rates { inputs: [], outputs: [1] }
+    :mixer => Rates { inputs: [1, 1], outputs: [1] }
+    :add => Rates { inputs: List.filled(max(arrows_in, 1), 1), outputs: [1] }
+    :gain(_) => Rates { inputs: [1], outputs: [1] }
+    :split => Rates { inputs: [1], outputs: List.filled(max(arrows_out, 1), 1) }
+    :lowpass(lowpass) => Rates { inputs: [lowpass.down], outputs: [lowpass.up] }
     :block(inputs, outputs) => Rates { inputs, outputs }
     :speaker(_) => Rates { inputs: [1], outputs: [] }
   }
@@ -29,6 +49,15 @@ pub fn mistake(take message: Text) -> Mistake { Mistake { message } }
 pub fn parse(name: Str, words: [Str]) -> Kind {
   var settings = Settings.parse(words)
   kind: Kind = match name {
+    "oscillator" => :oscillator(
+      settings.number_in("frequency", 0.0, 0.5),
+      settings.number_in("phase", 0.0, 1.0, 0.0),
+    )
+    "mixer" => :mixer
+    "add" => :add
+    "gain" => :gain(F32(settings.number("by")))
+    "split" => :split
+    "lowpass" => :lowpass(parse_lowpass(edit settings))
     "block" => parse_block(edit settings)
     "speaker" => {
       rate =
@@ -40,6 +69,18 @@ pub fn parse(name: Str, words: [Str]) -> Kind {
 
   if settings.unread.keys() is [key, ..] { fail mistake("`{name}` has no setting `{key}`") }
   kind
+}
+
+fn parse_lowpass(edit settings: Settings) -> Lowpass {
+  lowpass = Lowpass {
+    taps: settings.count("taps"),
+    cutoff: settings.number_in("cutoff", 0.0, 0.5),
+    up: settings.count("up", 1),
+    down: settings.count("down", 1),
+  }
+
+  if lowpass.taps > max_count / lowpass.up { fail mistake("`taps` times `up` is more than 2^56") }
+  lowpass
 }
 
 fn parse_block(edit settings: Settings) -> Kind {
@@ -88,4 +129,15 @@ fn Settings.count(edit self, key: Str, default: Count? = none) -> Count {
 fn Settings.counts(edit self, key: Str) -> List<Count> {
   value = @unread.swap_remove(key) else return []
   value.split(',').map(word => parse_count(word))
+}
+
+fn Settings.number(edit self, key: Str, default: F64? = none) -> F64 {
+  if @unread.swap_remove(key) is some(value) { return parse_number(value) }
+  default else fail mistake("`{key}` has to be set")
+}
+
+fn Settings.number_in(edit self, key: Str, low: F64, high: F64, default: F64? = none) -> F64 {
+  number = @number(key, default)
+  if not low <= number <= high { fail mistake("`{key}` has to be from {low} to {high}") }
+  number
 }

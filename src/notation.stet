@@ -110,7 +110,7 @@ fn Draft.finish(self) -> Graph {
   })
 
   for index, node in @nodes {
-    rates = node.kind.rates()
+    rates = node.kind.rates(node.inputs.size, node.outputs.size)
     if rates.inputs.size != node.inputs.size or rates.outputs.size != node.outputs.size {
       wanted = port_counts(rates.inputs.size, rates.outputs.size)
       found = port_counts(node.inputs.size, node.outputs.size)

@@ -38,6 +38,11 @@ test "a mistake in a node is reported with its line" {
   expect error_of("a = block in=1 in=2") == "1: `in` is set twice"
   expect error_of("a = speaker loud=1") == "1: `speaker` has no setting `loud`"
   expect error_of("a = speaker rate=2147483648") == "1: `rate` has to be below 2^31"
+  expect error_of("a = gain") == "1: `by` has to be set"
+  expect error_of("a = lowpass cutoff=0.1") == "1: `taps` has to be set"
+  expect error_of("a = oscillator frequency=2/3") == "1: `frequency` has to be from 0 to 0.5"
+  expect error_of("a = lowpass cutoff=0.1 taps=4294967296 up=4294967296")
+    == "1: `taps` times `up` is more than 2^56"
 
   count = each("0", "-1", "", "1.5", "72057594037927937", "99999999999999999999")
   expect error_of("a = block in={count}") == "1: `{count}` isn't a whole number from 1 to 2^56"

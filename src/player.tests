@@ -49,3 +49,22 @@ test "the comparison notices a queue that's too small, and two that overlap" {
   overlapping.slots[0].offset = overlapping.slots[1].offset
   expect not matches_naive(graph, overlapping, 4)
 }
+
+// A lowpass writes between its reads, which is the hard case for a queue that it shares with
+// itself.
+test "real filters in feedback loops play what the naive run does" {
+  graph = notation.parse("""
+    noise = block out=5
+    sum = add
+    slow = lowpass taps=9 cutoff=0.2 up=2 down=3
+    fast = lowpass taps=9 cutoff=0.4 up=3 down=2
+    fork = split
+    fade = gain by=0.7
+    alone = lowpass taps=3 cutoff=0.3 up=2 down=2
+    out = speaker
+    noise -> sum -> slow -> fast -> fork -> out
+    fork -> fade -> sum initial {each(3, 4, 14, 15, 100)}*0.25
+    alone -> alone initial 1 2 3
+    """)
+  expect matches_naive(graph, plan.compile(graph), 50)
+}

@@ -1,0 +1,64 @@
+// A polyphase lowpass filter that also changes the rate. It gives what you'd get by putting
+// `up - 1` zeros after each input, filtering, and keeping one sample in `down`, but works out only
+// the samples that are kept, and never multiplies by those zeros.
+import math { pi, tau }
+import ./kinds { Lowpass }
+import ./ring { Cursor }
+
+pub type Fir {
+  settings: Lowpass,
+  bank: List<F32>,     // a row of weights for each of the `up` phases, for the newest input first
+  history: List<F32>,  // the latest inputs, twice over, so that they can be read with no wrap
+  newest: Size = 0,
+}
+
+pub fn Fir.new(settings: Lowpass) -> Fir {
+  response = impulse_response(settings)
+  Fir {
+    settings,
+    bank: List.filled_by(response.size, index => {
+      F32(response[index % settings.taps * settings.up + index / settings.taps])
+    }),
+    history: List.filled(2 * settings.taps, F32(0)),
+  }
+}
+
+// A sinc in a Blackman window, scaled so that a steady input comes out unchanged.
+fn impulse_response(settings: Lowpass) -> List<F64> {
+  length = settings.taps * settings.up
+  weights = List.filled_by(length, index => {
+    angle = pi * F64(2 * index + 1 - length) * settings.cutoff / F64(settings.up)
+    sinc = if angle == 0.0 { 1.0 } else { angle.sin() / angle }
+    along = tau * F64(index + 1) / F64(length + 1)
+    sinc * (0.42 - 0.5 * along.cos() + 0.08 * (2.0 * along).cos())
+  })
+
+  scale = F64(settings.up) / math.sum(weights)
+  weights.map(weight => weight * scale)
+}
+
+pub simd fn Fir.fire(
+  edit self,
+  count: Int,
+  edit input: Cursor,
+  edit output: Cursor,
+  edit memory: [F32],
+) {
+  Lowpass { taps, up, down, .. } = @settings
+
+  // How far the next output is past the newest input, at the raised rate. It's 0 between firings.
+  var phase = 0
+  for _ in 0..count * down {
+    sample = input.get(memory)
+    @newest = if @newest == 0 { taps - 1 } else { @newest - 1 }
+    @history[@newest] = sample
+    @history[@newest + taps] = sample
+    while phase < up {
+      weights = @bank[phase * taps..(phase + 1) * taps]
+      output.put(edit memory, math.dot(weights, @history[@newest..@newest + taps]))
+      phase += down
+    }
+
+    phase -= up
+  }
+}

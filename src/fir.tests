@@ -1,0 +1,46 @@
+import random
+
+type Factor = Int where 1 <= it <= 5
+type Taps = Int where 1 <= it <= 40
+
+fn filtered(settings: Lowpass, signal: [F32]) -> List<F32> {
+  count = signal.size / settings.down
+  var memory = signal + List.filled(count * settings.up, F32(0))
+  var input = Cursor.new(0, signal.size), output = Cursor.new(signal.size, count * settings.up)
+  var filter = Fir.new(settings)
+  filter.fire(1, edit input, edit output, edit memory)
+  if count > 1 { filter.fire(count - 1, edit input, edit output, edit memory) }
+  memory.split_off(signal.size)
+}
+
+test "it matches padding with zeros, convolving and dropping" (
+  taps: Taps,
+  up: Factor,
+  down: Factor,
+) {
+  settings = Lowpass { taps, cutoff: 0.1, up, down }
+  var rng = random.new(taps)
+  signal = List.filled_by(60, _ => F32(rng.float() - 0.5))
+  padded = List.filled_by(60 * up, at => if at % up == 0 { F64(signal[at / up]) } else { 0.0 })
+  response = impulse_response(settings)
+  for index, sample in filtered(settings, signal) {
+    var expected = 0.0
+    for age, weight in response {
+      expected += weight * (padded.get(index * down - age) else 0.0)
+    }
+
+    expect F64(sample).is_near(expected, 0.00001)
+  }
+}
+
+fn gain_at(frequency: F64) -> F32 {
+  tone = List.filled_by(2000, at => F32((tau * frequency * F64(at)).cos()))
+  output = filtered(Lowpass { taps: 64, cutoff: 0.1, up: 3, down: 2 }, tone)
+  output[200..].map(sample => sample.abs()).max() else panic("there are 3,000 outputs")
+}
+
+test "it passes a low tone, halves one at the cutoff and stops a high one" {
+  expect gain_at(0.0).is_near(1.0, 0.001) and gain_at(0.03).is_near(1.0, 0.001)
+  expect gain_at(0.1).is_near(0.5, 0.01)
+  expect gain_at(0.16) < 0.001 and gain_at(0.45) < 0.001
+}
