@@ -36,3 +36,43 @@ test "split copies, mixer multiplies, add sums and gain scales" {
 test "a block's output depends on the order of its inputs" {
   expect response("block in=2 out=1", "1 2", 1) != response("block in=2 out=1", "2 1", 1)
 }
+
+// Returns what a demodulator makes of a point that circles at radius 1, 1/16 of a turn at a time.
+fn demodulated(kind: Str, q_phase: Str) -> List<F32> {
+  graph = """
+    i = oscillator frequency=1/16
+    q = oscillator frequency=1/16 phase={q_phase}
+    it = {kind}
+    i -> it
+    q -> it -> out
+    """
+  heard(graph, 40).split_off(1)
+}
+
+test "envelope gives the radius, and discriminator the frequency with its sign" {
+  expect demodulated("envelope", "3/4").all(sample => sample.is_near(1.0, 0.0001))
+  expect demodulated("discriminator", "3/4").all(sample => sample.is_near(0.0625, 0.0001))
+  expect demodulated("discriminator", "1/4").all(sample => sample.is_near(-0.0625, 0.0001))
+}
+
+test "dc_block passes a step, and then lets it die away" {
+  samples = response("dc_block cutoff=0.01", "200*3", 200)
+  expect samples[0] == 3.0 and samples[16].is_near(3.0 / 2.718, 0.02) and samples[199] < 0.0001
+}
+
+test "a gain control loop brings a weak or a strong signal to its target" {
+  graph = """
+    carrier = oscillator frequency=0
+    path = gain by={each("0.002", "-40")}
+    volume = mixer
+    fork = split
+    control = agc window=4 target=0.5
+    carrier -> path -> volume -> fork -> out
+    fork -> control -> volume initial 4*1
+    """
+  expect heard(graph, 600)[599].abs().is_near(0.5, 0.001)
+}
+
+test "silence turns the gain up, but only so far" {
+  expect response("agc window=1 target={each("0", "1")}", "99*0", 99)[98] == 1000.0
+}

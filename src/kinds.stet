@@ -13,6 +13,10 @@ pub type Kind =
   | gain(F32)
   | split
   | lowpass(Lowpass)
+  | envelope
+  | discriminator
+  | dc_block(cutoff: F64)
+  | agc(window: Count, target: F32)
   | block(inputs: List<Count>, outputs: List<Count>)
   | speaker(rate: SampleRate)
 
@@ -30,11 +34,12 @@ pub data Rates { inputs: List<Count>, outputs: List<Count> }
 pub fn Kind.rates(self, arrows_in: Size, arrows_out: Size) -> Rates {
   match self {
     :oscillator(_, _) => Rates { inputs: [], outputs: [1] }
-    :mixer => Rates { inputs: [1, 1], outputs: [1] }
+    :mixer | :envelope | :discriminator => Rates { inputs: [1, 1], outputs: [1] }
     :add => Rates { inputs: List.filled(max(arrows_in, 1), 1), outputs: [1] }
-    :gain(_) => Rates { inputs: [1], outputs: [1] }
+    :gain(_) | :dc_block(_) => Rates { inputs: [1], outputs: [1] }
     :split => Rates { inputs: [1], outputs: List.filled(max(arrows_out, 1), 1) }
     :lowpass(lowpass) => Rates { inputs: [lowpass.down], outputs: [lowpass.up] }
+    :agc(window, _) => Rates { inputs: [window], outputs: [window] }
     :block(inputs, outputs) => Rates { inputs, outputs }
     :speaker(_) => Rates { inputs: [1], outputs: [] }
   }
@@ -58,6 +63,10 @@ pub fn parse(name: Str, words: [Str]) -> Kind {
     "gain" => :gain(F32(settings.number("by")))
     "split" => :split
     "lowpass" => :lowpass(parse_lowpass(edit settings))
+    "envelope" => :envelope
+    "discriminator" => :discriminator
+    "dc_block" => :dc_block(settings.number_in("cutoff", 0.0, 0.5))
+    "agc" => :agc(settings.count("window"), F32(settings.number_in("target", 0.0, 1.0)))
     "block" => parse_block(edit settings)
     "speaker" => {
       rate =
