@@ -1,5 +1,6 @@
 // What each kind of node does when it fires.
 import math { tau }
+import ./antenna { Antenna }
 import ./fir { Fir }
 import ./kinds { Count, Kind }
 import ./ring { Cursor }
@@ -14,6 +15,7 @@ pub type Unit {
 }
 
 type State =
+  | antenna(Antenna)
   | oscillator(Oscillator)
   | mixer
   | add
@@ -31,6 +33,7 @@ type State =
 pub fn Unit.new(kind: Kind, seed: Size) -> Unit {
   Unit {
     state: match kind {
+      :antenna => :antenna(Antenna.new())
       :oscillator(frequency, phase) => :oscillator(Oscillator.new(frequency, phase))
       :mixer => :mixer
       :add => :add
@@ -50,6 +53,7 @@ pub fn Unit.new(kind: Kind, seed: Size) -> Unit {
 // Fires `count` times in a row, with just the same effect as that many single firings.
 pub inline fn Unit.fire(edit self, count: Count, edit memory: [F32]) {
   match edit @state {
+    :antenna(antenna) => for _ in 0..count { @outputs[0].put(edit memory, antenna.next()) }
     :oscillator(oscillator) => for _ in 0..count { @outputs[0].put(edit memory, oscillator.next()) }
     :mixer => combine(count, edit @inputs, edit @outputs[0], edit memory, (a, b) => a * b)
     :add => for _ in 0..count {

@@ -7,6 +7,7 @@ pub type Count = Int where 1 <= it <= max_count
 
 // Frequencies are in cycles per sample.
 pub type Kind =
+  | antenna
   | oscillator(frequency: F64, phase: F64)
   | mixer
   | add
@@ -33,7 +34,7 @@ pub data Rates { inputs: List<Count>, outputs: List<Count> }
 // `add` and `split` have a port for each arrow, so this is told how many lead in and out.
 pub fn Kind.rates(self, arrows_in: Size, arrows_out: Size) -> Rates {
   match self {
-    :oscillator(_, _) => Rates { inputs: [], outputs: [1] }
+    :antenna | :oscillator(_, _) => Rates { inputs: [], outputs: [1] }
     :mixer | :envelope | :discriminator => Rates { inputs: [1, 1], outputs: [1] }
     :add => Rates { inputs: List.filled(max(arrows_in, 1), 1), outputs: [1] }
     :gain(_) | :dc_block(_) => Rates { inputs: [1], outputs: [1] }
@@ -54,6 +55,7 @@ pub fn mistake(take message: Text) -> Mistake { Mistake { message } }
 pub fn parse(name: Str, words: [Str]) -> Kind {
   var settings = Settings.parse(words)
   kind: Kind = match name {
+    "antenna" => :antenna
     "oscillator" => :oscillator(
       settings.number_in("frequency", 0.0, 0.5),
       settings.number_in("phase", 0.0, 1.0, 0.0),
