@@ -52,5 +52,5 @@ test "each receiver matches its naive run" {
   graph = notation.parse(each(am_receiver, morse_receiver, fm_receiver))
   compiled = plan.compile(graph)
   periods = 15_000.ceil_div(session.busiest_traffic(graph, compiled))
-  expect session.run(graph, compiled, periods, should_check: true)[0].peak > 0.1
+  expect session.run(graph, compiled, periods, should_check: true, _ => {})[0].peak > 0.1
 }

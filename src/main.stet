@@ -10,6 +10,7 @@ import ./notation
 import ./plan { Plan }
 import ./report
 import ./session
+import ./wav
 
 // Compiles a multirate filter graph into a looped schedule and one block of queue memory.
 type Command =
@@ -19,10 +20,11 @@ type Command =
 data Run {
   samples: Count = 2_000_000,  // run whole periods until the busiest queue has carried this many
   check: Bool,                 // compare every sample with a naive run's
+  out: cli.File?,              // save what the speaker plays as a WAV file
 }
 
 Command is cli.Cli
-Run is cli.Cli { samples as "-n --samples N" }
+Run is cli.Cli { samples as "-n --samples N", out as "-o --out FILE" }
 
 // Ends the program with this exit code and message.
 type Stop { code: u8, message: Text }
@@ -31,40 +33,78 @@ const refused_code = 1
 const file_code = 2
 const mismatch_code = 3
 
+fn refusal(take message: Text) -> Stop { Stop { code: refused_code, message } }
+
 fn load(file: cli.File) -> Graph {
-  text = io.read_text(file.path()) catch e { fail Stop { code: file_code, message: "{e}" } }
-  notation.parse(text) catch e {
-    fail Stop { code: refused_code, message: "line {e.line}: {e.message}" }
-  }
+  text = io.read_text(file.path())
+  notation.parse(text) catch e { fail refusal("line {e.line}: {e.message}") }
 }
 
 fn compile(graph: Graph) -> Plan {
   plan.compile(graph) catch e {
-    message = match e {
+    fail refusal(match e {
       balance.Inconsistent(problem) => explain.inconsistent(graph, problem)
       balance.TooLarge(_) => explain.too_large
       feedback.Deadlock(problem) => explain.deadlock(graph, problem)
-    }
-
-    fail Stop { code: refused_code, message }
+    })
   }
 }
 
-fn run(graph: Graph, options: Run) {
+// Where a run's audio is saved, and what goes before it.
+type Recording { path: Path, header: List<u8> }
+
+fn prepare_recording(graph: Graph, compiled: Plan, periods: Count, path: Path) -> Recording {
+  speakers = graph.speakers()
+  if speakers is [speaker] and graph.nodes[speaker].kind is :speaker(rate) {
+    length = wav.Length.of(periods * compiled.repetitions[speaker])
+      else fail refusal("that much audio won't fit in a WAV file, which holds 4 GiB")
+    return Recording { path, header: wav.header(rate, length) }
+  }
+
+  fail refusal("--out records one speaker, but the graph has {speakers.size}")
+}
+
+fn play(
+  graph: Graph,
+  compiled: Plan,
+  periods: Count,
+  should_check: Bool,
+  recording: Recording?,
+) -> List<session.Summary> {
+  some(file) = recording else return session.run(graph, compiled, periods, should_check, _ => {})
+
+  var summaries = List<session.Summary>()
+  io.save_with(file.path, add => {
+    add(file.header)
+    summaries =
+      session.run(graph, compiled, periods, should_check, samples => add(wav.encode(samples)))
+  })
+
+  summaries
+}
+
+fn run(file: cli.File, options: Run) {
+  graph = load(file)
   compiled = compile(graph)
   if graph.speakers().is_empty() {
-    fail Stop {
-      code: refused_code,
-      message: "the graph has no speaker, so there's nothing to hear",
+    fail refusal("the graph has no speaker, so there's nothing to hear")
+  }
+
+  traffic = session.busiest_traffic(graph, compiled)
+  periods = options.samples.ceil_div(traffic)
+  var recording: Recording? = none
+  if options.out is some(out) {
+    if io.is_same_file(file.path(), out.path()) {
+      fail Stop { code: file_code, message: "--out would overwrite the graph" }
     }
+
+    recording = prepare_recording(graph, compiled, periods, out.path())
   }
 
   Console.print("{report.describe(graph, compiled)}\n")
   _ = Stdout.flush()  // The plan can be read while a long run goes on.
 
-  traffic = session.busiest_traffic(graph, compiled)
-  periods = options.samples.ceil_div(traffic)
-  summaries = session.run(graph, compiled, periods, options.check) catch e {
+  summaries = play(graph, compiled, periods, options.check, recording) catch session.Mismatch(e) {
     sample = "sample {e.position} of {graph.nodes[e.speaker].name}"
     message = "{sample} is {e.planned}, but the naive run gives {e.naive}"
     fail Stop { code: mismatch_code, message }
@@ -80,13 +120,18 @@ fn perform(command: Command) {
       graph = load(file)
       Console.print(report.describe(graph, compile(graph)))
     }
-    :run(file, options) => run(load(file), options)
+    :run(file, options) => run(file, options)
   }
 }
 
 fn main() -> u8 {
   command = cli.read<Command>("radioflow") catch e { return cli.report(e) }
-  perform(command) catch stop {
+  perform(command) catch e {
+    stop = match e {
+      Stop(reason) => reason
+      io.Error(error) => Stop { code: file_code, message: "{error}" }
+    }
+
     io.print_error("radioflow: {stop.message}")
     return stop.code
   }

@@ -1,12 +1,12 @@
 // These tests run the real main on a simulated machine.
-import server/scenarios { CommandResult, run_command }
+import server/scenarios { CommandResult, read_file, read_file_bytes, run_command }
 
 // Runs a test's commands on a machine that has the graph in a file named g.
 fn with_graph(graph: Str, scene: fn()) {
   scenarios.run(main, autostart: false, files: [("g", graph)], scene)
 }
 
-fn refusal(message: Str) -> CommandResult {
+fn refused(message: Str) -> CommandResult {
   CommandResult { exit_code: 1, stderr: "radioflow: {message}\n" }
 }
 
@@ -49,7 +49,7 @@ test "compile prints the schedule, the layout and the memory saved" with scenari
 
 test "a mistake in the graph exits with 1, and a missing file with 2" with scenarios {
   with_graph("a = valve", () => {
-    expect run_command("compile g") == refusal("line 1: `valve` isn't a kind of node")
+    expect run_command("compile g") == refused("line 1: `valve` isn't a kind of node")
     expect run_command("compile x")
       == CommandResult { exit_code: 2, stderr: "radioflow: \"x\": no such file or folder\n" }
     expect run_command("--help").stdout.contains("usage")
@@ -65,7 +65,7 @@ test "inconsistent rates are explained" with scenarios {
     fork -> join
     """
   with_graph(graph, () => {
-    expect run_command("compile g") == refusal("""
+    expect run_command("compile g") == refused("""
       the rates are inconsistent, so a queue would run dry or grow forever
         half and join fire in the ratio 1:1, going by
           line 4: half -> join gives 1 and takes 1
@@ -78,7 +78,7 @@ test "inconsistent rates are explained" with scenarios {
 
 test "a node that unbalances its own queue is explained" with scenarios {
   with_graph("a = block in=1 out=2\na -> a initial 0", () => {
-    expect run_command("compile g") == refusal("""
+    expect run_command("compile g") == refused("""
       the rates are inconsistent, so a queue would run dry or grow forever
         a has to take from its own queue as many samples as it gives:
           line 2: a -> a gives 2 and takes 1
@@ -89,7 +89,7 @@ test "a node that unbalances its own queue is explained" with scenarios {
 test "a period that's too long to count is refused" with scenarios {
   with_graph("a = block out=1000000007\nb = block in=1000000009\na -> b", () => {
     expect run_command("compile g")
-      == refusal("the rates are consistent, but one period would move more than 2^56 samples")
+      == refused("the rates are consistent, but one period would move more than 2^56 samples")
   })
 }
 
@@ -103,7 +103,7 @@ test "a deadlock is explained by its circle, without the nodes that only wait fo
     a -> out
     """
   with_graph(graph, () => {
-    expect run_command("compile g") == refusal("""
+    expect run_command("compile g") == refused("""
       the graph deadlocks, with these nodes waiting in a circle
           line 4: a needs 2 samples, but b -> a has 1
           line 4: b needs 3 samples, but a -> b has 2
@@ -130,6 +130,33 @@ test "run prints the plan, and then plays whole periods" with scenarios {
 test "a graph with no speaker compiles, but isn't run" with scenarios {
   with_graph("a = block out=2\nb = block in=3\na -> b", () => {
     expect run_command("compile g").exit_code == 0
-    expect run_command("run g") == refusal("the graph has no speaker, so there's nothing to hear")
+    expect run_command("run g") == refused("the graph has no speaker, so there's nothing to hear")
+  })
+}
+
+const two_samples = "a = block out=1\nb = speaker rate=100\na -> b initial 0.5 -2"
+
+test "--out saves the speaker's samples" with scenarios {
+  with_graph(two_samples, () => {
+    expect run_command("run g -n 2 --out a.wav").exit_code == 0
+    expect read_file_bytes("a.wav") == concat([wav.header(100, 2), [0, 0x40, 1, 0x80]])
+  })
+}
+
+test "--out is refused before the run if it can't work" with scenarios {
+  with_graph(two_samples, () => {
+    expect run_command("run g -o ./g")
+      == CommandResult { exit_code: 2, stderr: "radioflow: --out would overwrite the graph\n" }
+    expect read_file("g") == two_samples
+    expect run_command("run g -n 2147483630 -o a.wav")
+      == refused("that much audio won't fit in a WAV file, which holds 4 GiB")
+    expect run_command("run g -n 2 -o nowhere/a.wav").exit_code == 2
+  })
+}
+
+test "--out needs just one speaker" with scenarios {
+  with_graph("a = block out=1,1\nb = speaker\nc = speaker\na -> b\na -> c", () => {
+    expect run_command("run g -o a.wav")
+      == refused("--out records one speaker, but the graph has 2")
   })
 }

@@ -19,8 +19,15 @@ pub fn busiest_traffic(graph: Graph, plan: Plan) -> Count {
     else panic("every node has a port, so every graph has a queue")
 }
 
-// Plays the plan. With `should_check`, a naive run goes beside it, and has to give the same bits.
-pub fn run(graph: Graph, plan: Plan, periods: Count, should_check: Bool) -> List<Summary> {
+// Plays the plan, and passes the speakers' samples to `hear`. With `should_check`, a naive run goes
+// beside it, and has to give the same bits.
+pub fn run<E>(
+  graph: Graph,
+  plan: Plan,
+  periods: Count,
+  should_check: Bool,
+  hear: fn([F32]) fails E,
+) -> List<Summary> {
   var summaries = List.filled_by(graph.nodes.size, speaker => Summary { speaker })
   var reference = if should_check { some(Naive.new(graph)) } else { none }
   player.play(graph, plan, periods, (speaker, samples) => {
@@ -30,6 +37,7 @@ pub fn run(graph: Graph, plan: Plan, periods: Count, should_check: Bool) -> List
     }
 
     summary.add(samples)
+    hear(samples)
   })
 
   graph.speakers().map(speaker => summaries[speaker])

@@ -10,9 +10,13 @@ test "a summary covers every batch" {
 test "a check reports the first sample that a broken plan gets wrong" {
   graph = notation.parse("a = block out=3\nb = speaker\na -> b initial 1 2")
   var broken = plan.compile(graph)
-  expect run(graph, broken, 2, should_check: true)[0].samples == 6
+  expect run(graph, broken, 2, should_check: true, _ => {})[0].samples == 6
 
   // The first firing's third sample now lands on the first initial one.
   broken.slots[0].size -= 1
-  expect run(graph, broken, 2, should_check: true) fails Mismatch { speaker: 1, position: 0, .. }
+  expect run(graph, broken, 2, should_check: true, _ => {}) fails Mismatch {
+    speaker: 1,
+    position: 0,
+    ..,
+  }
 }
