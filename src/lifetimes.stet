@@ -3,29 +3,61 @@
 //
 // A lifetime is the set of nodes during any of whose firings the queue is live. Unlike one stretch
 // of time, that leaves out the parts of each loop in which the queue is empty.
+part lemmas/lifetimes
+
 import bitset { BitSet }
 import ./dataflow { Queue }
 import ./levels
 import ./schedule { Step }
+import ./unrolling { firings, growth, repeated, step_firings }
 
 pub fn lifetime(steps: [Step], queue: Queue) -> BitSet {
-  var nodes = BitSet.new()
-  mark(steps, queue, queue.initial, edit nodes)
-  nodes
+  claim covers(result, queue, queue.initial, firings(steps))
+
+  var live = BitSet.new()
+  mark(steps, queue, queue.initial, edit live)
+  live
+}
+
+// The set has the node of each firing during which the queue is live, if it begins with `start`
+// samples.
+pub spec fn covers(live: BitSet, queue: Queue, start: Int, nodes: [Size]) -> Bool {
+  every at in 0..nodes.size {
+    if start + growth(queue, nodes[..at]) > 0 or nodes[at] == queue.from or nodes[at] == queue.to {
+      live.has(nodes[at])
+    }
+  }
 }
 
 // `start` is the most that the queue holds on any occasion when these steps begin.
-fn mark(steps: [Step], queue: Queue, start: Int, edit nodes: BitSet) {
+fn mark(steps: [Step], queue: Queue, start: Int, edit live: BitSet) {
+  claim covers(live, queue, start, firings(steps))
+  claim every node: Int {
+    if (old live).has(node) { live.has(node) }
+  }
+
   var level = start
-  for step in steps {
+  for done, step in steps {
+    invariant level == start + growth(queue, firings(steps[..done]))
+    invariant covers(live, queue, start, firings(steps[..done]))
+    invariant every node: Int {
+      if (old live).has(node) { live.has(node) }
+    }
+
     match step {
-      :fire(_, node) => if level > 0 or node == queue.from or node == queue.to { nodes.add(node) }
+      :fire(count, node) => {
+        if level > 0 or node == queue.from or node == queue.to { live.add(node) }
+        proof covers_firing(live, queue, level, node, count)
+      }
       :repeat(count, body) => {
-        growth = (count - 1) * levels.swing(body, queue).net
-        mark(body, queue, level + max(growth, 0), edit nodes)
+        rise = max((count - 1) * levels.swing(body, queue).net, 0)
+        mark(body, queue, level + rise, edit live)
+        proof covers_repeated(live, queue, level, level + rise, firings(body), count)
       }
     }
 
+    prove firings(steps[..done + 1]) == firings(steps[..done]) + step_firings(step)
+    proof covers_both(live, queue, start, firings(steps[..done]), step_firings(step))
     level += levels.step_swing(step, queue).net
   }
 }
