@@ -1,12 +1,13 @@
 // Compiles a graph into a plan: a schedule for one period, and a place in the block for each queue.
 import ./balance
-import ./dataflow { Graph }
+import ./dataflow { Graph, Queue }
 import ./kinds { Count }
 import ./levels
 import ./lifetimes
 import ./packing { Slot }
 import ./schedule { Step }
 import ./scheduler
+import ./unrolling { firings, growth, reads, writes }
 
 pub data Plan {
   repetitions: List<Count>,  // each node's firings in a period
@@ -15,18 +16,64 @@ pub data Plan {
 }
 
 pub fn compile(graph: Graph) -> Plan {
+  claim if succeeds { result.slots.size == graph.queues.size }
+  claim if succeeds {
+    every index, queue in graph.queues {
+      fits(queue, firings(result.steps), result.slots[index].size)
+    }
+  }
+
+  // Two queues that are live during the same firing have no memory in common.
+  claim if succeeds {
+    every a in 0..graph.queues.size {
+      every b in 0..a {
+        every at in 0..firings(result.steps).size {
+          if is_live(graph.queues[a], firings(result.steps), at)
+              and is_live(graph.queues[b], firings(result.steps), at) {
+            packing.are_apart(result.slots[a], result.slots[b])
+          }
+        }
+      }
+    }
+  }
+
   repetitions = balance.solve(graph)
   steps = scheduler.build(graph, repetitions)
-  slots = graph.queues.map(queue => {
-    swing = levels.swing(steps, queue)
+  Plan {
+    repetitions,
+    steps,
+    slots: packing.pack(graph.queues.map(queue => slot_for(steps, queue))),
+  }
+}
 
-    // The scheduler only proposes an order. This is what makes it safe to run, and to repeat.
-    if queue.initial + swing.lowest < 0 or swing.net != 0 {
-      panic("the schedule starves or unbalances a queue")
-    }
+// Each firing finds all that it reads, and has room for all that it writes, even before it has read
+// anything. The queue ends the period as full as it began, so the same goes for every later period.
+pub spec fn fits(queue: Queue, period: [Size], size: Int) -> Bool {
+  growth(queue, period) == 0 and queue.initial <= size and every at in 0..period.size {
+    reads(queue, period[at])
+      <= queue.initial + growth(queue, period[..at])
+      <= size - writes(queue, period[at])
+  }
+}
 
-    Slot { size: queue.initial + swing.highest, lifetime: lifetimes.lifetime(steps, queue) }
-  })
+// The queue holds samples as this firing begins, or the firing reads or writes it.
+pub spec fn is_live(queue: Queue, period: [Size], at: Int) -> Bool {
+  0 <= at < period.size
+    and (queue.initial + growth(queue, period[..at]) > 0
+      or reads(queue, period[at]) > 0
+      or writes(queue, period[at]) > 0)
+}
 
-  Plan { repetitions, steps, slots: packing.pack(slots) }
+fn slot_for(steps: [Step], queue: Queue) -> Slot {
+  claim fits(queue, firings(steps), result.size)
+  claim lifetimes.covers(result.lifetime, queue, queue.initial, firings(steps))
+
+  swing = levels.swing(steps, queue)
+
+  // The scheduler only proposes an order. This is what makes it safe to run, and to repeat.
+  if queue.initial + swing.lowest < 0 or swing.net != 0 {
+    panic("the schedule starves or unbalances a queue")
+  }
+
+  Slot { size: queue.initial + swing.highest, lifetime: lifetimes.lifetime(steps, queue) }
 }

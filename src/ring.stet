@@ -12,6 +12,10 @@ pub fn Cursor.new(offset: Size, size: Size) -> Cursor {
 
 // Returns the address of the next sample, and moves past it.
 inline fn Cursor.advance(edit self) -> Size {
+  claim result == old @at and @start <= result < @end
+  claim @start == old @start and @end == old @end
+  claim @at - @start == (result - @start + 1) % (@end - @start)
+
   address = @at
   @at = if address + 1 == @end { @start } else { address + 1 }
   address
