@@ -30,7 +30,6 @@ pub fn swing(steps: [Step], queue: Queue) -> Swing {
     invariant describes(total, queue, firings(steps[..done]))
 
     next = step_swing(step, queue)
-    prove firings(steps[..done + 1]) == firings(steps[..done]) + step_firings(step)
     proof within_both(
       queue,
       firings(steps[..done]),

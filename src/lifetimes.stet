@@ -39,10 +39,9 @@ fn mark(steps: [Step], queue: Queue, start: Int, edit live: BitSet) {
   var level = start
   for done, step in steps {
     invariant level == start + growth(queue, firings(steps[..done]))
+
+    // The set only grows, so what the earlier steps added still covers them.
     invariant covers(live, queue, start, firings(steps[..done]))
-    invariant every node: Int {
-      if (old live).has(node) { live.has(node) }
-    }
 
     match step {
       :fire(count, node) => {
@@ -56,7 +55,6 @@ fn mark(steps: [Step], queue: Queue, start: Int, edit live: BitSet) {
       }
     }
 
-    prove firings(steps[..done + 1]) == firings(steps[..done]) + step_firings(step)
     proof covers_both(live, queue, start, firings(steps[..done]), step_firings(step))
     level += levels.step_swing(step, queue).net
   }

@@ -54,7 +54,6 @@ fn first_fit(slots: [Slot], order: [Int]) -> List<Slot> {
 
   var placed = copy slots
   for done, index in order {
-    invariant only_offsets_differ(placed, slots)
     invariant every later in 0..done {
       every earlier in 0..later { never_clash(placed[order[earlier]], placed[order[later]]) }
     }

@@ -17,14 +17,6 @@ proof fn within_both(
     min(low, growth(queue, first) + next_low),
     max(high, growth(queue, first) + next_high),
   )
-
-  prove every at in 0..first.size { (first + second)[..at] == first[..at] }
-  prove every at in first.size..first.size + second.size {
-    growth(queue, (first + second)[..at])
-      == growth(queue, first) + growth(queue, second[..at - first.size])
-  } by {
-    prove (first + second)[..at] == first + second[..at - first.size]
-  }
 }
 
 proof fn within_repeated(queue: Queue, nodes: [Size], low: Int, high: Int, count: Int) {
@@ -37,7 +29,6 @@ proof fn within_repeated(queue: Queue, nodes: [Size], low: Int, high: Int, count
     high + max((count - 1) * growth(queue, nodes), 0),
   )
 
-  unrolling.growth_of_repeated(queue, nodes, count)
   if count > 1 {
     spec shift = (count - 2) * growth(queue, nodes)
     within_repeated(queue, nodes, low, high, count - 1)

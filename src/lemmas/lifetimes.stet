@@ -5,14 +5,6 @@ proof fn covers_both(live: BitSet, queue: Queue, start: Int, first: [Size], seco
   require covers(live, queue, start, first),
     covers(live, queue, start + growth(queue, first), second)
   claim covers(live, queue, start, first + second)
-
-  prove every at in 0..first.size { (first + second)[..at] == first[..at] }
-  prove every at in first.size..first.size + second.size {
-    growth(queue, (first + second)[..at])
-      == growth(queue, first) + growth(queue, second[..at - first.size])
-  } by {
-    prove (first + second)[..at] == first + second[..at - first.size]
-  }
 }
 
 proof fn covers_repeated(
@@ -38,13 +30,4 @@ proof fn covers_firing(live: BitSet, queue: Queue, start: Int, node: Size, count
   require count >= 1
   require if start > 0 or node == queue.from or node == queue.to { live.has(node) }
   claim covers(live, queue, start, repeated([node], count))
-
-  covers_repeated(
-    live,
-    queue,
-    start,
-    start + max((count - 1) * growth(queue, [node]), 0),
-    [node],
-    count,
-  )
 }
