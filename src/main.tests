@@ -160,3 +160,22 @@ test "--out needs just one speaker" with scenarios {
       == refused("--out records one speaker, but the graph has 2")
   })
 }
+
+test "the largest period compiles and is reported" with scenarios {
+  with_graph("a = block out=1\nb = block in=72057594037927936\na -> b", () => {
+    result = run_command("compile g")
+    expect result.exit_code == 0 and result.stdout.contains("  72057594037927936(a) b\n")
+    expect result.stdout.contains("288,230,376,151,711,744 bytes")
+  })
+}
+
+const receiver: [u8] = embed "../examples/receiver.flow"
+
+test "a damaged graph is compiled or refused, and never panics" (position: u16, digit: u8) {
+  var text = copy receiver
+  replacements = "0123456789 \n#=/*-.,ea"
+  text[Int(position) * 7 % text.size] = replacements[Int(digit) % replacements.size]
+  graph = notation.parse(text.utf8_lossy()) catch _ { return }
+  compiled = compile(graph) catch _ { return }
+  expect report.describe(graph, compiled).contains("one shared block")
+}

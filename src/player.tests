@@ -1,7 +1,7 @@
 import ./feedback
 import ./naive { Naive }
 import ./notation
-import ./samples { link, random_links, text_of }
+import ./samples { Link, link, random_links, text_of }
 
 // Whether every speaker plays the naive run's samples, and as many as the plan says.
 fn matches_naive(graph: Graph, compiled: Plan, periods: Count) -> Bool {
@@ -67,4 +67,21 @@ test "real filters in feedback loops play what the naive run does" {
     alone -> alone initial 1 2 3
     """)
   expect matches_naive(graph, plan.compile(graph), 50)
+}
+
+// This follows a deadlock's advice a sample at a time, which leaves the loops as tight as they can
+// be.
+test "a graph that only just avoids deadlock plays what the naive run does" (seed: u32) {
+  var links = random_links(seed, has_feedback: true).map(loose => Link { ..loose, initial: 0 })
+  loop {
+    graph = notation.parse(text_of(links, has_speakers: true))
+    compiled = plan.compile(graph) catch feedback.Deadlock(problem) {
+      blamed = graph.queues.find(problem.waits[0].queue) else panic("a wait names a queue")
+      links[blamed].initial += 1
+      continue
+    }
+
+    expect matches_naive(graph, compiled, 3)
+    return
+  }
 }

@@ -1,13 +1,15 @@
 #!/bin/sh
-# Tests the output and exit codes of the built program, $PROGRAM. It runs in an empty folder.
+# Runs the built program, $PROGRAM, at the sizes that the spec speaks of. It starts in an empty folder.
 set -eu
+examples=$(dirname "$0")/../examples
 
-# Runs a command, saves what it prints in the files out and err, and checks its exit code.
+# Runs the program, saves what it prints in the files out and err, and checks its exit code. Each run
+# takes a few seconds at most, so the time limit only catches a change that makes it far slower.
 expect_exit() {
   expected_code=$1
   shift
   code=0
-  "$@" > out 2> err || code=$?
+  timeout 50 "$PROGRAM" "$@" > out 2> err || code=$?
   if [ "$code" != "$expected_code" ]; then
     echo "$*: expected exit code $expected_code, but got $code: $(cat err)"
     exit 1
@@ -18,9 +20,49 @@ expect_text() {
   grep -qF -- "$2" "$1" || { echo "expected '$2' in $1, but got: $(cat "$1")"; exit 1; }
 }
 
-printf 'a = block out=2\nb = speaker\na -> b\n' > pair.flow
-expect_exit 0 "$PROGRAM" compile pair.flow
-expect_text out 'a 2(b)'
+# Millions of samples go through each receiver, beside the naive run.
+for name in fm morse receiver; do
+  expect_exit 0 run "$examples/$name.flow" --samples 3000000 --check --out audio.wav
+  expect_text out "Every sample matches the naive run's."
+done
 
-expect_exit 2 "$PROGRAM" compile missing
+# The AM receiver plays 391 periods of 441 samples, at two bytes each.
+expect_text out 'Ran 391 periods, with 3,002,880 samples'
+[ "$(wc -c < audio.wav)" -eq $((44 + 391 * 441 * 2)) ]
+
+# A bank of 60 channels has 544 nodes, with a change of rate and a feedback loop in each channel.
+{
+  echo 'aerial = antenna'
+  echo 'fork = split'
+  echo 'sum = add'
+  echo 'out = speaker'
+  echo 'aerial -> fork'
+  echo 'sum -> out'
+  for n in $(seq 60); do
+    ratio=$((n % 5 + 2))
+    window=$((n % 4 + 1))
+    cat <<END
+tone$n = oscillator frequency=$n/128
+mix$n = mixer
+down$n = lowpass taps=32 cutoff=0.01 down=$((ratio * 4))
+volume$n = mixer
+tap$n = split
+control$n = agc window=$window target=0.01
+audio$n = dc_block cutoff=0.001
+up$n = lowpass taps=8 cutoff=0.4 up=$ratio
+trim$n = gain by=0.5
+fork -> mix$n
+tone$n -> mix$n -> down$n -> volume$n -> tap$n -> audio$n -> up$n -> trim$n -> sum
+tap$n -> control$n -> volume$n initial $window*1
+END
+  done
+} > bank.flow
+expect_exit 0 run bank.flow --samples 50000 --check
+expect_text out "Every sample matches the naive run's."
+
+expect_exit 1 compile "$examples/inconsistent.flow"
+expect_text err 'the rates are inconsistent'
+expect_exit 1 run "$examples/deadlock.flow"
+expect_text err 'the graph deadlocks'
+expect_exit 2 compile missing
 expect_text err 'no such file or folder'
