@@ -14,3 +14,15 @@
    loop forever, and no shorter period would do.
 5. A graph with inconsistent rates or a deadlock is refused, and I'm told which queues are to blame.
    A graph that could run is never refused for either.
+
+## Other rules
+- Every port has exactly one queue. To send a signal to two places, use `split`.
+- A graph may have unconnected parts. Each has its own shortest period within the plan's one period.
+- Inconsistent rates are reported first, then a period that's too large, and then a deadlock.
+- A queue counts as live during every firing of a node if it's live during any one of them.
+- A sample is a 32-bit float, so it takes 4 bytes.
+- The antenna's signal is the same in every run, and so is a `block`'s noise.
+- `run` needs a speaker, and `--out` needs exactly one. `compile` needs none.
+- The WAV file has 16-bit samples, clipped to -1 and 1, with silence for a NaN. It's written whole or
+  not at all, never over the graph's file, and a run too long for its 4 GiB is refused at the start.
+- A plan may be compiled for more memory than this machine has. Running it then exits with 102.
