@@ -2,7 +2,11 @@
 //
 // Any run of neighbors can share a loop, which repeats as often as the greatest common divisor of
 // their repetitions. That divides the size of the queues between them. Dynamic programming finds
-// the nesting with the lowest estimate of memory, in time that's cubic in the sequence's length.
+// the nesting with the lowest estimate of memory.
+//
+// A run is split in two halves, which take turns and so can share their memory. The queues between
+// them can't, and hold what passes in one iteration of the loop around both. A run never needs less
+// memory than a shorter one inside it, which lets most splits go untried.
 import ./kinds { Count }
 import ./schedule { Step }
 
@@ -12,75 +16,157 @@ pub data Cluster { steps: List<Step>, repetitions: Count }
 // The samples that pass between two clusters in a period, in either direction.
 pub data Traffic { from: Size, to: Size, samples: Size }
 
-// The best nesting of a run of neighbors, whose second half begins at `split`.
-data Choice { repetitions: Count, samples: Int = 0, memory: Int = 0, split: Size = 0 }
+// The samples that pass between a cluster and `other`.
+data Link { other: Size, samples: Size }
+
+// The runs from some cluster need this much memory once they reach `last`.
+data Rise { last: Size, memory: Int }
+
+type Table {
+  clusters: [Cluster],
+  links: List<List<Link>>,
+  rises: List<List<Rise>>,  // for each cluster, the memory of the runs that begin with it
+}
 
 // Joins the clusters into one. Each has to come after those whose samples it waits for.
 pub fn nest(clusters: [Cluster], traffic: [Traffic]) -> Cluster {
   require clusters.size > 0
 
-  // The choice for the run `first..=last` is kept at both [first][last] and [last][first], so that
-  // the innermost loop reads two rows in order.
-  var choices = clusters.map(cluster => {
-    List.filled(clusters.size, Choice { repetitions: cluster.repetitions })
-  })
-
-  for link in traffic {
-    if link.from != link.to {
-      choices[min(link.from, link.to)][max(link.from, link.to)].samples += link.samples
-    }
+  var table = Table {
+    clusters,
+    links: List.filled(clusters.size, []),
+    rises: List.filled_by(clusters.size, last => [Rise { last, memory: 0 }]),
   }
 
-  for first in reverse 0..clusters.size {
-    var from_first = 0
-    for last in first + 1..clusters.size {
-      from_first += choices[first][last].samples
-      others = choices[first + 1][last]
-      choice = best_split(choices[first], choices[last], first, last, Choice {
-        repetitions: others.repetitions.gcd(clusters[first].repetitions),
-        samples: others.samples + from_first,
-      })
-
-      choices[first][last] = choice
-      choices[last][first] = choice
-    }
+  for Traffic { from, to, samples } in traffic {
+    if from == to { continue }
+    table.links[from].push(Link { other: to, samples })
+    table.links[to].push(Link { other: from, samples })
   }
 
-  assemble(clusters, choices, 0, clusters.size - 1)
+  table.fill()
+  table.assemble(0, clusters.size - 1)
 }
 
-// The two halves take turns, so they can share their memory. The queues between them can't, and
-// hold what passes in one iteration of the loop around both.
-fn best_split(
-  starting: [Choice],
-  ending: [Choice],
+fn Table.fill(edit self) {
+  // These are about the runs that end at `last`, by their first cluster.
+  var memory = List.filled(@clusters.size, 0)
+  var repetitions = @clusters.map(cluster => cluster.repetitions)
+  var farthest = List.filled(@clusters.size, 0)  // the latest cluster that it's linked to
+
+  // The samples that each cluster passes forward in the run, less those that it passes back.
+  var forward = List.filled(@clusters.size, 0), net = List.filled(@clusters.size, 0)
+
+  // The splits that no queue crosses, the earliest on top.
+  var gaps = List.filled(@clusters.size, 0)
+
+  for last in 1..@clusters.size {
+    for link in @links[last] {
+      if link.other < last {
+        forward[link.other] += link.samples
+        farthest[link.other] = last
+      }
+    }
+
+    for first in reverse 0..last {
+      common = repetitions[first].gcd(repetitions[first + 1])
+      if common == repetitions[first] { break }
+      repetitions[first] = common
+    }
+
+    var gap_count = 0, net_from = last
+    for first in reverse 0..last {
+      gaps[gap_count] = first + 1
+      gap_count += 1
+      while gap_count > 0 and gaps[gap_count - 1] <= farthest[first] { gap_count -= 1 }
+
+      // With a gap, a run needs no more than the shorter ones inside it.
+      shorter = memory[first]
+      var needed = max(shorter, memory[first + 1])
+      if gap_count == 0 {
+        while net_from > first {
+          net_from -= 1
+          net[net_from] = forward[net_from]
+          for link in @links[net_from] {
+            if net_from < link.other < last { net[link.other] -= link.samples }
+          }
+        }
+
+        times = repetitions[first]
+        enough = (needed + 1) * times
+        (_, scaled) = @best_split(first, last, times, enough, at => memory[at], at => net[at])
+        needed = scaled / times
+      }
+
+      memory[first] = needed
+      if needed > shorter { @rises[first].push(Rise { last, memory: needed }) }
+    }
+  }
+}
+
+// Returns where the second half of a run should begin, and its memory times its repetitions. It
+// stops at a figure below `enough`. `memory_from` gives the memory of a second half, and `net` how
+// much more passes between the halves once a cluster has joined the first.
+inline fn Table.best_split(
+  self,
   first: Size,
   last: Size,
-  run: Choice,
-) -> Choice {
-  var best = Int.max_value(), best_split = last
-  for split in first + 1..=last {
-    left = starting[split - 1]
-    right = ending[split]
-
-    // This is the memory times the run's repetitions, which saves a division.
-    scaled = max(left.memory, right.memory) * run.repetitions
-      + (run.samples - left.samples - right.samples)
-    if scaled < best { (best, best_split) = (scaled, split) }
+  repetitions: Count,
+  enough: Int,
+  memory_from: fn(Size) -> Int,
+  net: fn(Size) -> Int,
+) -> (Size, Int) {
+  var best = Int.max_value(), best_split = last, between = 0
+  rises = @rises[first]
+  for index, rise in rises {
+    if rise.last >= last or rise.memory * repetitions >= best { break }
+    end = if rises.get(index + 1) is some(next) { min(next.last, last) } else { last }
+    for split in rise.last + 1..=end {
+      between += net(split - 1)
+      scaled = max(rise.memory, memory_from(split)) * repetitions + between
+      if scaled < best {
+        (best, best_split) = (scaled, split)
+        if best < enough { return (best_split, best) }
+      }
+    }
   }
 
-  Choice { ..run, memory: best / run.repetitions, split: best_split }
+  (best_split, best)
 }
 
-fn assemble(clusters: [Cluster], choices: [List<Choice>], first: Size, last: Size) -> Cluster {
-  if first == last { return clusters[first] }
+fn Table.memory(self, first: Size, last: Size) -> Int {
+  rises = @rises[first]
+  rises[rises.partition_point(rise => rise.last <= last) - 1].memory
+}
 
-  choice = choices[first][last]
+fn Table.net(self, cluster: Size, first: Size, last: Size) -> Int {
+  @links[cluster].sum(link => {
+    if first <= link.other <= last { (link.other - cluster).sign() * link.samples } else { 0 }
+  })
+}
+
+fn Table.assemble(self, first: Size, last: Size) -> Cluster {
+  if first == last { return @clusters[first] }
+
+  var repetitions = @clusters[last].repetitions
+  for cluster in @clusters[first..last] { repetitions = repetitions.gcd(cluster.repetitions) }
+
+  // No split does better than this, and the earliest of equals is chosen.
+  least = @memory(first, last) * repetitions
+  (split, _) = @best_split(
+    first,
+    last,
+    repetitions,
+    least + 1,
+    at => @memory(at, last),
+    at => @net(at, first, last),
+  )
+
   var steps = List<Step>()
-  for (low, high) in [(first, choice.split - 1), (choice.split, last)] {
-    half = assemble(clusters, choices, low, high)
-    steps.append(schedule.looped(half.repetitions / choice.repetitions, half.steps))
+  for (low, high) in [(first, split - 1), (split, last)] {
+    half = @assemble(low, high)
+    steps.append(schedule.looped(half.repetitions / repetitions, take half.steps))
   }
 
-  Cluster { steps, repetitions: choice.repetitions }
+  Cluster { steps, repetitions }
 }
