@@ -63,7 +63,7 @@ pub fn step_swing(step: Step, queue: Queue) -> Swing {
   }
 }
 
-fn Swing.then(self, next: Swing) -> Swing {
+pub fn Swing.then(self, next: Swing) -> Swing {
   Swing {
     net: @net + next.net,
     lowest: min(@lowest, @net + next.lowest),
@@ -72,7 +72,7 @@ fn Swing.then(self, next: Swing) -> Swing {
 }
 
 // Each iteration shifts the level by the same amount, so the extremes are in the first or the last.
-fn Swing.times(self, count: Int) -> Swing {
+pub fn Swing.times(self, count: Int) -> Swing {
   before_last = (count - 1) * @net
   Swing {
     net: before_last + @net,

@@ -30,7 +30,7 @@ pub spec fn covers(live: BitSet, queue: Queue, start: Int, nodes: [Size]) -> Boo
 }
 
 // `start` is the most that the queue holds on any occasion when these steps begin.
-fn mark(steps: [Step], queue: Queue, start: Int, edit live: BitSet) {
+pub fn mark(steps: [Step], queue: Queue, start: Int, edit live: BitSet) {
   claim covers(live, queue, start, firings(steps))
   claim every node: Int {
     if (old live).has(node) { live.has(node) }

@@ -2,8 +2,8 @@
 import ./balance
 import ./dataflow { Graph, Queue }
 import ./kinds { Count }
-import ./levels
 import ./lifetimes
+import ./outline { Outline }
 import ./packing { Slot }
 import ./schedule { Step }
 import ./scheduler
@@ -39,10 +39,11 @@ pub fn compile(graph: Graph) -> Plan {
 
   repetitions = balance.solve(graph)
   steps = scheduler.build(graph, repetitions)
+  outline = Outline.new(steps)
   Plan {
     repetitions,
     steps,
-    slots: packing.pack(graph.queues.map(queue => slot_for(steps, queue))),
+    slots: packing.pack(graph.queues.map(queue => slot_for(steps, outline, queue))),
   }
 }
 
@@ -64,16 +65,16 @@ pub spec fn is_live(queue: Queue, period: [Size], at: Int) -> Bool {
       or writes(queue, period[at]) > 0)
 }
 
-fn slot_for(steps: [Step], queue: Queue) -> Slot {
-  claim fits(queue, firings(steps), result.size)
-  claim lifetimes.covers(result.lifetime, queue, queue.initial, firings(steps))
+fn slot_for(steps: [Step], outline: Outline, queue: Queue) -> Slot {
+  tested claim fits(queue, firings(steps), result.size)
+  tested claim lifetimes.covers(result.lifetime, queue, queue.initial, firings(steps))
 
-  swing = levels.swing(steps, queue)
+  swing = outline.swing(queue)
 
   // The scheduler only proposes an order. This is what makes it safe to run, and to repeat.
   if queue.initial + swing.lowest < 0 or swing.net != 0 {
     panic("the schedule starves or unbalances a queue")
   }
 
-  Slot { size: queue.initial + swing.highest, lifetime: lifetimes.lifetime(steps, queue) }
+  Slot { size: queue.initial + swing.highest, lifetime: outline.lifetime(queue) }
 }
