@@ -15,14 +15,19 @@ pub fn block_size(slots: [Slot]) -> Int {
 
 // Returns the slots with their offsets chosen.
 pub fn pack(slots: [Slot]) -> List<Slot> {
-  claim is_layout_of(result, slots)
+  tested claim is_layout_of(result, slots)
 
+  lengths = slots.map(slot => (slot.lifetime.count(), slot.size))
   by_size = first_fit(slots, slots.sorted_indexes((a, b) => a.size > b.size))
-  by_lifetime = first_fit(
-    slots,
-    slots.sorted_indexes((a, b) => (a.lifetime.count(), a.size) > (b.lifetime.count(), b.size)),
-  )
-  if block_size(by_lifetime) < block_size(by_size) { by_lifetime } else { by_size }
+  by_lifetime = first_fit(slots, lengths.sorted_indexes((a, b) => a > b))
+  offsets = if extent(slots, by_lifetime) < extent(slots, by_size) { by_lifetime } else { by_size }
+  List.filled_by(slots.size, index => Slot { ..slots[index], offset: offsets[index] })
+}
+
+fn extent(slots: [Slot], offsets: [Size]) -> Int {
+  var end = 0
+  for index, slot in slots { end = max(end, offsets[index] + slot.size) }
+  end
 }
 
 pub spec fn is_layout_of(placed: [Slot], slots: [Slot]) -> Bool {
@@ -46,58 +51,39 @@ pub spec fn are_apart(a: Slot, b: Slot) -> Bool {
   a.offset + a.size <= b.offset or b.offset + b.size <= a.offset
 }
 
-fn first_fit(slots: [Slot], order: [Int]) -> List<Slot> {
-  proved require every index in order { 0 <= index < slots.size }
-  proved require order.all_distinct(index => index)
-  proved require every index in 0..slots.size { order.has(index) }
-  claim is_layout_of(result, slots)
+fn first_fit(slots: [Slot], order: [Int]) -> List<Size> {
+  var offsets = List<Size>.filled(slots.size, 0)
+  var taken = List<Span>()  // in order of their starts
+  for index in order {
+    lifetime = slots[index].lifetime
+    (first, last) = (lifetime.first_from(0) else 0, lifetime.last() else 0)
+    size = slots[index].size
+    start = lowest_gap(taken, size, span => {
+      // The ends of two lifetimes nearly always say whether they meet.
+      other = slots[span.slot].lifetime
+      span.first <= last
+        and first <= span.last
+        and ((other.has(first) and lifetime.has(first)) or other.has_any(lifetime))
+    })
 
-  var placed = copy slots
-  for done, index in order {
-    invariant every later in 0..done {
-      every earlier in 0..later { never_clash(placed[order[earlier]], placed[order[later]]) }
-    }
-
-    placed[index].offset = lowest_offset(placed, order[..done], slots[index])
+    offsets[index] = start
+    place = taken.partition_point(span => span.start <= start)
+    taken.insert(place, Span { start, end: start + size, slot: index, first, last })
   }
 
-  placed
+  offsets
 }
 
-// Returns the lowest offset at which `slot` clashes with none of the slots that `earlier` lists.
-fn lowest_offset(placed: [Slot], earlier: [Int], slot: Slot) -> Size {
-  proved require every index in earlier { 0 <= index < placed.size }
-  claim every index in earlier { never_clash(placed[index], Slot { ..slot, offset: result }) }
+// Where a slot has been put, and the lowest and highest nodes of its lifetime.
+data Span { start: Int, end: Int, slot: Size = 0, first: Size = 0, last: Size = 0 }
 
-  var taken = List<Span>()
-  for done, index in earlier {
-    invariant every other in earlier[..done] {
-      taken.has(placed[other].span()) or every node: Int {
-        not (placed[other].lifetime.has(node) and slot.lifetime.has(node))
-      }
-    }
-
-    if placed[index].lifetime.has_any(slot.lifetime) { taken.push(placed[index].span()) }
-  }
-
-  lowest_gap(taken, slot.size)
-}
-
-data Span { start: Int, end: Int }
-
-fn Slot.span(self) -> Span { Span { start: @offset, end: @end() } }
-
-// Returns the lowest offset at which `size` samples miss all the spans, which may overlap.
-fn lowest_gap(spans: [Span], size: Size) -> Int {
-  claim every span in spans { result + size <= span.start or span.end <= result }
-
-  in_order = spans.sorted_by(span => span.start)
+// Returns the lowest offset at which `size` samples miss all the spans that are in the way. The
+// spans are in order of their starts, and may overlap.
+inline fn lowest_gap(spans: [Span], size: Size, is_in_way: fn(Span) -> Bool) -> Int {
   var offset = 0
-  for done, span in in_order {
-    invariant every passed in in_order[..done] { passed.end <= offset }
-
+  for span in spans {
     if offset + size <= span.start { break }
-    offset = max(offset, span.end)
+    if span.end > offset and is_in_way(span) { offset = span.end }
   }
 
   offset

@@ -10,11 +10,11 @@ test "a chain needs room for only two neighbors" {
 
 test "a gap is used if it's just large enough" {
   taken: List<Span> = [
-    Span { start: 7, end: 9 },
     Span { start: 0, end: 4 },
     Span { start: 1, end: 2 },
+    Span { start: 7, end: 9 },
   ]
-  expect lowest_gap(taken, 3) == 4 and lowest_gap(taken, 4) == 9
+  expect lowest_gap(taken, 3, _ => true) == 4 and lowest_gap(taken, 4, _ => true) == 9
 }
 
 test "no sample of the block has two owners at once" (wanted: List<(Length, Node, Node)>) {
@@ -32,4 +32,28 @@ test "no sample of the block has two owners at once" (wanted: List<(Length, Node
       }
     }
   }
+}
+
+// Tries each offset in turn against every slot that has been placed.
+fn plain_first_fit(slots: [Slot]) -> List<Size> {
+  var placed = List<Slot>()
+  for wanted in slots {
+    var offset = 0
+    while placed.any(other => {
+      other.lifetime.has_any(wanted.lifetime)
+        and other.offset < offset + wanted.size
+        and offset < other.end()
+    }) {
+      offset += 1
+    }
+
+    placed.push(Slot { ..wanted, offset })
+  }
+
+  placed.map(done => done.offset)
+}
+
+test "each slot gets the lowest offset that's free" (wanted: List<(Length, Node, Node)>) {
+  slots = wanted.map(((size, first, second)) => slot(size, [first, second]))
+  expect first_fit(slots, List.filled_by(slots.size, index => index)) == plain_first_fit(slots)
 }

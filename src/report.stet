@@ -62,29 +62,43 @@ fn node_table(graph: Graph, plan: Plan, order: [Size]) -> Text {
 
 fn queue_table(graph: Graph, plan: Plan, order: [Size]) -> Text {
   var rows: List<List<Text>> = [["queue", "gives", "takes", "initial", "size", "offset", "live"]]
+  places = places_in(order)
   for index, queue in graph.queues {
     slot = plan.slots[index]
     numbers: List<Int> = [queue.produced, queue.consumed, queue.initial, slot.size, slot.offset]
     var row: List<Text> = [graph.queue_name(queue)]
     row.append(numbers.map(number => number.with_commas()))
-    row.push(lifetime_text(graph, slot.lifetime, order))
+    row.push(lifetime_text(graph, slot.lifetime, order, places))
     rows.push(row)
   }
 
   unicode.format_table(rows, [:left, :right, :right, :right, :right, :right, :left])
 }
 
+// Returns each node's position in `order`.
+fn places_in(order: [Size]) -> List<Size> {
+  var places = List<Size>.filled(order.size, 0)
+  for place, node in order { places[node] = place }
+  places
+}
+
 // Writes a lifetime as stretches of `order`, such as "a..c, f".
-fn lifetime_text(graph: Graph, lifetime: BitSet, order: [Size]) -> Text {
+fn lifetime_text(graph: Graph, lifetime: BitSet, order: [Size], places: [Size]) -> Text {
   if lifetime.count() == order.size { return "always" }
 
-  stretches = order.chunks_by(node => lifetime.has(node)).filter(nodes => lifetime.has(nodes[0]))
-  stretches
-    .map(nodes => {
-      first = graph.nodes[nodes[0]].name
-      if nodes.size == 1 { first } else { "{first}..{graph.nodes[nodes[nodes.size - 1]].name}" }
-    })
-    .join(", ")
+  var is_live = List.filled(order.size + 1, u8(0))
+  lifetime.each_in(0, order.size, node => { is_live[places[node]] = 1 })
+
+  var text = "", end = 0
+  while is_live[end..].find(1) is some(gap) {
+    start = end + gap
+    end = start + is_live[start..].find_or_end(0)
+    if not text.is_empty() { text.add(", ") }
+    text.add(graph.nodes[order[start]].name)
+    if end - start > 1 { text.add("..{graph.nodes[order[end - 1]].name}") }
+  }
+
+  text
 }
 
 fn memory_table(graph: Graph, plan: Plan) -> Text {
@@ -142,5 +156,6 @@ test "a lifetime with a gap is written as two stretches" {
     queues: [],
   }
 
-  expect lifetime_text(graph, BitSet.of([0, 2, 3]), [3, 2, 1, 0]) == "d..c, a"
+  order: List<Size> = [3, 2, 1, 0]
+  expect lifetime_text(graph, BitSet.of([0, 2, 3]), order, places_in(order)) == "d..c, a"
 }
