@@ -14,7 +14,7 @@ fn listen(receiver: Str, milliseconds: Int) -> List<F32> {
   compiled = plan.compile(graph)
   periods = (milliseconds * 192).ceil_div(session.busiest_traffic(graph, compiled))
   var audio = List<F32>()
-  player.play(graph, compiled, periods, (_, samples) => audio.extend(samples))
+  player.play(graph, compiled.widened(graph, periods), (_, samples) => audio.extend(samples))
   audio
 }
 

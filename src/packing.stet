@@ -24,6 +24,27 @@ pub fn pack(slots: [Slot]) -> List<Slot> {
   List.filled_by(slots.size, index => Slot { ..slots[index], offset: offsets[index] })
 }
 
+// Places `slots` as `layout` has them, though they may have grown. Each stays above those below it
+// that are live with it, and a large one starts at a multiple of 16 samples, where a vector would.
+pub fn stretch(layout: [Slot], slots: [Slot]) -> List<Slot> {
+  require layout.size == slots.size
+
+  var placed = copy slots
+  order = layout.sorted_indexes((a, b) => a.offset < b.offset)
+  for done, index in order {
+    var offset = 0
+    for other in reverse order[..done] {
+      if placed[other].end() > offset and placed[other].lifetime.has_any(slots[index].lifetime) {
+        offset = placed[other].end()
+      }
+    }
+
+    placed[index].offset = if slots[index].size >= 64 { offset.round_up(16) } else { offset }
+  }
+
+  placed
+}
+
 fn extent(slots: [Slot], offsets: [Size]) -> Int {
   var end = 0
   for index, slot in slots { end = max(end, offsets[index] + slot.size) }

@@ -57,3 +57,16 @@ test "each slot gets the lowest offset that's free" (wanted: List<(Length, Node,
   slots = wanted.map(((size, first, second)) => slot(size, [first, second]))
   expect first_fit(slots, List.filled_by(slots.size, index => index)) == plain_first_fit(slots)
 }
+
+test "stretching moves slots up only as far as others have grown" {
+  layout = pack([slot(4, [0, 1]), slot(4, [1, 2]), slot(4, [2, 3]), slot(4, [3, 4])])
+  grown = [slot(9, [0, 1]), slot(4, [1, 2]), slot(4, [2, 3]), slot(64, [3, 4])]
+  expect stretch(layout, grown).map(placed => placed.offset) == [0, 9, 0, 16]
+}
+
+test "a layout of small slots that haven't grown stays as it is" (
+  wanted: List<(Length, Node, Node)>,
+) {
+  layout = pack(wanted.map(((size, first, second)) => slot(size, [first, second])))
+  expect stretch(layout, layout).map(placed => placed.offset) == layout.map(placed => placed.offset)
+}

@@ -8,6 +8,7 @@ import ./packing { Slot }
 import ./schedule { Step }
 import ./scheduler
 import ./unrolling { firings, growth, reads, writes }
+import ./widening
 
 pub data Plan {
   repetitions: List<Count>,  // each node's firings in a period
@@ -45,6 +46,17 @@ pub fn compile(graph: Graph) -> Plan {
     steps,
     slots: packing.pack(graph.queues.map(queue => slot_for(steps, outline, queue))),
   }
+}
+
+// Some periods of a plan, as they're played.
+pub data Program { steps: List<Step>, slots: List<Slot> }
+
+// Returns the plan's periods with their inner loops vectorized, and its block stretched to suit.
+pub fn Plan.widened(self, graph: Graph, periods: Count) -> Program {
+  steps = widening.widen(graph, [:repeat(periods, @steps)])
+  outline = Outline.new(steps)
+  slots = graph.queues.map(queue => slot_for(steps, outline, queue))
+  Program { steps, slots: packing.stretch(@slots, slots) }
 }
 
 // Each firing finds all that it reads, and has room for all that it writes, even before it has read

@@ -2,8 +2,8 @@ import ./feedback
 import ./model
 import ./samples { graph_of, random_links }
 
-// Plays a period one firing at a time, and gives each live queue its part of an empty block.
-fn expect_safe(graph: Graph, plan: Plan) {
+// Plays the steps one firing at a time, and gives each live queue its part of an empty block.
+fn expect_safe(graph: Graph, plan: Program) {
   var counts = model.initial_levels(graph), peaks = model.initial_levels(graph)
   for node in model.unrolled(plan.steps) {
     expect model.can_fire(graph, counts, node)
@@ -31,5 +31,6 @@ fn expect_safe(graph: Graph, plan: Plan) {
 test "each queue has just the room that it needs, and has it alone while it's live" (seed: u32) {
   graph = graph_of(random_links(seed, has_feedback: each(false, true)))
   plan = compile(graph) catch feedback.Deadlock(_) { return }
-  expect_safe(graph, plan)
+  expect_safe(graph, Program { steps: plan.steps, slots: plan.slots })
+  expect_safe(graph, plan.widened(graph, 2))
 }

@@ -3,7 +3,7 @@ import ./dataflow { Graph }
 import ./filters { Unit }
 import ./kinds { Count }
 import ./packing
-import ./plan { Plan }
+import ./plan { Program }
 import ./ring { Cursor }
 import ./schedule { Step }
 
@@ -12,20 +12,20 @@ const batch_size = 4096
 
 type Player { block: List<F32>, units: List<Unit> }
 
-// Runs some periods, and calls `hear` with a speaker's node and each batch of its samples.
-pub fn play<E>(graph: Graph, plan: Plan, periods: Count, hear: fn(Size, [F32]) fails E) {
-  var player = Player.new(graph, plan)
-  player.repeat(periods, plan.steps, hear)
+// Calls `hear` with a speaker's node and each batch of its samples.
+pub fn play<E>(graph: Graph, program: Program, hear: fn(Size, [F32]) fails E) {
+  var player = Player.new(graph, program)
+  player.repeat(1, program.steps, hear)
   for node, unit in player.units {
     if not unit.heard.is_empty() { hear(node, unit.heard) }
   }
 }
 
-fn Player.new(graph: Graph, plan: Plan) -> Player {
-  var block = List.filled(packing.block_size(plan.slots), F32(0))
+fn Player.new(graph: Graph, program: Program) -> Player {
+  var block = List.filled(packing.block_size(program.slots), F32(0))
   var readers = List<Cursor>(), writers = List<Cursor>()
   for index, queue in graph.queues {
-    slot = plan.slots[index]
+    slot = program.slots[index]
     var writer = Cursor.new(slot.offset, slot.size)
     readers.push(writer)
     for run in queue.initial_values {

@@ -1,12 +1,20 @@
 import ./feedback
 import ./naive { Naive }
 import ./notation
+import ./plan { Plan }
 import ./samples { Link, link, random_links, text_of }
 
-// Whether every speaker plays the naive run's samples, and as many as the plan says.
+// Whether the plan matches the naive run both as it's printed and when it's widened.
 fn matches_naive(graph: Graph, compiled: Plan, periods: Count) -> Bool {
+  printed = Program { steps: [:repeat(periods, compiled.steps)], slots: compiled.slots }
+  plays_as_naive(graph, compiled, periods, printed)
+    and plays_as_naive(graph, compiled, periods, compiled.widened(graph, periods))
+}
+
+// Whether every speaker plays the naive run's samples, and as many as the plan says.
+fn plays_as_naive(graph: Graph, compiled: Plan, periods: Count, program: Program) -> Bool {
   var heard = List.filled(graph.nodes.size, List<F32>())
-  play(graph, compiled, periods, (speaker, samples) => heard[speaker].extend(samples))
+  play(graph, program, (speaker, samples) => heard[speaker].extend(samples))
 
   var reference = Naive.new(graph)
   for index, node in graph.nodes {
@@ -22,7 +30,7 @@ fn matches_naive(graph: Graph, compiled: Plan, periods: Count) -> Bool {
 test "initial samples come out first, in their order" {
   graph = notation.parse("a = block out=2\nb = speaker\na -> b initial 2*0.5 -1")
   var heard = List<F32>()
-  play(graph, plan.compile(graph), 3, (_, samples) => heard.extend(samples))
+  play(graph, plan.compile(graph).widened(graph, 3), (_, samples) => heard.extend(samples))
   expect heard.size == 6 and heard[..3] == [0.5, 0.5, -1.0]
   expect Naive.new(graph).listen(1, 6) == heard
 }
