@@ -31,3 +31,11 @@ pub fn Graph.queue_name(self, queue: Queue) -> Text {
 pub fn Graph.speakers(self) -> List<Size> {
   List<Size>.filled_by(@nodes.size, node => node).filter(node => @nodes[node].kind is :speaker(_))
 }
+
+// Returns what a node's firing takes from its first input and gives to its first output, or 1 if it
+// has none. Only a block has ports whose rates differ from those.
+pub fn Graph.first_rates(self, node: Size) -> (Count, Count) {
+  takes = @nodes[node].inputs.first().map(queue => @queues[queue].consumed)
+  gives = @nodes[node].outputs.first().map(queue => @queues[queue].produced)
+  (takes else 1, gives else 1)
+}

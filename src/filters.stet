@@ -1,9 +1,11 @@
 // What each kind of node does when it fires.
 import math { tau }
 import ./antenna { Antenna }
+import ./dataflow { Graph }
 import ./fir { Fir }
 import ./kinds { Count, Kind }
 import ./ring { Cursor }
+import ./rows
 import ./waves { Oscillator }
 
 // A node as it runs. Whoever runs it points the cursors at its queues.
@@ -50,7 +52,8 @@ pub fn Unit.new(kind: Kind, seed: Size) -> Unit {
   }
 }
 
-// Fires `count` times in a row, with just the same effect as that many single firings.
+// Fires `count` times, a sample at a time. This works for any queues, even one that wraps around in
+// the middle of a firing or leads back to the same node.
 pub inline fn Unit.fire(edit self, count: Count, edit memory: [F32]) {
   match edit @state {
     :antenna(antenna) => for _ in 0..count { @outputs[0].put(edit memory, antenna.next()) }
@@ -68,9 +71,8 @@ pub inline fn Unit.fire(edit self, count: Count, edit memory: [F32]) {
       for edit output in @outputs { output.put(edit memory, sample) }
     }
     :lowpass(fir) => fir.fire(count, edit @inputs[0], edit @outputs[0], edit memory)
-    :envelope => combine(count, edit @inputs, edit @outputs[0], edit memory, (i, q) => {
-      (i * i + q * q).sqrt()
-    })
+    :envelope =>
+      combine(count, edit @inputs, edit @outputs[0], edit memory, (i, q) => { envelope(i, q) })
     :discriminator(state) =>
       combine(count, edit @inputs, edit @outputs[0], edit memory, (i, q) => { state.next(i, q) })
     :dc_block(state) => convert(count, edit @inputs[0], edit @outputs[0], edit memory, sample => {
@@ -82,6 +84,45 @@ pub inline fn Unit.fire(edit self, count: Count, edit memory: [F32]) {
     }
     :speaker => for _ in 0..count { @heard.push(@inputs[0].get(memory)) }
   }
+}
+
+// Whether `compute` can stand in for a node's firings.
+pub fn has_rows(graph: Graph, node: Size) -> Bool {
+  graph.nodes[node].kind is not :block(_, _)
+    and graph.nodes[node].inputs.all(queue => graph.queues[queue].from != node)
+}
+
+// Gives one output's samples for some firings, just as `fire` would, from the samples of the first
+// two inputs. One that's missing is empty, and an `add` takes any others by `accumulate`. A speaker
+// has no output, and a block is always fired a sample at a time.
+pub simd fn Unit.compute(edit self, first: [F32], second: [F32], edit output: [F32]) {
+  match edit @state {
+    :antenna(antenna) => for edit sample in output { sample = antenna.next() }
+    :oscillator(oscillator) => for edit sample in output { sample = oscillator.next() }
+    :mixer => combine_rows(first, second, edit output, (a, b) => a * b)
+    :add if second.is_empty() => combine_rows(first, first, edit output, (a, _) => 0.0 + a)
+    :add => combine_rows(first, second, edit output, (a, b) => 0.0 + a + b)
+    :gain(factor) => combine_rows(first, first, edit output, (sample, _) => sample * factor)
+    :split => combine_rows(first, first, edit output, (sample, _) => sample)
+    :lowpass(fir) => fir.compute(first, edit output)
+    :envelope => combine_rows(first, second, edit output, (i, q) => envelope(i, q))
+    :discriminator(state) => state.compute(first, second, edit output)
+    :dc_block(state) => state.compute(first, edit output)
+    :agc(agc) => agc.compute(first, edit output)
+    :block(_) | :speaker => panic("a block or a speaker isn't computed in rows")
+  }
+}
+
+pub simd fn accumulate(input: [F32], edit sums: [F32]) {
+  require input.size == sums.size
+
+  for at in 0..sums.size { sums[at] += input[at] }
+}
+
+inline fn combine_rows(first: [F32], second: [F32], edit output: [F32], rule: fn(F32, F32) -> F32) {
+  require first.size == output.size, second.size == output.size
+
+  rows.fill(edit output, at => rule(first[at], second[at]))
 }
 
 inline fn convert(
@@ -110,13 +151,30 @@ inline fn combine(
   }
 }
 
+inline fn envelope(i: F32, q: F32) -> F32 { (i * i + q * q).sqrt() }
+
 // Demodulates FM, by measuring how far the point (i, q) has turned since the last sample.
 type Discriminator { i: F32 = 1.0, q: F32 = 0.0 }
 
 fn Discriminator.next(edit self, i: F32, q: F32) -> F32 {
-  angle = (q * @i - i * @q).atan2(i * @i + q * @q)
+  turns = @turns_to(i, q)
   self = Discriminator { i, q }
-  angle / F32(tau)
+  turns
+}
+
+inline fn Discriminator.turns_to(self, i: F32, q: F32) -> F32 {
+  (q * @i - i * @q).atan2(i * @i + q * @q) / F32(tau)
+}
+
+simd fn Discriminator.compute(edit self, i: [F32], q: [F32], edit output: [F32]) {
+  require output.size > 0, i.size == output.size, q.size == output.size
+
+  output[0] = @turns_to(i[0], q[0])
+  rows.fill(edit output[1..], at => {
+    Discriminator { i: i[at], q: q[at] }.turns_to(i[at + 1], q[at + 1])
+  })
+
+  self = Discriminator { i: i[i.size - 1], q: q[q.size - 1] }
 }
 
 // Subtracts a running average, which each sample pulls a little toward itself.
@@ -128,6 +186,12 @@ fn DcBlock.next(edit self, sample: F32) -> F32 {
   difference
 }
 
+fn DcBlock.compute(edit self, input: [F32], edit output: [F32]) {
+  require input.size == output.size
+
+  for at, sample in input { output[at] = @next(sample) }
+}
+
 // Automatic gain control. It measures a window of the signal after the gain has been applied, and
 // gives the gain for each sample of a later window.
 type Agc { window: Count, target: F32, gain: F32 = 1.0 }
@@ -135,12 +199,24 @@ type Agc { window: Count, target: F32, gain: F32 = 1.0 }
 fn Agc.fire(edit self, edit input: Cursor, edit output: Cursor, edit memory: [F32]) {
   var total = F32(0)
   for _ in 0..@window { total += input.get(memory).abs() }
+  @adjust(total)
+  for _ in 0..@window { output.put(edit memory, @gain) }
+}
 
-  // It makes an eighth of the correction each time, within 60 dB either way. Silence turns it up.
+fn Agc.compute(edit self, input: [F32], edit output: [F32]) {
+  for start in 0..input.size by @window {
+    var total = F32(0)
+    for sample in input[start..start + @window] { total += sample.abs() }
+    @adjust(total)
+    output[start..start + @window].fill(@gain)
+  }
+}
+
+// It makes an eighth of the correction each time, within 60 dB either way. Silence turns it up.
+fn Agc.adjust(edit self, total: F32) {
   mean = total / F32(@window)
   wanted = if mean * 2.0 <= @target { 2.0 } else { @target / mean }
   @gain = (@gain * (0.875 + 0.125 * wanted)).clamp(0.001, 1000.0)
-  for _ in 0..@window { output.put(edit memory, @gain) }
 }
 
 // Stands in for a filter with any rates. Its outputs are noise that depends on every input so far

@@ -44,21 +44,34 @@ pub simd fn Fir.fire(
   edit output: Cursor,
   edit memory: [F32],
 ) {
-  Lowpass { taps, up, down, .. } = @settings
-
-  // How far the next output is past the newest input, at the raised rate. It's 0 between firings.
   var phase = 0
-  for _ in 0..count * down {
-    sample = input.get(memory)
-    @newest = if @newest == 0 { taps - 1 } else { @newest - 1 }
-    @history[@newest] = sample
-    @history[@newest + taps] = sample
-    while phase < up {
-      weights = @bank[phase * taps..(phase + 1) * taps]
-      output.put(edit memory, math.dot(weights, @history[@newest..@newest + taps]))
-      phase += down
-    }
-
-    phase -= up
+  for _ in 0..count * @settings.down {
+    @feed(input.get(memory), edit phase, sample => output.put(edit memory, sample))
   }
+}
+
+// Gives the outputs of whole firings, just as `fire` would.
+pub simd fn Fir.compute(edit self, input: [F32], edit output: [F32]) {
+  var phase = 0, done = 0
+  for next in input {
+    @feed(next, edit phase, sample => {
+      output[done] = sample
+      done += 1
+    })
+  }
+}
+
+// Takes one input, and gives the outputs that are due. `phase` is how far the next output is past
+// the newest input, at the raised rate. It's 0 between firings.
+inline fn Fir.feed(edit self, sample: F32, edit phase: Int, give: fn(F32)) {
+  Lowpass { taps, up, down, .. } = @settings
+  @newest = if @newest == 0 { taps - 1 } else { @newest - 1 }
+  @history[@newest] = sample
+  @history[@newest + taps] = sample
+  while phase < up {
+    give(math.dot(@bank[phase * taps..(phase + 1) * taps], @history[@newest..@newest + taps]))
+    phase += down
+  }
+
+  phase -= up
 }

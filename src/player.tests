@@ -2,7 +2,7 @@ import ./feedback
 import ./naive { Naive }
 import ./notation
 import ./plan { Plan }
-import ./samples { Link, link, random_links, text_of }
+import ./samples { Link, link, random_links, random_receiver, text_of }
 
 // Whether the plan matches the naive run both as it's printed and when it's widened.
 fn matches_naive(graph: Graph, compiled: Plan, periods: Count) -> Bool {
@@ -19,7 +19,8 @@ fn plays_as_naive(graph: Graph, compiled: Plan, periods: Count, program: Program
   var reference = Naive.new(graph)
   for index, node in graph.nodes {
     if node.kind is not :speaker(_) { continue }
-    if heard[index] != reference.listen(index, periods * compiled.repetitions[index]) {
+    expected = reference.listen(index, periods * compiled.repetitions[index])
+    if heard[index].map(sample => sample.bits()) != expected.map(sample => sample.bits()) {
       return false
     }
   }
@@ -92,4 +93,11 @@ test "a graph that only just avoids deadlock plays what the naive run does" (see
     expect matches_naive(graph, compiled, 3)
     return
   }
+}
+
+test "any receiver plays what the naive run does" (seed: u32) {
+  graph = notation.parse(random_receiver(seed))
+  compiled = plan.compile(graph)
+  traffic = graph.queues.map(queue => compiled.repetitions[queue.from] * queue.produced).max()
+  expect matches_naive(graph, compiled, each(100, 2500).ceil_div(traffic else 1))
 }

@@ -21,6 +21,18 @@ inline fn Cursor.advance(edit self) -> Size {
   address
 }
 
+// How many samples there are before the ring wraps around.
+pub inline fn Cursor.room(self) -> Size { @end - @at }
+
+// Returns the address of the next `count` samples, which are side by side, and moves past them.
+pub inline fn Cursor.skip(edit self, count: Size) -> Size {
+  require count <= @room()
+
+  address = @at
+  @at = if address + count == @end { @start } else { address + count }
+  address
+}
+
 pub inline fn Cursor.get(edit self, memory: [F32]) -> F32 { memory[@advance()] }
 
 pub inline fn Cursor.put(edit self, edit memory: [F32], sample: F32) { memory[@advance()] = sample }
@@ -28,4 +40,10 @@ pub inline fn Cursor.put(edit self, edit memory: [F32], sample: F32) { memory[@a
 test "a cursor goes around its own ring" {
   var cursor = Cursor.new(10, 3)
   expect List.filled_by(5, _ => Int(cursor.advance())) == [10, 11, 12, 10, 11]
+}
+
+test "skipping to the end of a ring goes back to its start" {
+  var cursor = Cursor.new(10, 3)
+  expect cursor.skip(2) == 10 and cursor.room() == 1
+  expect cursor.skip(1) == 12 and cursor.room() == 3 and cursor.advance() == 10
 }

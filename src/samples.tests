@@ -86,3 +86,37 @@ fn steps_to_depth(edit rng: random.Rng, depth: Int) -> List<Step> {
     }
   })
 }
+
+// Returns a receiver with one speaker, made of random stages. They have every kind of node, and
+// delays that make rings wrap around in the middle of a firing.
+pub fn random_receiver(seed: Int) -> Text {
+  var rng = random.new(seed)
+  sources = ["antenna", "block out=3", "oscillator frequency={rng.float() / 2.0}"]
+  var text = "n0 = {sources[rng.below(3)]}\n"
+  stages = rng.between(1, 5)
+  for n in 0..stages { text.add(random_stage(edit rng, "n{n}", "n{n + 1}")) }
+  text + "out = speaker\nn{stages} -> out\n"
+}
+
+// Returns the lines that declare the node `to`, and lead to it from the node `from`.
+fn random_stage(edit rng: random.Rng, from: Str, to: Str) -> Text {
+  length = rng.between(1, 70)
+  delay = if rng.chance(0.4) { " initial {length}*0.25" } else { "" }
+  (a, b, c) = ("{to}a", "{to}b", "{to}c")
+  match rng.below(8) {
+    0 => "{to} = {["gain by=-1.5", "dc_block cutoff=0.02", "add"][rng.below(3)]}\n"
+      + "{from} -> {to}{delay}\n"
+    1 | 2 => "{to} = lowpass taps={rng.between(1, 100)} cutoff=0.2 "
+      + "up={rng.between(1, 3)} down={rng.between(1, 4)}\n{from} -> {to}{delay}\n"
+    3 => "{to} = mixer\n{a} = oscillator frequency={rng.float() / 2.0} phase={rng.float()}\n"
+      + "{from} -> {to}{delay}\n{a} -> {to}\n"
+    4 => "{to} = {["envelope", "discriminator"][rng.below(2)]}\n{a} = split\n"
+      + "{from} -> {a} -> {to}\n{a} -> {to} initial {length}*0.5\n"
+    5 => "{to} = add\n{a} = split\n{b} = antenna\n"
+      + "{from} -> {a} -> {to}\n{a} -> {to}{delay}\n{b} -> {to}\n"
+    6 => "{to} = split\n{a} = add\n{b} = gain by=0.5\n"
+      + "{from} -> {a} -> {to}\n{to} -> {b} -> {a} initial {length}*0\n"
+    else => "{to} = split\n{a} = mixer\n{c} = agc window={[1, 4, 20][rng.below(3)]} target=0.5\n"
+      + "{from} -> {a} -> {to}\n{to} -> {c} -> {a} initial {19 + length}*1\n"
+  }
+}

@@ -1,0 +1,45 @@
+// Rows of 16 samples, which a `simd fn` keeps in vector registers.
+
+pub const width = 16
+
+pub type Row = [F32; width]
+
+pub inline fn load(samples: [F32], at: Int) -> Row {
+  part = samples[at..at + width]
+  var row = [F32(0); width]
+  for k in 0..width { row[k] = part[k] }
+  row
+}
+
+pub inline fn store(edit samples: [F32], at: Int, row: Row) {
+  edit part = samples[at..at + width]
+  for k in 0..width { part[k] = row[k] }
+}
+
+// Calls `visit` with the start of each row of `size` samples. The last row may overlap the one
+// before it, so visiting a sample twice has to be harmless.
+pub inline fn each_start(size: Size, visit: fn(Int)) {
+  require size >= width
+
+  for at in 0..size by width { visit(min(at, size - width)) }
+}
+
+// Sets each sample of `output` to `rule` of its position.
+pub inline fn fill(edit output: [F32], rule: fn(Int) -> F32) {
+  if output.size < width {
+    for at in 0..output.size { output[at] = rule(at) }
+    return
+  }
+
+  each_start(output.size, at => {
+    var row = [F32(0); width]
+    for k in 0..width { row[k] = rule(at + k) }
+    store(edit output, at, row)
+  })
+}
+
+test "fill sets every sample, whatever the size" {
+  var samples = List.filled(each(0..50), F32(-1))
+  fill(edit samples, at => F32(at))
+  expect samples == List.filled_by(samples.size, at => F32(at))
+}
