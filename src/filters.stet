@@ -103,7 +103,7 @@ pub simd fn Unit.compute(edit self, first: [F32], second: [F32], edit output: [F
     :add if second.is_empty() => combine_rows(first, first, edit output, (a, _) => 0.0 + a)
     :add => combine_rows(first, second, edit output, (a, b) => 0.0 + a + b)
     :gain(factor) => combine_rows(first, first, edit output, (sample, _) => sample * factor)
-    :split => combine_rows(first, first, edit output, (sample, _) => sample)
+    :split => rows.copy_into(first, edit output)
     :lowpass(fir) => fir.compute(first, edit output)
     :envelope => combine_rows(first, second, edit output, (i, q) => envelope(i, q))
     :discriminator(state) => state.compute(first, second, edit output)

@@ -3,13 +3,17 @@
 // the samples that are kept, and never multiplies by those zeros.
 import math { pi, tau }
 import ./kinds { Lowpass }
+import ./polyphase { Polyphase }
 import ./ring { Cursor }
+import ./rows { width }
 
 pub type Fir {
   settings: Lowpass,
   bank: List<F32>,     // a row of weights for each of the `up` phases, for the newest input first
   history: List<F32>,  // the latest inputs, twice over, so that they can be read with no wrap
   newest: Size = 0,
+  layout: Polyphase? = none,  // made when it's first needed
+  seam: List<F32> = [],       // the history, oldest first, and then the first new inputs
 }
 
 pub fn Fir.new(settings: Lowpass) -> Fir {
@@ -52,6 +56,38 @@ pub simd fn Fir.fire(
 
 // Gives the outputs of whole firings, just as `fire` would.
 pub simd fn Fir.compute(edit self, input: [F32], edit output: [F32]) {
+  if output.size < width or not polyphase.suits(@settings) {
+    return @compute_singly(input, edit output)
+  }
+
+  if @layout is none { @layout = Polyphase.new(@settings, @bank) }
+  layout = @layout else panic("it was just made")
+  Lowpass { taps, up, down, .. } = @settings
+
+  // The first outputs reach back into the history, and the rest can read the input where it is.
+  reaching = ((taps - 1) * up).ceil_div(down).round_up(width)
+  is_joined = output.size - reaching < width or layout.needs_padding()
+  early = if is_joined { output.size } else { reaching }
+  joined = (early * down).ceil_div(up)
+  @seam.grow_to(taps + joined + polyphase.padding, 0.0)
+  mirror(@history[@newest..][..taps], edit @seam[..taps])
+  rows.copy_into(input[..joined], edit @seam[taps..][..joined])
+  if early > 0 { layout.filter(@seam, 1, 0, edit output[..early]) }
+  if early < output.size { layout.filter(input, 1 - taps, early, edit output[early..]) }
+
+  latest = if input.size >= taps { input.last_items(taps) } else { @seam[input.size..][..taps] }
+  @newest = 0
+  mirror(latest, edit @history[..taps])
+  mirror(latest, edit @history[taps..])
+}
+
+inline fn mirror(samples: [F32], edit mirrored: [F32]) {
+  require samples.size == mirrored.size
+
+  rows.fill(edit mirrored, at => samples[samples.size - 1 - at])
+}
+
+simd fn Fir.compute_singly(edit self, input: [F32], edit output: [F32]) {
   var phase = 0, done = 0
   for next in input {
     @feed(next, edit phase, sample => {

@@ -44,3 +44,44 @@ test "it passes a low tone, halves one at the cutoff and stops a high one" {
   expect gain_at(0.1).is_near(0.5, 0.01)
   expect gain_at(0.16) < 0.001 and gain_at(0.45) < 0.001
 }
+
+fn bits_of(samples: [F32]) -> List<u32> { samples.map(sample => sample.bits()) }
+
+// Filters bursts of these many firings, every third of them a sample at a time.
+fn expect_rows_match(settings: Lowpass, bursts: [Int], signal: fn(Int) -> F32) {
+  input = List.filled_by(bursts.sum() * settings.down, signal)
+  var output = List.filled(bursts.sum() * settings.up, F32(9))
+  var filter = Fir.new(settings), done = 0
+  for index, burst in bursts {
+    taken = input[done * settings.down..][..burst * settings.down]
+    edit given = output[done * settings.up..][..burst * settings.up]
+    if index % 3 == 2 {
+      filter.compute_singly(taken, edit given)
+    } else {
+      filter.compute(taken, edit given)
+    }
+
+    done += burst
+  }
+
+  expect bits_of(output) == bits_of(filtered(settings, input))
+}
+
+test "rows give the same bits for every number of taps" {
+  var rng = random.new(1)
+  settings = Lowpass { taps: each(1..=132), cutoff: 0.1, up: each(1, 3), down: 4 }
+  expect_rows_match(settings, [17, 75, 3, 20], _ => F32(rng.float() - 0.5))
+}
+
+test "rows give the same bits for any rates and bursts" (seed: u32, up: Factor, down: Factor) {
+  var rng = random.new(seed)
+  settings = Lowpass { taps: rng.between(1, 100), cutoff: 0.1, up, down: down * each(1, 7) }
+  bursts = List.filled_by(4, _ => rng.between(1, 60))
+  expect_rows_match(settings, bursts, _ => F32(rng.float() - 0.5))
+}
+
+test "rows give the same zeros, infinities and NaNs" {
+  settings = Lowpass { taps: each(5, 24, 64), cutoff: 0.0, up: 1, down: 2 }
+  odd = each(F32(-0.0), F32.infinity(), F32.nan())
+  expect_rows_match(settings, [120], at => if at == 150 { odd } else { -0.0 })
+}

@@ -16,6 +16,18 @@ pub inline fn store(edit samples: [F32], at: Int, row: Row) {
   for k in 0..width { part[k] = row[k] }
 }
 
+// Returns `count` pieces of `size` samples side by side, each from where `start` says.
+pub inline fn gather<size, count>(samples: [F32], start: fn(Int) -> Int) -> Row {
+  var pieces = [[F32(0); size]; count], row = [F32(0); width]
+  for piece in 0..count {
+    part = samples[start(piece)..][..size]
+    for k in 0..size { pieces[piece][k] = part[k] }
+  }
+
+  for k in 0..width { row[k] = pieces[k / size][k % size] }
+  row
+}
+
 // Calls `visit` with the start of each row of `size` samples. The last row may overlap the one
 // before it, so visiting a sample twice has to be harmless.
 pub inline fn each_start(size: Size, visit: fn(Int)) {
@@ -36,6 +48,12 @@ pub inline fn fill(edit output: [F32], rule: fn(Int) -> F32) {
     for k in 0..width { row[k] = rule(at + k) }
     store(edit output, at, row)
   })
+}
+
+pub inline fn copy_into(samples: [F32], edit output: [F32]) {
+  require samples.size == output.size
+
+  fill(edit output, at => samples[at])
 }
 
 test "fill sets every sample, whatever the size" {
