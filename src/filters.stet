@@ -6,14 +6,15 @@ import ./fir { Fir }
 import ./kinds { Count, Kind }
 import ./ring { Cursor }
 import ./rows
-import ./waves { Oscillator }
+import ./waves { Oscillator, Wave }
 
 // A node as it runs. Whoever runs it points the cursors at its queues.
 pub type Unit {
   state: State,
   pub inputs: List<Cursor> = [],
   pub outputs: List<Cursor> = [],
-  pub heard: List<F32> = [],  // what a speaker has played since this was last cleared
+  pub heard: List<F32> = [],   // what a speaker has played since this was last cleared
+  wave: Frozen<Wave>? = none,  // for an oscillator that fires enough to repay making one
 }
 
 type State =
@@ -49,6 +50,16 @@ pub fn Unit.new(kind: Kind, seed: Size) -> Unit {
       :block(inputs, outputs) => :block(Scrambler { inputs, outputs, hash: u32.wrap(seed) })
       :speaker(_) => :speaker
     },
+  }
+}
+
+// Waves by their steps. Oscillators with the same frequency share one.
+pub type Waves = Map<u32, Frozen<Wave>>
+
+// Tells a unit how often it will fire in rows, so that it can get ready.
+pub fn Unit.prepare(edit self, firings: Int, edit shared: Waves) {
+  if @state is :oscillator(oscillator) and firings >= waves.break_even {
+    @wave = shared.get_or_insert_by(oscillator.step, () => Frozen.of(Wave.new(oscillator.step)))
   }
 }
 
@@ -98,7 +109,11 @@ pub fn has_rows(graph: Graph, node: Size) -> Bool {
 pub simd fn Unit.compute(edit self, first: [F32], second: [F32], edit output: [F32]) {
   match edit @state {
     :antenna(antenna) => for edit sample in output { sample = antenna.next() }
-    :oscillator(oscillator) => for edit sample in output { sample = oscillator.next() }
+    :oscillator(oscillator) => if @wave is some(wave) and output.size >= rows.width {
+      wave.fill(oscillator.skip(output.size), edit output)
+    } else {
+      for edit sample in output { sample = oscillator.next() }
+    }
     :mixer => combine_rows(first, second, edit output, (a, b) => a * b)
     :add if second.is_empty() => combine_rows(first, first, edit output, (a, _) => 0.0 + a)
     :add => combine_rows(first, second, edit output, (a, b) => 0.0 + a + b)

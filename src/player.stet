@@ -40,7 +40,7 @@ fn Player.new(graph: Graph, program: Program) -> Player {
     writers.push(writer)
   }
 
-  parts = List.filled_by(graph.nodes.size, index => {
+  var parts = List.filled_by(graph.nodes.size, index => {
     node = graph.nodes[index]
     var unit = Unit.new(node.kind, index)
     unit.inputs = node.inputs.map(queue => readers[queue])
@@ -55,7 +55,20 @@ fn Player.new(graph: Graph, program: Program) -> Player {
     }
   })
 
+  var waves = filters.Waves()
+  prepare(program.steps, 1, edit parts, edit waves)
   Player { block, parts }
+}
+
+fn prepare(steps: [Step], times: Int, edit parts: [Part], edit waves: filters.Waves) {
+  for step in steps {
+    match step {
+      :fire(count, node) => if count >= parts[node].row_firings {
+        parts[node].unit.prepare(times * count, edit waves)
+      }
+      :repeat(count, body) => prepare(body, times * count, edit parts, edit waves)
+    }
+  }
 }
 
 fn Player.repeat<E>(edit self, times: Count, steps: [Step], hear: fn(Size, [F32]) fails E) {

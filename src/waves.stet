@@ -1,12 +1,14 @@
 // Sine waves from a table. A phase is a fraction of a turn in 32 bits, so it wraps by itself.
 import math { tau }
+import ./rows { Row, width }
 
 const index_bits = 10
 const fraction_bits = 32 - index_bits
+const fraction_mask = (1 << fraction_bits) - 1
+const table_size = 1 << index_bits
 
-const cosines: List<F32> = List.filled_by((1 << index_bits) + 1, index => {
-  F32((tau * F64(index) / F64(1 << index_bits)).cos())
-})
+const cosines: List<F32> =
+  List.filled_by(table_size + 1, index => { F32((tau * F64(index) / F64(table_size)).cos()) })
 
 pub fn phase_of(turns: F64) -> u32 {
   steps = (turns * F64(1 << 32)).round().to_int() else panic("a phase is at most a few turns")
@@ -15,11 +17,11 @@ pub fn phase_of(turns: F64) -> u32 {
 
 pub inline fn cosine(phase: u32) -> F32 {
   index = Int(phase >> fraction_bits)
-  fraction = F32(phase & ((1 << fraction_bits) - 1)) / F32(1 << fraction_bits)
+  fraction = F32(phase & fraction_mask) / F32(1 << fraction_bits)
   cosines[index] + (cosines[index + 1] - cosines[index]) * fraction
 }
 
-pub type Oscillator { phase: u32, step: u32 }
+pub type Oscillator { pub readonly phase: u32, pub readonly step: u32 }
 
 // `frequency` is in turns per sample, and `phase` in turns.
 pub fn Oscillator.new(frequency: F64, phase: F64 = 0.0) -> Oscillator {
@@ -30,6 +32,80 @@ pub inline fn Oscillator.next(edit self) -> F32 {
   sample = cosine(@phase)
   @phase = @phase +% @step
   sample
+}
+
+// Returns the phase of the next sample, and moves past `count` samples.
+pub fn Oscillator.skip(edit self, count: Int) -> u32 {
+  phase = @phase
+  @phase = phase +% u32.wrap(count) *% @step
+  phase
+}
+
+// The table's entries for a few samples in a row, at one frequency, so that they can be loaded
+// together. `entries[i][k]` is the entry for `k` steps past entry `i`. A phase that begins between
+// two entries may get one further, and then finds its own in `entries[i + 1]`.
+pub type Wave { step: u32, entries: [[F32; stride]; table_size + 2] }
+
+// A longer stride takes fewer loads, but more room in the cache.
+const stride = 8
+
+// A wave takes about as long to make as it saves over this many samples.
+pub const break_even = 8192
+
+pub fn Wave.new(step: u32) -> Wave {
+  var wave = Wave { step, entries: [[F32(0); stride]; table_size + 2] }
+  for index, edit entry in wave.entries {
+    for k in 0..stride {
+      entry[k] = cosines[(index + Int((u32(k) *% step) >> fraction_bits)) % table_size]
+    }
+  }
+
+  wave
+}
+
+// Returns the cosines of `phase` and of the 15 steps after it.
+pub inline fn Wave.row(self, phase: u32) -> Row {
+  var near = [[[F32(0); stride]; width / stride]; 3]
+  for piece in 0..width / stride {
+    index = Int((phase +% u32(piece * stride) *% @step) >> fraction_bits)
+    for j in 0..3 {
+      for k in 0..stride { near[j][piece][k] = @entries[index + j][k] }
+    }
+  }
+
+  var entries = [[F32(0); width]; 3], row = [F32(0); width]
+  for j in 0..3 {
+    for k in 0..width { entries[j][k] = near[j][k / stride][k % stride] }
+  }
+
+  for k in 0..width {
+    bits = (phase +% u32(k) *% @step) & fraction_mask
+    is_further = bits < (u32(k % stride) *% @step) & fraction_mask
+    low = if is_further { entries[1][k] } else { entries[0][k] }
+    high = if is_further { entries[2][k] } else { entries[1][k] }
+    row[k] = low + (high - low) * fraction_of(bits)
+  }
+
+  row
+}
+
+// From 2 to 4, a float's low 22 bits are its fraction.
+inline fn fraction_of(bits: u32) -> F32 { F32.from_bits(0x4000_0000 | bits) - 2.0 }
+
+// Gives what an oscillator with the wave's frequency would, from `phase` on.
+pub simd fn Wave.fill(self, phase: u32, edit output: [F32]) {
+  require output.size >= width
+
+  rows.each_start(output.size, at => {
+    rows.store(edit output, at, @row(phase +% u32.wrap(at) *% @step))
+  })
+}
+
+test "a wave gives an oscillator's samples" (phase: u32, step: u32) {
+  var oscillator = Oscillator { phase: phase *% each(1, 0x9e37_79b1), step: step *% 0x85eb_ca6b }
+  var samples = List.filled(75, F32(0))
+  Wave.new(oscillator.step).fill(oscillator.phase, edit samples)
+  for sample in samples { expect sample.bits() == oscillator.next().bits() }
 }
 
 test "the table is good to 100 dB" (phase: u32) {
