@@ -1,9 +1,11 @@
-// The example receivers, tuned to the antenna's stations.
+// The example receivers, tuned to the antenna's stations, and a plain version of the antenna.
 import math { tau }
+import random
 import ./notation
 import ./plan
 import ./player
 import ./session
+import ./waves { Oscillator }
 
 const am_receiver: Str = embed "../examples/receiver.flow"
 const morse_receiver: Str = embed "../examples/morse.flow"
@@ -53,4 +55,83 @@ test "each receiver matches its naive run" {
   compiled = plan.compile(graph)
   periods = 15_000.ceil_div(session.busiest_traffic(graph, compiled))
   expect session.run(graph, compiled, periods, should_check: true, _ => {})[0].peak > 0.1
+}
+
+// The antenna, worked out one sample after another.
+type PlainAntenna {
+  am_tune: PlainTune = PlainTune { notes: music_box, beat: sample_rate / 4 },
+  am_carrier: Oscillator = oscillator_at(37_000.0),
+  fading: Oscillator = oscillator_at(0.2),
+  morse_carrier: Oscillator = oscillator_at(52_000.0),
+  key_level: F32 = 0.0,
+  fm_tune: PlainTune = PlainTune { notes: interval_signal, beat: sample_rate / 2 },
+  fm_phase: u32 = 0,
+  hiss: random.Rng = random.new(0),
+  time: Int = 0,
+}
+
+fn oscillator_at(hertz: F64) -> Oscillator { Oscillator.new(hertz / F64(sample_rate)) }
+
+fn PlainAntenna.next(edit self) -> F32 {
+  strength = 0.15 + 0.1 * @fading.next()
+  am = strength * (1.0 + 0.8 * @am_tune.next()) * @am_carrier.next()
+
+  // The key takes 5 ms to go down or up, or its clicks would be heard across the band.
+  is_key_down = beacon[@time / morse_unit % beacon.size]
+  @key_level = (@key_level + if is_key_down { 0.001 } else { -0.001 }).clamp(0.0, 1.0)
+  morse = 0.1 * @key_level * @morse_carrier.next()
+
+  swing = (fm_swing * @fm_tune.next()).to_int() else panic("a tune stays between -1 and 1")
+  @fm_phase = @fm_phase +% fm_center +% u32.wrap(swing)
+  fm = 0.2 * waves.cosine(@fm_phase)
+
+  (first, second) = @hiss.float32_pair()
+  @time += 1
+  am + morse + fm + 0.01 * (first - second)
+}
+
+// Notes that are struck one beat apart, over and over, and die away.
+type PlainTune {
+  notes: List<Int>,
+  beat: Int,  // in samples
+  next_note: Size = 0,
+  until_next: Int = 0,
+  tone: Oscillator = oscillator_at(0.0),
+  loudness: F32 = 0.0,
+}
+
+fn PlainTune.next(edit self) -> F32 {
+  if @until_next == 0 { @strike() }
+  @until_next -= 1
+  @loudness *= 0.99998
+  @loudness * @tone.next()
+}
+
+fn PlainTune.strike(edit self) {
+  if @notes[@next_note] > 0 {
+    // Starting a quarter turn in, where the cosine is 0, softens the click.
+    @tone = Oscillator.new(F64(@notes[@next_note]) / F64(sample_rate), 0.25)
+    @loudness = 1.0
+  }
+
+  @next_note = (@next_note + 1) % @notes.size
+  @until_next = @beat
+}
+
+// Nine seconds have all of both tunes and of the beacon, and the start of each one's second time.
+test "the antenna gives the plain one's samples" {
+  set_time_limit(120s)
+  var plain = PlainAntenna {}, antenna = Antenna.new(), samples = List.filled(10_007, F32(0))
+  for _ in 0..9 * sample_rate / samples.size {
+    antenna.fill(edit samples)
+    expect samples.all(sample => sample.bits() == plain.next().bits())
+  }
+}
+
+test "a piece is the same whether or not those before it were made" {
+  var steady = Band.new(), hasty = Band.new()
+  var expected = List.filled(piece_size, F32(0)), found = List.filled(piece_size, F32(0))
+  for number in 0..=5 { steady.fill(number, edit expected) }
+  hasty.fill(5, edit found)
+  expect found == expected
 }

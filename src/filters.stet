@@ -108,7 +108,7 @@ pub fn has_rows(graph: Graph, node: Size) -> Bool {
 // has no output, and a block is always fired a sample at a time.
 pub simd fn Unit.compute(edit self, first: [F32], second: [F32], edit output: [F32]) {
   match edit @state {
-    :antenna(antenna) => for edit sample in output { sample = antenna.next() }
+    :antenna(antenna) => antenna.fill(edit output)
     :oscillator(oscillator) => if @wave is some(wave) and output.size >= rows.width {
       wave.fill(oscillator.skip(output.size), edit output)
     } else {

@@ -21,6 +21,39 @@ pub inline fn cosine(phase: u32) -> F32 {
   cosines[index] + (cosines[index + 1] - cosines[index]) * fraction
 }
 
+// An entry of the table, and how much higher the next one is.
+pub type Segment = [F32; 2]
+
+const segments = all_segments()
+
+fn all_segments() -> [Segment; table_size] {
+  var found = [[F32(0); 2]; table_size]
+  for index, edit segment in found {
+    segment = [cosines[index], cosines[index + 1] - cosines[index]]
+  }
+
+  found
+}
+
+// Phases that follow no pattern are looked up one by one. Doing that well before `cosines_in` needs
+// the segments lets it load them as vectors.
+pub inline fn look_up(phases: [u32], edit found: [Segment]) {
+  require phases.size == width, found.size == width
+
+  for k in 0..width { found[k] = segments[Int(phases[k] >> fraction_bits)] }
+}
+
+pub inline fn cosines_in(found: [Segment], phases: [u32]) -> Row {
+  require phases.size == width, found.size == width
+
+  var row = [F32(0); width]
+  for k in 0..width {
+    row[k] = found[k][0] + found[k][1] * fraction_of(phases[k] & fraction_mask)
+  }
+
+  row
+}
+
 pub type Oscillator { pub readonly phase: u32, pub readonly step: u32 }
 
 // `frequency` is in turns per sample, and `phase` in turns.
@@ -63,6 +96,9 @@ pub fn Wave.new(step: u32) -> Wave {
   wave
 }
 
+// Returns the phase after some steps from 0.
+pub inline fn Wave.phase_at(self, steps: Int) -> u32 { u32.wrap(steps) *% @step }
+
 // Returns the cosines of `phase` and of the 15 steps after it.
 pub inline fn Wave.row(self, phase: u32) -> Row {
   var near = [[[F32(0); stride]; width / stride]; 3]
@@ -96,9 +132,7 @@ inline fn fraction_of(bits: u32) -> F32 { F32.from_bits(0x4000_0000 | bits) - 2.
 pub simd fn Wave.fill(self, phase: u32, edit output: [F32]) {
   require output.size >= width
 
-  rows.each_start(output.size, at => {
-    rows.store(edit output, at, @row(phase +% u32.wrap(at) *% @step))
-  })
+  rows.each_start(output.size, at => { rows.store(edit output, at, @row(phase +% @phase_at(at))) })
 }
 
 test "a wave gives an oscillator's samples" (phase: u32, step: u32) {
