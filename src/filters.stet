@@ -58,7 +58,7 @@ pub type Waves = Map<u32, Frozen<Wave>>
 
 // Tells a unit how often it will fire in rows, so that it can get ready.
 pub fn Unit.prepare(edit self, firings: Int, edit shared: Waves) {
-  if @state is :oscillator(oscillator) and firings >= waves.break_even {
+  if @state is :oscillator(oscillator) and firings >= waves.break_even and @wave is none {
     @wave = shared.get_or_insert_by(oscillator.step, () => Frozen.of(Wave.new(oscillator.step)))
   }
 }

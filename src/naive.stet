@@ -2,82 +2,168 @@
 // node to fire is found on demand. It uses nothing that the compiler works out.
 import ./dataflow { Graph }
 import ./filters { Unit }
+import ./kinds { Count }
 import ./ring { Cursor }
+
+// A node fires as often as it's wanted and able to, but moves about this many samples at most.
+const max_burst = 1920
 
 pub type Naive {
   graph: Graph,
-  units: List<Unit>,
-  queues: List<Deque<F32>>,
+  runners: List<Runner>,
+  queues: List<Fifo>,
+  waves: filters.Waves = Map(),
   scratch: List<F32> = [],
 }
 
+type Runner { unit: Unit, has_rows: Bool, most_firings: Count, fired: Int = 0 }
+
+// A node that should fire, and how often.
+data Want { node: Size, firings: Count }
+
 // The graph mustn't deadlock.
 pub fn Naive.new(take graph: Graph) -> Naive {
-  units = List.filled_by(graph.nodes.size, node => Unit.new(graph.nodes[node].kind, node))
-  queues = graph.queues.map(queue => {
-    Deque.of(queue.initial_values.flat_map(run => List.filled(run.count, run.value)))
+  runners = List.filled_by(graph.nodes.size, index => {
+    node = graph.nodes[index]
+    rates = node.kind.rates(node.inputs.size, node.outputs.size)
+    most = (rates.inputs + rates.outputs).max() else panic("every node has a port")
+    Runner {
+      unit: Unit.new(node.kind, index),
+      has_rows: filters.has_rows(graph, index),
+      most_firings: max(max_burst / most, 1),
+    }
   })
 
-  Naive { graph, units, queues }
+  queues = graph.queues.map(queue => Fifo {
+    samples: queue.initial_values.flat_map(run => List.filled(run.count, run.value)),
+    end: queue.initial,
+  })
+
+  Naive { graph, runners, queues }
 }
 
 // Returns the next samples that a speaker plays.
 pub fn Naive.listen(edit self, speaker: Size, count: Size) -> List<F32> {
-  var waiting = List<Size>()
-  for _ in 0..count {
-    waiting.push(speaker)
-    while waiting.last() is some(node) {
-      if @awaited_by(node) is some(producer) {
-        if waiting.size == @units.size { panic("a graph that deadlocks isn't run") }
+  var waiting = List<Want>()
+  while Count.of(count - @runners[speaker].unit.heard.size) is some(missing) {
+    waiting.push(@want(speaker, missing))
+    while waiting.last() is some(want) {
+      if @awaited_by(want) is some(producer) {
+        if waiting.size == @runners.size { panic("a graph that deadlocks isn't run") }
         waiting.push(producer)
       } else {
-        @fire(node)
+        @fire(want.node, @possible_firings(want))
         waiting.pop()
       }
     }
   }
 
-  @units[speaker].heard.take()
+  @runners[speaker].unit.heard.take()
 }
 
-// Returns a node that has to fire before this one can.
-fn Naive.awaited_by(self, node: Size) -> Size? {
-  for input in @graph.nodes[node].inputs {
+fn Naive.want(self, node: Size, firings: Count) -> Want {
+  Want { node, firings: min(firings, @runners[node].most_firings) }
+}
+
+// Returns a node that has to fire before this one can fire at all.
+fn Naive.awaited_by(self, want: Want) -> Want? {
+  for input in @graph.nodes[want.node].inputs {
     queue = @graph.queues[input]
-    if @queues[input].size < queue.consumed { return queue.from }
+    held = @queues[input].size()
+    if held < queue.consumed {
+      return @want(queue.from, (want.firings * queue.consumed - held).ceil_div(queue.produced))
+    }
   }
 
   none
 }
 
-// Lays the firing's samples out side by side in the scratch list, where the unit reads and writes.
-fn Naive.fire(edit self, node: Size) {
-  edit unit = @units[node]
+fn Naive.possible_firings(self, want: Want) -> Count {
+  var firings = want.firings
+  for input in @graph.nodes[want.node].inputs {
+    (held, consumed) = (@queues[input].size(), @graph.queues[input].consumed)
+    if held < firings * consumed { firings = held / consumed }
+  }
+
+  firings
+}
+
+fn Naive.fire(edit self, index: Size, firings: Count) {
+  if not @runners[index].has_rows { return @fire_singly(index, firings) }
+
+  node = @graph.nodes[index]
+  (takes, gives) = @graph.first_rates(index)
+  taken = firings * takes
+  edit runner = @runners[index]
+  runner.fired += firings
+  runner.unit.prepare(runner.fired, edit @waves)
+  if node.outputs.is_empty() {
+    runner.unit.heard.extend(@queues[node.inputs[0]].front(taken))
+  }
+
+  for output in node.outputs {
+    // It's taken out of the list while it's written, so that the others can be read.
+    var queue = replace(edit @queues[output], Fifo {})
+    edit given = queue.append(firings * gives)
+    first = if node.inputs.get(0) is some(input) { @queues[input].front(taken) } else { [] }
+    second = if node.inputs.get(1) is some(input) { @queues[input].front(taken) } else { [] }
+    runner.unit.compute(first, second, edit given)
+    for port in 2..node.inputs.size {
+      filters.accumulate(@queues[node.inputs[port]].front(taken), edit given)
+    }
+
+    @queues[output] = queue
+  }
+
+  for input in node.inputs { @queues[input].start += taken }
+}
+
+// Lays the firings' samples out side by side in the scratch list, where the unit reads and writes.
+fn Naive.fire_singly(edit self, node: Size, firings: Count) {
+  edit unit = @runners[node].unit
   unit.inputs.clear()
   unit.outputs.clear()
   @scratch.clear()
 
   for input in @graph.nodes[node].inputs {
-    count = @graph.queues[input].consumed
+    count = firings * @graph.queues[input].consumed
     unit.inputs.push(Cursor.new(@scratch.size, count))
-    for _ in 0..count {
-      @scratch.push(@queues[input].pop_front() else panic("a node fires once it has its inputs"))
-    }
+    @scratch.extend(@queues[input].front(count))
+    @queues[input].start += count
   }
 
   var next = @scratch.size
   for output in @graph.nodes[node].outputs {
-    count = @graph.queues[output].produced
+    count = firings * @graph.queues[output].produced
     unit.outputs.push(Cursor.new(@scratch.size, count))
     @scratch.grow_by(count, F32.nan())
   }
 
-  unit.fire(1, edit @scratch)
+  unit.fire(firings, edit @scratch)
 
   for output in @graph.nodes[node].outputs {
-    for _ in 0..@graph.queues[output].produced {
-      @queues[output].push_back(@scratch[next])
-      next += 1
-    }
+    count = firings * @graph.queues[output].produced
+    @queues[output].append(count).copy_from(@scratch[next..next + count])
+    next += count
   }
+}
+
+// A queue that holds `samples[start..end]`.
+type Fifo { samples: List<F32> = [], start: Size = 0, end: Size = 0 }
+
+fn Fifo.size(self) -> Int { @end - @start }
+
+fn Fifo.front(self, count: Int) -> [F32] { @samples[@start..@end][..count] }
+
+// Adds `count` samples, and returns them to be set.
+fn Fifo.append(edit self, count: Size) -> edit [F32] {
+  // Moving the samples back costs no more than taking those before them did.
+  if @start >= @size() {
+    @samples.copy_items(@start, 0, @size())
+    (@start, @end) = (0, @size())
+  }
+
+  @end += count
+  @samples.grow_to(@end, F32.nan())
+  @samples[@end - count..@end]
 }

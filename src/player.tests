@@ -1,6 +1,6 @@
 import ./feedback
-import ./naive { Naive }
 import ./notation
+import ./plain { PlainRun }
 import ./plan { Plan }
 import ./samples { Link, link, random_links, random_receiver, text_of }
 
@@ -16,7 +16,7 @@ fn plays_as_naive(graph: Graph, compiled: Plan, periods: Count, program: Program
   var heard = List.filled(graph.nodes.size, List<F32>())
   play(graph, program, (speaker, samples) => heard[speaker].extend(samples))
 
-  var reference = Naive.new(graph)
+  var reference = PlainRun.new(graph)
   for index, node in graph.nodes {
     if node.kind is not :speaker(_) { continue }
     expected = reference.listen(index, periods * compiled.repetitions[index])
@@ -33,7 +33,7 @@ test "initial samples come out first, in their order" {
   var heard = List<F32>()
   play(graph, plan.compile(graph).widened(graph, 3), (_, samples) => heard.extend(samples))
   expect heard.size == 6 and heard[..3] == [0.5, 0.5, -1.0]
-  expect Naive.new(graph).listen(1, 6) == heard
+  expect PlainRun.new(graph).listen(1, 6) == heard
 }
 
 test "any graph plays what the naive run does" (seed: u32) {
