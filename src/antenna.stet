@@ -168,34 +168,49 @@ inline fn with_earlier(numbers: [u32; width], distance: Int) -> [u32; width] {
   sums
 }
 
-// Gives the signal from its start, in any amounts.
-pub type Antenna { time: Int = 0, band: Band, piece: List<F32> = [], made: Size? = none }
+// Pieces that have been made ahead of time, from number `first` on.
+pub data Tape { first: Size = 0, pieces: Deque<List<F32>> = Deque() }
+
+// Returns the time just after its last sample.
+pub fn Tape.end(self) -> Int { (@first + @pieces.size) * piece_size }
+
+// Gives the signal from its start, in any amounts. It makes any piece that isn't on the tape.
+pub type Antenna {
+  pub readonly time: Int = 0,
+  band: Band,
+  piece: List<F32> = [],
+  made: Size? = none,
+}
 
 pub fn Antenna.new() -> Antenna { Antenna { band: Band.new() } }
 
-pub fn Antenna.fill(edit self, edit output: [F32]) {
+pub simd fn Antenna.fill(edit self, edit output: [F32], tape: Tape) {
   var done = 0
   while done < output.size {
-    @make_piece()
-    ready = @piece[@time % piece_size..].first_items(output.size - done)
-    output[done..][..ready.size].copy_from(ready)
-    done += ready.size
-    @time += ready.size
+    (number, start) = (@time / piece_size, @time % piece_size)
+    count = min(piece_size - start, output.size - done)
+    piece = tape.pieces.get(number - tape.first) else {
+      @make(number)
+      @piece
+    }
+
+    rows.copy_into(piece[start..][..count], edit output[done..][..count])
+    done += count
+    @time += count
   }
 }
 
-pub inline fn Antenna.next(edit self) -> F32 {
-  @make_piece()
-  sample = @piece[@time % piece_size]
+pub inline fn Antenna.next(edit self, tape: Tape) -> F32 {
+  (number, at) = (@time / piece_size, @time % piece_size)
   @time += 1
-  sample
+  if tape.pieces.get(number - tape.first) is some(piece) { return piece[at] }
+  @make(number)
+  @piece[at]
 }
 
-inline fn Antenna.make_piece(edit self) {
-  number = @time / piece_size
-  if @made != number {
-    @piece.grow_to(piece_size, 0.0)
-    @band.fill(number, edit @piece)
-    @made = number
-  }
+fn Antenna.make(edit self, number: Size) {
+  if @made == number { return }
+  @piece.grow_to(piece_size, 0.0)
+  @band.fill(number, edit @piece)
+  @made = number
 }

@@ -3,7 +3,6 @@ import math { tau }
 import random
 import ./notation
 import ./plan
-import ./player
 import ./session
 import ./waves { Oscillator }
 
@@ -16,7 +15,7 @@ fn listen(receiver: Str, milliseconds: Int) -> List<F32> {
   compiled = plan.compile(graph)
   periods = (milliseconds * 192).ceil_div(session.busiest_traffic(graph, compiled))
   var audio = List<F32>()
-  player.play(graph, compiled.widened(graph, periods), (_, samples) => audio.extend(samples))
+  _ = session.run(graph, compiled, periods, should_check: false, samples => audio.extend(samples))
   audio
 }
 
@@ -123,7 +122,7 @@ test "the antenna gives the plain one's samples" {
   set_time_limit(120s)
   var plain = PlainAntenna {}, antenna = Antenna.new(), samples = List.filled(10_007, F32(0))
   for _ in 0..9 * sample_rate / samples.size {
-    antenna.fill(edit samples)
+    antenna.fill(edit samples, Tape {})
     expect samples.all(sample => sample.bits() == plain.next().bits())
   }
 }

@@ -1,6 +1,6 @@
 // What each kind of node does when it fires.
 import math { tau }
-import ./antenna { Antenna }
+import ./antenna { Antenna, Tape }
 import ./dataflow { Graph }
 import ./fir { Fir }
 import ./kinds { Count, Kind }
@@ -53,6 +53,13 @@ pub fn Unit.new(kind: Kind, seed: Size) -> Unit {
   }
 }
 
+pub fn Unit.is_speaker(self) -> Bool { @state is :speaker }
+
+// Returns how many samples an antenna has given, and none for any other node.
+pub fn Unit.antenna_time(self) -> Int? {
+  if @state is :antenna(antenna) { antenna.time } else { none }
+}
+
 // Waves by their steps. Oscillators with the same frequency share one.
 pub type Waves = Map<u32, Frozen<Wave>>
 
@@ -65,9 +72,9 @@ pub fn Unit.prepare(edit self, firings: Int, edit shared: Waves) {
 
 // Fires `count` times, a sample at a time. This works for any queues, even one that wraps around in
 // the middle of a firing or leads back to the same node.
-pub inline fn Unit.fire(edit self, count: Count, edit memory: [F32]) {
+pub inline fn Unit.fire(edit self, count: Count, edit memory: [F32], tape: Tape) {
   match edit @state {
-    :antenna(antenna) => for _ in 0..count { @outputs[0].put(edit memory, antenna.next()) }
+    :antenna(antenna) => for _ in 0..count { @outputs[0].put(edit memory, antenna.next(tape)) }
     :oscillator(oscillator) => for _ in 0..count { @outputs[0].put(edit memory, oscillator.next()) }
     :mixer => combine(count, edit @inputs, edit @outputs[0], edit memory, (a, b) => a * b)
     :add => for _ in 0..count {
@@ -106,9 +113,9 @@ pub fn has_rows(graph: Graph, node: Size) -> Bool {
 // Gives one output's samples for some firings, just as `fire` would, from the samples of the first
 // two inputs. One that's missing is empty, and an `add` takes any others by `accumulate`. A speaker
 // has no output, and a block is always fired a sample at a time.
-pub simd fn Unit.compute(edit self, first: [F32], second: [F32], edit output: [F32]) {
+pub simd fn Unit.compute(edit self, first: [F32], second: [F32], edit output: [F32], tape: Tape) {
   match edit @state {
-    :antenna(antenna) => antenna.fill(edit output)
+    :antenna(antenna) => antenna.fill(edit output, tape)
     :oscillator(oscillator) => if @wave is some(wave) and output.size >= rows.width {
       wave.fill(oscillator.skip(output.size), edit output)
     } else {

@@ -3,7 +3,7 @@ import ./notation
 
 // Returns the first samples of a graph whose speaker is named `out`.
 fn heard(lines: Str, count: Size) -> List<F32> {
-  Naive.new(notation.parse("out = speaker\n{lines}")).listen(0, count)
+  Naive.new(notation.parse("out = speaker\n{lines}")).listen(0, count, Tape {})
 }
 
 // Returns what a node with one input and one output makes of some samples.

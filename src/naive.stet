@@ -1,5 +1,6 @@
 // The run that a plan has to match. Each queue is separate and grows as it needs to, and the next
 // node to fire is found on demand. It uses nothing that the compiler works out.
+import ./antenna { Tape }
 import ./dataflow { Graph }
 import ./filters { Unit }
 import ./kinds { Count }
@@ -43,7 +44,7 @@ pub fn Naive.new(take graph: Graph) -> Naive {
 }
 
 // Returns the next samples that a speaker plays.
-pub fn Naive.listen(edit self, speaker: Size, count: Size) -> List<F32> {
+pub fn Naive.listen(edit self, speaker: Size, count: Size, tape: Tape) -> List<F32> {
   var waiting = List<Want>()
   while Count.of(count - @runners[speaker].unit.heard.size) is some(missing) {
     waiting.push(@want(speaker, missing))
@@ -52,7 +53,7 @@ pub fn Naive.listen(edit self, speaker: Size, count: Size) -> List<F32> {
         if waiting.size == @runners.size { panic("a graph that deadlocks isn't run") }
         waiting.push(producer)
       } else {
-        @fire(want.node, @possible_firings(want))
+        @fire(want.node, @possible_firings(want), tape)
         waiting.pop()
       }
     }
@@ -88,8 +89,8 @@ fn Naive.possible_firings(self, want: Want) -> Count {
   firings
 }
 
-fn Naive.fire(edit self, index: Size, firings: Count) {
-  if not @runners[index].has_rows { return @fire_singly(index, firings) }
+fn Naive.fire(edit self, index: Size, firings: Count, tape: Tape) {
+  if not @runners[index].has_rows { return @fire_singly(index, firings, tape) }
 
   node = @graph.nodes[index]
   (takes, gives) = @graph.first_rates(index)
@@ -107,7 +108,7 @@ fn Naive.fire(edit self, index: Size, firings: Count) {
     edit given = queue.append(firings * gives)
     first = if node.inputs.get(0) is some(input) { @queues[input].front(taken) } else { [] }
     second = if node.inputs.get(1) is some(input) { @queues[input].front(taken) } else { [] }
-    runner.unit.compute(first, second, edit given)
+    runner.unit.compute(first, second, edit given, tape)
     for port in 2..node.inputs.size {
       filters.accumulate(@queues[node.inputs[port]].front(taken), edit given)
     }
@@ -119,7 +120,7 @@ fn Naive.fire(edit self, index: Size, firings: Count) {
 }
 
 // Lays the firings' samples out side by side in the scratch list, where the unit reads and writes.
-fn Naive.fire_singly(edit self, node: Size, firings: Count) {
+fn Naive.fire_singly(edit self, node: Size, firings: Count, tape: Tape) {
   edit unit = @runners[node].unit
   unit.inputs.clear()
   unit.outputs.clear()
@@ -139,7 +140,7 @@ fn Naive.fire_singly(edit self, node: Size, firings: Count) {
     @scratch.grow_by(count, F32.nan())
   }
 
-  unit.fire(firings, edit @scratch)
+  unit.fire(firings, edit @scratch, tape)
 
   for output in @graph.nodes[node].outputs {
     count = firings * @graph.queues[output].produced

@@ -1,5 +1,6 @@
 // The plainest run of a graph, which fires one node at a time and moves one sample at a time. Both
 // the player and the naive run have to match it.
+import ./antenna { Tape }
 import ./dataflow { Graph }
 import ./filters { Unit }
 import ./ring { Cursor }
@@ -72,7 +73,7 @@ fn PlainRun.fire(edit self, node: Size) {
     @scratch.grow_by(count, F32.nan())
   }
 
-  unit.fire(1, edit @scratch)
+  unit.fire(1, edit @scratch, Tape {})
 
   for output in @graph.nodes[node].outputs {
     for _ in 0..@graph.queues[output].produced {

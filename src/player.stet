@@ -1,4 +1,5 @@
 // Runs a plan. It follows the schedule's loops, and never asks how full a queue is.
+import ./antenna { Tape }
 import ./dataflow { Graph }
 import ./filters { Unit }
 import ./kinds { Count }
@@ -8,25 +9,27 @@ import ./ring { Cursor }
 import ./rows
 import ./schedule { Step }
 
-// A speaker's samples are handed on once there are this many, however long a period is.
-const batch_size = 4096
+// It pauses once its speakers have played this many samples, however long a period is.
+const max_heard = 16_384
 
-type Player { block: List<F32>, parts: List<Part> }
+pub type Player {
+  block: List<F32>,
+  parts: List<Part>,
+  code: List<Instruction>,
+  next: Size = 0,
+  iterations_left: List<Int> = [],     // of each loop that it's in
+  pub readonly antenna_time: Int = 0,  // the most samples that any antenna has given
+  pub readonly time_wanted: Int = 0,   // what that will be after the firing that it paused at
+}
+
+// The schedule is laid out in a line, so that the player can pause anywhere in it.
+type Instruction = fire(count: Count, node: Size) | begin(count: Count) | end(start: Size)
 
 // A node, and what a firing takes from each input and gives to each output. If it has to fire at
 // least `row_firings` times, it does so in rows.
 type Part { unit: Unit, takes: Count, gives: Count, row_firings: Int }
 
-// Calls `hear` with a speaker's node and each batch of its samples.
-pub fn play<E>(graph: Graph, program: Program, hear: fn(Size, [F32]) fails E) {
-  var player = Player.new(graph, program)
-  player.repeat(1, program.steps, hear)
-  for node, part in player.parts {
-    if not part.unit.heard.is_empty() { hear(node, part.unit.heard) }
-  }
-}
-
-fn Player.new(graph: Graph, program: Program) -> Player {
+pub fn Player.new(graph: Graph, program: Program) -> Player {
   var block = List.filled(packing.block_size(program.slots), F32(0))
   var readers = List<Cursor>(), writers = List<Cursor>()
   for index, queue in graph.queues {
@@ -55,47 +58,77 @@ fn Player.new(graph: Graph, program: Program) -> Player {
     }
   })
 
-  var waves = filters.Waves()
-  prepare(program.steps, 1, edit parts, edit waves)
-  Player { block, parts }
+  var player = Player { block, parts, code: [] }, waves = filters.Waves()
+  player.add_code(program.steps, 1, edit waves)
+  player
 }
 
-fn prepare(steps: [Step], times: Int, edit parts: [Part], edit waves: filters.Waves) {
+// `times` is how often the steps will run.
+fn Player.add_code(edit self, steps: [Step], times: Int, edit waves: filters.Waves) {
   for step in steps {
     match step {
-      :fire(count, node) => if count >= parts[node].row_firings {
-        parts[node].unit.prepare(times * count, edit waves)
+      :fire(count, node) => {
+        @code.push(:fire(count, node))
+        edit part = @parts[node]
+        if count >= part.row_firings { part.unit.prepare(times * count, edit waves) }
       }
-      :repeat(count, body) => prepare(body, times * count, edit parts, edit waves)
+      :repeat(count, body) => {
+        @code.push(:begin(count))
+        start = @code.size
+        @add_code(body, times * count, edit waves)
+        @code.push(:end(start))
+      }
     }
   }
 }
 
-fn Player.repeat<E>(edit self, times: Count, steps: [Step], hear: fn(Size, [F32]) fails E) {
-  for _ in 0..times {
-    for step in steps {
-      match step {
-        :fire(count, node) => {
-          edit part = @parts[node]
-          if count < part.row_firings {
-            part.unit.fire(count, edit @block)
-          } else {
-            part.fire_in_rows(count, edit @block)
-          }
+pub fn Player.is_done(self) -> Bool { @next == @code.size }
 
-          if part.unit.heard.size >= batch_size {
-            hear(node, part.unit.heard)
-            part.unit.heard.clear()
-          }
+// Returns what a speaker has played since this was last called.
+pub fn Player.take_heard(edit self, speaker: Size) -> List<F32> {
+  @parts[speaker].unit.heard.take()
+}
+
+// Plays until an antenna would pass the end of the tape, or the speakers have a lot to hand on.
+pub fn Player.play(edit self, tape: Tape) {
+  var heard = 0
+  while @next < @code.size and heard < max_heard {
+    match @code[@next] {
+      :fire(count, node) => {
+        edit part = @parts[node]
+        if part.unit.antenna_time() is some(time) and time + count > @antenna_time {
+          @time_wanted = time + count
+          if @time_wanted > tape.end() { return }
+          @antenna_time = @time_wanted
         }
-        :repeat(count, body) => @repeat(count, body, hear)
+
+        if count < part.row_firings {
+          part.unit.fire(count, edit @block, tape)
+        } else {
+          part.fire_in_rows(count, edit @block, tape)
+        }
+
+        if part.unit.is_speaker() { heard += count }
+      }
+      :begin(count) => @iterations_left.push(count)
+      :end(start) => {
+        edit left = @iterations_left[@iterations_left.size - 1]
+        left -= 1
+        if left > 0 {
+          @next = start
+          continue
+        }
+
+        @iterations_left.pop()
       }
     }
+
+    @next += 1
   }
 }
 
 // Fires in stretches that end wherever one of the node's rings wraps around.
-fn Part.fire_in_rows(edit self, count: Count, edit block: [F32]) {
+fn Part.fire_in_rows(edit self, count: Count, edit block: [F32], tape: Tape) {
   var left: Int = count
   while left > 0 {
     var now = left
@@ -107,12 +140,12 @@ fn Part.fire_in_rows(edit self, count: Count, edit block: [F32]) {
       if output.room() < now * @gives { now = output.room() / @gives }
     }
 
-    if now == 0 { @unit.fire(1, edit block) } else { @compute(now, edit block) }
+    if now == 0 { @unit.fire(1, edit block, tape) } else { @compute(now, edit block, tape) }
     left -= max(now, 1)
   }
 }
 
-fn Part.compute(edit self, count: Int, edit block: [F32]) {
+fn Part.compute(edit self, count: Int, edit block: [F32], tape: Tape) {
   (taken, given) = (count * @takes, count * @gives)
   first = if edit @unit.inputs.get(0) is some(input) { some(input.skip(taken)) } else { none }
   second = if edit @unit.inputs.get(1) is some(input) { some(input.skip(taken)) } else { none }
@@ -123,7 +156,7 @@ fn Part.compute(edit self, count: Int, edit block: [F32]) {
     block.edit_split(start, (below, rest) => {
       rest.edit_split(given, (output, above) => {
         others = Others { below, above, gap: given, size: taken }
-        @unit.compute(others.at(first), others.at(second), edit output)
+        @unit.compute(others.at(first), others.at(second), edit output, tape)
         for extra in 2..@unit.inputs.size {
           filters.accumulate(others.at(@unit.inputs[extra].skip(taken)), edit output)
         }

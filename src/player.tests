@@ -4,6 +4,15 @@ import ./plain { PlainRun }
 import ./plan { Plan }
 import ./samples { Link, link, random_links, random_receiver, text_of }
 
+// The tape is empty and ends after any run, so each antenna makes its own signal.
+fn play(graph: Graph, program: Program, hear: fn(Size, [F32])) {
+  var player = Player.new(graph, program)
+  while not player.is_done() {
+    player.play(Tape { first: 1 << 40 })
+    for speaker in graph.speakers() { hear(speaker, player.take_heard(speaker)) }
+  }
+}
+
 // Whether the plan matches the naive run both as it's printed and when it's widened.
 fn matches_naive(graph: Graph, compiled: Plan, periods: Count) -> Bool {
   printed = Program { steps: [:repeat(periods, compiled.steps)], slots: compiled.slots }
@@ -45,7 +54,7 @@ test "any graph plays what the naive run does" (seed: u32) {
 
 test "a run of several batches loses nothing between them" {
   graph = notation.parse(text_of([link(0, 7, 1, 3, initial: 2)], has_speakers: true))
-  expect matches_naive(graph, plan.compile(graph), 1500)
+  expect matches_naive(graph, plan.compile(graph), 6000)
 }
 
 test "the comparison notices a queue that's too small, and two that overlap" {

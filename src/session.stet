@@ -1,11 +1,14 @@
 // One run of a plan: how long it lasts, what each speaker played, and whether that was right.
 import math
+import parallel
+import ./antenna { Tape }
 import ./dataflow { Graph }
 import ./kinds { Count }
 import ./naive { Naive }
 import ./plan { Plan, Program }
-import ./player
+import ./player { Player }
 import ./schedule { Step }
+import ./studio { Studio }
 
 // What a speaker played. `energy` is the sum of its samples' squares.
 pub data Summary { speaker: Size, samples: Int = 0, peak: F32 = 0.0, energy: F64 = 0.0 }
@@ -15,7 +18,7 @@ const batch_size = 4096
 
 // Adds up a speaker's samples in batches that end where the plan's firings of it do. The energy's
 // last digits depend on where those are, and so they're the same however the plan is widened.
-type Meter { summary: Summary, batch: Count, waiting: List<F32> = [] }
+type Meter { summary: Summary, batch: Count, waiting: List<F32> = [], unheard: List<F32> = [] }
 
 // The first sample at which the plan and the naive run differ. It means a bug in this program.
 pub data Mismatch { speaker: Size, position: Int, planned: F32, naive: F32 }
@@ -36,39 +39,80 @@ pub fn run<E>(
   should_check: Bool,
   hear: fn([F32]) fails E,
 ) -> List<Summary> {
-  follow(graph, plan, plan.widened(graph, periods), should_check, hear)
+  follow(graph, plan, periods, plan.widened(graph, periods), should_check, hear)
 }
 
+// The run goes in rounds. In each, one core plays the program, while others make the next round's
+// signal and go through the last round's audio.
 fn follow<E>(
   graph: Graph,
   plan: Plan,
+  periods: Count,
   program: Program,
   should_check: Bool,
   hear: fn([F32]) fails E,
 ) -> List<Summary> {
-  var meters = Map<Size, Meter>()
+  var player = Player.new(graph, program)
+  var listener = Listener.new(graph, plan, should_check)
+  var tape = Tape {}, ahead = Studio.new(periods * most_antenna_firings(graph, plan))
+
+  // The naive run reads the tape a round after the player does.
+  lag = if should_check { (studio.batch_size + 1) * antenna.piece_size } else { 0 }
+  while not player.is_done() {
+    ahead.wind(edit tape, player.antenna_time - lag, player.time_wanted)
+    _ = parallel.both_complete(
+      () => player.play(tape),
+      () => {
+        _ = parallel.both_complete(() => listener.listen(tape), () => ahead.make())
+      },
+    )
+
+    for edit meter in listener.meters {
+      meter.unheard = player.take_heard(meter.summary.speaker)
+      hear(meter.unheard)
+    }
+  }
+
+  listener.listen(tape)
+  listener.meters.map(meter => meter.total())
+}
+
+fn most_antenna_firings(graph: Graph, plan: Plan) -> Int {
+  var most = 0
+  for index, node in graph.nodes {
+    if node.kind is :antenna { most = max(most, plan.repetitions[index]) }
+  }
+
+  most
+}
+
+// Goes through what the speakers play, with a naive run if it has to be checked.
+type Listener { meters: List<Meter>, reference: Naive? }
+
+fn Listener.new(graph: Graph, plan: Plan, should_check: Bool) -> Listener {
+  var meters = List<Meter>()
   add_meters(graph, plan.steps, edit meters)
-  var reference = if should_check { some(Naive.new(graph)) } else { none }
-  player.play(graph, program, (speaker, samples) => {
-    edit meter = meters.get(speaker) else panic("every speaker is in the schedule")
-    if edit reference is some(naive) { meter.compare(samples, naive.listen(speaker, samples.size)) }
+  meters.sort_by(meter => meter.summary.speaker)
+  Listener { meters, reference: if should_check { some(Naive.new(graph)) } else { none } }
+}
+
+fn Listener.listen(edit self, tape: Tape) {
+  for edit meter in @meters {
+    samples = meter.unheard.take()
+    if edit @reference is some(naive) {
+      meter.compare(samples, naive.listen(meter.summary.speaker, samples.size, tape))
+    }
 
     meter.add(samples)
-    hear(samples)
-  })
-
-  graph.speakers().map(speaker => {
-    meter = meters.get(speaker) else panic("every speaker is in the schedule")
-    meter.total()
-  })
+  }
 }
 
 // A speaker is in no feedback loop, so a plan's steps name it once.
-fn add_meters(graph: Graph, steps: [Step], edit meters: Map<Size, Meter>) {
+fn add_meters(graph: Graph, steps: [Step], edit meters: List<Meter>) {
   for step in steps {
     match step {
       :fire(count, speaker) => if graph.nodes[speaker].kind is :speaker(_) {
-        meters[speaker] = Meter { summary: Summary { speaker }, batch: batch_size.round_up(count) }
+        meters.push(Meter { summary: Summary { speaker }, batch: batch_size.round_up(count) })
       }
       :repeat(_, body) => add_meters(graph, body, edit meters)
     }

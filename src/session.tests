@@ -1,4 +1,5 @@
 import ./notation
+import ./plain { PlainRun }
 
 test "a summary covers every batch" {
   var summary = Summary { speaker: 0 }
@@ -15,7 +16,7 @@ test "a check reports the first sample that a broken plan gets wrong" {
   // The first firing's third sample now lands on the first initial one.
   broken.slots[0].size -= 1
   program = Program { steps: [:repeat(2, broken.steps)], slots: broken.slots }
-  expect follow(graph, broken, program, should_check: true, _ => {}) fails Mismatch {
+  expect follow(graph, broken, 2, program, should_check: true, _ => {}) fails Mismatch {
     speaker: 1,
     position: 0,
     ..,
@@ -31,4 +32,30 @@ test "a meter adds up the same batches, however the samples arrive" (cut: u8) {
   meter.add(samples[..cut])
   meter.add(samples[cut..])
   expect meter.total() == expected
+}
+
+// The slow antenna soon falls off the tape, and the naive run is behind by the long delay.
+test "a run of many rounds plays what single firings do, with antennas at different times" {
+  set_time_limit(120s)
+  graph = notation.parse("""
+    fast = antenna
+    slow = antenna
+    half = lowpass taps=2 cutoff=0.25 down=2
+    sum = add
+    out = speaker
+    fast -> half initial {each(1, 130_000)}*0
+    half -> sum
+    slow -> sum -> out
+    """)
+  var audio = List<F32>()
+  summaries = run(graph, plan.compile(graph), 140_000, should_check: true, samples => {
+    audio.extend(samples)
+  })
+
+  expect summaries[0].samples == 140_000 and audio == PlainRun.new(graph).listen(4, 140_000)
+}
+
+test "an antenna's firing may be longer than a round's worth of tape" {
+  graph = notation.parse("a = antenna\nb = block in=200000 out=1\nc = speaker\na -> b -> c")
+  expect run(graph, plan.compile(graph), 2, should_check: true, _ => {})[0].samples == 2
 }
