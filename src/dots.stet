@@ -73,17 +73,18 @@ pub inline fn sixteen(
 }
 
 // Returns the sums of fewer than 32 rows of products, which `products` gives for the newest first.
-pub inline fn across_lanes(size: Size, products: fn(Int) -> Row) -> Row {
+// It's asked for up to four together, and is also told the last of those.
+pub inline fn across_lanes(size: Size, products: fn(Int, Int) -> Row) -> Row {
   require size < 32
 
   var sums = [[F32(0); width]; 4], done = 0
   while size >= 16 and done + 4 <= size {
-    for j in 0..4 { sums[j] = sum(sums[j], products(done + j)) }
+    for j in 0..4 { sums[j] = sum(sums[j], products(done + j, done + 3)) }
     done += 4
   }
 
   var total = sum(sum(sums[0], sums[2]), sum(sums[1], sums[3]))
-  for at in done..size { total = sum(total, products(at)) }
+  for at in done..size { total = sum(total, products(at, at)) }
   total
 }
 

@@ -12,8 +12,8 @@ pub type Fir {
   bank: List<F32>,     // a row of weights for each of the `up` phases, for the newest input first
   history: List<F32>,  // the latest inputs, twice over, so that they can be read with no wrap
   newest: Size = 0,
-  layout: Polyphase? = none,  // made when it's first needed
-  seam: List<F32> = [],       // the history, oldest first, and then the first new inputs
+  in_rows: Polyphase? = none,  // made when it's first needed
+  is_in_rows: Bool = false,    // whether that has the latest inputs, and `history` is out of date
 }
 
 pub fn Fir.new(settings: Lowpass) -> Fir {
@@ -48,6 +48,7 @@ pub simd fn Fir.fire(
   edit output: Cursor,
   edit memory: [F32],
 ) {
+  @leave_rows()
   var phase = 0
   for _ in 0..count * @settings.down {
     @feed(input.get(memory), edit phase, sample => output.put(edit memory, sample))
@@ -55,39 +56,38 @@ pub simd fn Fir.fire(
 }
 
 // Gives the outputs of whole firings, just as `fire` would.
-pub simd fn Fir.compute(edit self, input: [F32], edit output: [F32]) {
-  if output.size < width or not polyphase.suits(@settings) {
-    return @compute_singly(input, edit output)
+pub inline fn Fir.compute(edit self, input: [F32], edit output: [F32]) {
+  if output.size >= width and not @is_in_rows and polyphase.suits(@settings) { @enter_rows() }
+  if output.size >= width and @is_in_rows and edit @in_rows is some(filter) {
+    filter.compute(input, edit output)
+  } else {
+    @compute_singly(input, edit output)
   }
-
-  if @layout is none { @layout = Polyphase.new(@settings, @bank) }
-  layout = @layout else panic("it was just made")
-  Lowpass { taps, up, down, .. } = @settings
-
-  // The first outputs reach back into the history, and the rest can read the input where it is.
-  reaching = ((taps - 1) * up).ceil_div(down).round_up(width)
-  is_joined = output.size - reaching < width or layout.needs_padding()
-  early = if is_joined { output.size } else { reaching }
-  joined = (early * down).ceil_div(up)
-  @seam.grow_to(taps + joined + polyphase.padding, 0.0)
-  mirror(@history[@newest..][..taps], edit @seam[..taps])
-  rows.copy_into(input[..joined], edit @seam[taps..][..joined])
-  if early > 0 { layout.filter(@seam, 1, 0, edit output[..early]) }
-  if early < output.size { layout.filter(input, 1 - taps, early, edit output[early..]) }
-
-  latest = if input.size >= taps { input.last_items(taps) } else { @seam[input.size..][..taps] }
-  @newest = 0
-  mirror(latest, edit @history[..taps])
-  mirror(latest, edit @history[taps..])
 }
 
-inline fn mirror(samples: [F32], edit mirrored: [F32]) {
+fn Fir.enter_rows(edit self) {
+  if @in_rows is none { @in_rows = Polyphase.new(@settings, @bank) }
+  edit filter = @in_rows else panic("it was just made")
+  mirror(@history[@newest..][..@settings.taps], edit filter.history())
+  @is_in_rows = true
+}
+
+inline fn Fir.leave_rows(edit self) {
+  if @is_in_rows and edit @in_rows is some(filter) {
+    mirror(filter.history(), edit @history[..@settings.taps])
+    mirror(filter.history(), edit @history[@settings.taps..])
+    (@newest, @is_in_rows) = (0, false)
+  }
+}
+
+simd fn mirror(samples: [F32], edit mirrored: [F32]) {
   require samples.size == mirrored.size
 
   rows.fill(edit mirrored, at => samples[samples.size - 1 - at])
 }
 
 simd fn Fir.compute_singly(edit self, input: [F32], edit output: [F32]) {
+  @leave_rows()
   var phase = 0, done = 0
   for next in input {
     @feed(next, edit phase, sample => {

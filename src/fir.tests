@@ -85,3 +85,9 @@ test "rows give the same zeros, infinities and NaNs" {
   odd = each(F32(-0.0), F32.infinity(), F32.nan())
   expect_rows_match(settings, [120], at => if at == 150 { odd } else { -0.0 })
 }
+
+test "rows give the same bits on both sides of the steepest ratio that can slide" {
+  var rng = random.new(2)
+  settings = Lowpass { taps: each(16, 31), cutoff: 0.1, up: 25, down: each(44, 45, 46) }
+  expect_rows_match(settings, [3, 1, 1, 2], _ => F32(rng.float() - 0.5))
+}

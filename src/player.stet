@@ -1,4 +1,5 @@
 // Runs a plan. It follows the schedule's loops, and never asks how full a queue is.
+import hint
 import ./antenna { Tape }
 import ./dataflow { Graph }
 import ./filters { Unit }
@@ -140,9 +141,14 @@ fn Part.fire_in_rows(edit self, count: Count, edit block: [F32], tape: Tape) {
       if output.room() < now * @gives { now = output.room() / @gives }
     }
 
-    if now == 0 { @unit.fire(1, edit block, tape) } else { @compute(now, edit block, tape) }
+    if now == 0 { @fire_across_wrap(edit block, tape) } else { @compute(now, edit block, tape) }
     left -= max(now, 1)
   }
+}
+
+fn Part.fire_across_wrap(edit self, edit block: [F32], tape: Tape) {
+  hint.no_inline()
+  @unit.fire(1, edit block, tape)
 }
 
 fn Part.compute(edit self, count: Int, edit block: [F32], tape: Tape) {

@@ -43,11 +43,14 @@ pub inline fn fill(edit output: [F32], rule: fn(Int) -> F32) {
     return
   }
 
-  each_start(output.size, at => {
-    var row = [F32(0); width]
-    for k in 0..width { row[k] = rule(at + k) }
-    store(edit output, at, row)
-  })
+  for number in 0..output.size / width { fill_row(edit output, number * width, rule) }
+  if output.size % width > 0 { fill_row(edit output, output.size - width, rule) }
+}
+
+inline fn fill_row(edit output: [F32], at: Int, rule: fn(Int) -> F32) {
+  var row = [F32(0); width]
+  for k in 0..width { row[k] = rule(at + k) }
+  store(edit output, at, row)
 }
 
 pub inline fn copy_into(samples: [F32], edit output: [F32]) {

@@ -77,7 +77,7 @@ pub fn Oscillator.skip(edit self, count: Int) -> u32 {
 // The table's entries for a few samples in a row, at one frequency, so that they can be loaded
 // together. `entries[i][k]` is the entry for `k` steps past entry `i`. A phase that begins between
 // two entries may get one further, and then finds its own in `entries[i + 1]`.
-pub type Wave { step: u32, entries: [[F32; stride]; table_size + 2] }
+pub type Wave { step: u32, entries: List<[F32; stride]> } where entries.size == table_size + 2
 
 // A longer stride takes fewer loads, but more room in the cache.
 const stride = 8
@@ -86,14 +86,14 @@ const stride = 8
 pub const break_even = 8192
 
 pub fn Wave.new(step: u32) -> Wave {
-  var wave = Wave { step, entries: [[F32(0); stride]; table_size + 2] }
-  for index, edit entry in wave.entries {
+  var entries = List.filled(table_size + 2, [F32(0); stride])
+  for index, edit entry in entries {
     for k in 0..stride {
       entry[k] = cosines[(index + Int((u32(k) *% step) >> fraction_bits)) % table_size]
     }
   }
 
-  wave
+  Wave { step, entries }
 }
 
 // Returns the phase after some steps from 0.
