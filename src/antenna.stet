@@ -174,6 +174,15 @@ pub data Tape { first: Size = 0, pieces: Deque<List<F32>> = Deque() }
 // Returns the time just after its last sample.
 pub fn Tape.end(self) -> Int { (@first + @pieces.size) * piece_size }
 
+// How many samples `prefetch` asks for. The processor can only wait for a few lines at once.
+pub const prefetch_size = 12 * width
+
+// Starts fetching some samples from the core that made them.
+pub inline fn Tape.prefetch(self, time: Int) {
+  piece = @pieces.get(time / piece_size - @first) else return
+  for at in 0..prefetch_size by width { piece.prefetch(time % piece_size + at) }
+}
+
 // Gives the signal from its start, in any amounts. It makes any piece that isn't on the tape.
 pub type Antenna {
   pub readonly time: Int = 0,

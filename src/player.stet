@@ -9,6 +9,7 @@ import ./plan { Program }
 import ./ring { Cursor }
 import ./rows
 import ./schedule { Step }
+import ./widening
 
 // It pauses once its speakers have played this many samples, however long a period is.
 const max_heard = 16_384
@@ -92,7 +93,7 @@ pub fn Player.take_heard(edit self, speaker: Size) -> List<F32> {
 
 // Plays until an antenna would pass the end of the tape, or the speakers have a lot to hand on.
 pub fn Player.play(edit self, tape: Tape) {
-  var heard = 0
+  var heard = 0, fetched = @antenna_time
   while @next < @code.size and heard < max_heard {
     match @code[@next] {
       :fire(count, node) => {
@@ -106,6 +107,13 @@ pub fn Player.play(edit self, tape: Tape) {
         if count < part.row_firings {
           part.unit.fire(count, edit @block, tape)
         } else {
+          // The antenna's next samples arrive bit by bit, while the other nodes work.
+          fetched = max(fetched, @antenna_time)
+          if fetched < @antenna_time + widening.max_width {
+            tape.prefetch(fetched)
+            fetched += antenna.prefetch_size
+          }
+
           part.fire_in_rows(count, edit @block, tape)
         }
 
