@@ -21,6 +21,7 @@ type State =
   | antenna(Antenna)
   | oscillator(Oscillator)
   | mixer
+  | tuner(Oscillator)
   | add
   | gain(F32)
   | split
@@ -53,6 +54,16 @@ pub fn Unit.new(kind: Kind, seed: Size) -> Unit {
   }
 }
 
+// Gives a mixer the oscillator that feeds its input `port`, if that's what the two units are. It
+// then takes each sample as it's made, and the oscillator's own unit mustn't be fired.
+pub fn Unit.absorb(edit self, port: Size, source: Unit) -> Bool {
+  if @state is not :mixer { return false }
+  :oscillator(oscillator) = source.state else return false
+  @state = :tuner(oscillator)
+  _ = @inputs.remove(port)
+  true
+}
+
 pub fn Unit.is_speaker(self) -> Bool { @state is :speaker }
 
 // Returns how many samples an antenna has given, and none for any other node.
@@ -65,7 +76,9 @@ pub type Waves = Map<u32, Frozen<Wave>>
 
 // Tells a unit how often it will fire in rows, so that it can get ready.
 pub fn Unit.prepare(edit self, firings: Int, edit shared: Waves) {
-  if @state is :oscillator(oscillator) and firings >= waves.break_even and @wave is none {
+  if @state is :oscillator(oscillator) | :tuner(oscillator)
+      and firings >= waves.break_even
+      and @wave is none {
     @wave = shared.get_or_insert_by(oscillator.step, () => Frozen.of(Wave.new(oscillator.step)))
   }
 }
@@ -77,6 +90,9 @@ pub inline fn Unit.fire(edit self, count: Count, edit memory: [F32], tape: Tape)
     :antenna(antenna) => for _ in 0..count { @outputs[0].put(edit memory, antenna.next(tape)) }
     :oscillator(oscillator) => for _ in 0..count { @outputs[0].put(edit memory, oscillator.next()) }
     :mixer => combine(count, edit @inputs, edit @outputs[0], edit memory, (a, b) => a * b)
+    :tuner(oscillator) => convert(count, edit @inputs[0], edit @outputs[0], edit memory, sample => {
+      sample * oscillator.next()
+    })
     :add => for _ in 0..count {
       var sum = F32(0)
       for edit input in @inputs { sum += input.get(memory) }
@@ -122,6 +138,11 @@ pub simd fn Unit.compute(edit self, first: [F32], second: [F32], edit output: [F
       for edit sample in output { sample = oscillator.next() }
     }
     :mixer => combine_rows(first, second, edit output, (a, b) => a * b)
+    :tuner(oscillator) => if @wave is some(wave) and output.size >= rows.width {
+      wave.mix(oscillator.skip(output.size), first, edit output)
+    } else {
+      for at, sample in first { output[at] = sample * oscillator.next() }
+    }
     :add if second.is_empty() => combine_rows(first, first, edit output, (a, _) => 0.0 + a)
     :add => combine_rows(first, second, edit output, (a, b) => 0.0 + a + b)
     :gain(factor) => combine_rows(first, first, edit output, (sample, _) => sample * factor)

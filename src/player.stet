@@ -29,7 +29,7 @@ type Instruction = fire(count: Count, node: Size) | begin(count: Count) | end(st
 
 // A node, and what a firing takes from each input and gives to each output. If it has to fire at
 // least `row_firings` times, it does so in rows.
-type Part { unit: Unit, takes: Count, gives: Count, row_firings: Int }
+type Part { unit: Unit, takes: Count, gives: Count, row_firings: Int, is_absorbed: Bool = false }
 
 pub fn Player.new(graph: Graph, program: Program) -> Player {
   var block = List.filled(packing.block_size(program.slots), F32(0))
@@ -60,6 +60,18 @@ pub fn Player.new(graph: Graph, program: Program) -> Player {
     }
   })
 
+  // What an oscillator gives straight to a mixer stays in a register, and skips the block.
+  for index, node in graph.nodes {
+    for port, input in node.inputs {
+      queue = graph.queues[input]
+      if queue.initial == 0 {
+        parts.edit_two(index, queue.from, (mixer, source) => {
+          source.is_absorbed = mixer.unit.absorb(port, source.unit)
+        })
+      }
+    }
+  }
+
   var player = Player { block, parts, code: [] }, waves = filters.Waves()
   player.add_code(program.steps, 1, edit waves)
   player
@@ -69,7 +81,7 @@ pub fn Player.new(graph: Graph, program: Program) -> Player {
 fn Player.add_code(edit self, steps: [Step], times: Int, edit waves: filters.Waves) {
   for step in steps {
     match step {
-      :fire(count, node) => {
+      :fire(count, node) => if not @parts[node].is_absorbed {
         @code.push(:fire(count, node))
         edit part = @parts[node]
         if count >= part.row_firings { part.unit.prepare(times * count, edit waves) }

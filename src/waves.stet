@@ -48,7 +48,7 @@ pub inline fn cosines_in(found: [Segment], phases: [u32]) -> Row {
 
   var row = [F32(0); width]
   for k in 0..width {
-    row[k] = found[k][0] + found[k][1] * fraction_of(phases[k] & fraction_mask)
+    row[k] = found[k][0] + found[k][1] * (F32.from_bits(two_and_fraction(phases[k])) - 2.0)
   }
 
   row
@@ -115,24 +115,36 @@ pub inline fn Wave.row(self, phase: u32) -> Row {
   }
 
   for k in 0..width {
-    bits = (phase +% u32(k) *% @step) & fraction_mask
-    is_further = bits < (u32(k % stride) *% @step) & fraction_mask
+    bits = two_and_fraction(phase +% u32(k) *% @step)
+    is_further = bits < two_and_fraction(u32(k % stride) *% @step)
     low = if is_further { entries[1][k] } else { entries[0][k] }
     high = if is_further { entries[2][k] } else { entries[1][k] }
-    row[k] = low + (high - low) * fraction_of(bits)
+    row[k] = low + (high - low) * (F32.from_bits(bits) - 2.0)
   }
 
   row
 }
 
-// From 2 to 4, a float's low 22 bits are its fraction.
-inline fn fraction_of(bits: u32) -> F32 { F32.from_bits(0x4000_0000 | bits) - 2.0 }
+// Returns the bits of 2 plus how far a phase is between two entries. From 2 to 4, a float's low 22
+// bits are its fraction.
+inline fn two_and_fraction(phase: u32) -> u32 { 0x4000_0000 | (phase & fraction_mask) }
 
 // Gives what an oscillator with the wave's frequency would, from `phase` on.
 pub simd fn Wave.fill(self, phase: u32, edit output: [F32]) {
   require output.size >= width
 
   rows.each_start(output.size, at => { rows.store(edit output, at, @row(phase +% @phase_at(at))) })
+}
+
+// Multiplies each sample of `input` by what `fill` would give.
+pub simd fn Wave.mix(self, phase: u32, input: [F32], edit output: [F32]) {
+  require output.size >= width, input.size == output.size
+
+  rows.each_start(output.size, at => {
+    var row = @row(phase +% @phase_at(at))
+    for k in 0..width { row[k] *= input[at + k] }
+    rows.store(edit output, at, row)
+  })
 }
 
 test "a wave gives an oscillator's samples" (phase: u32, step: u32) {
