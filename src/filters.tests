@@ -3,7 +3,9 @@ import ./notation
 
 // Returns the first samples of a graph whose speaker is named `out`.
 fn heard(lines: Str, count: Size) -> List<F32> {
-  Naive.new(notation.parse("out = speaker\n{lines}")).listen(0, count, Tape {})
+  var naive = Naive.new(notation.parse("out = speaker\n{lines}")), all = List<F32>()
+  naive.listen(0, count, Tape {}, samples => all.extend(samples))
+  all
 }
 
 // Returns what a node with one input and one output makes of some samples.

@@ -43,8 +43,9 @@ pub fn Naive.new(take graph: Graph) -> Naive {
   Naive { graph, runners, queues }
 }
 
-// Returns the next samples that a speaker plays.
-pub fn Naive.listen(edit self, speaker: Size, count: Size, tape: Tape) -> List<F32> {
+// Calls `hear` with the next samples that a speaker plays.
+pub fn Naive.listen<E>(edit self, speaker: Size, count: Size, tape: Tape, hear: fn([F32]) fails E) {
+  @runners[speaker].unit.heard.clear()
   var waiting = List<Want>()
   while Count.of(count - @runners[speaker].unit.heard.size) is some(missing) {
     waiting.push(@want(speaker, missing))
@@ -59,7 +60,7 @@ pub fn Naive.listen(edit self, speaker: Size, count: Size, tape: Tape) -> List<F
     }
   }
 
-  @runners[speaker].unit.heard.take()
+  hear(@runners[speaker].unit.heard)
 }
 
 fn Naive.want(self, node: Size, firings: Count) -> Want {

@@ -8,7 +8,9 @@ fn expect_plain_samples(graph: Graph, counts: [Size]) {
   var naive = Naive.new(graph), reference = PlainRun.new(graph)
   for count in counts {
     for speaker in graph.speakers() {
-      expect naive.listen(speaker, count, Tape {}).map(sample => sample.bits())
+      var heard = List<F32>()
+      naive.listen(speaker, count, Tape {}, samples => heard.extend(samples))
+      expect heard.map(sample => sample.bits())
         == reference.listen(speaker, count).map(sample => sample.bits())
     }
   }

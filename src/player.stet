@@ -98,9 +98,10 @@ fn Player.add_code(edit self, steps: [Step], times: Int, edit waves: filters.Wav
 
 pub fn Player.is_done(self) -> Bool { @next == @code.size }
 
-// Returns what a speaker has played since this was last called.
-pub fn Player.take_heard(edit self, speaker: Size) -> List<F32> {
-  @parts[speaker].unit.heard.take()
+// Sets `samples` to what a speaker has played since this was last called, and reuses their room.
+pub fn Player.hand_over(edit self, speaker: Size, edit samples: List<F32>) {
+  samples.clear()
+  swap(edit samples, edit @parts[speaker].unit.heard)
 }
 
 // Plays until an antenna would pass the end of the tape, or the speakers have a lot to hand on.

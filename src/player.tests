@@ -9,7 +9,11 @@ fn play(graph: Graph, program: Program, hear: fn(Size, [F32])) {
   var player = Player.new(graph, program)
   while not player.is_done() {
     player.play(Tape { first: 1 << 40 })
-    for speaker in graph.speakers() { hear(speaker, player.take_heard(speaker)) }
+    for speaker in graph.speakers() {
+      var samples = List<F32>()
+      player.hand_over(speaker, edit samples)
+      hear(speaker, samples)
+    }
   }
 }
 

@@ -18,7 +18,7 @@ const batch_size = 4096
 
 // Adds up a speaker's samples in batches that end where the plan's firings of it do. The energy's
 // last digits depend on where those are, and so they're the same however the plan is widened.
-type Meter { summary: Summary, batch: Count, waiting: List<F32> = [], unheard: List<F32> = [] }
+type Meter { summary: Summary, batch: Count, waiting: List<F32> = [], latest: List<F32> = [] }
 
 // The first sample at which the plan and the naive run differ. It means a bug in this program.
 pub data Mismatch { speaker: Size, position: Int, planned: F32, naive: F32 }
@@ -68,8 +68,8 @@ fn follow<E>(
     )
 
     for edit meter in listener.meters {
-      meter.unheard = player.take_heard(meter.summary.speaker)
-      hear(meter.unheard)
+      player.hand_over(meter.summary.speaker, edit meter.latest)
+      hear(meter.latest)
     }
   }
 
@@ -98,12 +98,15 @@ fn Listener.new(graph: Graph, plan: Plan, should_check: Bool) -> Listener {
 
 fn Listener.listen(edit self, tape: Tape) {
   for edit meter in @meters {
-    samples = meter.unheard.take()
+    samples = meter.latest.take()
     if edit @reference is some(naive) {
-      meter.compare(samples, naive.listen(meter.summary.speaker, samples.size, tape))
+      naive.listen(meter.summary.speaker, samples.size, tape, expected => {
+        meter.compare(samples, expected)
+      })
     }
 
     meter.add(samples)
+    meter.latest = samples
   }
 }
 
