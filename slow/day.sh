@@ -1,6 +1,7 @@
 #!/bin/sh
 # Times a designer's day of listening with the built program, $PROGRAM. Each line has the best time
-# of $TRIES runs, the peak memory, and a checksum of all that the run printed and saved.
+# of $TRIES runs, the peak memory, and a checksum of all that the run printed and saved. That has
+# to be what the program gave before it was tuned.
 set -eu
 top=$(cd "$(dirname "$0")/.." && pwd)
 . "$top/test/monitor.sh"
@@ -11,6 +12,8 @@ for channels in 32 64 128; do monitor $channels > "$folder/monitor$channels.flow
 
 total=0
 measure() {
+  expected=$1
+  shift
   best=
   for _ in $(seq "${TRIES:-3}"); do
     : > "$folder/audio.wav"
@@ -22,12 +25,17 @@ measure() {
   total=$((total + best))
   sum=$(cat "$folder/out" "$folder/audio.wav" | cksum | cut -d ' ' -f 1)
   printf '%6d ms %7d KB %11s  %s\n' $best "$(cat "$folder/memory")" "$sum" "$*"
+  [ "$sum" = "$expected" ] || { echo "expected the checksum $expected"; exit 1; }
 }
 
-for name in receiver fm morse; do
-  measure run $name.flow -n 100000000 -o audio.wav
-  measure run $name.flow -n 20000000 -o audio.wav --check
-done
-measure run monitor32.flow -n 4000000 -o audio.wav
-for channels in 32 64 128; do measure compile monitor$channels.flow; done
+measure 4067828671 run receiver.flow -n 100000000 -o audio.wav
+measure 4018109489 run receiver.flow -n 20000000 -o audio.wav --check
+measure 487086716 run fm.flow -n 100000000 -o audio.wav
+measure 3125291806 run fm.flow -n 20000000 -o audio.wav --check
+measure 1013070868 run morse.flow -n 100000000 -o audio.wav
+measure 190144953 run morse.flow -n 20000000 -o audio.wav --check
+measure 1013709811 run monitor32.flow -n 4000000 -o audio.wav
+measure 263757612 compile monitor32.flow
+measure 1350373642 compile monitor64.flow
+measure 1828050743 compile monitor128.flow
 printf '%6d ms in all\n' $total

@@ -8,36 +8,38 @@ import ./schedule { Step }
 import ./unrolling { firings, growth, repeated }
 import ./kinds { Count }
 
-// A piece of this many steps is as quick to go through as to cut.
-const few_steps = 8
+// Cutting a piece with this few nodes wouldn't let their queues skip much.
+const few_nodes = 6
 
 pub type Outline { nodes: BitSet, shape: Shape }
 
 type Shape =
-  | few(List<Step>)
+  | few([Step])
   | repeat(count: Count, body: Box<Outline>)
   | halves(Box<Outline>, Box<Outline>)
 
 pub fn Outline.new(steps: [Step]) -> Outline {
-  if steps is [:repeat(count, body)] {
-    inside = Outline.new(body)
-    return Outline { nodes: inside.nodes, shape: :repeat(count, Box.of(inside)) }
+  var nodes = BitSet.new()
+  add_nodes(steps, edit nodes)
+  shape: Shape = if nodes.count() <= few_nodes {
+    :few(steps)
+  } else if steps is [:repeat(count, body)] {
+    :repeat(count, Box.of(Outline.new(body)))
+  } else {
+    half = steps.size / 2
+    :halves(Box.of(Outline.new(steps[..half])), Box.of(Outline.new(steps[half..])))
   }
 
-  if steps.size <= few_steps and steps.all(step => step is :fire(_, _)) {
-    var nodes = BitSet.new()
-    for step in steps {
-      if step is :fire(_, node) { nodes.add(node) }
+  Outline { nodes, shape }
+}
+
+fn add_nodes(steps: [Step], edit nodes: BitSet) {
+  for step in steps {
+    match step {
+      :fire(_, node) => nodes.add(node)
+      :repeat(_, body) => add_nodes(body, edit nodes)
     }
-
-    return Outline { nodes, shape: :few(copy steps) }
   }
-
-  first = Outline.new(steps[..steps.size / 2])
-  second = Outline.new(steps[steps.size / 2..])
-  var nodes = copy first.nodes
-  nodes.add_all(second.nodes)
-  Outline { nodes, shape: :halves(Box.of(first), Box.of(second)) }
 }
 
 fn Outline.touches(self, queue: Queue) -> Bool { @nodes.has(queue.from) or @nodes.has(queue.to) }

@@ -51,6 +51,11 @@ pub fn compile(graph: Graph) -> Plan {
 // Some periods of a plan, as they're played.
 pub data Program { steps: List<Step>, slots: List<Slot> }
 
+// Returns the plan's periods just as they're printed.
+pub fn Plan.unwidened(self, periods: Count) -> Program {
+  Program { steps: [:repeat(periods, @steps)], slots: @slots }
+}
+
 // Returns the plan's periods with their inner loops vectorized, and its block stretched to suit.
 pub fn Plan.widened(self, graph: Graph, periods: Count) -> Program {
   steps = widening.widen(graph, [:repeat(periods, @steps)])

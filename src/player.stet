@@ -9,10 +9,14 @@ import ./plan { Program }
 import ./ring { Cursor }
 import ./rows
 import ./schedule { Step }
+import ./studio
 import ./widening
 
 // It pauses once its speakers have played this many samples, however long a period is.
 const max_heard = 16_384
+
+// An antenna makes its own signal for a burst that's longer than this, so the tape stays short.
+const longest_taped = studio.batch_size * antenna.piece_size
 
 pub type Player {
   block: List<F32>,
@@ -113,7 +117,7 @@ pub fn Player.play(edit self, tape: Tape) {
         edit part = @parts[node]
         if part.unit.antenna_time() is some(time) and time + count > @antenna_time {
           @time_wanted = time + count
-          if @time_wanted > tape.end() { return }
+          if @time_wanted > tape.end() and count <= longest_taped { return }
           @antenna_time = @time_wanted
         }
 

@@ -19,8 +19,7 @@ fn play(graph: Graph, program: Program, hear: fn(Size, [F32])) {
 
 // Whether the plan matches the naive run both as it's printed and when it's widened.
 fn matches_naive(graph: Graph, compiled: Plan, periods: Count) -> Bool {
-  printed = Program { steps: [:repeat(periods, compiled.steps)], slots: compiled.slots }
-  plays_as_naive(graph, compiled, periods, printed)
+  plays_as_naive(graph, compiled, periods, compiled.unwidened(periods))
     and plays_as_naive(graph, compiled, periods, compiled.widened(graph, periods))
 }
 

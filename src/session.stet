@@ -5,6 +5,7 @@ import ./antenna { Tape }
 import ./dataflow { Graph }
 import ./kinds { Count }
 import ./naive { Naive }
+import ./packing
 import ./plan { Plan, Program }
 import ./player { Player }
 import ./schedule { Step }
@@ -39,7 +40,11 @@ pub fn run<E>(
   should_check: Bool,
   hear: fn([F32]) fails E,
 ) -> List<Summary> {
-  follow(graph, plan, periods, plan.widened(graph, periods), should_check, hear)
+  // Stretching a block that's nearly the largest could overflow, before it fails for lack of
+  // memory.
+  has_room = packing.block_size(plan.slots) <= kinds.max_count / 2
+  program = if has_room { plan.widened(graph, periods) } else { plan.unwidened(periods) }
+  follow(graph, plan, periods, program, should_check, hear)
 }
 
 // The run goes in rounds. In each, one core plays the program, while others make the next round's

@@ -15,7 +15,7 @@ test "a check reports the first sample that a broken plan gets wrong" {
 
   // The first firing's third sample now lands on the first initial one.
   broken.slots[0].size -= 1
-  program = Program { steps: [:repeat(2, broken.steps)], slots: broken.slots }
+  program = broken.unwidened(2)
   expect follow(graph, broken, 2, program, should_check: true, _ => {}) fails Mismatch {
     speaker: 1,
     position: 0,
@@ -55,7 +55,8 @@ test "a run of many rounds plays what single firings do, with antennas at differ
   expect summaries[0].samples == 140_000 and audio == PlainRun.new(graph).listen(4, 140_000)
 }
 
-test "an antenna's firing may be longer than a round's worth of tape" {
-  graph = notation.parse("a = antenna\nb = block in=200000 out=1\nc = speaker\na -> b -> c")
+test "an antenna's firing may be about as long as, or longer than, a round's worth of tape" {
+  burst = each(90_000, 200_000)
+  graph = notation.parse("a = antenna\nb = block in={burst} out=1\nc = speaker\na -> b -> c")
   expect run(graph, plan.compile(graph), 2, should_check: true, _ => {})[0].samples == 2
 }

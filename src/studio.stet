@@ -30,6 +30,8 @@ pub fn Studio.wind(edit self, edit tape: Tape, oldest: Int, wanted: Int) {
     tape.first += 1
   }
 
+  if tape.pieces.is_empty() { tape.first = max(tape.first, oldest / piece_size) }
+
   next = tape.first + tape.pieces.size
   is_short = tape.end() < wanted + batch_size * piece_size
   @busy = if is_short { min(batch_size, @pieces_in_run - next) } else { 0 }

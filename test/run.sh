@@ -20,6 +20,13 @@ expect_text() {
   grep -qF -- "$2" "$1" || { echo "expected '$2' in $1, but got: $(cat "$1")"; exit 1; }
 }
 
+# The checksums are from the program as it was before it was tuned.
+expect_checksum() {
+  expected=$1
+  shift
+  [ "$(cat "$@" | cksum | cut -d ' ' -f 1)" = "$expected" ] || { echo "$* changed"; exit 1; }
+}
+
 # Millions of samples go through each receiver, beside the naive run.
 for name in fm morse receiver; do
   expect_exit 0 run "$examples/$name.flow" --samples 3000000 --check --out audio.wav
@@ -29,6 +36,7 @@ done
 # The AM receiver plays 391 periods of 441 samples, at two bytes each.
 expect_text out 'Ran 391 periods, with 3,002,880 samples'
 [ "$(wc -c < audio.wav)" -eq $((44 + 391 * 441 * 2)) ]
+expect_checksum 3642875229 out audio.wav
 
 # A bank of 60 channels has 544 nodes, with a change of rate and a feedback loop in each channel.
 {
@@ -59,6 +67,26 @@ END
 } > bank.flow
 expect_exit 0 run bank.flow --samples 50000 --check
 expect_text out "Every sample matches the naive run's."
+
+# The band monitor has 421 nodes, and 1,669 with four times the channels.
+. "$(dirname "$0")/monitor.sh"
+monitor 128 > monitor.flow
+expect_exit 0 compile monitor.flow
+expect_checksum 1828050743 out
+monitor 32 > monitor.flow
+expect_exit 0 run monitor.flow --samples 200000 --out audio.wav
+expect_checksum 2845968395 out audio.wav
+
+# A plan that takes all 2^56 samples runs out of memory, and doesn't overflow.
+cat > huge.flow <<END
+aerial = antenna
+fork = split
+sum = add
+out = speaker
+aerial -> fork -> sum -> out
+fork -> sum initial 72057594037927932*0
+END
+expect_exit 102 run huge.flow
 
 expect_exit 1 compile "$examples/inconsistent.flow"
 expect_text err 'the rates are inconsistent'
