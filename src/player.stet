@@ -29,7 +29,11 @@ pub type Player {
 }
 
 // The schedule is laid out in a line, so that the player can pause anywhere in it.
-type Instruction = fire(count: Count, node: Size) | begin(count: Count) | end(start: Size)
+type Instruction =
+  | fire(count: Count, node: Size)
+  | step(count: Count, node: Size)  // a few firings of a node that isn't an antenna or a speaker
+  | begin(count: Count)
+  | end(start: Size)
 
 // A node, and what a firing takes from each input and gives to each output. If it has to fire at
 // least `row_firings` times, it does so in rows.
@@ -86,9 +90,11 @@ fn Player.add_code(edit self, steps: [Step], times: Int, edit waves: filters.Wav
   for step in steps {
     match step {
       :fire(count, node) => if not @parts[node].is_absorbed {
-        @code.push(:fire(count, node))
         edit part = @parts[node]
-        if count >= part.row_firings { part.unit.prepare(times * count, edit waves) }
+        is_few = count < part.row_firings
+        if not is_few { part.unit.prepare(times * count, edit waves) }
+        may_pause = part.unit.is_speaker() or part.unit.antenna_time() is not none
+        @code.push(if is_few and not may_pause { :step(count, node) } else { :fire(count, node) })
       }
       :repeat(count, body) => {
         @code.push(:begin(count))
@@ -136,6 +142,7 @@ pub fn Player.play(edit self, tape: Tape) {
 
         if part.unit.is_speaker() { heard += count }
       }
+      :step(count, node) => @parts[node].unit.fire(count, edit @block, tape)
       :begin(count) => @iterations_left.push(count)
       :end(start) => {
         edit left = @iterations_left[@iterations_left.size - 1]
