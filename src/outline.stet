@@ -1,5 +1,7 @@
 // A schedule cut in halves again and again, with the nodes that fire in each piece. A queue is only
 // affected by its two nodes, so finding its size and lifetime can pass over nearly all the pieces.
+part lemmas/outline
+
 import bitset { BitSet }
 import ./dataflow { Queue }
 import ./levels { Swing, describes }
@@ -12,13 +14,27 @@ import ./kinds { Count }
 const few_nodes = 6
 
 pub type Outline { nodes: BitSet, shape: Shape }
+  claim every node in shape_firings(@shape) { @nodes.has(node) }
 
 type Shape =
   | few([Step])
   | repeat(count: Count, body: Box<Outline>)
   | halves(Box<Outline>, Box<Outline>)
 
+// The node of each firing, in order.
+pub spec fn outline_firings(outline: Outline) -> [Size] { shape_firings(outline.shape) }
+
+spec fn shape_firings(shape: Shape) -> [Size] {
+  match shape {
+    :few(steps) => firings(steps)
+    :repeat(count, body) => repeated(shape_firings(body.shape), count)
+    :halves(first, second) => shape_firings(first.shape) + shape_firings(second.shape)
+  }
+}
+
 pub fn Outline.new(steps: [Step]) -> Outline {
+  claim outline_firings(result) == firings(steps)
+
   var nodes = BitSet.new()
   add_nodes(steps, edit nodes)
   shape: Shape = if nodes.count() <= few_nodes {
@@ -27,6 +43,7 @@ pub fn Outline.new(steps: [Step]) -> Outline {
     :repeat(count, Box.of(Outline.new(body)))
   } else {
     half = steps.size / 2
+    proof firings_of_halves(steps, half)
     :halves(Box.of(Outline.new(steps[..half])), Box.of(Outline.new(steps[half..])))
   }
 
@@ -34,10 +51,23 @@ pub fn Outline.new(steps: [Step]) -> Outline {
 }
 
 fn add_nodes(steps: [Step], edit nodes: BitSet) {
-  for step in steps {
+  claim every node in firings(steps) { nodes.has(node) }
+  claim every node: Int {
+    if (old nodes).has(node) { nodes.has(node) }
+  }
+
+  for done, step in steps {
+    invariant every node in firings(steps[..done]) { nodes.has(node) }
+
     match step {
-      :fire(_, node) => nodes.add(node)
-      :repeat(_, body) => add_nodes(body, edit nodes)
+      :fire(count, node) => {
+        nodes.add(node)
+        proof has_repeated(nodes, [node], count)
+      }
+      :repeat(count, body) => {
+        add_nodes(body, edit nodes)
+        proof has_repeated(nodes, firings(body), count)
+      }
     }
   }
 }
@@ -46,25 +76,54 @@ fn Outline.touches(self, queue: Queue) -> Bool { @nodes.has(queue.from) or @node
 
 // Gives what `levels.swing` does for the outline's steps.
 pub fn Outline.swing(self, queue: Queue) -> Swing {
-  if not @touches(queue) { return Swing {} }
+  claim describes(result, queue, outline_firings(self))
+
+  if not @touches(queue) {
+    proof untouched(queue, outline_firings(self))
+    return Swing {}
+  }
 
   match @shape {
     :few(steps) => levels.swing(steps, queue)
-    :repeat(count, body) => body.swing(queue).times(count)
-    :halves(first, second) => first.swing(queue).then(second.swing(queue))
+    :repeat(count, body) => {
+      once = body.swing(queue)
+      proof levels.within_repeated(queue, outline_firings(body), once.lowest, once.highest, count)
+      once.times(count)
+    }
+    :halves(first, second) => {
+      (early, late) = (first.swing(queue), second.swing(queue))
+      proof levels.within_both(
+        queue,
+        outline_firings(first),
+        early.lowest,
+        early.highest,
+        outline_firings(second),
+        late.lowest,
+        late.highest,
+      )
+      early.then(late)
+    }
   }
 }
 
 // Gives what `lifetimes.lifetime` does for the outline's steps.
 pub fn Outline.lifetime(self, queue: Queue) -> BitSet {
+  claim covers(result, queue, queue.initial, outline_firings(self))
+
   var live = BitSet.new()
   @mark(queue, queue.initial, edit live)
   live
 }
 
 fn Outline.mark(self, queue: Queue, start: Int, edit live: BitSet) {
+  claim covers(live, queue, start, outline_firings(self))
+  claim every node: Int {
+    if (old live).has(node) { live.has(node) }
+  }
+
   if not @touches(queue) {
     if start > 0 { live.add_all(@nodes) }
+    proof untouched(queue, outline_firings(self))
     return
   }
 
@@ -73,10 +132,25 @@ fn Outline.mark(self, queue: Queue, start: Int, edit live: BitSet) {
     :repeat(count, body) => {
       rise = max((count - 1) * body.swing(queue).net, 0)
       body.mark(queue, start + rise, edit live)
+      proof lifetimes.covers_repeated(
+        live,
+        queue,
+        start,
+        start + rise,
+        outline_firings(body),
+        count,
+      )
     }
     :halves(first, second) => {
       first.mark(queue, start, edit live)
       second.mark(queue, start + first.swing(queue).net, edit live)
+      proof lifetimes.covers_both(
+        live,
+        queue,
+        start,
+        outline_firings(first),
+        outline_firings(second),
+      )
     }
   }
 }

@@ -15,7 +15,7 @@ pub fn block_size(slots: [Slot]) -> Int {
 
 // Returns the slots with their offsets chosen.
 pub fn pack(slots: [Slot]) -> List<Slot> {
-  tested claim is_layout_of(result, slots)
+  claim is_layout_of(result, slots)
 
   lengths = slots.map(slot => (slot.lifetime.count(), slot.size))
   by_size = first_fit(slots, slots.sorted_indexes((a, b) => a.size > b.size))
@@ -28,21 +28,38 @@ pub fn pack(slots: [Slot]) -> List<Slot> {
 // that are live with it, and a large one starts at a multiple of 16 samples, where a vector would.
 pub fn stretch(layout: [Slot], slots: [Slot]) -> List<Slot> {
   require layout.size == slots.size
+  claim is_layout_of(result, slots)
 
   var placed = copy slots
   order = layout.sorted_indexes((a, b) => a.offset < b.offset)
   for done, index in order {
-    var offset = 0
-    for other in reverse order[..done] {
-      if placed[other].end() > offset and placed[other].lifetime.has_any(slots[index].lifetime) {
-        offset = placed[other].end()
-      }
+    invariant every later in 0..done {
+      every earlier in 0..later { never_clash(placed[order[earlier]], placed[order[later]]) }
     }
 
-    placed[index].offset = if slots[index].size >= 64 { offset.round_up(16) } else { offset }
+    placed[index].offset = offset_above(placed, order[..done], slots[index])
   }
 
   placed
+}
+
+// Returns an offset above all the slots that `earlier` lists and that are live with `slot`.
+fn offset_above(placed: [Slot], earlier: [Int], slot: Slot) -> Size {
+  proved require every index in earlier { 0 <= index < placed.size }
+  claim every index in earlier { never_clash(placed[index], Slot { ..slot, offset: result }) }
+
+  var offset = 0
+  for at, index in reverse earlier {
+    invariant every other in earlier[at..] {
+      placed[other].end() <= offset or are_disjoint(placed[other].lifetime, slot.lifetime)
+    }
+
+    if placed[index].end() > offset and placed[index].lifetime.has_any(slot.lifetime) {
+      offset = placed[index].end()
+    }
+  }
+
+  if slot.size >= 64 { offset.round_up(16) } else { offset }
 }
 
 fn extent(slots: [Slot], offsets: [Size]) -> Int {
@@ -72,37 +89,123 @@ pub spec fn are_apart(a: Slot, b: Slot) -> Bool {
   a.offset + a.size <= b.offset or b.offset + b.size <= a.offset
 }
 
-fn first_fit(slots: [Slot], order: [Int]) -> List<Size> {
-  var offsets = List<Size>.filled(slots.size, 0)
-  var taken = List<Span>()  // in order of their starts
-  for index in order {
-    lifetime = slots[index].lifetime
-    (first, last) = (lifetime.first_from(0) else 0, lifetime.last() else 0)
-    size = slots[index].size
-    start = lowest_gap(taken, size, span => {
-      // The ends of two lifetimes nearly always say whether they meet.
-      other = slots[span.slot].lifetime
-      span.first <= last
-        and first <= span.last
-        and ((other.has(first) and lifetime.has(first)) or other.has_any(lifetime))
-    })
+spec fn are_disjoint(a: BitSet, b: BitSet) -> Bool {
+  every node: Int { not (a.has(node) and b.has(node)) }
+}
 
-    offsets[index] = start
-    place = taken.partition_point(span => span.start <= start)
-    taken.insert(place, Span { start, end: start + size, slot: index, first, last })
+// Returns the slots' offsets.
+fn first_fit(slots: [Slot], order: [Int]) -> List<Size> {
+  proved require every index in order { 0 <= index < slots.size }
+  proved require order.all_distinct(index => index)
+  proved require every index in 0..slots.size { order.has(index) }
+  claim result.size == slots.size
+  claim every a in 0..slots.size {
+    every b in 0..slots.size {
+      a == b or can_be_at(slots[a], result[a], slots[b], result[b])
+    }
+  }
+
+  var offsets = List<Size>.filled(slots.size, 0), taken = List<Span>()
+  for done, index in order {
+    invariant are_in_order(taken) and every span in taken { is_span_of(span, slots) }
+    invariant every earlier in order[..done] {
+      any span in taken { span.slot == earlier and span.start == offsets[earlier] }
+    }
+
+    invariant every later in 0..done {
+      every earlier in 0..later {
+        can_be_at(
+          slots[order[earlier]],
+          offsets[order[earlier]],
+          slots[order[later]],
+          offsets[order[later]],
+        )
+      }
+    }
+
+    next = lowest_span(slots, taken, index)
+    offsets[index] = next.start
+    add_in_order(edit taken, next)
   }
 
   offsets
 }
 
+spec fn can_be_at(a: Slot, a_offset: Int, b: Slot, b_offset: Int) -> Bool {
+  a_offset + a.size <= b_offset
+    or b_offset + b.size <= a_offset
+    or are_disjoint(a.lifetime, b.lifetime)
+}
+
 // Where a slot has been put, and the lowest and highest nodes of its lifetime.
 data Span { start: Int, end: Int, slot: Size = 0, first: Size = 0, last: Size = 0 }
 
+spec fn is_span_of(span: Span, slots: [Slot]) -> Bool {
+  span.slot < slots.size and span.end == span.start + slots[span.slot].size and every node: Int {
+    if slots[span.slot].lifetime.has(node) { span.first <= node <= span.last }
+  }
+}
+
+spec fn are_in_order(spans: [Span]) -> Bool {
+  every later in 0..spans.size {
+    every earlier in 0..later { spans[earlier].start <= spans[later].start }
+  }
+}
+
+fn add_in_order(edit spans: List<Span>, next: Span) {
+  proved require are_in_order(spans)
+  claim are_in_order(spans) and spans.has(next)
+  claim every span in old spans { spans.has(span) }
+  claim every span in spans { span == next or (old spans).has(span) }
+
+  spans.insert(spans.partition_point(span => span.start <= next.start), next)
+}
+
+// Returns the lowest place at which a slot clashes with none that's taken.
+fn lowest_span(slots: [Slot], taken: [Span], index: Size) -> Span {
+  proved require index < slots.size
+  proved require are_in_order(taken) and every span in taken { is_span_of(span, slots) }
+  claim result.slot == index and is_span_of(result, slots)
+  claim every span in taken {
+    can_be_at(slots[span.slot], span.start, slots[index], result.start)
+  }
+
+  Slot { size, lifetime, .. } = slots[index]
+  (first, last) = bounds(lifetime)
+  start = lowest_gap(taken, size, span => {
+    // The ends of two lifetimes nearly always say whether they meet.
+    other = slots[span.slot].lifetime
+    span.first <= last
+      and first <= span.last
+      and ((other.has(first) and lifetime.has(first)) or other.has_any(lifetime))
+  })
+
+  Span { start, end: start + size, slot: index, first, last }
+}
+
+fn bounds(lifetime: BitSet) -> (Size, Size) {
+  claim every node: Int {
+    if lifetime.has(node) { result.0 <= node <= result.1 }
+  }
+
+  // Proofs don't know what `last` gives, so it's checked.
+  last = lifetime.last() else 0
+  if lifetime.first_from(last + 1) is not none { panic("a set has nothing after its last number") }
+  (lifetime.first_from(0) else 0, last)
+}
+
 // Returns the lowest offset at which `size` samples miss all the spans that are in the way. The
-// spans are in order of their starts, and may overlap.
-inline fn lowest_gap(spans: [Span], size: Size, is_in_way: fn(Span) -> Bool) -> Int {
+// spans may overlap.
+inline fn lowest_gap(spans: [Span], size: Size, is_in_way: pure fn(Span) -> Bool) -> Int {
+  proved require are_in_order(spans)
+  claim every span in spans {
+    result + size <= span.start or span.end <= result or not is_in_way(span)
+  }
+
   var offset = 0
-  for span in spans {
+  for done, span in spans {
+    invariant every passed in spans[..done] { passed.end <= offset or not is_in_way(passed) }
+
     if offset + size <= span.start { break }
     if span.end > offset and is_in_way(span) { offset = span.end }
   }

@@ -3,7 +3,7 @@ import ./balance
 import ./dataflow { Graph, Queue }
 import ./kinds { Count }
 import ./lifetimes
-import ./outline { Outline }
+import ./outline { Outline, outline_firings }
 import ./packing { Slot }
 import ./schedule { Step }
 import ./scheduler
@@ -44,7 +44,7 @@ pub fn compile(graph: Graph) -> Plan {
   Plan {
     repetitions,
     steps,
-    slots: packing.pack(graph.queues.map(queue => slot_for(steps, outline, queue))),
+    slots: packing.pack(graph.queues.map(queue => slot_for(outline, queue))),
   }
 }
 
@@ -58,9 +58,27 @@ pub fn Plan.unwidened(self, periods: Count) -> Program {
 
 // Returns the plan's periods with their inner loops vectorized, and its block stretched to suit.
 pub fn Plan.widened(self, graph: Graph, periods: Count) -> Program {
+  require @slots.size == graph.queues.size
+  claim result.slots.size == graph.queues.size
+  claim every index, queue in graph.queues {
+    fits(queue, firings(result.steps), result.slots[index].size)
+  }
+
+  // Two queues that are live during the same firing still have no memory in common.
+  claim every a in 0..graph.queues.size {
+    every b in 0..a {
+      every at in 0..firings(result.steps).size {
+        if is_live(graph.queues[a], firings(result.steps), at)
+            and is_live(graph.queues[b], firings(result.steps), at) {
+          packing.are_apart(result.slots[a], result.slots[b])
+        }
+      }
+    }
+  }
+
   steps = widening.widen(graph, [:repeat(periods, @steps)])
   outline = Outline.new(steps)
-  slots = graph.queues.map(queue => slot_for(steps, outline, queue))
+  slots = graph.queues.map(queue => slot_for(outline, queue))
   Program { steps, slots: packing.stretch(@slots, slots) }
 }
 
@@ -82,9 +100,9 @@ pub spec fn is_live(queue: Queue, period: [Size], at: Int) -> Bool {
       or writes(queue, period[at]) > 0)
 }
 
-fn slot_for(steps: [Step], outline: Outline, queue: Queue) -> Slot {
-  tested claim fits(queue, firings(steps), result.size)
-  tested claim lifetimes.covers(result.lifetime, queue, queue.initial, firings(steps))
+fn slot_for(outline: Outline, queue: Queue) -> Slot {
+  claim fits(queue, outline_firings(outline), result.size)
+  claim lifetimes.covers(result.lifetime, queue, queue.initial, outline_firings(outline))
 
   swing = outline.swing(queue)
 

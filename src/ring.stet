@@ -27,6 +27,9 @@ pub inline fn Cursor.room(self) -> Size { @end - @at }
 // Returns the address of the next `count` samples, which are side by side, and moves past them.
 pub inline fn Cursor.skip(edit self, count: Size) -> Size {
   require count <= @room()
+  claim result == old @at and @start <= result and result + count <= @end
+  claim @start == old @start and @end == old @end
+  claim @at - @start == (result - @start + count) % (@end - @start)
 
   address = @at
   @at = if address + count == @end { @start } else { address + count }

@@ -1,7 +1,7 @@
 // Why swings can be combined as `then` and `times` combine them.
 part of levels
 
-proof fn within_both(
+pub proof fn within_both(
   queue: Queue,
   first: [Size],
   low: Int,
@@ -19,7 +19,7 @@ proof fn within_both(
   )
 }
 
-proof fn within_repeated(queue: Queue, nodes: [Size], low: Int, high: Int, count: Int) {
+pub proof fn within_repeated(queue: Queue, nodes: [Size], low: Int, high: Int, count: Int) {
   require count >= 1, stays_within(queue, nodes, low, high)
   claim growth(queue, repeated(nodes, count)) == count * growth(queue, nodes)
   claim stays_within(

@@ -1,13 +1,13 @@
 // Why it's enough to look at a loop's body once, in the iteration where the queue is fullest.
 part of lifetimes
 
-proof fn covers_both(live: BitSet, queue: Queue, start: Int, first: [Size], second: [Size]) {
+pub proof fn covers_both(live: BitSet, queue: Queue, start: Int, first: [Size], second: [Size]) {
   require covers(live, queue, start, first),
     covers(live, queue, start + growth(queue, first), second)
   claim covers(live, queue, start, first + second)
 }
 
-proof fn covers_repeated(
+pub proof fn covers_repeated(
   live: BitSet,
   queue: Queue,
   start: Int,
