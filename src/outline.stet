@@ -64,10 +64,7 @@ fn add_nodes(steps: [Step], edit nodes: BitSet) {
         nodes.add(node)
         proof has_repeated(nodes, [node], count)
       }
-      :repeat(count, body) => {
-        add_nodes(body, edit nodes)
-        proof has_repeated(nodes, firings(body), count)
-      }
+      :repeat(count, body) => add_nodes(body, edit nodes)
     }
   }
 }
@@ -78,10 +75,7 @@ fn Outline.touches(self, queue: Queue) -> Bool { @nodes.has(queue.from) or @node
 pub fn Outline.swing(self, queue: Queue) -> Swing {
   claim describes(result, queue, outline_firings(self))
 
-  if not @touches(queue) {
-    proof untouched(queue, outline_firings(self))
-    return Swing {}
-  }
+  if not @touches(queue) { return Swing {} }
 
   match @shape {
     :few(steps) => levels.swing(steps, queue)
@@ -123,7 +117,6 @@ fn Outline.mark(self, queue: Queue, start: Int, edit live: BitSet) {
 
   if not @touches(queue) {
     if start > 0 { live.add_all(@nodes) }
-    proof untouched(queue, outline_firings(self))
     return
   }
 

@@ -107,6 +107,7 @@ fn first_fit(slots: [Slot], order: [Int]) -> List<Size> {
 
   var offsets = List<Size>.filled(slots.size, 0), taken = List<Span>()
   for done, index in order {
+    // `taken` stays sorted, and has a true span for each slot that's been placed.
     invariant are_in_order(taken) and every span in taken { is_span_of(span, slots) }
     invariant every earlier in order[..done] {
       any span in taken { span.slot == earlier and span.start == offsets[earlier] }
