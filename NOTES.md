@@ -5,6 +5,10 @@
   whose period would move more than 2^56 samples is refused as too large. Is that enough?
 - The spec doesn't say whether a filter's own state, such as a lowpass filter's past inputs, belongs
   in the shared block. It's kept outside, and the memory figures count queues only.
+- The spec says to run the plan. For speed, `run` plays it with its inner loops vectorized and its
+  one block stretched to suit, so the printed sizes and offsets aren't the ones in use, and
+  `--check` tests the widened plan. Is that close enough, or should there be an option to play it
+  just as printed?
 
 ## Rules that must always hold
 1. What I hear is, sample for sample, what a naive run with separate growing queues gives.
@@ -22,6 +26,7 @@
 - A queue counts as live during every firing of a node if it's live during any one of them.
 - A sample is a 32-bit float, so it takes 4 bytes.
 - The antenna's signal is the same in every run, and so is a `block`'s noise.
+- What a run prints and saves is the same on any number of cores.
 - `run` needs a speaker, and `--out` needs exactly one. `compile` needs none.
 - The WAV file has 16-bit samples, clipped to -1 and 1, with silence for a NaN. It's written whole or
   not at all, never over the graph's file, and a run too long for its 4 GiB is refused at the start.

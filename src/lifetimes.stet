@@ -11,6 +11,7 @@ import ./levels
 import ./schedule { Step }
 import ./unrolling { firings, growth, repeated, step_firings }
 
+// Goes through every step. The compiler uses `Outline.lifetime`, which is tested against this.
 pub fn lifetime(steps: [Step], queue: Queue) -> BitSet {
   claim covers(result, queue, queue.initial, firings(steps))
 
