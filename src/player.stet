@@ -1,5 +1,4 @@
 // Runs a plan. It follows the schedule's loops, and never asks how full a queue is.
-import hint
 import ./antenna { Tape }
 import ./dataflow { Graph }
 import ./filters { Unit }
@@ -178,8 +177,8 @@ fn Part.fire_in_rows(edit self, count: Count, edit block: [F32], tape: Tape) {
   }
 }
 
-fn Part.fire_across_wrap(edit self, edit block: [F32], tape: Tape) {
-  hint.no_inline()
+// Being `simd` keeps this large and rare path from being inlined.
+simd fn Part.fire_across_wrap(edit self, edit block: [F32], tape: Tape) {
   @unit.fire(1, edit block, tape)
 }
 
