@@ -6,9 +6,8 @@
 - The spec doesn't say whether a filter's own state, such as a lowpass filter's past inputs, belongs
   in the shared block. It's kept outside, and the memory figures count queues only.
 - The spec says to run the plan. For speed, `run` plays it with its inner loops vectorized and its
-  one block stretched to suit, so the printed sizes and offsets aren't the ones in use, and
-  `--check` tests the widened plan. Is that close enough, or should there be an option to play it
-  just as printed?
+  one block stretched to suit, so the printed sizes and offsets are only in use with `--as-printed`.
+  Should that be the default?
 
 ## Rules that must always hold
 1. What I hear is, sample for sample, what a naive run with separate growing queues gives.

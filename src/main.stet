@@ -20,6 +20,7 @@ type Command =
 data Run {
   samples: Count = 2_000_000,  // run whole periods until the busiest queue has carried this many
   check: Bool,                 // compare every sample with a naive run's
+  as_printed: Bool,            // use the printed schedule, sizes and offsets, which is slower
   out: cli.File?,              // save what the speaker plays as a WAV file
 }
 
@@ -68,16 +69,18 @@ fn play(
   graph: Graph,
   compiled: Plan,
   periods: Count,
-  should_check: Bool,
+  options: Run,
   recording: Recording?,
 ) -> List<session.Summary> {
-  some(file) = recording else return session.run(graph, compiled, periods, should_check, _ => {})
+  Run { check, as_printed, .. } = options
+  some(file) =
+    recording else return session.run(graph, compiled, periods, check, _ => {}, as_printed)
 
   var summaries = List<session.Summary>()
   io.save_with(file.path, add => {
     add(file.header)
     summaries =
-      session.run(graph, compiled, periods, should_check, samples => add(wav.encode(samples)))
+      session.run(graph, compiled, periods, check, samples => add(wav.encode(samples)), as_printed)
   })
 
   summaries
@@ -104,7 +107,7 @@ fn run(file: cli.File, options: Run) {
   Console.print("{report.describe(graph, compiled)}\n")
   _ = Stdout.flush()  // The plan can be read while a long run goes on.
 
-  summaries = play(graph, compiled, periods, options.check, recording) catch session.Mismatch(e) {
+  summaries = play(graph, compiled, periods, options, recording) catch session.Mismatch(e) {
     sample = "sample {e.position} of {graph.nodes[e.speaker].name}"
     message = "{sample} is {e.planned}, but the naive run gives {e.naive}"
     fail Stop { code: mismatch_code, message }

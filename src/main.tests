@@ -123,6 +123,7 @@ test "run prints the plan, and then plays whole periods" with scenarios {
     expect run_command("run g -n 3") == CommandResult { stdout: "{plan_text}\n{summary}\n" }
     expect run_command("run g --samples 4 --check").stdout
       == "{plan_text}\n{summary}\nEvery sample matches the naive run's.\n"
+    expect run_command("run g -n 3 --as-printed") == run_command("run g -n 3")
     expect run_command("run g -n 0").exit_code == 2
   })
 }

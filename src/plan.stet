@@ -49,11 +49,11 @@ pub fn compile(graph: Graph) -> Plan {
 }
 
 // Some periods of a plan, as they're played.
-pub data Program { steps: List<Step>, slots: List<Slot> }
+pub data Program { steps: List<Step>, slots: List<Slot>, is_widened: Bool }
 
 // Returns the plan's periods just as they're printed.
 pub fn Plan.unwidened(self, periods: Count) -> Program {
-  Program { steps: [:repeat(periods, @steps)], slots: @slots }
+  Program { steps: [:repeat(periods, @steps)], slots: @slots, is_widened: false }
 }
 
 // Returns the plan's periods with their inner loops vectorized, and its block stretched to suit.
@@ -79,7 +79,7 @@ pub fn Plan.widened(self, graph: Graph, periods: Count) -> Program {
   steps = widening.widen(graph, [:repeat(periods, @steps)])
   outline = Outline.new(steps)
   slots = graph.queues.map(queue => slot_for(outline, queue))
-  Program { steps, slots: packing.stretch(@slots, slots) }
+  Program { steps, slots: packing.stretch(@slots, slots), is_widened: true }
 }
 
 // Each firing finds all that it reads, and has room for all that it writes, even before it has read

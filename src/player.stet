@@ -67,11 +67,12 @@ pub fn Player.new(graph: Graph, program: Program) -> Player {
     }
   })
 
-  // What an oscillator gives straight to a mixer stays in a register, and skips the block.
+  // What an oscillator gives straight to a mixer stays in a register, and skips the block. A plan
+  // that's played as it's printed keeps every queue in the block.
   for index, node in graph.nodes {
     for port, input in node.inputs {
       queue = graph.queues[input]
-      if queue.initial == 0 {
+      if program.is_widened and queue.initial == 0 {
         parts.edit_two(index, queue.from, (mixer, source) => {
           source.is_absorbed = mixer.unit.absorb(port, source.unit)
         })

@@ -32,18 +32,24 @@ pub fn busiest_traffic(graph: Graph, plan: Plan) -> Count {
 }
 
 // Plays the plan, and passes the speakers' samples to `hear`. With `should_check`, a naive run goes
-// beside it, and has to give the same bits.
+// beside it, and has to give the same bits. The plan is widened for speed, unless `as_printed`.
 pub fn run<E>(
   graph: Graph,
   plan: Plan,
   periods: Count,
   should_check: Bool,
   hear: fn([F32]) fails E,
+  as_printed: Bool = false,
 ) -> List<Summary> {
   // Stretching a block that's nearly the largest could overflow, before it fails for lack of
   // memory.
   has_room = packing.block_size(plan.slots) <= kinds.max_count / 2
-  program = if has_room { plan.widened(graph, periods) } else { plan.unwidened(periods) }
+  program = if has_room and not as_printed {
+    plan.widened(graph, periods)
+  } else {
+    plan.unwidened(periods)
+  }
+
   follow(graph, plan, periods, program, should_check, hear)
 }
 

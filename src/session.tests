@@ -60,3 +60,21 @@ test "an antenna's firing may be about as long as, or longer than, a round's wor
   graph = notation.parse("a = antenna\nb = block in={burst} out=1\nc = speaker\na -> b -> c")
   expect run(graph, plan.compile(graph), 2, should_check: true, _ => {})[0].samples == 2
 }
+
+test "a run as printed uses the plan's own offsets, even for what an oscillator gives a mixer" {
+  graph = notation.parse("""
+    aerial = antenna
+    tone = oscillator frequency=0.1
+    mix = mixer
+    out = speaker
+    aerial -> mix
+    tone -> mix -> out
+    """)
+  var broken = plan.compile(graph)
+  expect run(graph, broken, 40, should_check: true, _ => {}, as_printed: true)[0].samples == 40
+
+  // Widening gives the queues new places, so it hides the clash.
+  broken.slots[1].offset = broken.slots[0].offset
+  expect run(graph, broken, 40, should_check: true, _ => {})[0].samples == 40
+  expect run(graph, broken, 40, should_check: true, _ => {}, as_printed: true) fails Mismatch { .. }
+}

@@ -27,11 +27,19 @@ expect_checksum() {
   [ "$(cat "$@" | cksum | cut -d ' ' -f 1)" = "$expected" ] || { echo "$* changed"; exit 1; }
 }
 
-# Millions of samples go through each receiver, beside the naive run.
-for name in fm morse receiver; do
-  expect_exit 0 run "$examples/$name.flow" --samples 3000000 --check --out audio.wav
+# Plays a graph beside the naive run, first as its plan is printed and then widened. The two have to
+# print and save the same.
+expect_match() {
+  expect_exit 0 run "$1" --samples "$2" --check --as-printed --out printed.wav
+  mv out printed
+  expect_exit 0 run "$1" --samples "$2" --check --out audio.wav
   expect_text out "Every sample matches the naive run's."
-done
+  cmp printed out
+  cmp printed.wav audio.wav
+}
+
+# Millions of samples go through each receiver.
+for name in fm morse receiver; do expect_match "$examples/$name.flow" 3000000; done
 
 # The AM receiver plays 391 periods of 441 samples, at two bytes each.
 expect_text out 'Ran 391 periods, with 3,002,880 samples'
@@ -65,17 +73,18 @@ tap$n -> control$n -> volume$n initial $window*1
 END
   done
 } > bank.flow
-expect_exit 0 run bank.flow --samples 50000 --check
-expect_text out "Every sample matches the naive run's."
+expect_match bank.flow 50000
 
 # The band monitor has 421 nodes, and 1,669 with four times the channels.
 . "$(dirname "$0")/monitor.sh"
 monitor 128 > monitor.flow
 expect_exit 0 compile monitor.flow
 expect_checksum 1828050743 out
+expect_match monitor.flow 100000
 monitor 32 > monitor.flow
 expect_exit 0 run monitor.flow --samples 200000 --out audio.wav
 expect_checksum 2845968395 out audio.wav
+expect_match monitor.flow 1000000
 
 # A plan that takes all 2^56 samples runs out of memory, and doesn't overflow.
 cat > huge.flow <<END
