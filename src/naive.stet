@@ -1,5 +1,9 @@
 // The run that a plan has to match. Each queue is separate and grows as it needs to, and the next
 // node to fire is found on demand. It uses nothing that the compiler works out.
+//
+// To keep up with the player, it can borrow the filters' row code and the antenna's tape. A slip in
+// those would be in both runs, so some of each node's bursts are always plain: they're worked out a
+// sample at a time, with no tape.
 import ./antenna { Tape }
 import ./dataflow { Graph }
 import ./filters { Unit }
@@ -9,21 +13,25 @@ import ./ring { Cursor }
 // A node fires as often as it's wanted and able to, but moves about this many samples at most.
 const max_burst = 1920
 
+// A prime, so that plain bursts fall on every part of a piece of tape, and of a batch of pieces.
+pub const spot_check_interval = 251
+
 pub type Naive {
   graph: Graph,
+  plain_interval: Count,
   runners: List<Runner>,
   queues: List<Fifo>,
   waves: filters.Waves = Map(),
   scratch: List<F32> = [],
 }
 
-type Runner { unit: Unit, has_rows: Bool, most_firings: Count, fired: Int = 0 }
+type Runner { unit: Unit, has_rows: Bool, most_firings: Count, fired: Int = 0, bursts: Int = 0 }
 
 // A node that should fire, and how often.
 data Want { node: Size, firings: Count }
 
-// The graph mustn't deadlock.
-pub fn Naive.new(take graph: Graph) -> Naive {
+// The graph mustn't deadlock. One burst in `plain_interval` is plain, starting with a node's first.
+pub fn Naive.new(take graph: Graph, plain_interval: Count = spot_check_interval) -> Naive {
   runners = List.filled_by(graph.nodes.size, index => {
     node = graph.nodes[index]
     rates = node.kind.rates(node.inputs.size, node.outputs.size)
@@ -40,7 +48,7 @@ pub fn Naive.new(take graph: Graph) -> Naive {
     end: queue.initial,
   })
 
-  Naive { graph, runners, queues }
+  Naive { graph, plain_interval, runners, queues }
 }
 
 // Calls `hear` with the next samples that a speaker plays.
@@ -91,7 +99,9 @@ fn Naive.possible_firings(self, want: Want) -> Count {
 }
 
 fn Naive.fire(edit self, index: Size, firings: Count, tape: Tape) {
-  if not @runners[index].has_rows { return @fire_singly(index, firings, tape) }
+  is_plain = @runners[index].bursts % @plain_interval == 0
+  @runners[index].bursts += 1
+  if is_plain or not @runners[index].has_rows { return @fire_singly(index, firings) }
 
   node = @graph.nodes[index]
   (takes, gives) = @graph.first_rates(index)
@@ -121,7 +131,7 @@ fn Naive.fire(edit self, index: Size, firings: Count, tape: Tape) {
 }
 
 // Lays the firings' samples out side by side in the scratch list, where the unit reads and writes.
-fn Naive.fire_singly(edit self, node: Size, firings: Count, tape: Tape) {
+fn Naive.fire_singly(edit self, node: Size, firings: Count) {
   edit unit = @runners[node].unit
   unit.inputs.clear()
   unit.outputs.clear()
@@ -141,7 +151,7 @@ fn Naive.fire_singly(edit self, node: Size, firings: Count, tape: Tape) {
     @scratch.grow_by(count, F32.nan())
   }
 
-  unit.fire(firings, edit @scratch, tape)
+  unit.fire(firings, edit @scratch, Tape {})
 
   for output in @graph.nodes[node].outputs {
     count = firings * @graph.queues[output].produced

@@ -5,7 +5,7 @@ import ./plan
 import ./samples { random_links, random_receiver, text_of }
 
 fn expect_plain_samples(graph: Graph, counts: [Size]) {
-  var naive = Naive.new(graph), reference = PlainRun.new(graph)
+  var naive = Naive.new(graph, each(1, 3, spot_check_interval)), reference = PlainRun.new(graph)
   for count in counts {
     for speaker in graph.speakers() {
       var heard = List<F32>()
@@ -34,4 +34,17 @@ test "a long run gives them too, past the longest burst and once an oscillator h
     tone -> slow -> out initial 2500*0.5
     """)
   expect_plain_samples(graph, [4000, 3000])
+}
+
+test "a plain burst doesn't trust the tape" {
+  graph = notation.parse("aerial = antenna\nout = speaker\naerial -> out")
+  silence = Tape { pieces: Deque.of([List.filled(antenna.piece_size, F32(0))]) }
+  interval = each(1, 3)
+  var naive = Naive.new(graph, interval), reference = PlainRun.new(graph)
+  for burst in 0..7 {
+    signal = reference.listen(1, 100)
+    naive.listen(1, 100, silence, samples => {
+      expect samples == if burst % interval == 0 { signal } else { List.filled(100, F32(0)) }
+    })
+  }
 }

@@ -64,7 +64,11 @@ fn follow<E>(
   hear: fn([F32]) fails E,
 ) -> List<Summary> {
   var player = Player.new(graph, program)
-  var listener = Listener.new(graph, plan, should_check)
+
+  // A run as printed is for checking and not for speed, so its naive run takes no shortcuts.
+  plain_interval = if program.is_widened { naive.spot_check_interval } else { 1 }
+  reference = if should_check { some(Naive.new(graph, plain_interval)) } else { none }
+  var listener = Listener.new(graph, plan, reference)
   var tape = Tape {}, ahead = Studio.new(periods * most_antenna_firings(graph, plan))
 
   // The naive run reads the tape a round after the player does.
@@ -100,11 +104,11 @@ fn most_antenna_firings(graph: Graph, plan: Plan) -> Int {
 // Goes through what the speakers play, with a naive run if it has to be checked.
 type Listener { meters: List<Meter>, reference: Naive? }
 
-fn Listener.new(graph: Graph, plan: Plan, should_check: Bool) -> Listener {
+fn Listener.new(graph: Graph, plan: Plan, take reference: Naive?) -> Listener {
   var meters = List<Meter>()
   add_meters(graph, plan.steps, edit meters)
   meters.sort_by(meter => meter.summary.speaker)
-  Listener { meters, reference: if should_check { some(Naive.new(graph)) } else { none } }
+  Listener { meters, reference }
 }
 
 fn Listener.listen(edit self, tape: Tape) {
