@@ -2,7 +2,8 @@
 // queues between them. Nodes and queues are known by their positions in the graph's lists.
 import ./kinds { Count, Kind }
 
-pub data Graph { nodes: List<Node>, queues: List<Queue> }
+pub type Graph { pub readonly nodes: List<Node>, pub readonly queues: List<Queue> }
+  claim is_wired(@nodes, @queues)
 
 pub data Node {
   name: Text,
@@ -23,6 +24,26 @@ pub data Queue {
 
 // The same sample, several times over.
 pub data Run { count: Count, value: F32 }
+
+// Each queue is listed by the two nodes that it joins, and by no others.
+pub spec fn is_wired(nodes: [Node], queues: [Queue]) -> Bool {
+  every index, queue in queues {
+    queue.from < nodes.size
+      and queue.to < nodes.size
+      and nodes[queue.from].outputs.has(index)
+      and nodes[queue.to].inputs.has(index)
+  }
+    and every index, node in nodes {
+      every input in node.inputs { input < queues.size and queues[input].to == index }
+        and every output in node.outputs { output < queues.size and queues[output].from == index }
+    }
+}
+
+pub fn Graph.new(take nodes: List<Node>, take queues: List<Queue>) -> Graph {
+  proved require is_wired(nodes, queues)
+
+  Graph { nodes, queues }
+}
 
 pub fn Graph.queue_name(self, queue: Queue) -> Text {
   "{@nodes[queue.from].name} -> {@nodes[queue.to].name}"

@@ -5,20 +5,19 @@
 //   late -> early initial 3*0 1   # a queue that starts with the samples 0, 0, 0 and 1
 //
 // A node's ports are connected in the order that its arrows are written.
-import ./dataflow { Graph, Node, Queue, Run }
+import ./dataflow { Graph, Node, Queue, Run, is_wired }
 import ./kinds { Mistake, mistake }
 
 pub data Error { line: Int, message: Text }
 
-// A queue whose rates aren't known yet, since some depend on how many arrows a node has.
-data Arrow { from: Size, to: Size, initial_values: List<Run>, initial: Size, line: Int }
-
+// The queues' rates aren't known yet, since some depend on how many arrows a node has.
 type Draft {
   nodes: List<Node> = [],
   node_lines: List<Int> = [],
   by_name: Map<Text, Size> = Map(),
-  arrows: List<Arrow> = [],
+  arrows: List<Queue> = [],
 }
+  claim is_wired(@nodes, @arrows)
 
 pub fn parse(text: Str) -> Graph {
   var draft = Draft {}
@@ -63,10 +62,7 @@ fn is_name(word: Str) -> Bool {
 fn Draft.add_arrows(edit self, words: [Str], line: Int) {
   var rest = words
   while rest is [from, "->", to, ..] {
-    arrow = Arrow { from: @find(from), to: @find(to), initial_values: [], initial: 0, line }
-    @nodes[arrow.from].outputs.push(@arrows.size)
-    @nodes[arrow.to].inputs.push(@arrows.size)
-    @arrows.push(arrow)
+    @connect(Queue { from: @find(from), to: @find(to), produced: 1, consumed: 1, line })
     rest = rest[2..]
   }
 
@@ -84,6 +80,12 @@ fn Draft.add_arrows(edit self, words: [Str], line: Int) {
   }
 }
 
+fn Draft.connect(edit self, take arrow: Queue) {
+  @nodes[arrow.from].outputs.push(@arrows.size)
+  @nodes[arrow.to].inputs.push(@arrows.size)
+  @arrows.push(arrow)
+}
+
 fn Draft.find(self, name: Str) -> Size {
   @by_name.get(name) else fail mistake("`{name}` isn't declared above this line")
 }
@@ -99,16 +101,7 @@ fn parse_run(word: Str) -> Run {
 fn Draft.finish(self) -> Graph {
   if @nodes.is_empty() { fail Error { line: 1, message: "the graph has no nodes" } }
 
-  var queues = @arrows.map(arrow => Queue {
-    from: arrow.from,
-    to: arrow.to,
-    produced: 1,
-    consumed: 1,
-    initial: arrow.initial,
-    initial_values: arrow.initial_values,
-    line: arrow.line,
-  })
-
+  var queues = copy @arrows
   for index, node in @nodes {
     rates = node.kind.rates(node.inputs.size, node.outputs.size)
     if rates.inputs.size != node.inputs.size or rates.outputs.size != node.outputs.size {
@@ -122,7 +115,7 @@ fn Draft.finish(self) -> Graph {
     for port, queue in node.outputs { queues[queue].produced = rates.outputs[port] }
   }
 
-  Graph { nodes: @nodes, queues }
+  Graph(@nodes, queues)
 }
 
 fn port_counts(inputs: Int, outputs: Int) -> Text {

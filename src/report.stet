@@ -151,11 +151,7 @@ test "a long schedule is wrapped between its words" {
 }
 
 test "a lifetime with a gap is written as two stretches" {
-  graph = Graph {
-    nodes: ["a", "b", "c", "d"].map(name => dataflow.Node { name, kind: :speaker(1) }),
-    queues: [],
-  }
-
+  graph = Graph(["a", "b", "c", "d"].map(name => dataflow.Node { name, kind: :speaker(1) }), [])
   order: List<Size> = [3, 2, 1, 0]
   expect lifetime_text(graph, BitSet.of([0, 2, 3]), order, places_in(order)) == "d..c, a"
 }
