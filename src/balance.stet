@@ -4,6 +4,7 @@
 import big { Nat }
 import ./dataflow { Graph }
 import ./kinds { Count, max_count }
+import ./ratios { Ratio, divide, lcm, nat }
 
 // The rates of `queue` disagree with those of `others`, a path from its producer to its consumer
 // along or against the arrows. Each ratio is the consumer's firings to the producer's.
@@ -11,9 +12,6 @@ pub data Inconsistent { queue: Size, by_queue: Ratio, others: List<Size>, by_oth
 
 // The rates are consistent, but a period has more than `max_count` samples.
 pub data TooLarge {}
-
-// A fraction in its lowest terms.
-pub data Ratio { top: Nat, bottom: Nat }
 
 // Returns the fewest firings of each node that balance every queue.
 pub fn solve(graph: Graph) -> List<Count> {
@@ -57,7 +55,7 @@ fn Search.at(self, node: Size) -> read Visit {
 
 // Finds and returns all the nodes that are connected to `start`.
 fn Search.explore(edit self, graph: Graph, start: Size) -> List<Size> {
-  @found[start] = Visit { ratio: lowest_terms(nat(1), nat(1)), through: none }
+  @found[start] = Visit { ratio: Ratio(nat(1), nat(1)), through: none }
 
   var part: List<Size> = [start], next = 0
   while next < part.size {
@@ -73,7 +71,7 @@ fn Search.explore(edit self, graph: Graph, start: Size) -> List<Size> {
 
       if @found[other] is none {
         ratio = @at(node).ratio
-        scaled = lowest_terms(ratio.top.mul(nat(top)), ratio.bottom.mul(nat(bottom)))
+        scaled = Ratio(ratio.top.mul(nat(top)), ratio.bottom.mul(nat(bottom)))
         @found[other] = Visit { ratio: scaled, through }
         part.push(other)
       }
@@ -87,8 +85,8 @@ fn Search.check(self, graph: Graph, index: Size) {
   queue = graph.queues[index]
   from = @at(queue.from).ratio
   to = @at(queue.to).ratio
-  by_others = lowest_terms(to.top.mul(from.bottom), to.bottom.mul(from.top))
-  by_queue = lowest_terms(nat(queue.produced), nat(queue.consumed))
+  by_others = Ratio(to.top.mul(from.bottom), to.bottom.mul(from.top))
+  by_queue = Ratio(nat(queue.produced), nat(queue.consumed))
   if by_queue == by_others { return }
 
   up = @path_to(graph, queue.from)
@@ -114,21 +112,7 @@ fn Search.path_to(self, graph: Graph, end: Size) -> List<Size> {
   path.reversed()
 }
 
-fn nat(count: Count) -> Nat { Nat.from_u64(u64(count)) }
-
 fn to_count(number: Nat) -> Count {
   if number.to_u64() is some(small) and Count.of(small) is some(count) { return count }
   fail TooLarge {}
-}
-
-fn divide(number: Nat, divisor: Nat) -> Nat {
-  division = number.div_rem(divisor) else panic("no rate is zero")
-  division.quotient
-}
-
-fn lcm(a: Nat, b: Nat) -> Nat { a.mul(divide(b, a.gcd(b))) }
-
-fn lowest_terms(top: Nat, bottom: Nat) -> Ratio {
-  common = top.gcd(bottom)
-  Ratio { top: divide(top, common), bottom: divide(bottom, common) }
 }

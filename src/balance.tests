@@ -68,7 +68,7 @@ test "any rates are either balanced or refused with a loop that disagrees" (seed
     }
 
     expect node == blamed.to and top * blamed.consumed != bottom * blamed.produced
-    expect problem.by_others == lowest_terms(nat(top), nat(bottom))
+    expect problem.by_others == Ratio(nat(top), nat(bottom))
     return
   }
 

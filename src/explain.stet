@@ -1,7 +1,8 @@
 // Says why a graph was refused, in words for its designer.
-import ./balance { Inconsistent, Ratio }
+import ./balance { Inconsistent }
 import ./dataflow { Graph }
 import ./feedback { Deadlock }
+import ./ratios { Ratio }
 
 pub fn inconsistent(graph: Graph, problem: Inconsistent) -> Text {
   queue = graph.queues[problem.queue]
