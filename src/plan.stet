@@ -38,6 +38,15 @@ pub fn compile(graph: Graph) -> Plan {
     }
   }
 
+  // The rates are solved exactly, and no shorter period would do.
+  claim if succeeds {
+    balance.is_balanced(graph, result.repetitions) and balance.is_fewest(graph, result.repetitions)
+  }
+
+  // A graph is only refused for its rates if it really is at fault.
+  claim if fails balance.Inconsistent(problem) { balance.is_to_blame(graph, problem) }
+  claim if fails balance.TooLarge(_) { balance.is_too_large(graph) }
+
   repetitions = balance.solve(graph)
   steps = scheduler.build(graph, repetitions)
   outline = Outline.new(steps)

@@ -18,6 +18,14 @@ pub spec fn is_reduced(top: Int, bottom: Int) -> Bool {
   }
 }
 
+pub spec fn is_lcm(least: Int, a: Int, b: Int) -> Bool {
+  least > 0 and divides(a, least) and divides(b, least) and every other: Number {
+    if other.value > 0 and divides(a, other.value) and divides(b, other.value) {
+      divides(least, other.value)
+    }
+  }
+}
+
 // A claim about every Int would only cover 64 bits.
 pub spec data Number { value: Int }
 
@@ -39,19 +47,9 @@ pub fn Ratio.new(top: Nat, bottom: Nat) -> Ratio {
 // Returns the least common multiple.
 pub fn lcm(a: Nat, b: Nat) -> Nat {
   proved require a.value() > 0 and b.value() > 0
-  claim result.value() > 0
-  claim divides(a.value(), result.value()) and divides(b.value(), result.value())
-  claim every multiple: Number {
-    if multiple.value > 0
-        and divides(a.value(), multiple.value)
-        and divides(b.value(), multiple.value) {
-      divides(result.value(), multiple.value)
-    }
-  } by {
-    lcm_is_least(a.value(), b.value(), multiple.value)
-  }
+  claim is_lcm(result.value(), a.value(), b.value())
 
-  proof lcm_is_common(a.value(), b.value())
+  proof lcm_is_least(a.value(), b.value())
   a.mul(divide(b, gcd(a, b)))
 }
 

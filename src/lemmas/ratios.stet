@@ -77,22 +77,20 @@ proof fn gcd_reduces(top: Int, bottom: Int) {
   }
 }
 
-proof fn lcm_is_common(a: Int, b: Int) {
+proof fn lcm_is_least(a: Int, b: Int) {
   require a > 0, b > 0
-  claim euclid(a, b) > 0 and a * (b / euclid(a, b)) > 0
-  claim divides(a, a * (b / euclid(a, b))) and divides(b, a * (b / euclid(a, b)))
+  claim euclid(a, b) > 0 and is_lcm(a * (b / euclid(a, b)), a, b)
 
-  spec common = euclid(a, b)
   euclid_is_common(a, b)
-  multiple_is_divided(a, b / common, a * (b / common))
-  multiple_is_divided(b, a / common, a * (b / common))
-}
-
-proof fn lcm_is_least(a: Int, b: Int, multiple: Int) {
-  require a > 0, b > 0, multiple > 0, divides(a, multiple), divides(b, multiple)
-  claim euclid(a, b) > 0 and divides(a * (b / euclid(a, b)), multiple)
-
   spec factor = b / euclid(a, b)
-  euclid_cancels(a, b, multiple / a)
-  multiple_is_divided(a * factor, multiple / a / factor, multiple)
+  multiple_is_divided(a, factor, a * factor)
+  multiple_is_divided(b, a / euclid(a, b), a * factor)
+  prove every other: Number {
+    if other.value > 0 and divides(a, other.value) and divides(b, other.value) {
+      divides(a * factor, other.value)
+    }
+  } by {
+    euclid_cancels(a, b, other.value / a)
+    multiple_is_divided(a * factor, other.value / a / factor, other.value)
+  }
 }
