@@ -45,6 +45,10 @@ pub fn Graph.new(take nodes: List<Node>, take queues: List<Queue>) -> Graph {
   Graph { nodes, queues }
 }
 
+pub spec fn Graph.has_queue(self, queue: Queue) -> Bool {
+  any own in @queues { identical(own, queue) }
+}
+
 pub fn Graph.queue_name(self, queue: Queue) -> Text {
   "{@nodes[queue.from].name} -> {@nodes[queue.to].name}"
 }

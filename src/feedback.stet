@@ -3,24 +3,50 @@
 //
 // A firing never takes samples that another node could use. So if this order gets stuck, every
 // order does, and the graph has a deadlock.
-import ./dataflow { Queue }
+part lemmas/feedback
+
+import ./dataflow { Graph, Queue }
 import ./kinds { Count }
 import ./levels
 import ./schedule { Step }
+import ./unrolling { Order, never_dry, times_fired }
 
 // Each queue's consumer is waiting for its producer, which is the consumer of the next queue. The
 // last one's producer is the first one's consumer.
 pub data Deadlock { waits: List<Wait> }
 
-// A queue that has too few samples for its consumer to fire.
-pub data Wait { queue: Queue, level: Int }
+// A queue that has too few samples for its consumer to fire, once that has fired `fired` times.
+pub data Wait { queue: Queue, level: Int, fired: Int }
+
+// The blamed queues are the graph's. However the nodes are fired, and for however long, their
+// consumers get no further than they did here unless one of those queues runs dry.
+pub spec fn is_to_blame(graph: Graph, problem: Deadlock) -> Bool {
+  opaque
+  problem.waits.size > 0
+    and every wait in problem.waits { graph.has_queue(wait.queue) }
+    and every order: Order {
+      if every wait in problem.waits { never_dry(wait.queue, wait.queue.initial, order.nodes) } {
+        every wait in problem.waits { times_fired(order.nodes, wait.queue.to) <= wait.fired }
+      }
+    }
+}
 
 // A node of the loop, and the queues that it may have to wait for.
 pub data Member { node: Size, firings: Count, inputs: List<Queue> }
 
-// Returns steps that fire each member `firings` times. `node_count` is that of the whole graph.
-pub fn untangle(members: [Member], node_count: Size) -> List<Step> {
-  var trial = Trial { members, fired: List.filled(node_count, 0) }
+pub spec fn are_members_of(graph: Graph, members: [Member]) -> Bool {
+  every member in members {
+    member.node < graph.nodes.size
+      and every queue in member.inputs { graph.has_queue(queue) and queue.to == member.node }
+  }
+}
+
+// Returns steps that fire each member `firings` times.
+pub fn untangle(graph: Graph, members: [Member]) -> List<Step> {
+  proved require are_members_of(graph, members)
+  claim if fails Deadlock(problem) { is_to_blame(graph, problem) }
+
+  var trial = Trial { graph, members, fired: List.filled(graph.nodes.size, 0) }
   while members.any(member => trial.firings_left(member) > 0) {
     var is_stuck = true
     for member in members {
@@ -35,7 +61,8 @@ pub fn untangle(members: [Member], node_count: Size) -> List<Step> {
   trial.steps
 }
 
-type Trial { members: [Member], fired: List<Int>, steps: List<Step> = [] }
+type Trial { graph: read Graph, members: [Member], fired: List<Size>, steps: List<Step> = [] }
+  claim are_members_of(@graph, @members)
 
 fn Trial.level(self, queue: Queue) -> Int {
   queue.initial + @fired[queue.from] * queue.produced - @fired[queue.to] * queue.consumed
@@ -50,6 +77,8 @@ fn Trial.firings_ready(self, member: Member) -> Int {
 }
 
 fn Trial.fire(edit self, count: Count, node: Size) {
+  claim identical(@graph, old @graph)
+
   @fired[node] += count
   @steps.push(:fire(count, node))
 
@@ -106,16 +135,33 @@ fn count_firings(steps: [Step], times: Int, edit firings: [Int]) {
 // A stuck node waits for a producer that's stuck too, since one that had finished would have given
 // it enough. So following the waits leads into a circle.
 fn Trial.deadlock(self) -> Deadlock {
+  claim is_to_blame(@graph, result)
+
   var waits = List<Wait>()
   var stuck = @members.find_where(member => @firings_left(member) > 0)
   while stuck is some(index) {
+    invariant every wait in waits { @graph.has_queue(wait.queue) and is_starved(wait, @fired) }
+    invariant every at in 1..waits.size { waits[at - 1].queue.from == waits[at].queue.to }
+    invariant if stuck is some(next) {
+      next < @members.size
+        and (waits.size == 0 or waits[waits.size - 1].queue.from == @members[next].node)
+    }
+
     member = @members[index]
     if waits.find_where(wait => wait.queue.to == member.node) is some(start) {
+      prove every order: Order {
+        if every wait in waits[start..] { never_dry(wait.queue, wait.queue.initial, order.nodes) } {
+          every wait in waits[start..] { times_fired(order.nodes, wait.queue.to) <= wait.fired }
+        }
+      } by {
+        circle_stays_stuck(waits[start..], @fired, order.nodes)
+      }
+
       return Deadlock { waits: waits.split_off(start) }
     }
 
     queue = member.inputs.first_where(input => @level(input) < input.consumed) else break
-    waits.push(Wait { queue, level: @level(queue) })
+    waits.push(Wait { queue, level: @level(queue), fired: @fired[queue.to] })
     stuck = @members.find_where(other => other.node == queue.from)
   }
 

@@ -1,6 +1,7 @@
 // Compiles a graph into a plan: a schedule for one period, and a place in the block for each queue.
 import ./balance
 import ./dataflow { Graph, Queue }
+import ./feedback
 import ./kinds { Count }
 import ./lifetimes
 import ./outline { Outline, outline_firings }
@@ -43,9 +44,10 @@ pub fn compile(graph: Graph) -> Plan {
     balance.is_balanced(graph, result.repetitions) and balance.is_fewest(graph, result.repetitions)
   }
 
-  // A graph is only refused for its rates if it really is at fault.
+  // A graph is only refused if it really is at fault.
   claim if fails balance.Inconsistent(problem) { balance.is_to_blame(graph, problem) }
   claim if fails balance.TooLarge(_) { balance.is_too_large(graph) }
+  claim if fails feedback.Deadlock(problem) { feedback.is_to_blame(graph, problem) }
 
   repetitions = balance.solve(graph)
   steps = scheduler.build(graph, repetitions)

@@ -13,12 +13,16 @@ import ./schedule { Step }
 
 // Returns one period, in which each node fires as often as `repetitions` says.
 pub fn build(graph: Graph, repetitions: [Count]) -> List<Step> {
+  claim if fails feedback.Deadlock(problem) { feedback.is_to_blame(graph, problem) }
+
   whole = cluster(graph, repetitions, List.filled_by(graph.nodes.size, node => node))
   schedule.looped(whole.repetitions, whole.steps)
 }
 
 // Schedules the shortest period of some nodes, as if the others weren't there.
 fn cluster(graph: Graph, repetitions: [Count], nodes: [Size]) -> Cluster {
+  claim if fails feedback.Deadlock(problem) { feedback.is_to_blame(graph, problem) }
+
   var periods = repetitions[nodes[0]]
   var place = Map<Size, Size>()
   for index, node in nodes {
@@ -43,10 +47,11 @@ fn cluster(graph: Graph, repetitions: [Count], nodes: [Size]) -> Cluster {
 
   groups = in_order(nodes.size, waits).map(group => group.map(index => nodes[index]))
   if groups.size == 1 {
-    return Cluster { steps: feedback.untangle(members, graph.nodes.size), repetitions: periods }
+    return Cluster { steps: feedback.untangle(graph, members), repetitions: periods }
   }
 
-  clusters = groups.map(group => cluster(graph, repetitions, group))
+  var clusters = List<Cluster>()
+  for group in groups { clusters.push(cluster(graph, repetitions, group)) }
   nesting.nest(clusters, traffic_between(graph, repetitions, groups))
 }
 

@@ -1,5 +1,7 @@
 // What a schedule means, one firing at a time. The compiler's claims are stated in these terms, and
 // none of this is built into the program.
+part lemmas/unrolling
+
 import ./dataflow { Queue }
 import ./schedule { Step }
 
@@ -37,9 +39,15 @@ pub spec fn growth(queue: Queue, nodes: [Size]) -> Int {
   nodes.sum(node => writes(queue, node) - reads(queue, node))
 }
 
-pub proof fn growth_of_repeated(queue: Queue, nodes: [Size], count: Int) {
-  require count >= 0
-  claim growth(queue, repeated(nodes, count)) == count * growth(queue, nodes)
+pub spec fn times_fired(nodes: [Size], node: Int) -> Int { nodes.count(fired => fired == node) }
 
-  if count > 0 { growth_of_repeated(queue, nodes, count - 1) }
+// Each firing of the queue's consumer finds all that it reads, if the queue begins with `start`
+// samples.
+pub spec fn never_dry(queue: Queue, start: Int, nodes: [Size]) -> Bool {
+  every at in 0..nodes.size {
+    if nodes[at] == queue.to { queue.consumed <= start + growth(queue, nodes[..at]) }
+  }
 }
+
+// Any firings at all, of any length.
+pub spec data Order { nodes: List<Size> }
