@@ -9,7 +9,7 @@ import ./dataflow { Graph, Queue }
 import ./kinds { Count }
 import ./levels
 import ./schedule { Step }
-import ./unrolling { Order, never_dry, times_fired }
+import ./unrolling { Order, firings, never_dry, repeated, times_fired }
 
 // Each queue's consumer is waiting for its producer, which is the consumer of the next queue. The
 // last one's producer is the first one's consumer.
@@ -38,12 +38,28 @@ pub spec fn are_members_of(graph: Graph, members: [Member]) -> Bool {
   every member in members {
     member.node < graph.nodes.size
       and every queue in member.inputs { graph.has_queue(queue) and queue.to == member.node }
+      and every other in members { other.node != member.node or identical(other, member) }
   }
+}
+
+// Only the members fire, and none finds too few samples in the queues that it may wait for.
+pub spec fn is_safe_for(members: [Member], nodes: [Size]) -> Bool {
+  every node: Size {
+    times_fired(nodes, node) == 0 or any member in members { member.node == node }
+  }
+    and every member in members {
+      every queue in member.inputs { never_dry(queue, queue.initial, nodes) }
+    }
 }
 
 // Returns steps that fire each member `firings` times.
 pub fn untangle(graph: Graph, members: [Member]) -> List<Step> {
   proved require are_members_of(graph, members)
+  claim if succeeds {
+    is_safe_for(members, firings(result))
+      and every member in members { times_fired(firings(result), member.node) == member.firings }
+  }
+
   claim if fails Deadlock(problem) { is_to_blame(graph, problem) }
 
   var trial = Trial { graph, members, fired: List.filled(graph.nodes.size, 0) }
@@ -51,7 +67,11 @@ pub fn untangle(graph: Graph, members: [Member]) -> List<Step> {
     var is_stuck = true
     for member in members {
       count = Count.of(trial.firings_ready(member)) else continue
-      trial.fire(count, member.node)
+      trial.fire(count, member)
+
+      // Once some steps have run twice in a row, run them as many more times as they can, all at
+      // once.
+      while trial.repeated_length() is some(length) { trial.fold(length) }
       is_stuck = false
     }
 
@@ -62,42 +82,66 @@ pub fn untangle(graph: Graph, members: [Member]) -> List<Step> {
 }
 
 type Trial { graph: read Graph, members: [Member], fired: List<Size>, steps: List<Step> = [] }
-  claim are_members_of(@graph, @members)
+  claim are_members_of(@graph, @members) and @fired.size == @graph.nodes.size
+  claim is_safe_for(@members, firings(@steps)) and are_counts_of(@fired, firings(@steps))
+  claim every member in @members { @fired[member.node] <= member.firings }
+  claim every method {
+    identical(@graph, old @graph) and identical(@members, old @members)
+  }
 
 fn Trial.level(self, queue: Queue) -> Int {
+  claim result == queue.initial + unrolling.growth(queue, firings(@steps))
+
+  proof unrolling.growth_by_counts(queue, firings(@steps))
   queue.initial + @fired[queue.from] * queue.produced - @fired[queue.to] * queue.consumed
 }
 
 fn Trial.firings_left(self, member: Member) -> Int { member.firings - @fired[member.node] }
 
 fn Trial.firings_ready(self, member: Member) -> Int {
+  claim result <= 0 or @can_fire(result, member)
+
   var ready = @firings_left(member)
-  for queue in member.inputs { ready = min(ready, @level(queue) / queue.consumed) }
+  for done, queue in member.inputs {
+    invariant ready <= 0 or @can_fire(ready, Member { ..member, inputs: member.inputs[..done] })
+
+    ready = min(ready, @level(queue) / queue.consumed)
+  }
+
   ready
 }
 
-fn Trial.fire(edit self, count: Count, node: Size) {
-  claim identical(@graph, old @graph)
+fn Trial.fire(edit self, count: Count, member: Member) {
+  proved require any own in @members { identical(own, member) } and @can_fire(count, member)
 
-  @fired[node] += count
-  @steps.push(:fire(count, node))
+  proof firing_is_safe(self, count, member)
+  @fired[member.node] += count
+  @steps.push(:fire(count, member.node))
+}
 
-  // Once some steps have run twice in a row, run them as many more times as they can, all at once.
-  while @repeated_length() is some(length) {
-    body = @steps.split_off(@steps.size - length)
-    @steps.truncate(@steps.size - length)
+// Makes a loop of the last `length` steps and the same ones before them.
+fn Trial.fold(edit self, length: Size) {
+  proved require ends_twice(@steps, length)
 
-    var firings = List.filled(@fired.size, 0)
-    count_firings(body, 1, edit firings)
-    more = @possible_runs(body, firings)
-    for member in @members { @fired[member.node] += more * firings[member.node] }
-    @steps.append(schedule.looped(2 + more, body))
-  }
+  body = copy @steps[@steps.size - length..]
+  var counts = List<Size>.filled(@fired.size, 0)
+  count_firings(body, 1, edit counts)
+  more = @possible_runs(body, counts)
+
+  proof fold_adds_runs(@steps, length, more)
+  proof runs_are_safe(self, body, more)
+  count_firings(body, more, edit @fired)
+  @steps.truncate(@steps.size - 2 * length)
+  added = schedule.looped(2 + more, body)
+  proof unrolling.firings_of_both(@steps, added)
+  @steps.append(added)
 }
 
 // Returns the length of a run of steps that the schedule ends with twice. Looking back only a few
 // rounds keeps this quick, and missing a longer run only makes the schedule longer to write down.
-fn Trial.repeated_length(self) -> Int? {
+fn Trial.repeated_length(self) -> Size? {
+  claim if result is some(length) { ends_twice(@steps, length) }
+
   end = @steps.size
   for length in 1..=min(end / 2, 16 * @members.size) {
     if @steps[end - length..] == @steps[end - 2 * length..end - length] { return length }
@@ -107,12 +151,21 @@ fn Trial.repeated_length(self) -> Int? {
 }
 
 // Returns how many times in a row `body` could run now, given its firings of each node.
-fn Trial.possible_runs(self, body: [Step], firings: [Int]) -> Int {
+fn Trial.possible_runs(self, body: [Step], counts: [Size]) -> Int {
+  proved require counts.size == @fired.size and are_counts_of(counts, firings(body))
+  claim result >= 0 and every member in @members { @can_run(result, body, member) }
+
   var runs = Int.max_value()
-  for member in @members {
-    if firings[member.node] == 0 { continue }
-    runs = min(runs, @firings_left(member) / firings[member.node])
-    for queue in member.inputs {
+  for done, member in @members {
+    invariant runs >= 0 and every earlier in @members[..done] { @can_run(runs, body, earlier) }
+
+    if counts[member.node] == 0 { continue }
+    runs = min(runs, @firings_left(member) / counts[member.node])
+    for index, queue in member.inputs {
+      invariant runs >= 0 and every earlier in @members[..done] { @can_run(runs, body, earlier) }
+      invariant runs * counts[member.node] <= member.firings - @fired[member.node]
+      invariant every earlier in member.inputs[..index] { @lasts(earlier, runs, body) }
+
       swing = levels.swing(body, queue)
       spare = @level(queue) + swing.lowest
       if spare < 0 { return 0 }
@@ -123,11 +176,26 @@ fn Trial.possible_runs(self, body: [Step], firings: [Int]) -> Int {
   runs
 }
 
-fn count_firings(steps: [Step], times: Int, edit firings: [Int]) {
-  for step in steps {
+fn count_firings(steps: [Step], times: Int, edit counts: [Size]) {
+  claim counts.size == (old counts).size
+  claim every node, count in counts {
+    count == (old counts)[node] + times * times_fired(firings(steps), node)
+  }
+
+  for done, step in steps {
+    invariant every node, count in counts {
+      count == (old counts)[node] + times * times_fired(firings(steps[..done]), node)
+    }
+
     match step {
-      :fire(count, node) => firings[node] += times * count
-      :repeat(count, body) => count_firings(body, times * count, edit firings)
+      :fire(count, node) => {
+        proof unrolling.times_fired_of_repeated([node], count)
+        counts[node] += times * count
+      }
+      :repeat(count, body) => {
+        proof unrolling.times_fired_of_repeated(firings(body), count)
+        count_firings(body, times * count, edit counts)
+      }
     }
   }
 }

@@ -43,7 +43,7 @@ pub fn Outline.new(steps: [Step]) -> Outline {
     :repeat(count, Box.of(Outline.new(body)))
   } else {
     half = steps.size / 2
-    proof firings_of_halves(steps, half)
+    proof unrolling.firings_of_both(steps[..half], steps[half..])
     :halves(Box.of(Outline.new(steps[..half])), Box.of(Outline.new(steps[half..])))
   }
 

@@ -1,16 +1,25 @@
 // A looped schedule: the order in which the nodes fire in one period.
 import ./dataflow { Graph }
 import ./kinds { Count }
+import ./unrolling { firings, repeated }
 
 pub type Step = fire(count: Count, node: Size) | repeat(count: Count, body: List<Step>)
 
 // Returns steps that do `body` several times, with no loop that could be left out or merged.
 pub fn looped(count: Count, take body: List<Step>) -> List<Step> {
+  claim firings(result) == repeated(firings(body), count)
+
   if count == 1 { return body }
 
   match body {
-    [:fire(inner, node)] => [:fire(count * inner, node)]
-    [:repeat(inner, steps)] => [:repeat(count * inner, steps)]
+    [:fire(inner, node)] => {
+      proof unrolling.repeated_twice([node], inner, count)
+      [:fire(count * inner, node)]
+    }
+    [:repeat(inner, steps)] => {
+      proof unrolling.repeated_twice(firings(steps), inner, count)
+      [:repeat(count * inner, steps)]
+    }
     else => [:repeat(count, body)]
   }
 }

@@ -1,5 +1,105 @@
-// Why a circle of waits is a deadlock in every order.
+// Why a trial's steps are always safe, and a circle of waits is a deadlock in every order.
 part of feedback
+
+spec fn are_counts_of(counts: [Size], nodes: [Size]) -> Bool {
+  every node, count in counts { count == times_fired(nodes, node) }
+}
+
+spec fn Trial.holds(self, queue: Queue) -> Int {
+  queue.initial + unrolling.growth(queue, firings(@steps))
+}
+
+spec fn Trial.can_fire(self, count: Int, member: Member) -> Bool {
+  times_fired(firings(@steps), member.node) + count <= member.firings
+    and every queue in member.inputs { count * queue.consumed <= @holds(queue) }
+}
+
+// The queue has enough for each of this many runs of `body`.
+spec fn Trial.lasts(self, queue: Queue, runs: Int, body: [Step]) -> Bool {
+  every run in 0..runs {
+    never_dry(queue, @holds(queue) + run * unrolling.growth(queue, firings(body)), firings(body))
+  }
+}
+
+spec fn Trial.can_run(self, runs: Int, body: [Step], member: Member) -> Bool {
+  times_fired(firings(@steps), member.node) + runs * times_fired(firings(body), member.node)
+      <= member.firings
+    and (times_fired(firings(body), member.node) == 0
+      or every queue in member.inputs { @lasts(queue, runs, body) })
+}
+
+spec fn ends_twice(steps: [Step], length: Int) -> Bool {
+  end = steps.size
+  0 <= 2 * length <= end and steps[end - length..] == steps[end - 2 * length..end - length]
+}
+
+proof fn firing_is_safe(trial: Trial, count: Count, member: Member) {
+  require any own in trial.members { identical(own, member) }, trial.can_fire(count, member)
+
+  spec added = repeated([member.node], count)
+  claim is_safe_for(trial.members, firings(trial.steps) + added)
+  claim every node: Size {
+    times_fired(added, node) == if node == member.node { count } else { 0 }
+  }
+
+  unrolling.times_fired_of_repeated([member.node], count)
+  prove every other in trial.members {
+    every queue in other.inputs {
+      never_dry(queue, queue.initial, firings(trial.steps) + added)
+    }
+  } by {
+    unrolling.never_dry_if_stocked(queue, trial.holds(queue), added)
+    unrolling.never_dry_in_turn(queue, queue.initial, firings(trial.steps), added)
+  }
+}
+
+proof fn fold_adds_runs(steps: [Step], length: Size, more: Int) {
+  require ends_twice(steps, length), more >= 0
+
+  spec start = steps[..steps.size - 2 * length]
+  spec body = steps[steps.size - length..]
+  claim firings(start) + repeated(firings(body), 2 + more)
+    == firings(steps) + repeated(firings(body), more)
+  claim every node: Size {
+    times_fired(firings(body), node) <= times_fired(firings(steps), node)
+  }
+
+  prove steps == start + body + body
+  unrolling.firings_of_both(start, body)
+  unrolling.firings_of_both(start + body, body)
+  unrolling.repeated_in_turn(firings(body), 2, more)
+  prove repeated(firings(body), 2) == firings(body) + firings(body) by {
+    unfold repeated(firings(body), 2) 3
+  }
+}
+
+proof fn runs_are_safe(trial: Trial, body: [Step], runs: Int) {
+  require runs >= 0, every member in trial.members { trial.can_run(runs, body, member) }
+  require every node: Size {
+    times_fired(firings(body), node) <= times_fired(firings(trial.steps), node)
+  }
+
+  spec added = repeated(firings(body), runs)
+  claim is_safe_for(trial.members, firings(trial.steps) + added)
+  claim every node: Size {
+    times_fired(added, node) == runs * times_fired(firings(body), node)
+  }
+
+  unrolling.times_fired_of_repeated(firings(body), runs)
+  prove every member in trial.members {
+    every queue in member.inputs {
+      never_dry(queue, queue.initial, firings(trial.steps) + added)
+    }
+  } by {
+    if times_fired(added, queue.to) == 0 {
+      unrolling.never_dry_if_stocked(queue, trial.holds(queue), added)
+    } else {
+      unrolling.never_dry_repeated(queue, trial.holds(queue), firings(body), runs)
+    }
+
+    unrolling.never_dry_in_turn(queue, queue.initial, firings(trial.steps), added)
+  }
+}
 
 // The queue is short of samples when each node has fired as often as `fired` says.
 spec fn is_starved(wait: Wait, fired: [Size]) -> Bool {
