@@ -7,11 +7,67 @@
 // A run is split in two halves, which take turns and so can share their memory. The queues between
 // them can't, and hold what passes in one iteration of the loop around both. A run never needs less
 // memory than a shorter one inside it, which lets most splits go untried.
+part lemmas/nesting
+
+import ./dataflow { Queue }
 import ./kinds { Count }
 import ./schedule { Step }
+import ./unrolling { firings, never_dry, repeated, times_fired }
 
 // Steps that run `repetitions` times in a period, and are placed as if they were one node.
 pub data Cluster { steps: List<Step>, repetitions: Count }
+
+// How often the cluster fires a node in a whole period.
+pub spec fn Cluster.total(self, node: Int) -> Int {
+  times_fired(firings(@steps), node) * @repetitions
+}
+
+pub spec fn Cluster.fires(self, node: Int) -> Bool { times_fired(firings(@steps), node) > 0 }
+
+// If the cluster has both of the queue's nodes, its steps never leave the queue short.
+pub spec fn Cluster.feeds(self, queue: Queue) -> Bool {
+  if @fires(queue.from) and @fires(queue.to) { never_dry(queue, queue.initial, firings(@steps)) }
+}
+
+// The queue is balanced, and leads to a later cluster or is fed inside its own.
+pub spec fn flows_forward(queue: Queue, clusters: [Cluster]) -> Bool {
+  every from, producer in clusters {
+    every to, consumer in clusters {
+      if producer.fires(queue.from) and consumer.fires(queue.to) {
+        from <= to
+          and producer.feeds(queue)
+          and producer.total(queue.from) * queue.produced
+            == consumer.total(queue.to) * queue.consumed
+      }
+    }
+  }
+}
+
+pub spec fn share_no_node(clusters: [Cluster]) -> Bool {
+  every later in 0..clusters.size {
+    every earlier in 0..later {
+      every node: Size {
+        not (clusters[earlier].fires(node) and clusters[later].fires(node))
+      }
+    }
+  }
+}
+
+// `whole` fires what the clusters do, feeds each queue that flows forward among them, and repeats
+// as often as they all can.
+pub spec fn is_nesting_of(whole: Cluster, clusters: [Cluster]) -> Bool {
+  every node: Size {
+    whole.fires(node) == any part in clusters { part.fires(node) } and every part in clusters {
+      if part.fires(node) { whole.total(node) == part.total(node) }
+    }
+  }
+    and every queue: Queue {
+      if flows_forward(queue, clusters) { whole.feeds(queue) }
+    }
+    and every times: Count {
+      if every part in clusters { part.repetitions % times == 0 } { whole.repetitions % times == 0 }
+    }
+}
 
 // The samples that pass between two clusters in a period, in either direction.
 pub data Traffic { from: Size, to: Size, samples: Size }
@@ -27,10 +83,14 @@ type Table {
   links: List<List<Link>>,
   rises: List<List<Rise>>,  // for each cluster, the memory of the runs that begin with it
 }
+  claim every first, runs in @rises {
+    every rise in runs { first <= rise.last }
+  }
 
 // Joins the clusters into one. Each has to come after those whose samples it waits for.
 pub fn nest(clusters: [Cluster], traffic: [Traffic]) -> Cluster {
   require clusters.size > 0
+  claim if share_no_node(clusters) { is_nesting_of(result, clusters) }
 
   var table = Table {
     clusters,
@@ -146,7 +206,25 @@ fn Table.net(self, cluster: Size, first: Size, last: Size) -> Int {
 }
 
 fn Table.assemble(self, first: Size, last: Size) -> Cluster {
+  proved require first <= last < @clusters.size
+  claim if share_no_node(@clusters) { is_nesting_of(result, @clusters[first..=last]) }
+
   if first == last { return @clusters[first] }
+
+  split = @chosen_split(first, last)
+  (early, late) = (@assemble(first, split - 1), @assemble(split, last))
+  spec halves = (early, late)
+  whole = join(early, late)
+  proof if share_no_node(@clusters) {
+    nestings_join(@clusters[first..=last], split - first, halves.0, halves.1, whole)
+  }
+
+  whole
+}
+
+fn Table.chosen_split(self, first: Size, last: Size) -> Size {
+  proved require first < last
+  claim first < result <= last
 
   var repetitions = @clusters[last].repetitions
   for cluster in @clusters[first..last] { repetitions = repetitions.gcd(cluster.repetitions) }
@@ -162,11 +240,19 @@ fn Table.assemble(self, first: Size, last: Size) -> Cluster {
     at => @net(at, first, last),
   )
 
-  var steps = List<Step>()
-  for (low, high) in [(first, split - 1), (split, last)] {
-    half = @assemble(low, high)
-    steps.append(schedule.looped(half.repetitions / repetitions, take half.steps))
-  }
+  split
+}
 
-  Cluster { steps, repetitions }
+// Puts as long a loop as there can be around two clusters.
+fn join(take early: Cluster, take late: Cluster) -> Cluster {
+  claim is_join_of(result, old early, old late)
+
+  repetitions = early.repetitions.gcd(late.repetitions)
+  spec (first, second) = (early, late)
+  before = schedule.looped(early.repetitions / repetitions, take early.steps)
+  after = schedule.looped(late.repetitions / repetitions, take late.steps)
+  proof unrolling.firings_of_both(before, after)
+  whole = Cluster { steps: before + after, repetitions }
+  proof loops_join(first, second, whole)
+  whole
 }
