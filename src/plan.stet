@@ -8,7 +8,7 @@ import ./outline { Outline, outline_firings }
 import ./packing { Slot }
 import ./schedule { Step }
 import ./scheduler
-import ./unrolling { firings, growth, reads, writes }
+import ./unrolling { fires_each, firings, growth, reads, writes }
 import ./widening
 
 pub data Plan {
@@ -43,6 +43,9 @@ pub fn compile(graph: Graph) -> Plan {
   claim if succeeds {
     balance.is_balanced(graph, result.repetitions) and balance.is_fewest(graph, result.repetitions)
   }
+
+  // The schedule fires each node as often as the rates say.
+  claim if succeeds { fires_each(firings(result.steps), result.repetitions, 1) }
 
   // A graph is only refused if it really is at fault.
   claim if fails balance.Inconsistent(problem) { balance.is_to_blame(graph, problem) }

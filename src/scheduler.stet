@@ -4,69 +4,136 @@
 // order can ignore it. Nodes that still wait for one another in a circle become a cluster. A
 // cluster's own period may be shorter, and then more queues can be ignored, so it's scheduled in
 // the same way. Only a circle that won't come apart is left to the feedback module.
+part lemmas/scheduler
+
 import graph as digraph
+import ./balance { is_balanced }
 import ./dataflow { Graph, Queue }
 import ./feedback { Member }
 import ./kinds { Count }
 import ./nesting { Cluster, Traffic }
 import ./schedule { Step }
+import ./unrolling { fires_each, firings, never_dry, times_fired }
+import ./ratios
 
 // Returns one period, in which each node fires as often as `repetitions` says.
 pub fn build(graph: Graph, repetitions: [Count]) -> List<Step> {
+  proved require is_balanced(graph, repetitions)
+  claim if succeeds { fires_each(firings(result), repetitions, 1) }
+  claim if succeeds {
+    every queue in graph.queues { unrolling.is_cycle(queue, firings(result)) }
+  }
+
   claim if fails feedback.Deadlock(problem) { feedback.is_to_blame(graph, problem) }
 
-  whole = cluster(graph, repetitions, List.filled_by(graph.nodes.size, node => node))
+  nodes = List<Size>.filled_by(graph.nodes.size, node => node)
+  whole = cluster(graph, repetitions, nodes)
+  proof whole_graph_loops(graph, repetitions, nodes, whole)
   schedule.looped(whole.repetitions, whole.steps)
 }
 
 // Schedules the shortest period of some nodes, as if the others weren't there.
 fn cluster(graph: Graph, repetitions: [Count], nodes: [Size]) -> Cluster {
+  proved require is_balanced(graph, repetitions) and are_nodes_of(graph, nodes)
+  claim if succeeds { schedules(result, graph, repetitions, nodes) }
   claim if fails feedback.Deadlock(problem) { feedback.is_to_blame(graph, problem) }
 
-  var periods = repetitions[nodes[0]]
-  var place = Map<Size, Size>()
-  for index, node in nodes {
-    periods = periods.gcd(repetitions[node])
-    place[node] = index
+  periods = common_divisor(repetitions, nodes)
+  members = members_of(graph, repetitions, nodes, periods)
+  groups = in_order(members)
+  group_of = positions(groups)
+
+  // The library that finds the order isn't proved, and trying the firings out works without one.
+  if groups.size == 1 or not is_in_order(members, groups, group_of) {
+    tight = Cluster { steps: feedback.untangle(graph, members), repetitions: periods }
+    proof untangled_schedules(graph, repetitions, nodes, members, tight)
+    return tight
   }
 
-  members = nodes.map(node => {
-    firings = repetitions[node] / periods
+  var parts = List<Cluster>()
+  for done, group in groups {
+    invariant parts.size == done
+      and every index, part in parts { schedules(part, graph, repetitions, groups[index]) }
+
+    parts.push(cluster(graph, repetitions, group))
+  }
+
+  whole = nesting.nest(parts, traffic_between(graph, repetitions, group_of))
+  proof nested_schedules(
+    graph, repetitions, nodes, periods, members, groups, group_of, parts, whole,
+  )
+  whole
+}
+
+fn common_divisor(repetitions: [Count], nodes: [Size]) -> Count {
+  claim is_gcd(result, repetitions, nodes)
+
+  var common = repetitions[nodes[0]]
+  for done, node in nodes {
+    invariant is_gcd(common, repetitions, nodes[..max(done, 1)])
+
+    next = common.gcd(repetitions[node])
+    prove every earlier in nodes[..done] { repetitions[earlier] % next == 0 } by {
+      ratios.divides_in_turn(next, common, repetitions[earlier])
+    }
+
+    common = next
+  }
+
+  common
+}
+
+// Returns each node's part in one of `periods` periods.
+fn members_of(graph: Graph, repetitions: [Count], nodes: [Size], periods: Count) -> List<Member> {
+  proved require repetitions.size == graph.nodes.size and are_nodes_of(graph, nodes)
+  claim feedback.are_members_of(graph, result)
+    and describe(result, graph, repetitions, nodes, periods)
+
+  inside = Set.of(nodes)
+  nodes.map(node => {
+    share = repetitions[node] / periods
     inputs = graph.nodes[node].inputs.map(queue => graph.queues[queue])
     Member {
       node,
-      firings,
-      inputs: inputs.filter(queue => place.has(queue.from) and may_wait(queue, firings)),
+      firings: share,
+      inputs: inputs.filter(queue => inside.has(queue.from) and may_wait(queue, share)),
     }
   })
-
-  var waits = List<(Int, Int)>()
-  for index, member in members {
-    for queue in member.inputs { waits.push((index, place[queue.from])) }
-  }
-
-  groups = in_order(nodes.size, waits).map(group => group.map(index => nodes[index]))
-  if groups.size == 1 {
-    return Cluster { steps: feedback.untangle(graph, members), repetitions: periods }
-  }
-
-  var clusters = List<Cluster>()
-  for group in groups { clusters.push(cluster(graph, repetitions, group)) }
-  nesting.nest(clusters, traffic_between(graph, repetitions, groups))
 }
 
 // Whether a queue's initial samples may run out within this many firings of its consumer.
-fn may_wait(queue: Queue, firings: Count) -> Bool {
+fn may_wait(queue: Queue, count: Count) -> Bool {
   // A queue from a node to itself is refilled by each firing.
-  queue.initial < queue.consumed * if queue.from == queue.to { 1 } else { firings }
+  queue.initial < queue.consumed * if queue.from == queue.to { 1 } else { count }
 }
 
-fn traffic_between(graph: Graph, repetitions: [Count], groups: [List<Size>]) -> List<Traffic> {
+// Returns the group that each node is in.
+fn positions(groups: [List<Size>]) -> Map<Size, Size> {
+  claim every node, index in result { index < groups.size and groups[index].has(node) }
+
   var group_of = Map<Size, Size>()
   for index, group in groups {
     for node in group { group_of[node] = index }
   }
 
+  group_of
+}
+
+// Whether each member is in just one group, which comes no earlier than those that it waits for.
+fn is_in_order(members: [Member], groups: [List<Size>], group_of: Map<Size, Size>) -> Bool {
+  claim if result { are_ordered(members, groups, group_of) }
+
+  inside = Set.of(members.map(member => member.node))
+  every index, group in groups {
+    group.all(node => inside.has(node) and group_of.get(node) == index)
+  }
+    and members.all(member => {
+      group_of.get(member.node) is some(own)
+        and member.inputs.all(queue => group_of.get(queue.from) is some(awaited) and awaited <= own)
+    })
+}
+
+fn traffic_between(graph: Graph, repetitions: [Count], group_of: Map<Size, Size>) -> List<Traffic> {
   graph.queues.filter_map(queue => Traffic {
     from: try group_of.get(queue.from),
     to: try group_of.get(queue.to),
@@ -75,17 +142,25 @@ fn traffic_between(graph: Graph, repetitions: [Count], groups: [List<Size>]) -> 
 }
 
 // Groups the nodes that wait for one another in a circle, and puts each group after those that it
-// waits for. A wait is a consumer and its producer. The order is depth first from the sinks, which
+// waits for. The order is depth first from the sinks, which
 // finishes one branch before it starts another, and so keeps lifetimes short.
-fn in_order(node_count: Size, waits: [(Int, Int)]) -> List<List<Int>> {
-  components = linked(node_count, waits).strongly_connected_components()
+fn in_order(members: [Member]) -> List<List<Size>> {
+  var place = Map<Size, Size>(), waits = List<(Int, Int)>()
+  for index, member in members { place[member.node] = index }
+  for index, member in members {
+    for queue in member.inputs { waits.push((index, place[queue.from])) }
+  }
+
+  components = linked(members.size, waits).strongly_connected_components()
   between = waits.map(((consumer, producer)) => {
     (Int(components.labels[consumer]), Int(components.labels[producer]))
   })
 
   sinks_first = List.filled_by(components.count, index => components.count - 1 - index)
   groups = components.to_lists()
-  linked(components.count, between).postorder(sinks_first).map(group => groups[group].sorted())
+  linked(components.count, between)
+    .postorder(sinks_first)
+    .map(group => { groups[group].sorted().map(index => members[index].node) })
 }
 
 fn linked(node_count: Size, edges: [(Int, Int)]) -> digraph.Graph {

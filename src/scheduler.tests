@@ -101,3 +101,19 @@ test "every small circle of two, on both sides of the least samples that it need
     }
   }
 }
+
+test "an order is only used if it has each node once, after those that it waits for" {
+  graph = graph_of([link(0, 1, 1, 1), link(1, 1, 2, 1), link(2, 1, 1, 1, initial: 1)])
+  members = members_of(graph, [2, 2, 2], [0, 1, 2], 1)
+  expect in_order(members) == [[0], [1, 2]]
+
+  orders: List<List<List<Size>>> = [
+    [[0], [1, 2]],
+    [[1, 2], [0]],
+    [[0], [1], [2]],
+    [[0], [1]],
+    [[0], [0, 1, 2]],
+    [[0], [1, 2], [3]],
+  ]
+  expect orders.filter(groups => is_in_order(members, groups, positions(groups))) == orders[..1]
+}

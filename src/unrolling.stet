@@ -3,6 +3,7 @@
 part lemmas/unrolling
 
 import ./dataflow { Queue }
+import ./kinds { Count }
 import ./schedule { Step }
 
 // The node of each firing, in order.
@@ -46,6 +47,18 @@ pub spec fn times_fired(nodes: [Size], node: Int) -> Int { nodes.count(fired => 
 pub spec fn never_dry(queue: Queue, start: Int, nodes: [Size]) -> Bool {
   every at in 0..nodes.size {
     if nodes[at] == queue.to { queue.consumed <= start + growth(queue, nodes[..at]) }
+  }
+}
+
+// The firings never leave the queue short, and end with it as full as it began, so they can repeat.
+pub spec fn is_cycle(queue: Queue, nodes: [Size]) -> Bool {
+  never_dry(queue, queue.initial, nodes) and growth(queue, nodes) == 0
+}
+
+// Each node fires just as often as it should in this many periods, and nothing else does.
+pub spec fn fires_each(nodes: [Size], repetitions: [Count], periods: Int) -> Bool {
+  every node: Size {
+    times_fired(nodes, node) == periods * (repetitions.get(node) else 0)
   }
 }
 

@@ -97,3 +97,11 @@ pub proof fn never_dry_repeated(queue: Queue, start: Int, nodes: [Size], count: 
     never_dry_in_turn(queue, start, repeated(nodes, count - 1), nodes)
   }
 }
+
+pub proof fn cycle_repeats(queue: Queue, nodes: [Size], count: Int) {
+  require count >= 1, is_cycle(queue, nodes)
+  claim is_cycle(queue, repeated(nodes, count))
+
+  growth_of_repeated(queue, nodes, count)
+  never_dry_repeated(queue, queue.initial, nodes, count)
+}
