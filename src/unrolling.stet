@@ -42,6 +42,10 @@ pub spec fn growth(queue: Queue, nodes: [Size]) -> Int {
 
 pub spec fn times_fired(nodes: [Size], node: Int) -> Int { nodes.count(fired => fired == node) }
 
+pub spec fn have_same_counts(a: [Size], b: [Size]) -> Bool {
+  every node: Size { times_fired(a, node) == times_fired(b, node) }
+}
+
 // Each firing of the queue's consumer finds all that it reads, if the queue begins with `start`
 // samples.
 pub spec fn never_dry(queue: Queue, start: Int, nodes: [Size]) -> Bool {
