@@ -72,6 +72,8 @@ fn play(
   options: Run,
   recording: Recording?,
 ) -> List<session.Summary> {
+  proved require compiled.is_for(graph)
+
   Run { check, as_printed, .. } = options
   some(file) =
     recording else return session.run(graph, compiled, periods, check, _ => {}, as_printed)

@@ -1,4 +1,6 @@
 // Compiles a graph into a plan: a schedule for one period, and a place in the block for each queue.
+part lemmas/plan
+
 import ./balance
 import ./dataflow { Graph, Queue }
 import ./feedback
@@ -8,7 +10,7 @@ import ./outline { Outline, outline_firings }
 import ./packing { Slot }
 import ./schedule { Step }
 import ./scheduler
-import ./unrolling { fires_each, firings, growth, reads, writes }
+import ./unrolling { fires_each, firings, growth, is_cycle, reads, repeated, writes }
 import ./widening
 
 pub data Plan {
@@ -18,34 +20,13 @@ pub data Plan {
 }
 
 pub fn compile(graph: Graph) -> Plan {
-  claim if succeeds { result.slots.size == graph.queues.size }
-  claim if succeeds {
-    every index, queue in graph.queues {
-      fits(queue, firings(result.steps), result.slots[index].size)
-    }
-  }
-
-  // Two queues that are live during the same firing have no memory in common.
-  claim if succeeds {
-    every a in 0..graph.queues.size {
-      every b in 0..a {
-        every at in 0..firings(result.steps).size {
-          if is_live(graph.queues[a], firings(result.steps), at)
-              and is_live(graph.queues[b], firings(result.steps), at) {
-            packing.are_apart(result.slots[a], result.slots[b])
-          }
-        }
-      }
-    }
-  }
-
   // The rates are solved exactly, and no shorter period would do.
   claim if succeeds {
     balance.is_balanced(graph, result.repetitions) and balance.is_fewest(graph, result.repetitions)
   }
 
-  // The schedule fires each node as often as the rates say.
-  claim if succeeds { fires_each(firings(result.steps), result.repetitions, 1) }
+  // The schedule fires each node as often as the rates say, and is safe in the printed layout.
+  claim if succeeds { result.is_for(graph) }
 
   // A graph is only refused if it really is at fault.
   claim if fails balance.Inconsistent(problem) { balance.is_to_blame(graph, problem) }
@@ -54,46 +35,65 @@ pub fn compile(graph: Graph) -> Plan {
 
   repetitions = balance.solve(graph)
   steps = scheduler.build(graph, repetitions)
-  outline = Outline.new(steps)
-  Plan {
-    repetitions,
-    steps,
-    slots: packing.pack(graph.queues.map(queue => slot_for(outline, queue))),
-  }
+  needed = slots_for(graph, steps)
+  slots = packing.pack(needed)
+  proof layout_is_safe(graph, firings(steps), needed, slots)
+  Plan { repetitions, steps, slots }
+}
+
+pub spec fn Plan.is_for(self, graph: Graph) -> Bool {
+  fires_each(firings(@steps), @repetitions, 1) and is_safe(graph, firings(@steps), @slots)
 }
 
 // Some periods of a plan, as they're played.
 pub data Program { steps: List<Step>, slots: List<Slot>, is_widened: Bool }
 
+// The program is safe, and fires each node just as often as this many periods of the plan do.
+pub spec fn Program.is_run_of(self, graph: Graph, plan: Plan, periods: Count) -> Bool {
+  fires_each(firings(@steps), plan.repetitions, periods) and is_safe(graph, firings(@steps), @slots)
+}
+
 // Returns the plan's periods just as they're printed.
-pub fn Plan.unwidened(self, periods: Count) -> Program {
+pub fn Plan.unwidened(self, graph: Graph, periods: Count) -> Program {
+  proved require @is_for(graph)
+  claim result.is_run_of(graph, self, periods)
+  claim firings(result.steps) == repeated(firings(@steps), periods)
+    and identical(result.slots, @slots)
+
+  proof unrolling.times_fired_of_repeated(firings(@steps), periods)
+  proof periods_are_safe(graph, firings(@steps), @slots, periods)
   Program { steps: [:repeat(periods, @steps)], slots: @slots, is_widened: false }
 }
 
 // Returns the plan's periods with their inner loops vectorized, and its block stretched to suit.
 pub fn Plan.widened(self, graph: Graph, periods: Count) -> Program {
-  require @slots.size == graph.queues.size
-  claim result.slots.size == graph.queues.size
-  claim every index, queue in graph.queues {
-    fits(queue, firings(result.steps), result.slots[index].size)
-  }
+  proved require @is_for(graph)
+  claim result.is_run_of(graph, self, periods)
 
-  // Two queues that are live during the same firing still have no memory in common.
-  claim every a in 0..graph.queues.size {
-    every b in 0..a {
-      every at in 0..firings(result.steps).size {
-        if is_live(graph.queues[a], firings(result.steps), at)
-            and is_live(graph.queues[b], firings(result.steps), at) {
-          packing.are_apart(result.slots[a], result.slots[b])
+  printed = @unwidened(graph, periods)
+  proof safe_is_cycle(graph, firings(printed.steps), printed.slots)
+  steps = widening.widen(graph, printed.steps)
+  needed = slots_for(graph, steps)
+  slots = packing.stretch(printed.slots, needed)
+  proof layout_is_safe(graph, firings(steps), needed, slots)
+  Program { steps, slots, is_widened: true }
+}
+
+// No queue runs dry or overflows, and two that are live during the same firing have no memory in
+// common.
+pub spec fn is_safe(graph: Graph, period: [Size], slots: [Slot]) -> Bool {
+  opaque
+  slots.size == graph.queues.size
+    and every index, queue in graph.queues { fits(queue, period, slots[index].size) }
+    and every a in 0..graph.queues.size {
+      every b in 0..a {
+        every at in 0..period.size {
+          if is_live(graph.queues[a], period, at) and is_live(graph.queues[b], period, at) {
+            packing.are_apart(slots[a], slots[b])
+          }
         }
       }
     }
-  }
-
-  steps = widening.widen(graph, [:repeat(periods, @steps)])
-  outline = Outline.new(steps)
-  slots = graph.queues.map(queue => slot_for(outline, queue))
-  Program { steps, slots: packing.stretch(@slots, slots), is_widened: true }
 }
 
 // Each firing finds all that it reads, and has room for all that it writes, even before it has read
@@ -114,16 +114,20 @@ pub spec fn is_live(queue: Queue, period: [Size], at: Int) -> Bool {
       or writes(queue, period[at]) > 0)
 }
 
+// Returns each queue's size and lifetime.
+fn slots_for(graph: Graph, steps: [Step]) -> List<Slot> {
+  proved require every queue in graph.queues { is_cycle(queue, firings(steps)) }
+  claim are_enough(result, graph, firings(steps))
+
+  outline = Outline.new(steps)
+  graph.queues.map(queue => slot_for(outline, queue))
+}
+
 fn slot_for(outline: Outline, queue: Queue) -> Slot {
+  proved require is_cycle(queue, outline_firings(outline))
   claim fits(queue, outline_firings(outline), result.size)
   claim lifetimes.covers(result.lifetime, queue, queue.initial, outline_firings(outline))
 
-  swing = outline.swing(queue)
-
-  // The scheduler only proposes an order. This is what makes it safe to run, and to repeat.
-  if queue.initial + swing.lowest < 0 or swing.net != 0 {
-    panic("the schedule starves or unbalances a queue")
-  }
-
-  Slot { size: queue.initial + swing.highest, lifetime: outline.lifetime(queue) }
+  proof cycle_has_enough(queue, outline_firings(outline))
+  Slot { size: queue.initial + outline.swing(queue).highest, lifetime: outline.lifetime(queue) }
 }

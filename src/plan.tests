@@ -31,6 +31,6 @@ fn expect_safe(graph: Graph, plan: Program) {
 test "each queue has just the room that it needs, and has it alone while it's live" (seed: u32) {
   graph = graph_of(random_links(seed, has_feedback: each(false, true)))
   plan = compile(graph) catch feedback.Deadlock(_) { return }
-  expect_safe(graph, plan.unwidened(1))
+  expect_safe(graph, plan.unwidened(graph, 1))
   expect_safe(graph, plan.widened(graph, 2))
 }

@@ -19,7 +19,7 @@ fn play(graph: Graph, program: Program, hear: fn(Size, [F32])) {
 
 // Whether the plan matches the naive run both as it's printed and when it's widened.
 fn matches_naive(graph: Graph, compiled: Plan, periods: Count) -> Bool {
-  plays_as_naive(graph, compiled, periods, compiled.unwidened(periods))
+  plays_as_naive(graph, compiled, periods, compiled.unwidened(graph, periods))
     and plays_as_naive(graph, compiled, periods, compiled.widened(graph, periods))
 }
 

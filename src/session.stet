@@ -41,13 +41,15 @@ pub fn run<E>(
   hear: fn([F32]) fails E,
   as_printed: Bool = false,
 ) -> List<Summary> {
+  proved require plan.is_for(graph)
+
   // Stretching a block that's nearly the largest could overflow, before it fails for lack of
   // memory.
   has_room = packing.block_size(plan.slots) <= kinds.max_count / 2
   program = if has_room and not as_printed {
     plan.widened(graph, periods)
   } else {
-    plan.unwidened(periods)
+    plan.unwidened(graph, periods)
   }
 
   follow(graph, plan, periods, program, should_check, hear)
@@ -63,6 +65,9 @@ fn follow<E>(
   should_check: Bool,
   hear: fn([F32]) fails E,
 ) -> List<Summary> {
+  // Whichever program is played, it's a safe one, and has just that many periods' firings.
+  proved require program.is_run_of(graph, plan, periods)
+
   var player = Player.new(graph, program)
 
   // A run as printed is for checking and not for speed, so its naive run takes no shortcuts.

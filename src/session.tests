@@ -15,7 +15,7 @@ test "a check reports the first sample that a broken plan gets wrong" {
 
   // The first firing's third sample now lands on the first initial one.
   broken.slots[0].size -= 1
-  program = broken.unwidened(2)
+  program = broken.unwidened(graph, 2)
   expect follow(graph, broken, 2, program, should_check: true, _ => {}) fails Mismatch {
     speaker: 1,
     position: 0,
