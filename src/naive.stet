@@ -14,7 +14,7 @@ import ./ring { Cursor }
 const max_burst = 1920
 
 // A prime, so that plain bursts fall on every part of a piece of tape, and of a batch of pieces.
-pub const spot_check_interval = 251
+pub const spot_check_interval = 1021
 
 pub type Naive {
   graph: Graph,
