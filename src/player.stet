@@ -9,6 +9,7 @@ import ./ring { Cursor }
 import ./rows
 import ./schedule { Step }
 import ./studio
+import ./walk { Burst, Walk }
 import ./widening
 
 // It pauses once its speakers have played this many samples, however long a period is.
@@ -20,23 +21,19 @@ const longest_taped = studio.batch_size * antenna.piece_size
 pub type Player {
   block: List<F32>,
   parts: List<Part>,
-  code: List<Instruction>,
-  next: Size = 0,
-  iterations_left: List<Int> = [],     // of each loop that it's in
+  walk: Walk,
   pub readonly antenna_time: Int = 0,  // the most samples that any antenna has given
   pub readonly time_wanted: Int = 0,   // what that will be after the firing that it paused at
 }
 
-// The schedule is laid out in a line, so that the player can pause anywhere in it.
-type Instruction =
-  | fire(count: Count, node: Size)
-  | step(count: Count, node: Size)  // a few firings of a node that isn't an antenna or a speaker
-  | begin(count: Count)
-  | end(start: Size)
-
-// A node, and what a firing takes from each input and gives to each output. If it has to fire at
-// least `row_firings` times, it does so in rows.
-type Part { unit: Unit, takes: Count, gives: Count, row_firings: Int, is_absorbed: Bool = false }
+// A node, and what a firing takes from each input and gives to each output.
+type Part {
+  unit: Unit,
+  takes: Count,
+  gives: Count,
+  row_firings: Int,  // a burst this long is fired in rows
+  quick_limit: Int,  // a shorter one needs no rows and can't pause the player
+}
 
 pub fn Player.new(graph: Graph, program: Program) -> Player {
   var block = List.filled(packing.block_size(program.slots), F32(0))
@@ -58,55 +55,49 @@ pub fn Player.new(graph: Graph, program: Program) -> Player {
     unit.inputs = node.inputs.map(queue => readers[queue])
     unit.outputs = node.outputs.map(queue => writers[queue])
     (takes, gives) = graph.first_rates(index)
-    least = rows.width.ceil_div(max(takes, gives))
-    Part {
-      unit,
-      takes,
-      gives,
-      row_firings: if filters.has_rows(graph, index) { least } else { Int.max_value() },
+    row_firings = if filters.has_rows(graph, index) {
+      rows.width.ceil_div(max(takes, gives))
+    } else {
+      Int.max_value()
     }
+
+    may_pause = node.kind is :antenna | :speaker(_)
+    Part { unit, takes, gives, row_firings, quick_limit: if may_pause { 0 } else { row_firings } }
   })
 
   // What an oscillator gives straight to a mixer stays in a register, and skips the block. A plan
   // that's played as it's printed keeps every queue in the block.
+  var is_fired = List.filled(graph.nodes.size, true)
   for index, node in graph.nodes {
     for port, input in node.inputs {
       queue = graph.queues[input]
       if program.is_widened and queue.initial == 0 {
         parts.edit_two(index, queue.from, (mixer, source) => {
-          source.is_absorbed = mixer.unit.absorb(port, source.unit)
+          if mixer.unit.absorb(port, source.unit) { is_fired[queue.from] = false }
         })
       }
     }
   }
 
-  var player = Player { block, parts, code: [] }, waves = filters.Waves()
-  player.add_code(program.steps, 1, edit waves)
-  player
+  steps = schedule.only(program.steps, is_fired)
+  var waves = filters.Waves()
+  prepare(edit parts, steps, 1, edit waves)
+  Player { block, parts, walk: Walk.new(steps) }
 }
 
 // `times` is how often the steps will run.
-fn Player.add_code(edit self, steps: [Step], times: Int, edit waves: filters.Waves) {
+fn prepare(edit parts: [Part], steps: [Step], times: Int, edit waves: filters.Waves) {
   for step in steps {
     match step {
-      :fire(count, node) => if not @parts[node].is_absorbed {
-        edit part = @parts[node]
-        is_few = count < part.row_firings
-        if not is_few { part.unit.prepare(times * count, edit waves) }
-        may_pause = part.unit.is_speaker() or part.unit.antenna_time() is not none
-        @code.push(if is_few and not may_pause { :step(count, node) } else { :fire(count, node) })
+      :fire(count, node) => if count >= parts[node].row_firings {
+        parts[node].unit.prepare(times * count, edit waves)
       }
-      :repeat(count, body) => {
-        @code.push(:begin(count))
-        start = @code.size
-        @add_code(body, times * count, edit waves)
-        @code.push(:end(start))
-      }
+      :repeat(count, body) => prepare(edit parts, body, times * count, edit waves)
     }
   }
 }
 
-pub fn Player.is_done(self) -> Bool { @next == @code.size }
+pub fn Player.is_done(self) -> Bool { @walk.is_done() }
 
 // Sets `samples` to what a speaker has played since this was last called, and reuses their room.
 pub fn Player.hand_over(edit self, speaker: Size, edit samples: List<F32>) {
@@ -117,46 +108,46 @@ pub fn Player.hand_over(edit self, speaker: Size, edit samples: List<F32>) {
 // Plays until an antenna would pass the end of the tape, or the speakers have a lot to hand on.
 pub fn Player.play(edit self, tape: Tape) {
   var heard = 0, fetched = @antenna_time
-  while @next < @code.size and heard < max_heard {
-    match @code[@next] {
-      :fire(count, node) => {
-        edit part = @parts[node]
-        if part.unit.antenna_time() is some(time) and time + count > @antenna_time {
-          @time_wanted = time + count
-          if @time_wanted > tape.end() and count <= longest_taped { return }
-          @antenna_time = @time_wanted
-        }
+  while @walk.seek() is some(burst) {
+    part = @parts[burst.node]
 
-        if count < part.row_firings {
-          part.unit.fire(count, edit @block, tape)
-        } else {
-          // The antenna's next samples arrive bit by bit, while the other nodes work.
-          fetched = max(fetched, @antenna_time)
-          if fetched < @antenna_time + widening.max_width {
-            tape.prefetch(fetched)
-            fetched += antenna.prefetch_size
-          }
+    // Short bursts are the most frequent, so they skip the tests below.
+    if burst.count < part.quick_limit {
+      @fire(burst, in_rows: false, tape)
+      continue
+    }
 
-          part.fire_in_rows(count, edit @block, tape)
-        }
+    if part.unit.antenna_time() is some(time) and time + burst.count > @antenna_time {
+      @time_wanted = time + burst.count
+      if @time_wanted > tape.end() and burst.count <= longest_taped { return }
+      @antenna_time = @time_wanted
+    }
 
-        if part.unit.is_speaker() { heard += count }
-      }
-      :step(count, node) => @parts[node].unit.fire(count, edit @block, tape)
-      :begin(count) => @iterations_left.push(count)
-      :end(start) => {
-        edit left = @iterations_left[@iterations_left.size - 1]
-        left -= 1
-        if left > 0 {
-          @next = start
-          continue
-        }
-
-        @iterations_left.pop()
+    // The antenna's next samples arrive bit by bit, while the other nodes work.
+    in_rows = burst.count >= part.row_firings
+    if in_rows {
+      fetched = max(fetched, @antenna_time)
+      if fetched < @antenna_time + widening.max_width {
+        tape.prefetch(fetched)
+        fetched += antenna.prefetch_size
       }
     }
 
-    @next += 1
+    if part.unit.is_speaker() { heard += burst.count }
+    @fire(burst, in_rows, tape)
+    if heard >= max_heard { return }
+  }
+}
+
+inline fn Player.fire(edit self, burst: Burst, in_rows: Bool, tape: Tape) {
+  proved require @walk.is_at(burst)
+
+  @walk.pass(proof_only(burst))
+  edit part = @parts[burst.node]
+  if in_rows {
+    part.fire_in_rows(burst.count, edit @block, tape)
+  } else {
+    part.unit.fire(burst.count, edit @block, tape)
   }
 }
 

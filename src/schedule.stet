@@ -1,7 +1,7 @@
 // A looped schedule: the order in which the nodes fire in one period.
 import ./dataflow { Graph }
 import ./kinds { Count }
-import ./unrolling { firings, repeated }
+import ./unrolling { firings, kept, repeated }
 
 pub type Step = fire(count: Count, node: Size) | repeat(count: Count, body: List<Step>)
 
@@ -22,6 +22,29 @@ pub fn looped(count: Count, take body: List<Step>) -> List<Step> {
     }
     else => [:repeat(count, body)]
   }
+}
+
+// Returns the steps without the firings of the nodes that aren't kept.
+pub fn only(steps: [Step], is_kept: [Bool]) -> List<Step> {
+  claim firings(result) == kept(firings(steps), is_kept)
+
+  var shorter = List<Step>()
+  for done, step in steps {
+    invariant firings(shorter) == kept(firings(steps[..done]), is_kept)
+
+    match step {
+      :fire(count, node) => {
+        proof unrolling.kept_of_repeated([node], count, is_kept)
+        if is_kept[node] { shorter.push(step) }
+      }
+      :repeat(count, body) => {
+        proof unrolling.kept_of_repeated(firings(body), count, is_kept)
+        shorter.push(:repeat(count, only(body, is_kept)))
+      }
+    }
+  }
+
+  shorter
 }
 
 // Writes a schedule such as "2(a 3(b)) c", which stands for a b b b a b b b c.

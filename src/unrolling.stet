@@ -26,6 +26,10 @@ pub spec fn repeated(nodes: [Size], count: Int) -> [Size] {
   if count <= 0 { [] } else { repeated(nodes, count - 1) + nodes }
 }
 
+pub spec fn kept(nodes: [Size], is_kept: [Bool]) -> [Size] {
+  nodes.filter(node => is_kept.get(node) == true)
+}
+
 // The samples that one firing of a node reads from a queue, and writes to it.
 pub spec fn reads(queue: Queue, node: Int) -> Int {
   if node == queue.to { queue.consumed } else { 0 }

@@ -105,3 +105,10 @@ pub proof fn cycle_repeats(queue: Queue, nodes: [Size], count: Int) {
   growth_of_repeated(queue, nodes, count)
   never_dry_repeated(queue, queue.initial, nodes, count)
 }
+
+pub proof fn kept_of_repeated(nodes: [Size], count: Int, is_kept: [Bool]) {
+  claim kept(repeated(nodes, count), is_kept) == repeated(kept(nodes, is_kept), count)
+  claim if kept(nodes, is_kept) == [] { kept(repeated(nodes, count), is_kept) == [] }
+
+  if count > 0 { kept_of_repeated(nodes, count - 1, is_kept) }
+}
