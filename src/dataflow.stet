@@ -3,7 +3,7 @@
 import ./kinds { Count, Kind }
 
 pub type Graph { pub readonly nodes: List<Node>, pub readonly queues: List<Queue> }
-  claim is_wired(@nodes, @queues)
+  claim is_wired(@nodes, @queues) and every node in @nodes { has_rates(node, @queues) }
 
 pub data Node {
   name: Text,
@@ -25,7 +25,7 @@ pub data Queue {
 // The same sample, several times over.
 pub data Run { count: Count, value: F32 }
 
-// Each queue is listed by the two nodes that it joins, and by no others.
+// Each queue is listed once by the two nodes that it joins, and by no others.
 pub spec fn is_wired(nodes: [Node], queues: [Queue]) -> Bool {
   every index, queue in queues {
     queue.from < nodes.size
@@ -34,13 +34,26 @@ pub spec fn is_wired(nodes: [Node], queues: [Queue]) -> Bool {
       and nodes[queue.to].inputs.has(index)
   }
     and every index, node in nodes {
-      every input in node.inputs { input < queues.size and queues[input].to == index }
+      node.inputs.all_distinct(input => input)
+        and node.outputs.all_distinct(output => output)
+        and every input in node.inputs { input < queues.size and queues[input].to == index }
         and every output in node.outputs { output < queues.size and queues[output].from == index }
     }
 }
 
+// The node's queues have the rates of its kind's ports.
+pub spec fn has_rates(node: Node, queues: [Queue]) -> Bool {
+  every port, input in node.inputs {
+    queues.get(input) is some(queue) and queue.consumed == node.kind.takes(port)
+  }
+    and every port, output in node.outputs {
+      queues.get(output) is some(queue) and queue.produced == node.kind.gives(port)
+    }
+    and if node.kind is :add { node.outputs.size == 1 }
+}
+
 pub fn Graph.new(take nodes: List<Node>, take queues: List<Queue>) -> Graph {
-  proved require is_wired(nodes, queues)
+  proved require is_wired(nodes, queues) and every node in nodes { has_rates(node, queues) }
 
   Graph { nodes, queues }
 }

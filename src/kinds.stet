@@ -31,8 +31,36 @@ pub type SampleRate = Int where 1 <= it < 1 << 31
 // The samples that one firing takes from each input and gives to each output.
 pub data Rates { inputs: List<Count>, outputs: List<Count> }
 
+// The samples that a firing takes from a port, or gives to one. That's 0 if there's no such port.
+pub spec fn Kind.takes(self, port: Size) -> Int {
+  match self {
+    :antenna | :oscillator(_, _) => 0
+    :mixer | :envelope | :discriminator => Int(port < 2)
+    :add => 1
+    :gain(_) | :dc_block(_) | :split | :speaker(_) => Int(port == 0)
+    :lowpass(lowpass) => if port == 0 { lowpass.down } else { 0 }
+    :agc(window, _) => if port == 0 { window } else { 0 }
+    :block(inputs, _) => inputs.get(port) else 0
+  }
+}
+
+pub spec fn Kind.gives(self, port: Size) -> Int {
+  match self {
+    :speaker(_) => 0
+    :split => 1
+    :lowpass(lowpass) => if port == 0 { lowpass.up } else { 0 }
+    :agc(window, _) => if port == 0 { window } else { 0 }
+    :block(_, outputs) => outputs.get(port) else 0
+    else => Int(port == 0)
+  }
+}
+
 // `add` and `split` have a port for each arrow, so this is told how many lead in and out.
 pub fn Kind.rates(self, arrows_in: Size, arrows_out: Size) -> Rates {
+  claim every port, rate in result.inputs { rate == @takes(port) }
+  claim every port, rate in result.outputs { rate == @gives(port) }
+  claim if self is :add { result.outputs.size == 1 }
+
   match self {
     :antenna | :oscillator(_, _) => Rates { inputs: [], outputs: [1] }
     :mixer | :envelope | :discriminator => Rates { inputs: [1, 1], outputs: [1] }

@@ -5,7 +5,7 @@
 //   late -> early initial 3*0 1   # a queue that starts with the samples 0, 0, 0 and 1
 //
 // A node's ports are connected in the order that its arrows are written.
-import ./dataflow { Graph, Node, Queue, Run, is_wired }
+import ./dataflow { Graph, Node, Queue, Run, has_rates, is_wired }
 import ./kinds { Mistake, mistake }
 
 pub data Error { line: Int, message: Text }
@@ -103,6 +103,9 @@ fn Draft.finish(self) -> Graph {
 
   var queues = copy @arrows
   for index, node in @nodes {
+    invariant is_wired(@nodes, queues)
+      and every earlier in @nodes[..index] { has_rates(earlier, queues) }
+
     rates = node.kind.rates(node.inputs.size, node.outputs.size)
     if rates.inputs.size != node.inputs.size or rates.outputs.size != node.outputs.size {
       wanted = port_counts(rates.inputs.size, rates.outputs.size)
@@ -111,11 +114,45 @@ fn Draft.finish(self) -> Graph {
       fail Error { line: @node_lines[index], message }
     }
 
-    for port, queue in node.inputs { queues[queue].consumed = rates.inputs[port] }
-    for port, queue in node.outputs { queues[queue].produced = rates.outputs[port] }
+    set_rates(node, rates, edit queues)
   }
 
   Graph(@nodes, queues)
+}
+
+fn set_rates(node: Node, rates: kinds.Rates, edit queues: [Queue]) {
+  proved require node.inputs.all_distinct(input => input)
+    and node.outputs.all_distinct(output => output)
+  claim only_rates_differ(node, old queues, queues)
+  claim every port, input in node.inputs {
+    queues.get(input) is some(queue) and queue.consumed == rates.inputs.get(port)
+  }
+
+  claim every port, output in node.outputs {
+    queues.get(output) is some(queue) and queue.produced == rates.outputs.get(port)
+  }
+
+  for port, queue in node.inputs {
+    invariant only_rates_differ(node, old queues, queues)
+
+    queues[queue].consumed = rates.inputs[port]
+  }
+
+  for port, queue in node.outputs {
+    invariant only_rates_differ(node, old queues, queues)
+
+    queues[queue].produced = rates.outputs[port]
+  }
+}
+
+// The queues join the same nodes as before, and have the same rates except at this node's ports.
+spec fn only_rates_differ(node: Node, before: [Queue], after: [Queue]) -> Bool {
+  after.size == before.size and every index, queue in after {
+    queue.from == before[index].from
+      and queue.to == before[index].to
+      and (queue.consumed == before[index].consumed or node.inputs.has(index))
+      and (queue.produced == before[index].produced or node.outputs.has(index))
+  }
 }
 
 fn port_counts(inputs: Int, outputs: Int) -> Text {
