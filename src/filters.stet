@@ -4,7 +4,7 @@ import ./antenna { Antenna, Tape }
 import ./dataflow { Graph }
 import ./fir { Fir }
 import ./kinds { Count, Kind }
-import ./ring { Cursor }
+import ./ring { Cursor, are_past, first_are_past }
 import ./rows
 import ./waves { Oscillator, Wave }
 
@@ -33,8 +33,56 @@ type State =
   | block(Scrambler)
   | speaker
 
+// The samples that a firing takes from a port, or gives to one. That's 0 if there's no such port.
+pub spec fn Unit.takes(self, port: Size) -> Int {
+  match @state {
+    :antenna(_) | :oscillator(_) => 0
+    :mixer | :envelope | :discriminator(_) => Int(port < 2)
+    :add => 1
+    :tuner(_) | :gain(_) | :dc_block(_) | :split | :speaker => Int(port == 0)
+    :lowpass(fir) => if port == 0 { fir.settings.down } else { 0 }
+    :agc(agc) => if port == 0 { agc.window } else { 0 }
+    :block(scrambler) => scrambler.inputs.get(port) else 0
+  }
+}
+
+pub spec fn Unit.gives(self, port: Size) -> Int {
+  match @state {
+    :speaker => 0
+    :split => 1
+    :lowpass(fir) => if port == 0 { fir.settings.up } else { 0 }
+    :agc(agc) => if port == 0 { agc.window } else { 0 }
+    :block(scrambler) => scrambler.outputs.get(port) else 0
+    else => Int(port == 0)
+  }
+}
+
+pub spec fn Unit.has_rates_of(self, other: Unit) -> Bool {
+  every port: Size {
+    @takes(port) == other.takes(port) and @gives(port) == other.gives(port)
+  }
+}
+
+// Since it was `earlier`, each of its cursors has moved by just `count` firings' samples, and the
+// memory has changed only where its outputs have passed.
+pub spec fn Unit.has_fired(self, earlier: Unit, count: Int, before: [F32], after: [F32]) -> Bool {
+  @has_rates_of(earlier)
+    and @inputs.size == earlier.inputs.size
+    and ring.wrote_only(@outputs, earlier.outputs, before, after)
+    and every port, input in @inputs {
+      input.is_past(earlier.inputs[port], count * earlier.takes(port))
+    }
+    and every port, output in @outputs {
+      output.is_past(earlier.outputs[port], count * earlier.gives(port))
+    }
+}
+
 // `seed` sets this node's noise apart from the others'.
 pub fn Unit.new(kind: Kind, seed: Size) -> Unit {
+  claim every port: Size {
+    result.takes(port) == kind.takes(port) and result.gives(port) == kind.gives(port)
+  }
+
   Unit {
     state: match kind {
       :antenna => :antenna(Antenna.new())
@@ -86,24 +134,20 @@ pub fn Unit.prepare(edit self, firings: Int, edit shared: Waves) {
 // Fires `count` times, a sample at a time. This works for any queues, even one that wraps around in
 // the middle of a firing or leads back to the same node.
 pub inline fn Unit.fire(edit self, count: Count, edit memory: [F32], tape: Tape) {
+  claim @has_fired(old self, count, old memory, memory)
+
   match edit @state {
-    :antenna(antenna) => for _ in 0..count { @outputs[0].put(edit memory, antenna.next(tape)) }
-    :oscillator(oscillator) => for _ in 0..count { @outputs[0].put(edit memory, oscillator.next()) }
+    :antenna(antenna) => generate(count, edit @outputs[0], edit memory, () => antenna.next(tape))
+    :oscillator(oscillator) =>
+      generate(count, edit @outputs[0], edit memory, () => oscillator.next())
     :mixer => combine(count, edit @inputs, edit @outputs[0], edit memory, (a, b) => a * b)
     :tuner(oscillator) => convert(count, edit @inputs[0], edit @outputs[0], edit memory, sample => {
       sample * oscillator.next()
     })
-    :add => for _ in 0..count {
-      var sum = F32(0)
-      for edit input in @inputs { sum += input.get(memory) }
-      @outputs[0].put(edit memory, sum)
-    }
+    :add => add_up(count, edit @inputs, edit @outputs[0], edit memory)
     :gain(factor) =>
       convert(count, edit @inputs[0], edit @outputs[0], edit memory, sample => sample * factor)
-    :split => for _ in 0..count {
-      sample = @inputs[0].get(memory)
-      for edit output in @outputs { output.put(edit memory, sample) }
-    }
+    :split => fan_out(count, edit @inputs[0], edit @outputs, edit memory)
     :lowpass(fir) => fir.fire(count, edit @inputs[0], edit @outputs[0], edit memory)
     :envelope =>
       combine(count, edit @inputs, edit @outputs[0], edit memory, (i, q) => { envelope(i, q) })
@@ -112,11 +156,9 @@ pub inline fn Unit.fire(edit self, count: Count, edit memory: [F32], tape: Tape)
     :dc_block(state) => convert(count, edit @inputs[0], edit @outputs[0], edit memory, sample => {
       state.next(sample)
     })
-    :agc(agc) => for _ in 0..count { agc.fire(edit @inputs[0], edit @outputs[0], edit memory) }
-    :block(scrambler) => for _ in 0..count {
-      scrambler.fire(edit @inputs, edit @outputs, edit memory)
-    }
-    :speaker => for _ in 0..count { @heard.push(@inputs[0].get(memory)) }
+    :agc(agc) => agc.fire(count, edit @inputs[0], edit @outputs[0], edit memory)
+    :block(scrambler) => scrambler.fire(count, edit @inputs, edit @outputs, edit memory)
+    :speaker => drain(count, edit @inputs[0], memory, sample => @heard.push(sample))
   }
 }
 
@@ -168,6 +210,26 @@ inline fn combine_rows(first: [F32], second: [F32], edit output: [F32], rule: fn
   rows.fill(edit output, at => rule(first[at], second[at]))
 }
 
+inline fn generate(count: Count, edit output: Cursor, edit memory: [F32], next: fn() -> F32) {
+  claim output.has_written(old output, count, old memory, memory)
+
+  for done in 0..count {
+    invariant output.has_written(old output, done, old memory, memory)
+
+    output.put(edit memory, next())
+  }
+}
+
+inline fn drain(count: Count, edit input: Cursor, memory: [F32], use: fn(F32)) {
+  claim input.is_past(old input, count)
+
+  for done in 0..count {
+    invariant input.is_past(old input, done)
+
+    use(input.get(memory))
+  }
+}
+
 inline fn convert(
   count: Count,
   edit input: Cursor,
@@ -175,7 +237,13 @@ inline fn convert(
   edit memory: [F32],
   rule: fn(F32) -> F32,
 ) {
-  for _ in 0..count {
+  claim input.is_past(old input, count)
+    and output.has_written(old output, count, old memory, memory)
+
+  for done in 0..count {
+    invariant input.is_past(old input, done)
+      and output.has_written(old output, done, old memory, memory)
+
     sample = rule(input.get(memory))
     output.put(edit memory, sample)
   }
@@ -188,9 +256,52 @@ inline fn combine(
   edit memory: [F32],
   rule: fn(F32, F32) -> F32,
 ) {
-  for _ in 0..count {
+  claim first_are_past(inputs, old inputs, 2, count, 0)
+    and output.has_written(old output, count, old memory, memory)
+
+  for done in 0..count {
+    invariant first_are_past(inputs, old inputs, 2, done, 0)
+      and output.has_written(old output, done, old memory, memory)
+
     sample = rule(inputs[0].get(memory), inputs[1].get(memory))
     output.put(edit memory, sample)
+  }
+}
+
+inline fn add_up(count: Count, edit inputs: [Cursor], edit output: Cursor, edit memory: [F32]) {
+  claim are_past(inputs, old inputs, count)
+    and output.has_written(old output, count, old memory, memory)
+
+  for done in 0..count {
+    invariant are_past(inputs, old inputs, done)
+      and output.has_written(old output, done, old memory, memory)
+
+    var sum = F32(0)
+    for port, edit input in inputs {
+      invariant first_are_past(inputs, old inputs, port, done + 1, done)
+
+      sum += input.get(memory)
+    }
+
+    output.put(edit memory, sum)
+  }
+}
+
+inline fn fan_out(count: Count, edit input: Cursor, edit outputs: [Cursor], edit memory: [F32]) {
+  claim input.is_past(old input, count) and are_past(outputs, old outputs, count)
+  claim ring.wrote_only(outputs, old outputs, old memory, memory)
+
+  for done in 0..count {
+    invariant input.is_past(old input, done) and are_past(outputs, old outputs, done)
+    invariant ring.wrote_only(outputs, old outputs, old memory, memory)
+
+    sample = input.get(memory)
+    for port, edit output in outputs {
+      invariant first_are_past(outputs, old outputs, port, done + 1, done)
+      invariant ring.wrote_only(outputs, old outputs, old memory, memory)
+
+      output.put(edit memory, sample)
+    }
   }
 }
 
@@ -239,11 +350,19 @@ fn DcBlock.compute(edit self, input: [F32], edit output: [F32]) {
 // gives the gain for each sample of a later window.
 type Agc { window: Count, target: F32, gain: F32 = 1.0 }
 
-fn Agc.fire(edit self, edit input: Cursor, edit output: Cursor, edit memory: [F32]) {
-  var total = F32(0)
-  for _ in 0..@window { total += input.get(memory).abs() }
-  @adjust(total)
-  for _ in 0..@window { output.put(edit memory, @gain) }
+fn Agc.fire(edit self, count: Count, edit input: Cursor, edit output: Cursor, edit memory: [F32]) {
+  claim input.is_past(old input, count * @window)
+    and output.has_written(old output, count * @window, old memory, memory)
+
+  for done in 0..count {
+    invariant input.is_past(old input, done * @window)
+      and output.has_written(old output, done * @window, old memory, memory)
+
+    var total = F32(0)
+    drain(@window, edit input, memory, sample => { total += sample.abs() })
+    @adjust(total)
+    generate(@window, edit output, edit memory, () => @gain)
+  }
 }
 
 fn Agc.compute(edit self, input: [F32], edit output: [F32]) {
@@ -266,16 +385,50 @@ fn Agc.adjust(edit self, total: F32) {
 // and on their order, so that one misplaced sample changes all that follows.
 type Scrambler { inputs: List<Count>, outputs: List<Count>, hash: u32 }
 
-fn Scrambler.fire(edit self, edit inputs: [Cursor], edit outputs: [Cursor], edit memory: [F32]) {
-  for port, rate in @inputs {
-    for _ in 0..rate { @hash = scrambled(@hash ^ inputs[port].get(memory).bits()) }
-  }
+fn Scrambler.fire(
+  edit self,
+  count: Count,
+  edit inputs: [Cursor],
+  edit outputs: [Cursor],
+  edit memory: [F32],
+) {
+  claim have_moved(inputs, old inputs, @inputs, count, 0)
+    and have_moved(outputs, old outputs, @outputs, count, 0)
+  claim ring.wrote_only(outputs, old outputs, old memory, memory)
 
-  for port, rate in @outputs {
-    for _ in 0..rate {
-      @hash = scrambled(@hash)
-      outputs[port].put(edit memory, F32(@hash >> 8) / F32(1 << 23) - 1.0)
+  for done in 0..count {
+    invariant have_moved(inputs, old inputs, @inputs, done, 0)
+      and have_moved(outputs, old outputs, @outputs, done, 0)
+    invariant ring.wrote_only(outputs, old outputs, old memory, memory)
+
+    for port, rate in @inputs {
+      invariant have_moved(inputs, old inputs, @inputs, done, port)
+
+      drain(rate, edit inputs[port], memory, sample => { @hash = scrambled(@hash ^ sample.bits()) })
     }
+
+    for port, rate in @outputs {
+      invariant have_moved(outputs, old outputs, @outputs, done, port)
+      invariant ring.wrote_only(outputs, old outputs, old memory, memory)
+
+      generate(rate, edit outputs[port], edit memory, () => {
+        @hash = scrambled(@hash)
+        F32(@hash >> 8) / F32(1 << 23) - 1.0
+      })
+    }
+  }
+}
+
+// The cursors have moved by `count` firings at these rates, and the first `ports` by one more.
+spec fn have_moved(
+  cursors: [Cursor],
+  earlier: [Cursor],
+  rates: [Count],
+  count: Int,
+  ports: Int,
+) -> Bool {
+  cursors.size == earlier.size and every port, cursor in cursors {
+    cursor.is_past(earlier[port], (count + Int(port < ports)) * (rates.get(port) else 0))
   }
 }
 

@@ -8,7 +8,7 @@ import ./ring { Cursor }
 import ./rows { width }
 
 pub type Fir {
-  settings: Lowpass,
+  pub readonly settings: Lowpass,
   bank: List<F32>,     // a row of weights for each of the `up` phases, for the newest input first
   history: List<F32>,  // the latest inputs, twice over, so that they can be read with no wrap
   newest: Size = 0,
@@ -48,10 +48,28 @@ pub simd fn Fir.fire(
   edit output: Cursor,
   edit memory: [F32],
 ) {
+  proved require count >= 0
+  claim input.is_past(old input, count * @settings.down)
+  claim output.has_written(old output, count * @settings.up, old memory, memory)
+
   @leave_rows()
   var phase = 0
-  for _ in 0..count * @settings.down {
-    @feed(input.get(memory), edit phase, sample => output.put(edit memory, sample))
+  for done in 0..count * @settings.down {
+    spec given = output.passed() - (old output).passed()
+
+    invariant input.is_past(old input, done)
+      and output.has_written(old output, given, old memory, memory)
+    invariant 0 <= phase < @settings.down and given * @settings.down == done * @settings.up + phase
+
+    @feed(input.get(memory), edit phase, sample => {
+      spec so_far = output.passed() - (old output).passed()
+
+      invariant output.has_written(old output, so_far, old memory, memory)
+      invariant 0 <= phase < @settings.up + @settings.down
+        and so_far * @settings.down == done * @settings.up + phase
+
+      output.put(edit memory, sample)
+    })
   }
 }
 

@@ -35,10 +35,41 @@ pub spec fn Cursor.has_passed(self, earlier: Cursor, address: Int) -> Bool {
   any number in earlier.passed()..@passed() { earlier.address(number) == address }
 }
 
-// The memory has changed only where the cursor has passed since it was at `earlier`.
-pub spec fn Cursor.wrote_only(self, earlier: Cursor, before: [F32], after: [F32]) -> Bool {
-  after.size == before.size and every address, sample in after {
+// It's `count` samples past `earlier`, and the memory has changed only where it has passed.
+pub spec fn Cursor.has_written(
+  self,
+  earlier: Cursor,
+  count: Int,
+  before: [F32],
+  after: [F32],
+) -> Bool {
+  @is_past(earlier, count) and after.size == before.size and every address, sample in after {
     identical(sample, before[address]) or @has_passed(earlier, address)
+  }
+}
+
+// The memory has changed only where one of the cursors has passed.
+pub spec fn wrote_only(cursors: [Cursor], earlier: [Cursor], before: [F32], after: [F32]) -> Bool {
+  cursors.size == earlier.size and after.size == before.size and every address, sample in after {
+    identical(sample, before[address])
+      or any port, cursor in cursors { cursor.has_passed(earlier[port], address) }
+  }
+}
+
+pub spec fn are_past(cursors: [Cursor], earlier: [Cursor], count: Int) -> Bool {
+  first_are_past(cursors, earlier, 0, 0, count)
+}
+
+// The first `ports` cursors are `ahead` samples further on than they were, and the rest `count`.
+pub spec fn first_are_past(
+  cursors: [Cursor],
+  earlier: [Cursor],
+  ports: Int,
+  ahead: Int,
+  count: Int,
+) -> Bool {
+  cursors.size == earlier.size and every port, cursor in cursors {
+    cursor.is_past(earlier[port], if port < ports { ahead } else { count })
   }
 }
 
