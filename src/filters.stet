@@ -77,6 +77,22 @@ pub spec fn Unit.has_fired(self, earlier: Unit, count: Int, before: [F32], after
     }
 }
 
+pub proof fn fired_in_turn(
+  first: Unit,
+  early: Int,
+  middle: Unit,
+  late: Int,
+  last: Unit,
+  before: [F32],
+  between: [F32],
+  after: [F32],
+) {
+  require early >= 0, late >= 0
+  require middle.has_fired(first, early, before, between),
+    last.has_fired(middle, late, between, after)
+  claim last.has_fired(first, early + late, before, after)
+}
+
 // `seed` sets this node's noise apart from the others'.
 pub fn Unit.new(kind: Kind, seed: Size) -> Unit {
   claim every port: Size {
@@ -172,6 +188,8 @@ pub fn has_rows(graph: Graph, node: Size) -> Bool {
 // two inputs. One that's missing is empty, and an `add` takes any others by `accumulate`. A speaker
 // has no output, and a block is always fired a sample at a time.
 pub simd fn Unit.compute(edit self, first: [F32], second: [F32], edit output: [F32], tape: Tape) {
+  claim @has_rates_of(old self)
+
   match edit @state {
     :antenna(antenna) => antenna.fill(edit output, tape)
     :oscillator(oscillator) => if @wave is some(wave) and output.size >= rows.width {

@@ -5,7 +5,7 @@ import ./filters { Unit }
 import ./kinds { Count }
 import ./packing
 import ./plan { Program }
-import ./ring { Cursor }
+import ./ring { Cursor, first_are_past }
 import ./rows
 import ./schedule { Step }
 import ./studio
@@ -151,46 +151,100 @@ inline fn Player.fire(edit self, burst: Burst, in_rows: Bool, tape: Tape) {
   }
 }
 
+// All its inputs take the same, all its outputs give the same, and only an `add`, which has one
+// output, has more than two inputs.
+spec fn Part.suits_rows(self) -> Bool {
+  every port in 0..@unit.inputs.size { @unit.takes(port) == @takes }
+    and every port in 0..@unit.outputs.size { @unit.gives(port) == @gives }
+    and (@unit.inputs.size <= 2 or @unit.outputs.size == 1)
+}
+
 // Fires in stretches that end wherever one of the node's rings wraps around.
 fn Part.fire_in_rows(edit self, count: Count, edit block: [F32], tape: Tape) {
+  claim if (old self).suits_rows() { @unit.has_fired(old @unit, count, old block, block) }
+
   var left: Int = count
   while left > 0 {
-    var now = left
-    for input in @unit.inputs {
-      if input.room() < now * @takes { now = input.room() / @takes }
-    }
+    invariant left >= 0
+      and if (old self).suits_rows() { @unit.has_fired(old @unit, count - left, old block, block) }
 
-    for output in @unit.outputs {
-      if output.room() < now * @gives { now = output.room() / @gives }
-    }
-
+    now = @firings_before_wrap(left)
+    spec (earlier, before) = (@unit, block)
     if now == 0 { @fire_across_wrap(edit block, tape) } else { @compute(now, edit block, tape) }
+    proof if (old self).suits_rows() {
+      filters.fired_in_turn(
+        old @unit,
+        count - left,
+        earlier,
+        max(now, 1),
+        @unit,
+        old block,
+        before,
+        block,
+      )
+    }
+
     left -= max(now, 1)
   }
 }
 
+inline fn Part.firings_before_wrap(self, most: Int) -> Int {
+  claim if most >= 0 { 0 <= result <= most }
+
+  var now = most
+  for input in @unit.inputs {
+    if input.room() < now * @takes { now = input.room() / @takes }
+  }
+
+  for output in @unit.outputs {
+    if output.room() < now * @gives { now = output.room() / @gives }
+  }
+
+  now
+}
+
 // Being `simd` keeps this large and rare path from being inlined.
 simd fn Part.fire_across_wrap(edit self, edit block: [F32], tape: Tape) {
+  claim @unit.has_fired(old @unit, 1, old block, block)
+
   @unit.fire(1, edit block, tape)
 }
 
 fn Part.compute(edit self, count: Int, edit block: [F32], tape: Tape) {
+  claim if (old self).suits_rows() { @unit.has_fired(old @unit, count, old block, block) }
+
   (taken, given) = (count * @takes, count * @gives)
   first = if edit @unit.inputs.get(0) is some(input) { some(input.skip(taken)) } else { none }
   second = if edit @unit.inputs.get(1) is some(input) { some(input.skip(taken)) } else { none }
   if @unit.outputs.is_empty() and first is some(at) { @unit.heard.extend(block[at..at + taken]) }
 
   for port in 0..@unit.outputs.size {
+    invariant @unit.has_rates_of(old @unit)
+      and ring.wrote_only(@unit.outputs, old @unit.outputs, old block, block)
+    invariant first_are_past(@unit.inputs, old @unit.inputs, 2, taken, port * taken)
+    invariant first_are_past(@unit.outputs, old @unit.outputs, port, given, 0)
+
     start = @unit.outputs[port].skip(given)
     block.edit_split(start, (below, rest) => {
       rest.edit_split(given, (output, above) => {
         others = Others { below, above, gap: given, size: taken }
         @unit.compute(others.at(first), others.at(second), edit output, tape)
-        for extra in 2..@unit.inputs.size {
-          filters.accumulate(others.at(@unit.inputs[extra].skip(taken)), edit output)
-        }
+        accumulate_rest(edit @unit.inputs, others, edit output)
       })
     })
+  }
+}
+
+// Adds in the inputs after the first two.
+inline fn accumulate_rest(edit inputs: [Cursor], others: Others, edit output: [F32]) {
+  claim first_are_past(inputs, old inputs, 2, 0, others.size)
+
+  for extra in 2..inputs.size {
+    invariant every port, input in inputs {
+      input.is_past((old inputs)[port], if 2 <= port < extra { others.size } else { 0 })
+    }
+
+    filters.accumulate(others.at(inputs[extra].skip(others.size)), edit output)
   }
 }
 
