@@ -90,15 +90,24 @@ fn members_of(graph: Graph, repetitions: [Count], nodes: [Size], periods: Count)
     and describe(result, graph, repetitions, nodes, periods)
 
   inside = Set.of(nodes)
-  nodes.map(node => {
-    share = repetitions[node] / periods
-    inputs = graph.nodes[node].inputs.map(queue => graph.queues[queue])
-    Member {
-      node,
-      firings: share,
-      inputs: inputs.filter(queue => inside.has(queue.from) and may_wait(queue, share)),
+  nodes.map(node => member_of(graph, inside, node, repetitions[node] / periods))
+}
+
+fn member_of(graph: Graph, inside: Set<Size>, node: Size, count: Count) -> Member {
+  claim result.node == node and result.firings == count
+  claim every queue in result.inputs { graph.has_queue(queue) and queue.to == node }
+  claim every queue in graph.queues {
+    if queue.to == node and inside.has(queue.from) and not is_stocked(queue, count) {
+      any input in result.inputs { identical(input, queue) }
     }
-  })
+  }
+
+  inputs = graph.nodes[node].inputs.map(queue => graph.queues[queue])
+  Member {
+    node,
+    firings: count,
+    inputs: inputs.filter(queue => inside.has(queue.from) and may_wait(queue, count)),
+  }
 }
 
 // Whether a queue's initial samples may run out within this many firings of its consumer.
