@@ -3,6 +3,7 @@
 import ./kinds { Count, Kind }
 
 pub type Graph { pub readonly nodes: List<Node>, pub readonly queues: List<Queue> }
+  claim every queue in @queues { lists_initial(queue) }
   claim is_wired(@nodes, @queues) and every node in @nodes { has_rates(node, @queues) }
 
 pub data Node {
@@ -52,7 +53,12 @@ pub spec fn has_rates(node: Node, queues: [Queue]) -> Bool {
     and if node.kind is :add { node.outputs.size == 1 }
 }
 
+pub spec fn lists_initial(queue: Queue) -> Bool {
+  queue.initial == queue.initial_values.sum(run => run.count)
+}
+
 pub fn Graph.new(take nodes: List<Node>, take queues: List<Queue>) -> Graph {
+  proved require every queue in queues { lists_initial(queue) }
   proved require is_wired(nodes, queues) and every node in nodes { has_rates(node, queues) }
 
   Graph { nodes, queues }

@@ -63,6 +63,10 @@ pub spec fn Unit.has_rates_of(self, other: Unit) -> Bool {
   }
 }
 
+pub spec fn Unit.is_wired_as(self, other: Unit) -> Bool {
+  @has_rates_of(other) and identical(@inputs, other.inputs) and identical(@outputs, other.outputs)
+}
+
 // Since it was `earlier`, each of its cursors has moved by just `count` firings' samples, and the
 // memory has changed only where its outputs have passed.
 pub spec fn Unit.has_fired(self, earlier: Unit, count: Int, before: [F32], after: [F32]) -> Bool {
@@ -118,14 +122,11 @@ pub fn Unit.new(kind: Kind, seed: Size) -> Unit {
   }
 }
 
-// Gives a mixer the oscillator that feeds its input `port`, if that's what the two units are. It
-// then takes each sample as it's made, and the oscillator's own unit mustn't be fired.
-pub fn Unit.absorb(edit self, port: Size, source: Unit) -> Bool {
-  if @state is not :mixer { return false }
-  :oscillator(oscillator) = source.state else return false
-  @state = :tuner(oscillator)
-  _ = @inputs.remove(port)
-  true
+// Returns a mixer with an oscillator built in, which takes each of its samples as it's made.
+pub fn Unit.tuner(frequency: F64, phase: F64) -> Unit {
+  claim result.takes(0) == 1 and result.gives(0) == 1
+
+  Unit { state: :tuner(Oscillator.new(frequency, phase)) }
 }
 
 pub fn Unit.is_speaker(self) -> Bool { @state is :speaker }
@@ -140,6 +141,8 @@ pub type Waves = Map<u32, Frozen<Wave>>
 
 // Tells a unit how often it will fire in rows, so that it can get ready.
 pub fn Unit.prepare(edit self, firings: Int, edit shared: Waves) {
+  claim @is_wired_as(old self)
+
   if @state is :oscillator(oscillator) | :tuner(oscillator)
       and firings >= waves.break_even
       and @wave is none {
@@ -228,7 +231,7 @@ inline fn combine_rows(first: [F32], second: [F32], edit output: [F32], rule: fn
   rows.fill(edit output, at => rule(first[at], second[at]))
 }
 
-inline fn generate(count: Count, edit output: Cursor, edit memory: [F32], next: fn() -> F32) {
+pub inline fn generate(count: Count, edit output: Cursor, edit memory: [F32], next: fn() -> F32) {
   claim output.has_written(old output, count, old memory, memory)
 
   for done in 0..count {

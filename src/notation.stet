@@ -5,7 +5,7 @@
 //   late -> early initial 3*0 1   # a queue that starts with the samples 0, 0, 0 and 1
 //
 // A node's ports are connected in the order that its arrows are written.
-import ./dataflow { Graph, Node, Queue, Run, has_rates, is_wired }
+import ./dataflow { Graph, Node, Queue, Run, has_rates, is_wired, lists_initial }
 import ./kinds { Mistake, mistake }
 
 pub data Error { line: Int, message: Text }
@@ -17,7 +17,7 @@ type Draft {
   by_name: Map<Text, Size> = Map(),
   arrows: List<Queue> = [],
 }
-  claim is_wired(@nodes, @arrows)
+  claim is_wired(@nodes, @arrows) and every arrow in @arrows { lists_initial(arrow) }
 
 pub fn parse(text: Str) -> Graph {
   var draft = Draft {}
@@ -81,6 +81,8 @@ fn Draft.add_arrows(edit self, words: [Str], line: Int) {
 }
 
 fn Draft.connect(edit self, take arrow: Queue) {
+  proved require lists_initial(arrow)
+
   @nodes[arrow.from].outputs.push(@arrows.size)
   @nodes[arrow.to].inputs.push(@arrows.size)
   @arrows.push(arrow)
@@ -150,6 +152,7 @@ spec fn only_rates_differ(node: Node, before: [Queue], after: [Queue]) -> Bool {
   after.size == before.size and every index, queue in after {
     queue.from == before[index].from
       and queue.to == before[index].to
+      and lists_initial(queue) == lists_initial(before[index])
       and (queue.consumed == before[index].consumed or node.inputs.has(index))
       and (queue.produced == before[index].produced or node.outputs.has(index))
   }

@@ -1,14 +1,17 @@
 // Runs a plan. It follows the schedule's loops, and never asks how full a queue is.
+part lemmas/player
+
 import ./antenna { Tape }
-import ./dataflow { Graph }
+import ./dataflow { Graph, Queue }
 import ./filters { Unit }
 import ./kinds { Count }
-import ./packing
+import ./packing { Slot }
 import ./plan { Program }
 import ./ring { Cursor, first_are_past }
 import ./rows
 import ./schedule { Step }
 import ./studio
+import ./unrolling { firings, growth, kept, reads, repeated, times_fired, writes }
 import ./walk { Burst, Walk }
 import ./widening
 
@@ -21,14 +24,53 @@ const longest_taped = studio.batch_size * antenna.piece_size
 pub type Player {
   block: List<F32>,
   parts: List<Part>,
-  walk: Walk,
+  pub readonly walk: Walk,
+  pub readonly layout: ProofOnly<Layout>,
   pub readonly antenna_time: Int = 0,  // the most samples that any antenna has given
   pub readonly time_wanted: Int = 0,   // what that will be after the firing that it paused at
+}
+  claim @layout.is_safe(@walk.planned)
+  // Each node's cursors are in its queues' slots, at the samples that its firings so far have
+  // reached.
+  claim @layout.has_parts(@parts, @walk.passed)
+  claim every method { @keeps_samples(old self) }
+
+// The graph that's played, its queues' slots, and which of its nodes are fired.
+pub spec data Layout { graph: Graph, slots: List<Slot>, is_fired: List<Bool> }
+
+// How many samples have gone into a queue, counting its initial ones, and how many have come out.
+pub spec fn Player.written(self, queue: Queue) -> Int {
+  queue.initial + times_fired(@walk.passed, queue.from) * queue.produced
+}
+
+pub spec fn Player.read(self, queue: Queue) -> Int {
+  times_fired(@walk.passed, queue.to) * queue.consumed
+}
+
+// What the block has in the place of a queue's sample with this number.
+pub spec fn Player.sample(self, index: Int, number: Int) -> F32? {
+  slot = try @layout.slots.get(index)
+  @block.get(ring.address_in(slot.offset, slot.size, number))
+}
+
+// Each sample that was in a queue earlier, and hasn't been read since, is just as it was.
+pub spec fn Player.keeps_samples(self, earlier: Player) -> Bool {
+  identical(@layout, earlier.layout)
+    and @walk.planned == earlier.walk.planned
+    and earlier.walk.passed.is_prefix_of(@walk.passed)
+    and every index, queue in @layout.graph.queues {
+      if @layout.is_in_block(queue) {
+        every number in @read(queue)..earlier.written(queue) {
+          identical(@sample(index, number), earlier.sample(index, number))
+        }
+      }
+    }
 }
 
 // A node, and what a firing takes from each input and gives to each output.
 type Part {
   unit: Unit,
+  sources: ProofOnly<List<Size>>,  // the queue that each of the unit's inputs reads
   takes: Count,
   gives: Count,
   row_firings: Int,  // a burst this long is fired in rows
@@ -36,58 +78,127 @@ type Part {
 }
 
 pub fn Player.new(graph: Graph, program: Program) -> Player {
+  proved require plan.is_safe(graph, firings(program.steps), program.slots)
+  claim identical(result.layout.graph, graph) and identical(result.layout.slots, program.slots)
+
+  // It will do the program's firings in their order, but for those of an absorbed oscillator.
+  claim result.walk.passed == []
+    and result.walk.planned == kept(firings(program.steps), result.layout.is_fired)
+  claim result.layout.is_fired.size == graph.nodes.size
+    and every node, is_fired in result.layout.is_fired {
+      is_fired or (program.is_widened and feeds_mixer(graph, node))
+    }
+
   var block = List.filled(packing.block_size(program.slots), F32(0))
-  var readers = List<Cursor>(), writers = List<Cursor>()
+  writers = load(graph, program.slots, edit block)
+  is_fired =
+    List.filled_by(graph.nodes.size, node => not (program.is_widened and is_absorbed(graph, node)))
+  spec layout = Layout { graph, slots: program.slots, is_fired }
+  var parts = List<Part>()
+  for node in 0..graph.nodes.size {
+    invariant parts.size == node
+      and every earlier, part in parts { layout.places(part, earlier, 0) }
+
+    parts.push(Part.new(graph, program.slots, is_fired, writers, node))
+  }
+
+  steps = schedule.only(program.steps, is_fired)
+  proof kept_is_safe(layout, firings(program.steps))
+  var waves = filters.Waves()
+  prepare(edit parts, steps, 1, edit waves)
+  Player { block, parts, walk: Walk.new(steps), layout: proof_only(layout) }
+}
+
+// Puts each queue's initial samples in the block, and returns the cursors that go on from there.
+fn load(graph: Graph, slots: [Slot], edit block: [F32]) -> List<Cursor> {
+  claim result.size == graph.queues.size and are_loaded(result, graph, slots)
+
+  var writers = List<Cursor>()
   for index, queue in graph.queues {
-    slot = program.slots[index]
-    var writer = Cursor.new(slot.offset, slot.size)
-    readers.push(writer)
-    for run in queue.initial_values {
-      for _ in 0..run.count { writer.put(edit block, run.value) }
+    invariant writers.size == index and are_loaded(writers, graph, slots)
+
+    Slot { offset, size, .. } = slots[index]
+    var writer = Cursor.new(offset, size)
+    for done, run in queue.initial_values {
+      invariant writer.is_at(
+        offset,
+        size,
+        queue.initial_values[..done].sum(earlier => earlier.count),
+      )
+
+      filters.generate(run.count, edit writer, edit block, () => run.value)
     }
 
     writers.push(writer)
   }
 
-  var parts = List.filled_by(graph.nodes.size, index => {
-    node = graph.nodes[index]
-    var unit = Unit.new(node.kind, index)
-    unit.inputs = node.inputs.map(queue => readers[queue])
-    unit.outputs = node.outputs.map(queue => writers[queue])
-    (takes, gives) = graph.first_rates(index)
-    row_firings = if filters.has_rows(graph, index) {
-      rows.width.ceil_div(max(takes, gives))
+  writers
+}
+
+pub spec fn feeds_mixer(graph: Graph, node: Int) -> Bool {
+  graph.nodes.get(node) is some(source)
+    and source.kind is :oscillator(_, _)
+    and any queue in graph.queues {
+      queue.from == node and queue.initial == 0 and graph.nodes[queue.to].kind is :mixer
+    }
+}
+
+// What an oscillator gives straight to a mixer can stay in a register, and skip the block. A mixer
+// absorbs one oscillator at most.
+fn is_absorbed(graph: Graph, node: Size) -> Bool {
+  claim if result { feeds_mixer(graph, node) }
+
+  output = graph.nodes[node].outputs.first() else return false
+  consumer = graph.nodes[graph.queues[output].to]
+  consumer.kind is :mixer
+    and output == consumer.inputs.first_where(input => {
+      queue = graph.queues[input]
+      queue.initial == 0 and graph.nodes[queue.from].kind is :oscillator(_, _)
+    })
+}
+
+fn Part.new(graph: Graph, slots: [Slot], is_fired: [Bool], writers: [Cursor], index: Size) -> Part {
+  proved require writers.size == graph.queues.size and are_loaded(writers, graph, slots)
+  claim Layout { graph, slots, is_fired }.places(result, index, 0)
+
+  node = graph.nodes[index]
+  var (unit, sources) = unit_for(graph, is_fired, index)
+  unit.inputs = sources.map(queue => Cursor.new(slots[queue].offset, slots[queue].size))
+  unit.outputs = node.outputs.map(queue => writers[queue])
+
+  (takes, gives) = graph.first_rates(index)
+  least = rows.width.ceil_div(max(takes, gives))
+  row_firings = if filters.has_rows(graph, index) { least } else { Int.max_value() }
+  quick_limit = if node.kind is :antenna | :speaker(_) { 0 } else { row_firings }
+  Part { unit, sources: proof_only(sources), takes, gives, row_firings, quick_limit }
+}
+
+// Returns a node's unit, and the queues that it reads from the block.
+fn unit_for(graph: Graph, is_fired: [Bool], index: Size) -> (Unit, List<Size>) {
+  node = graph.nodes[index]
+  if node.kind is :mixer and node.inputs is [first, second] {
+    (own, other) = if is_fired[graph.queues[first].from] {
+      (second, first)
     } else {
-      Int.max_value()
+      (first, second)
     }
 
-    may_pause = node.kind is :antenna | :speaker(_)
-    Part { unit, takes, gives, row_firings, quick_limit: if may_pause { 0 } else { row_firings } }
-  })
-
-  // What an oscillator gives straight to a mixer stays in a register, and skips the block. A plan
-  // that's played as it's printed keeps every queue in the block.
-  var is_fired = List.filled(graph.nodes.size, true)
-  for index, node in graph.nodes {
-    for port, input in node.inputs {
-      queue = graph.queues[input]
-      if program.is_widened and queue.initial == 0 {
-        parts.edit_two(index, queue.from, (mixer, source) => {
-          if mixer.unit.absorb(port, source.unit) { is_fired[queue.from] = false }
-        })
-      }
+    source = graph.queues[own].from
+    if not is_fired[source] and graph.nodes[source].kind is :oscillator(frequency, phase) {
+      return (Unit.tuner(frequency, phase), [other])
     }
   }
 
-  steps = schedule.only(program.steps, is_fired)
-  var waves = filters.Waves()
-  prepare(edit parts, steps, 1, edit waves)
-  Player { block, parts, walk: Walk.new(steps) }
+  (Unit.new(node.kind, index), node.inputs)
 }
 
 // `times` is how often the steps will run.
 fn prepare(edit parts: [Part], steps: [Step], times: Int, edit waves: filters.Waves) {
+  claim are_wired_alike(parts, old parts)
+
   for step in steps {
+    invariant are_wired_alike(parts, old parts)
+
     match step {
       :fire(count, node) => if count >= parts[node].row_firings {
         parts[node].unit.prepare(times * count, edit waves)
@@ -97,7 +208,11 @@ fn prepare(edit parts: [Part], steps: [Step], times: Int, edit waves: filters.Wa
   }
 }
 
-pub fn Player.is_done(self) -> Bool { @walk.is_done() }
+pub fn Player.is_done(self) -> Bool {
+  claim if result { @walk.passed == @walk.planned }
+
+  @walk.is_done()
+}
 
 // Sets `samples` to what a speaker has played since this was last called, and reuses their room.
 pub fn Player.hand_over(edit self, speaker: Size, edit samples: List<F32>) {
@@ -109,6 +224,8 @@ pub fn Player.hand_over(edit self, speaker: Size, edit samples: List<F32>) {
 pub fn Player.play(edit self, tape: Tape) {
   var heard = 0, fetched = @antenna_time
   while @walk.seek() is some(burst) {
+    invariant @keeps_samples(old self)
+
     part = @parts[burst.node]
 
     // Short bursts are the most frequent, so they skip the tests below.
@@ -139,8 +256,21 @@ pub fn Player.play(edit self, tape: Tape) {
   }
 }
 
+// Every firing goes through here.
 inline fn Player.fire(edit self, burst: Burst, in_rows: Bool, tape: Tape) {
-  proved require @walk.is_at(burst)
+  proved require @walk.is_at(burst) and burst.node < @parts.size
+  proved require if in_rows { burst.count >= @parts[burst.node].row_firings }
+  claim @walk.passed == old @walk.passed + repeated([burst.node], burst.count)
+
+  // What a burst reads from another node was written before it began, and isn't written over.
+  claim every index, queue in @layout.graph.queues {
+    if @layout.is_in_block(queue) and queue.from != queue.to {
+      @read(queue) <= (old self).written(queue)
+        and every number in (old self).read(queue)..@read(queue) {
+          identical(@sample(index, number), (old self).sample(index, number))
+        }
+    }
+  }
 
   @walk.pass(proof_only(burst))
   edit part = @parts[burst.node]
@@ -149,6 +279,26 @@ inline fn Player.fire(edit self, burst: Burst, in_rows: Bool, tape: Tape) {
   } else {
     part.unit.fire(burst.count, edit @block, tape)
   }
+
+  proof burst_moves_cursors(
+    @layout,
+    old @walk.passed,
+    burst,
+    old @parts,
+    @parts,
+    old @block,
+    @block,
+  )
+  proof burst_keeps_samples(
+    @layout,
+    old @walk.passed,
+    @walk.planned,
+    burst,
+    (old @parts)[burst.node],
+    @parts[burst.node].unit,
+    old @block,
+    @block,
+  )
 }
 
 // All its inputs take the same, all its outputs give the same, and only an `add`, which has one

@@ -114,6 +114,7 @@ pub inline fn Walk.seek(edit self) -> Burst? {
 
 pub inline fn Walk.pass(edit self, burst: ProofOnly<Burst>) {
   proved require @is_at(burst)
+  claim @passed.is_prefix_of(@planned)
   claim @planned == old @planned and @passed == old @passed + repeated([burst.node], burst.count)
 
   @passed = proof_only(@passed + repeated([burst.node], burst.count))
