@@ -10,6 +10,7 @@ import ./plan { Plan, Program }
 import ./player { Player }
 import ./schedule { Step }
 import ./studio { Studio }
+import ./unrolling { firings, repeated }
 
 // What a speaker played. `energy` is the sum of its samples' squares.
 pub data Summary { speaker: Size, samples: Int = 0, peak: F32 = 0.0, energy: F64 = 0.0 }
@@ -42,6 +43,12 @@ pub fn run<E>(
   as_printed: Bool = false,
 ) -> List<Summary> {
   proved require plan.is_for(graph)
+  claim before follow(program: played) {
+    if as_printed {
+      identical(played.slots, plan.slots)
+        and firings(played.steps) == repeated(firings(plan.steps), periods)
+    }
+  }
 
   // Stretching a block that's nearly the largest could overflow, before it fails for lack of
   // memory.
@@ -67,6 +74,8 @@ fn follow<E>(
 ) -> List<Summary> {
   // Whichever program is played, it's a safe one, and has just that many periods' firings.
   proved require program.is_run_of(graph, plan, periods)
+  claim before Player.new(_, played) { identical(played, program) }
+  claim if succeeds { last Player.is_done returned true }
 
   var player = Player.new(graph, program)
 
