@@ -3,6 +3,7 @@ import ./notation
 import ./plain { PlainRun }
 import ./plan { Plan }
 import ./samples { Link, link, random_links, random_receiver, text_of }
+import ./session
 
 // The tape is empty and ends after any run, so each antenna makes its own signal.
 fn play(graph: Graph, program: Program, hear: fn(Size, [F32])) {
@@ -112,4 +113,14 @@ test "any receiver plays what the naive run does" (seed: u32) {
   compiled = plan.compile(graph)
   traffic = graph.queues.map(queue => compiled.repetitions[queue.from] * queue.produced).max()
   expect matches_naive(graph, compiled, each(100, 2500).ceil_div(traffic else 1))
+}
+
+test "a receiver that's driven to infinities and NaNs plays what the naive run does" (seed: u32) {
+  text = random_receiver(seed)
+    .replace("*0.25", "*3e38")
+    .replace("by=0.5", "by=-1e30")
+    .replace("by=-1.5", "by=3e38")
+  graph = notation.parse(text)
+  compiled = plan.compile(graph)
+  expect matches_naive(graph, compiled, 300.ceil_div(session.busiest_traffic(graph, compiled)))
 }
