@@ -82,13 +82,7 @@ pub fn solve(graph: Graph) -> List<Count> {
   claim if fails TooLarge(_) { is_too_large(graph) }
 
   visits = search(graph)
-  for index, queue in graph.queues {
-    invariant every earlier in graph.queues[..index] {
-      agrees(earlier, visits[earlier.from].ratio, visits[earlier.to].ratio)
-    }
-
-    check(graph, visits, index)
-  }
+  for index, queue in graph.queues { check(graph, visits, index) }
 
   repetitions = whole_numbers(graph, visits)
   prove every queue in graph.queues {
@@ -138,7 +132,6 @@ fn explore(graph: Graph, start: Size, edit found: [Visit?]) {
   var part: List<Size> = [start], next = 0
   while next < part.size {
     invariant is_partial_forest(graph, found) and only_adds(old found, found, start)
-    invariant 0 <= next <= part.size and part.has(start)
     invariant every node in part {
       node < found.size and found[node] is not none and (old found)[node] is none
     }
@@ -174,7 +167,6 @@ fn visit_neighbors(graph: Graph, node: Size, edit found: [Visit?], edit part: Li
   queues = graph.nodes[node].inputs + graph.nodes[node].outputs
   for done, through in queues {
     invariant is_partial_forest(graph, found) and only_adds(old found, found, start)
-    invariant lists_new(old found, found, old part, part)
     invariant every index in queues[..done] {
       found[graph.queues[index].from] is not none and found[graph.queues[index].to] is not none
     }
@@ -213,7 +205,6 @@ fn Visit.follow(self, graph: Graph, node: Size, through: Size) -> Visit {
   }
 
   ratio = Ratio(@ratio.top.mul(nat(top)), @ratio.bottom.mul(nat(bottom)))
-  prove in_proportion(bottom, @ratio, top, ratio)
   prove every tally: Tally {
     if tally.solves(graph) {
       is_scaled(tally.of(@start), ratio, tally.of(other_end(queue, node)))
@@ -275,6 +266,7 @@ fn path(graph: Graph, visits: [Visit], from: Size, to: Size) -> List<Size> {
 
   var up = List<Size>(), down = List<Size>(), near = from, far = to
   while near != far {
+    // The queues so far fix each end's firings relative to the node that it has reached.
     invariant ties(graph, visits, up, from, near) and ties(graph, visits, down, to, far)
 
     if visits[near].depth >= visits[far].depth {
@@ -397,12 +389,6 @@ fn check_size(graph: Graph, repetitions: [Count]) {
     }
 
     samples += i128(repetitions[queue.from]) * queue.produced + queue.initial
-    prove every tally: Tally {
-      if tally.solves(graph) {
-        samples <= tally.samples(graph.queues[..=done]) <= tally.samples(graph.queues)
-      }
-    }
-
     if samples > max_count { fail TooLarge {} }
   }
 }

@@ -298,11 +298,7 @@ inline fn add_up(count: Count, edit inputs: [Cursor], edit output: Cursor, edit 
       and output.has_written(old output, done, old memory, memory)
 
     var sum = F32(0)
-    for port, edit input in inputs {
-      invariant first_are_past(inputs, old inputs, port, done + 1, done)
-
-      sum += input.get(memory)
-    }
+    for edit input in inputs { sum += input.get(memory) }
 
     output.put(edit memory, sum)
   }
@@ -313,9 +309,6 @@ inline fn fan_out(count: Count, edit input: Cursor, edit outputs: [Cursor], edit
   claim ring.wrote_only(outputs, old outputs, old memory, memory)
 
   for done in 0..count {
-    invariant input.is_past(old input, done) and are_past(outputs, old outputs, done)
-    invariant ring.wrote_only(outputs, old outputs, old memory, memory)
-
     sample = input.get(memory)
     for port, edit output in outputs {
       invariant first_are_past(outputs, old outputs, port, done + 1, done)
@@ -418,13 +411,7 @@ fn Scrambler.fire(
   claim ring.wrote_only(outputs, old outputs, old memory, memory)
 
   for done in 0..count {
-    invariant have_moved(inputs, old inputs, @inputs, done, 0)
-      and have_moved(outputs, old outputs, @outputs, done, 0)
-    invariant ring.wrote_only(outputs, old outputs, old memory, memory)
-
     for port, rate in @inputs {
-      invariant have_moved(inputs, old inputs, @inputs, done, port)
-
       drain(rate, edit inputs[port], memory, sample => { @hash = scrambled(@hash ^ sample.bits()) })
     }
 

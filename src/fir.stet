@@ -59,7 +59,6 @@ pub simd fn Fir.fire(
 
     invariant input.is_past(old input, done)
       and output.has_written(old output, given, old memory, memory)
-    invariant 0 <= phase < @settings.down and given * @settings.down == done * @settings.up + phase
 
     @feed(input.get(memory), edit phase, sample => {
       spec so_far = output.passed() - (old output).passed()

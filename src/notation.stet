@@ -105,9 +105,6 @@ fn Draft.finish(self) -> Graph {
 
   var queues = copy @arrows
   for index, node in @nodes {
-    invariant is_wired(@nodes, queues)
-      and every earlier in @nodes[..index] { has_rates(earlier, queues) }
-
     rates = node.kind.rates(node.inputs.size, node.outputs.size)
     if rates.inputs.size != node.inputs.size or rates.outputs.size != node.outputs.size {
       wanted = port_counts(rates.inputs.size, rates.outputs.size)
@@ -134,17 +131,8 @@ fn set_rates(node: Node, rates: kinds.Rates, edit queues: [Queue]) {
     queues.get(output) is some(queue) and queue.produced == rates.outputs.get(port)
   }
 
-  for port, queue in node.inputs {
-    invariant only_rates_differ(node, old queues, queues)
-
-    queues[queue].consumed = rates.inputs[port]
-  }
-
-  for port, queue in node.outputs {
-    invariant only_rates_differ(node, old queues, queues)
-
-    queues[queue].produced = rates.outputs[port]
-  }
+  for port, queue in node.inputs { queues[queue].consumed = rates.inputs[port] }
+  for port, queue in node.outputs { queues[queue].produced = rates.outputs[port] }
 }
 
 // The queues join the same nodes as before, and have the same rates except at this node's ports.

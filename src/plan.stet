@@ -128,6 +128,5 @@ fn slot_for(outline: Outline, queue: Queue) -> Slot {
   claim fits(queue, outline_firings(outline), result.size)
   claim lifetimes.covers(result.lifetime, queue, queue.initial, outline_firings(outline))
 
-  proof cycle_has_enough(queue, outline_firings(outline))
   Slot { size: queue.initial + outline.swing(queue).highest, lifetime: outline.lifetime(queue) }
 }

@@ -115,8 +115,6 @@ fn load(graph: Graph, slots: [Slot], edit block: [F32]) -> List<Cursor> {
 
   var writers = List<Cursor>()
   for index, queue in graph.queues {
-    invariant writers.size == index and are_loaded(writers, graph, slots)
-
     Slot { offset, size, .. } = slots[index]
     var writer = Cursor.new(offset, size)
     for done, run in queue.initial_values {
@@ -197,8 +195,6 @@ fn prepare(edit parts: [Part], steps: [Step], times: Int, edit waves: filters.Wa
   claim are_wired_alike(parts, old parts)
 
   for step in steps {
-    invariant are_wired_alike(parts, old parts)
-
     match step {
       :fire(count, node) => if count >= parts[node].row_firings {
         parts[node].unit.prepare(times * count, edit waves)
@@ -372,7 +368,6 @@ fn Part.compute(edit self, count: Int, edit block: [F32], tape: Tape) {
     invariant @unit.has_rates_of(old @unit)
       and ring.wrote_only(@unit.outputs, old @unit.outputs, old block, block)
     invariant first_are_past(@unit.inputs, old @unit.inputs, 2, taken, port * taken)
-    invariant first_are_past(@unit.outputs, old @unit.outputs, port, given, 0)
 
     start = @unit.outputs[port].skip(given)
     block.edit_split(start, (below, rest) => {
@@ -390,10 +385,6 @@ inline fn accumulate_rest(edit inputs: [Cursor], others: Others, edit output: [F
   claim first_are_past(inputs, old inputs, 2, 0, others.size)
 
   for extra in 2..inputs.size {
-    invariant every port, input in inputs {
-      input.is_past((old inputs)[port], if 2 <= port < extra { others.size } else { 0 })
-    }
-
     filters.accumulate(others.at(inputs[extra].skip(others.size)), edit output)
   }
 }

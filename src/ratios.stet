@@ -65,6 +65,7 @@ fn gcd(a: Nat, b: Nat) -> Nat {
 
   var larger = copy a, smaller = copy b
   while larger.div_rem(smaller) is some(division) {
+    // Taking a remainder keeps the greatest common divisor.
     invariant euclid(larger.value(), smaller.value()) == euclid(a.value(), b.value())
 
     (larger, smaller) = (smaller, division.remainder)

@@ -88,7 +88,6 @@ inline fn Cursor.advance(edit self) -> Size {
   claim @at - @start == (result - @start + 1) % (@end - @start)
 
   address = @at
-  proof addresses_in_a_row(@start, @end - @start, @passed(), 1)
   @at = if address + 1 == @end { @start } else { address + 1 }
   @count = proof_only(Number { value: @count.value + 1 })
   address
@@ -134,12 +133,6 @@ proof fn addresses_in_a_row(offset: Int, size: Int, number: Int, count: Int) {
   claim every step in 0..=count {
     address_in(offset, size, number + step)
       == if first + step == offset + size { offset } else { first + step }
-  } by {
-    if first + step == offset + size {
-      index_splits(number / size + 1, 0, size)
-    } else {
-      index_splits(number / size, number % size + step, size)
-    }
   }
 }
 

@@ -14,7 +14,6 @@ import ./kinds { Count }
 import ./nesting { Cluster, Traffic }
 import ./schedule { Step }
 import ./unrolling { fires_each, firings, never_dry, times_fired }
-import ./ratios
 
 // Returns one period, in which each node fires as often as `repetitions` says.
 pub fn build(graph: Graph, repetitions: [Count]) -> List<Step> {
@@ -69,17 +68,7 @@ fn common_divisor(repetitions: [Count], nodes: [Size]) -> Count {
   claim is_gcd(result, repetitions, nodes)
 
   var common = repetitions[nodes[0]]
-  for done, node in nodes {
-    invariant is_gcd(common, repetitions, nodes[..max(done, 1)])
-
-    next = common.gcd(repetitions[node])
-    prove every earlier in nodes[..done] { repetitions[earlier] % next == 0 } by {
-      ratios.divides_in_turn(next, common, repetitions[earlier])
-    }
-
-    common = next
-  }
-
+  for node in nodes { common = common.gcd(repetitions[node]) }
   common
 }
 

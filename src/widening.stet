@@ -38,12 +38,7 @@ fn count_appearances(steps: [Step], edit appearances: [Int]) {
       == ((old appearances).get(node) else 0) + appearances_in(steps, node)
   }
 
-  for done, step in steps {
-    invariant every node: Size {
-      (appearances.get(node) else 0)
-        == ((old appearances).get(node) else 0) + appearances_in(steps[..done], node)
-    }
-
+  for step in steps {
     match step {
       :fire(_, node) => appearances[node] += 1
       :repeat(_, body) => count_appearances(body, edit appearances)
@@ -57,6 +52,7 @@ fn Widener.sequence(self, steps: [Step]) -> Widened {
 
   var whole = Widened { steps: [], is_flat: true }
   for done, step in steps {
+    // The widened steps so far can stand in for the steps so far.
     invariant @stands_for(whole, firings(steps[..done]))
 
     proof step_is_counted(self, steps, done)

@@ -137,7 +137,6 @@ proof fn balanced_if_agrees(queue: Queue, a: Int, from: Ratio, b: Int, to: Ratio
   spec bottom = from.top.value() * to.bottom.value()
   cancel(a * queue.produced, b * queue.consumed, top)
   cancel(a * top, b * bottom, queue.produced)
-  cancel(queue.consumed * top, queue.produced * bottom, a)
 }
 
 proof fn proportion_in_turn(a: Int, of_a: Ratio, b: Int, of_b: Ratio, c: Int, of_c: Ratio) {
@@ -238,21 +237,7 @@ proof fn scales_grow(graph: Graph, visits: [Visit], scales: [Nat], visit: Visit,
 
   claim are_scales(graph, visits + [visit], scales.with_item_at(visit.start, scale))
 
-  prove every earlier in visits {
-    if earlier.start == visit.start { divides(earlier.ratio.bottom.value(), scale.value()) }
-  } by {
-    ratios.divides_in_turn(earlier.ratio.bottom.value(), before, scale.value())
-  }
-
   prove every tally: Tally {
     if tally.solves(graph) { divides(scale.value(), tally.of(visit.start)) }
-  } by {
-    spec multiple = ratios.Number { value: tally.of(visit.start) }
-    ratios.multiple_is_divided(
-      bottom,
-      tally.of(visits.size),
-      multiple.value * visit.ratio.top.value(),
-    )
-    prove divides(bottom, multiple.value)
   }
 }

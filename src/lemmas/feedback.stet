@@ -64,13 +64,7 @@ proof fn fold_adds_runs(steps: [Step], length: Size, more: Int) {
     times_fired(firings(body), node) <= times_fired(firings(steps), node)
   }
 
-  prove steps == start + body + body
-  unrolling.firings_of_both(start, body)
   unrolling.firings_of_both(start + body, body)
-  unrolling.repeated_in_turn(firings(body), 2, more)
-  prove repeated(firings(body), 2) == firings(body) + firings(body) by {
-    unfold repeated(firings(body), 2) 3
-  }
 }
 
 proof fn runs_are_safe(trial: Trial, body: [Step], runs: Int) {
@@ -96,8 +90,6 @@ proof fn runs_are_safe(trial: Trial, body: [Step], runs: Int) {
     } else {
       unrolling.never_dry_repeated(queue, trial.holds(queue), firings(body), runs)
     }
-
-    unrolling.never_dry_in_turn(queue, queue.initial, firings(trial.steps), added)
   }
 }
 

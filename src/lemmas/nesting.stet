@@ -41,10 +41,6 @@ proof fn loops_join(early: Cluster, late: Cluster, whole: Cluster) {
   prove every node: Size {
     whole.total(node) == early.total(node) + late.total(node)
       and whole.fires(node) == (early.fires(node) or late.fires(node))
-  } by {
-    prove times_fired(before + after, node)
-      == early_runs * times_fired(firings(early.steps), node)
-        + late_runs * times_fired(firings(late.steps), node)
   }
 
   prove every queue: Queue {
@@ -62,7 +58,6 @@ pub proof fn balanced_in_each_run(queue: Queue, cluster: Cluster) {
   claim unrolling.growth(queue, firings(cluster.steps)) == 0
 
   unrolling.growth_by_counts(queue, firings(cluster.steps))
-  prove unrolling.growth(queue, firings(cluster.steps)) * cluster.repetitions == 0
 }
 
 proof fn loops_feed(queue: Queue, early: [Size], early_runs: Int, late: [Size], late_runs: Int) {
@@ -113,7 +108,6 @@ proof fn nestings_join(
   require is_nesting_of(early, clusters[..split]), is_nesting_of(late, clusters[split..])
   claim is_nesting_of(whole, clusters)
 
-  prove every node: Size { not (early.fires(node) and late.fires(node)) }
   prove every node: Size {
     whole.fires(node) == any part in clusters { part.fires(node) }
   }
@@ -124,19 +118,5 @@ proof fn nestings_join(
         whole.total(node) == part.total(node) and early.fires(node) == (at < split)
       }
     }
-  } by {
-    if at < split {
-      prove clusters[..split][at].fires(node)
-    } else {
-      prove clusters[split..][at - split].fires(node)
-    }
-  }
-
-  prove every queue: Queue {
-    if flows_forward(queue, clusters) and whole.fires(queue.from) and whole.fires(queue.to) {
-      can_join(queue, early, late)
-    }
-  } by {
-    prove flows_forward(queue, clusters[..split]) and flows_forward(queue, clusters[split..])
   }
 }

@@ -8,15 +8,6 @@ spec fn are_enough(slots: [Slot], graph: Graph, period: [Size]) -> Bool {
   }
 }
 
-proof fn cycle_has_enough(queue: Queue, period: [Size]) {
-  require is_cycle(queue, period)
-  claim every at in 0..period.size {
-    reads(queue, period[at]) <= queue.initial + growth(queue, period[..at])
-  } by {
-    unrolling.never_negative(queue, queue.initial, period[..at])
-  }
-}
-
 proof fn safe_is_cycle(graph: Graph, period: [Size], slots: [Slot]) {
   require is_safe(graph, period, slots)
   claim every queue in graph.queues { is_cycle(queue, period) }
@@ -43,7 +34,6 @@ proof fn safe_in_turn(graph: Graph, first: [Size], second: [Size], slots: [Slot]
   spec both = first + second
   claim is_safe(graph, both, slots)
 
-  prove every index, queue in graph.queues { fits(queue, both, slots[index].size) }
   prove every queue in graph.queues {
     every at in 0..both.size {
       is_live(queue, both, at)

@@ -85,21 +85,12 @@ spec fn are_wired_alike(parts: [Part], earlier: [Part]) -> Bool {
   }
 }
 
-proof fn kept_growth(queue: Queue, nodes: [Size], is_kept: [Bool]) {
-  require is_kept.get(queue.from) == true, is_kept.get(queue.to) == true
-  claim growth(queue, kept(nodes, is_kept)) == growth(queue, nodes)
-
-  if nodes.size > 0 { kept_growth(queue, nodes[..nodes.size - 1], is_kept) }
-}
-
 // An oscillator has no inputs, so leaving out its firings changes no queue but its own.
 proof fn kept_is_safe(layout: Layout, nodes: [Size]) {
   require plan.is_safe(layout.graph, nodes, layout.slots),
     layout.is_fired.size == layout.graph.nodes.size
   require every node, is_fired in layout.is_fired { is_fired or feeds_mixer(layout.graph, node) }
   claim layout.is_safe(kept(nodes, layout.is_fired))
-
-  prove every queue in layout.graph.queues { layout.is_fired[queue.to] }
 
   kept_start_is_safe(layout, nodes, nodes.size)
 }
@@ -114,14 +105,11 @@ proof fn kept_start_is_safe(layout: Layout, nodes: [Size], count: Int) {
     spec passed = kept(nodes[..at], layout.is_fired)
     kept_start_is_safe(layout, nodes, at)
     if layout.is_fired.get(nodes[at]) == true {
-      prove kept(nodes[..count], layout.is_fired) == passed + [nodes[at]]
       prove every queue in layout.graph.queues {
         if layout.is_in_block(queue) {
           growth(queue, passed) == growth(queue, nodes[..at])
             and is_live(queue, passed, nodes[at]) == plan.is_live(queue, nodes, at)
         }
-      } by {
-        kept_growth(queue, nodes[..at], layout.is_fired)
       }
 
       prove layout.allows(passed, nodes[at])
@@ -161,7 +149,6 @@ proof fn burst_is_allowed(layout: Layout, passed: [Size], planned: [Size], burst
 
   spec most = passed + repeated([burst.node], burst.count - 1)
   unrolling.repeated_in_turn([burst.node], 1, burst.count - 1)
-  prove planned[..passed.size] == passed and planned[passed.size] == burst.node
   prove planned[..most.size] == most and planned[most.size] == burst.node
 }
 
@@ -217,11 +204,12 @@ proof fn write_misses(
     unrolling.growth_of_repeated(queue, [burst.node], burst.count - 1)
     prove level(queue, most) + queue.produced <= layout.slots[index].size
     prove new < waiting + layout.slots[index].size
+
+    // The queue never overflows, so its writer can't lap its reader.
     ring.addresses_differ(layout.slots[index].offset, layout.slots[index].size, waiting, new)
   } else {
     prove layout.is_in_block(filled)
       and packing.are_apart(layout.slots[index], layout.slots[output])
-    prove layout.slots[index].size > 0 and layout.slots[output].size > 0
   }
 }
 

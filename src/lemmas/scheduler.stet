@@ -78,8 +78,6 @@ proof fn stocked_is_fed(queue: Queue, count: Int, nodes: [Size]) {
     prove every at in 0..nodes.size { unrolling.growth(queue, nodes[..at]) == 0 } by {
       unrolling.growth_by_counts(queue, nodes[..at])
     }
-  } else {
-    unrolling.never_dry_if_stocked(queue, queue.initial, nodes)
   }
 }
 
@@ -150,13 +148,8 @@ proof fn nested_schedules(
 
   prove every times: Count {
     if divides_all(times, repetitions, nodes) { whole.repetitions % times == 0 }
-  } by {
-    prove every index, part in parts {
-      divides_all(times, repetitions, groups[index]) and part.repetitions % times == 0
-    }
   }
 
-  prove whole.repetitions % periods == 0 and whole.repetitions >= periods
   prove every queue in graph.queues { whole.feeds(queue) } by {
     if nodes.find(queue.to) is some(index) and nodes.has(queue.from) {
       if is_stocked(queue, members[index].firings) {
@@ -177,9 +170,7 @@ proof fn whole_graph_loops(graph: Graph, repetitions: [Count], nodes: [Size], wh
   claim fires_each(period, repetitions, 1)
     and every queue in graph.queues { unrolling.is_cycle(queue, period) }
 
-  prove every node: Size { nodes.has(node) == (node < nodes.size) } by {
-    if node < nodes.size { prove nodes[node] == node }
-  }
+  prove every node: Size { nodes.has(node) == (node < nodes.size) }
 
   unrolling.times_fired_of_repeated(firings(whole.steps), whole.repetitions)
   prove every queue in graph.queues { unrolling.is_cycle(queue, period) } by {

@@ -51,17 +51,6 @@ pub proof fn repeated_twice(nodes: [Size], inner: Int, outer: Int) {
 pub proof fn never_dry_in_turn(queue: Queue, start: Int, first: [Size], second: [Size]) {
   claim never_dry(queue, start, first + second)
     == (never_dry(queue, start, first) and never_dry(queue, start + growth(queue, first), second))
-
-  if never_dry(queue, start, first + second) {
-    prove every at in 0..first.size {
-      (first + second)[..at] == first[..at] and (first + second)[at] == first[at]
-    }
-
-    prove every at in 0..second.size {
-      (first + second)[..first.size + at] == first + second[..at]
-        and (first + second)[first.size + at] == second[at]
-    }
-  }
 }
 
 // A queue that's never dry never holds fewer than no samples.
@@ -101,9 +90,6 @@ pub proof fn never_dry_repeated(queue: Queue, start: Int, nodes: [Size], count: 
 pub proof fn cycle_repeats(queue: Queue, nodes: [Size], count: Int) {
   require count >= 1, is_cycle(queue, nodes)
   claim is_cycle(queue, repeated(nodes, count))
-
-  growth_of_repeated(queue, nodes, count)
-  never_dry_repeated(queue, queue.initial, nodes, count)
 }
 
 pub proof fn kept_of_repeated(nodes: [Size], count: Int, is_kept: [Bool]) {

@@ -53,13 +53,9 @@ spec fn beyond(notes: [Note], start: Int, iterations_left: [Count]) -> [Size] {
 proof fn first_step_splits(steps: [Step]) {
   require steps.size > 0
   claim firings(steps) == unrolling.step_firings(steps[0]) + firings(steps[1..])
-
-  unrolling.firings_of_both(steps[..1], steps[1..])
 }
 
 proof fn first_iteration_splits(body: [Size], count: Int) {
   require count >= 1
   claim repeated(body, count) == body + repeated(body, count - 1)
-
-  unrolling.repeated_in_turn(body, 1, count - 1)
 }

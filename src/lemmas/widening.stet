@@ -84,10 +84,7 @@ proof fn replaces_at(widener: Widener, wide: [Size], nodes: [Size], queue: Queue
     widener.may_begin(queue, start, nodes)
   claim widener.may_begin(queue, start, wide) and growth(queue, wide) == growth(queue, nodes)
 
-  prove never_dry(queue, ratios.Number { value: start }.value, wide)
-
   unrolling.growth_by_counts(queue, wide)
-  unrolling.growth_by_counts(queue, nodes)
 }
 
 proof fn cycles_are_kept(widener: Widener, nodes: [Size], wide: [Size]) {
@@ -140,8 +137,6 @@ proof fn replaces_both(
     unrolling.never_dry_in_turn(queue, start.value, first, second)
     unrolling.never_negative(queue, start.value, first)
     replaces_at(widener, wide_first, first, queue, start.value)
-    replaces_at(widener, wide_second, second, queue, start.value + growth(queue, first))
-    unrolling.never_dry_in_turn(queue, start.value, wide_first, wide_second)
   }
 }
 
@@ -166,7 +161,6 @@ proof fn replaces_iterations(
     }
   } by {
     unrolling.growth_of_repeated(queue, body, first + second)
-    unrolling.growth_of_repeated(queue, body, first)
   }
 
   replaces_both(widener, early, repeated(body, first), late, repeated(body, second))
@@ -175,8 +169,6 @@ proof fn replaces_iterations(
 proof fn replaces_repeated(widener: Widener, wide: [Size], body: [Size], count: Int) {
   require count >= 1, widener.replaces(wide, body)
   claim widener.replaces(repeated(wide, count), repeated(body, count))
-
-  prove repeated(body, 1) == body and repeated(wide, 1) == wide
 
   if count > 1 {
     replaces_repeated(widener, wide, body, count - 1)
@@ -239,7 +231,6 @@ proof fn step_is_counted(widener: Widener, steps: [Step], at: Int) {
   claim widener.has_counted([steps[at]])
     and widener.are_separate(firings(steps[..at]), step_firings(steps[at]))
 
-  prove steps == steps[..at] + [steps[at]] + steps[at + 1..]
   prove every node: Size {
     appearances_in(steps, node)
       == appearances_in(steps[..at], node)
@@ -247,14 +238,12 @@ proof fn step_is_counted(widener: Widener, steps: [Step], at: Int) {
         + appearances_in(steps[at + 1..], node)
   }
 
-  prove firings([steps[at]]) == step_firings(steps[at])
   prove every node: Size {
     if widener.appears_once(node) {
       times_fired(firings(steps[..at]), node) == 0
         or times_fired(step_firings(steps[at]), node) == 0
     }
   } by {
-    fired_appears(steps[..at], node)
     fired_appears([steps[at]], node)
   }
 }
@@ -292,7 +281,6 @@ proof fn widened_in_turn(
     }
   } by {
     unrolling.growth_by_counts(queue, first)
-    unrolling.growth_by_counts(queue, second)
   }
 
   replaces_both(widener, firings(early.steps), first, firings(late.steps), second)
@@ -300,8 +288,6 @@ proof fn widened_in_turn(
   if early.is_flat and late.is_flat {
     flat_fires(early.steps)
     flat_fires(late.steps)
-    prove unrolling.have_same_counts(firings(early.steps), first)
-      and unrolling.have_same_counts(firings(late.steps), second)
     prove every a in early.steps {
       every b in late.steps { node_of(a) != node_of(b) }
     }
@@ -347,7 +333,6 @@ proof fn scaled_is_stocked(
   claim times * count_of(body[at]) * queue.consumed <= start + times * growth(queue, before)
 
   spec after = firings(body[at + 1..])
-  prove body == body[..=at] + body[at + 1..]
   unrolling.firings_of_both(body[..=at], body[at + 1..])
   prove firings(body) == before + repeated([queue.to], count_of(body[at])) + after
   unrolling.growth_of_repeated(queue, [queue.to], count_of(body[at]))
@@ -388,11 +373,9 @@ proof fn scaled_is_fed(
     spec before = firings(wide[..at])
     spec burst = repeated([node_of(body[at])], count_of(body[at]) * times)
     scaled_is_fed(widener, body, wide, times, queue, start, at)
-    prove firings(wide[..done]) == before + burst
     if node_of(body[at]) == queue.to {
       scaled_is_stocked(widener, body, times, queue, start, at)
       scaled_counts(body[..at], wide[..at], times)
-      unrolling.growth_by_counts(queue, before)
       unrolling.growth_by_counts(queue, firings(body[..at]))
       prove growth(queue, before) == times * growth(queue, firings(body[..at]))
     }
@@ -411,16 +394,7 @@ proof fn own_queue_is_fed(queue: Queue, start: Int, nodes: [Size], wide: [Size])
   require growth(queue, nodes) == 0
   claim never_dry(queue, start, wide)
 
-  unrolling.growth_by_counts(queue, nodes)
-  if nodes.find(queue.to) is some(first) {
-    prove queue.produced == queue.consumed
-    unrolling.growth_by_counts(queue, nodes[..first])
-    prove every at in 0..wide.size { growth(queue, wide[..at]) == 0 } by {
-      unrolling.growth_by_counts(queue, wide[..at])
-    }
-  } else {
-    unrolling.never_dry_if_stocked(queue, start, wide)
-  }
+  if nodes.find(queue.to) is some(first) { prove queue.produced == queue.consumed }
 }
 
 proof fn scaled_replaces(widener: Widener, body: [Step], wide: [Step], times: Count) {
