@@ -18,5 +18,29 @@ circle() {
   echo "second -> first initial $(($2 + $3 - 1))*0"
 }
 
-circle 300 44101 48000 > circle.flow
-expect_quick compile circle.flow
+# `mixed_circle BLOCKS` prints a feedback loop of blocks whose rates go from 1 to 16.
+mixed_circle() {
+  total=0
+  for n in $(seq "$1"); do
+    rate=$((n * 7 % 16 + 1))
+    total=$((total + rate))
+    echo "block$n = block in=$rate out=$rate"
+  done
+  for n in $(seq "$1"); do printf 'block%d -> ' "$n"; done
+  echo "block1 initial $total*0"
+}
+
+for size in 3 30 300; do
+  for rates in '147 160' '987 1597' '44101 48000' '1000000 1000001'; do
+    circle $size $rates > "circle $size $rates.flow"
+    expect_quick compile "circle $size $rates.flow"
+    cat out >> plans
+  done
+
+  mixed_circle $size > "mixed $size.flow"
+  expect_quick compile "mixed $size.flow"
+  cat out >> plans
+done
+
+# Speed mustn't come from looking less hard for loops, so this is what a plain search gives.
+[ "$(cksum < plans | cut -d ' ' -f 1)" = 1379765888 ] || { echo "the plans changed"; exit 1; }
