@@ -6,6 +6,7 @@
 part lemmas/feedback
 
 import ./dataflow { Graph, Queue }
+import ./echoes { Echoes, ends_twice }
 import ./kinds { Count }
 import ./levels
 import ./schedule { Step }
@@ -62,7 +63,14 @@ pub fn untangle(graph: Graph, members: [Member]) -> List<Step> {
 
   claim if fails Deadlock(problem) { is_to_blame(graph, problem) }
 
-  var trial = Trial { graph, members, fired: List.filled(graph.nodes.size, 0) }
+  // Missing a run that's longer than a few rounds only makes the schedule longer to write down.
+  var trial = Trial {
+    graph,
+    members,
+    fired: List.filled(graph.nodes.size, 0),
+    echoes: Echoes.new(graph.nodes.size, 16 * members.size),
+  }
+
   while members.any(member => trial.firings_left(member) > 0) {
     var is_stuck = true
     for member in members {
@@ -71,7 +79,7 @@ pub fn untangle(graph: Graph, members: [Member]) -> List<Step> {
 
       // Once some steps have run twice in a row, run them as many more times as they can, all at
       // once.
-      while trial.repeated_length() is some(length) { trial.fold(length) }
+      while trial.echoes.shortest(trial.steps) is some(length) { trial.fold(length) }
       is_stuck = false
     }
 
@@ -81,7 +89,13 @@ pub fn untangle(graph: Graph, members: [Member]) -> List<Step> {
   trial.steps
 }
 
-type Trial { graph: read Graph, members: [Member], fired: List<Size>, steps: List<Step> = [] }
+type Trial {
+  graph: read Graph,
+  members: [Member],
+  fired: List<Size>,
+  steps: List<Step> = [],
+  echoes: Echoes,  // follows `steps`
+}
   claim are_members_of(@graph, @members) and @fired.size == @graph.nodes.size
   claim is_safe_for(@members, firings(@steps)) and are_counts_of(@fired, firings(@steps))
   claim every member in @members { @fired[member.node] <= member.firings }
@@ -117,6 +131,7 @@ fn Trial.fire(edit self, count: Count, member: Member) {
   proof firing_is_safe(self, count, member)
   @fired[member.node] += count
   @steps.push(:fire(count, member.node))
+  @echoes.push(:fire(count, member.node))
 }
 
 // Makes a loop of the last `length` steps and the same ones before them.
@@ -132,22 +147,11 @@ fn Trial.fold(edit self, length: Size) {
   proof runs_are_safe(self, body, more)
   count_firings(body, more, edit @fired)
   @steps.truncate(@steps.size - 2 * length)
+  @echoes.truncate(@steps.size)
   added = schedule.looped(2 + more, body)
+  for step in added { @echoes.push(step) }
   proof unrolling.firings_of_both(@steps, added)
   @steps.append(added)
-}
-
-// Returns the length of a run of steps that the schedule ends with twice. Looking back only a few
-// rounds keeps this quick, and missing a longer run only makes the schedule longer to write down.
-fn Trial.repeated_length(self) -> Size? {
-  claim if result is some(length) { ends_twice(@steps, length) }
-
-  end = @steps.size
-  for length in 1..=min(end / 2, 16 * @members.size) {
-    if @steps[end - length..] == @steps[end - 2 * length..end - length] { return length }
-  }
-
-  none
 }
 
 // Returns how many times in a row `body` could run now, given its firings of each node.

@@ -28,11 +28,6 @@ spec fn Trial.can_run(self, runs: Int, body: [Step], member: Member) -> Bool {
       or every queue in member.inputs { @lasts(queue, runs, body) })
 }
 
-spec fn ends_twice(steps: [Step], length: Int) -> Bool {
-  end = steps.size
-  0 <= 2 * length <= end and steps[end - length..] == steps[end - 2 * length..end - length]
-}
-
 proof fn firing_is_safe(trial: Trial, count: Count, member: Member) {
   require any own in trial.members { identical(own, member) }, trial.can_fire(count, member)
 
