@@ -44,3 +44,16 @@ done
 
 # Speed mustn't come from looking less hard for loops, so this is what a plain search gives.
 [ "$(cksum < plans | cut -d ' ' -f 1)" = 1379765888 ] || { echo "the plans changed"; exit 1; }
+
+# `comb TEETH DELAY` prints a receiver that feeds its sum back to itself along that many paths.
+comb() {
+  printf '%s\n' 'aerial = antenna' 'sum = add' 'fork = split' 'out = speaker'
+  echo 'aerial -> sum -> fork -> out'
+  for n in $(seq "$1"); do
+    echo "fade$n = gain by=0.001"
+    echo "fork -> fade$n -> sum initial $2*0"
+  done
+}
+
+comb 700 1 > comb.flow
+expect_quick run comb.flow --samples 100000 --check
