@@ -45,15 +45,28 @@ done
 # Speed mustn't come from looking less hard for loops, so this is what a plain search gives.
 [ "$(cksum < plans | cut -d ' ' -f 1)" = 1379765888 ] || { echo "the plans changed"; exit 1; }
 
-# `comb TEETH DELAY` prints a receiver that feeds its sum back to itself along that many paths.
+# `comb TEETH KIND` prints a receiver that feeds each sample back along that many paths, to a node of
+# that kind.
 comb() {
-  printf '%s\n' 'aerial = antenna' 'sum = add' 'fork = split' 'out = speaker'
-  echo 'aerial -> sum -> fork -> out'
+  printf '%s\n' 'aerial = antenna' "join = $2" 'fork = split' 'out = speaker'
+  echo 'aerial -> join -> fork -> out'
   for n in $(seq "$1"); do
     echo "fade$n = gain by=0.001"
-    echo "fork -> fade$n -> sum initial $2*0"
+    echo "fork -> fade$n -> join initial 0"
   done
 }
 
-comb 700 1 > comb.flow
-expect_quick run comb.flow --samples 100000 --check
+# `chain LINKS` prints one that feeds each sample back along one path, through that many gains.
+chain() {
+  printf '%s\n' 'aerial = antenna' 'sum = add' 'fork = split' 'out = speaker'
+  for n in $(seq "$1"); do echo "fade$n = gain by=0.999"; done
+  printf 'aerial -> sum -> fork -> '
+  for n in $(seq "$1"); do printf 'fade%d -> ' "$n"; done
+  printf '%s\n' 'sum initial 0' 'fork -> out'
+}
+
+# These leave the naive run only one sample at a time, however wide or deep the loop is.
+comb 700 add > sum.flow
+comb 700 "block in=$(seq 701 | sed 's/.*/1/' | paste -s -d , -) out=1" > block.flow
+chain 700 > chain.flow
+for graph in sum block chain; do expect_quick run $graph.flow --samples 100000 --check; done
