@@ -27,8 +27,9 @@ pub type Naive {
 
 type Runner { unit: Unit, has_rows: Bool, most_firings: Count, fired: Int = 0, bursts: Int = 0 }
 
-// A node that should fire, and how often.
-data Want { node: Size, firings: Count }
+// A node that should fire, and how often. Its first `ready` inputs have enough for one firing, and
+// only it can take that away.
+data Want { node: Size, firings: Count, ready: Size = 0 }
 
 // The graph mustn't deadlock. One burst in `plain_interval` is plain, starting with a node's first.
 pub fn Naive.new(take graph: Graph, plain_interval: Count = spot_check_interval) -> Naive {
@@ -57,8 +58,8 @@ pub fn Naive.listen<E>(edit self, speaker: Size, count: Size, tape: Tape, hear: 
   var waiting = List<Want>()
   while Count.of(count - @runners[speaker].unit.heard.size) is some(missing) {
     waiting.push(@want(speaker, missing))
-    while waiting.last() is some(want) {
-      if @awaited_by(want) is some(producer) {
+    while edit waiting.last() is some(want) {
+      if @awaited_by(edit want) is some(producer) {
         if waiting.size == @runners.size { panic("a graph that deadlocks isn't run") }
         waiting.push(producer)
       } else {
@@ -76,13 +77,15 @@ fn Naive.want(self, node: Size, firings: Count) -> Want {
 }
 
 // Returns a node that has to fire before this one can fire at all.
-fn Naive.awaited_by(self, want: Want) -> Want? {
-  for input in @graph.nodes[want.node].inputs {
+fn Naive.awaited_by(self, edit want: Want) -> Want? {
+  for input in @graph.nodes[want.node].inputs[want.ready..] {
     queue = @graph.queues[input]
     held = @queues[input].size()
     if held < queue.consumed {
       return @want(queue.from, (want.firings * queue.consumed - held).ceil_div(queue.produced))
     }
+
+    want.ready += 1
   }
 
   none
