@@ -48,3 +48,19 @@ test "a plain burst doesn't trust the tape" {
     })
   }
 }
+
+fn Naive.held(self) -> Int { @queues.sum(queue => queue.size()) }
+
+test "samples that lead to no speaker don't pile up" {
+  graph = notation.parse("""
+    out = speaker
+    tone = oscillator frequency=0.1
+    fork = split
+    meter = block in=4
+    tone -> fork -> out
+    fork -> meter
+    """)
+  var naive = Naive.new(graph)
+  naive.listen(0, 10_000, Tape {}, _ => {})
+  expect naive.held() <= 4
+}
