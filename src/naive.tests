@@ -1,8 +1,9 @@
+import random
 import ./feedback
 import ./notation
 import ./plain { PlainRun }
 import ./plan
-import ./samples { random_links, random_receiver, text_of }
+import ./samples { link, random_links, random_receiver, text_of }
 
 fn expect_plain_samples(graph: Graph, counts: [Size]) {
   var naive = Naive.new(graph, each(1, 3, spot_check_interval)), reference = PlainRun.new(graph)
@@ -63,4 +64,29 @@ test "samples that lead to no speaker don't pile up" {
   var naive = Naive.new(graph)
   naive.listen(0, 10_000, Tape {}, _ => {})
   expect naive.held() <= 4
+}
+
+// Once the initial samples have passed through, each period leaves the queues as the last one did.
+test "the queues stop growing, whichever nodes have speakers" (seed: u32) {
+  var rng = random.new(seed), links = random_links(seed, has_feedback: true)
+  taps = List.filled_by(rng.between(1, 2), _ => links[rng.below(links.size)].to)
+  for index, node in taps { links.push(link(node, 1, 10 + index, 1)) }
+
+  var text = text_of(links)
+  for node in 10..10 + taps.size {
+    text = text.replace("n{node} = block in=1", "n{node} = speaker")
+  }
+
+  graph = notation.parse(text)
+  compiled = plan.compile(graph) catch feedback.Deadlock(_) { return }
+  var naive = Naive.new(graph, each(1, spot_check_interval))
+  totals = List.filled_by(2, _ => {
+    for speaker in graph.speakers() {
+      naive.listen(speaker, 20 * compiled.repetitions[speaker], Tape {}, _ => {})
+    }
+
+    naive.held()
+  })
+
+  expect graph.speakers().size == taps.size and totals[0] == totals[1]
 }
