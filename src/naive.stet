@@ -25,7 +25,14 @@ pub type Naive {
   scratch: List<F32> = [],
 }
 
-type Runner { unit: Unit, has_rows: Bool, most_firings: Count, fired: Int = 0, bursts: Int = 0 }
+type Runner {
+  unit: Unit,
+  has_rows: Bool,
+  most_firings: Count,
+  dead_ends: List<Size>,  // its outputs that lead to no speaker, and so are never read
+  fired: Int = 0,
+  bursts: Int = 0,
+}
 
 // A node that should fire, and how often. Its first `ready` inputs have enough for one firing, and
 // only it can take that away.
@@ -33,6 +40,7 @@ data Want { node: Size, firings: Count, ready: Size = 0 }
 
 // The graph mustn't deadlock. One burst in `plain_interval` is plain, starting with a node's first.
 pub fn Naive.new(take graph: Graph, plain_interval: Count = spot_check_interval) -> Naive {
+  heard = heard_nodes(graph)
   runners = List.filled_by(graph.nodes.size, index => {
     node = graph.nodes[index]
     rates = node.kind.rates(node.inputs.size, node.outputs.size)
@@ -41,6 +49,7 @@ pub fn Naive.new(take graph: Graph, plain_interval: Count = spot_check_interval)
       unit: Unit.new(node.kind, index),
       has_rows: filters.has_rows(graph, index),
       most_firings: max(max_burst / most, 1),
+      dead_ends: node.outputs.filter(output => not heard.has(graph.queues[output].to)),
     }
   })
 
@@ -50,6 +59,18 @@ pub fn Naive.new(take graph: Graph, plain_interval: Count = spot_check_interval)
   })
 
   Naive { graph, plain_interval, runners, queues }
+}
+
+// Returns the speakers, and every node that leads to one.
+fn heard_nodes(graph: Graph) -> Set<Size> {
+  var heard = Set<Size>(), left = graph.speakers()
+  while left.pop() is some(node) {
+    if heard.has(node) { continue }
+    heard.add(node)
+    for input in graph.nodes[node].inputs { left.push(graph.queues[input].from) }
+  }
+
+  heard
 }
 
 // Calls `hear` with the next samples that a speaker plays.
@@ -64,6 +85,7 @@ pub fn Naive.listen<E>(edit self, speaker: Size, count: Size, tape: Tape, hear: 
         waiting.push(producer)
       } else {
         @fire(want.node, @possible_firings(want), tape)
+        for output in @runners[want.node].dead_ends { @queues[output].clear() }
         waiting.pop()
       }
     }
@@ -167,6 +189,8 @@ fn Naive.fire_singly(edit self, node: Size, firings: Count) {
 type Fifo { samples: List<F32> = [], start: Size = 0, end: Size = 0 }
 
 fn Fifo.size(self) -> Int { @end - @start }
+
+fn Fifo.clear(edit self) { @start = @end }
 
 fn Fifo.front(self, count: Int) -> [F32] { @samples[@start..@end][..count] }
 
