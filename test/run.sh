@@ -86,6 +86,21 @@ expect_exit 0 run monitor.flow --samples 200000 --out audio.wav
 expect_checksum 2845968395 out audio.wav
 expect_match monitor.flow 1000000
 
+# A recording that's stopped ends by that signal, and leaves its folder as it was.
+mkdir stopped
+echo earlier > stopped/audio.wav
+for signal in INT TERM HUP; do
+  code=0
+  timeout --preserve-status -s $signal 2 \
+    "$PROGRAM" run "$examples/receiver.flow" --samples 30000000000 --out stopped/audio.wav \
+    > out 2> err || code=$?
+  left=$(ls -A stopped)
+  [ "$left" = audio.wav ] || { echo "SIG$signal left $left"; exit 1; }
+  [ "$(kill -l $code)" = $signal ] || { echo "SIG$signal gave the exit code $code"; exit 1; }
+  [ ! -s err ] || { echo "SIG$signal printed $(cat err)"; exit 1; }
+  expect_text stopped/audio.wav earlier
+done
+
 # A plan that takes all 2^56 samples runs out of memory, and doesn't overflow.
 cat > huge.flow <<END
 aerial = antenna
