@@ -29,4 +29,7 @@
 - `run` needs a speaker, and `--out` needs exactly one. `compile` needs none.
 - The WAV file has 16-bit samples, clipped to -1 and 1, with silence for a NaN. It's written whole or
   not at all, never over the graph's file, and a run too long for its 4 GiB is refused at the start.
+- Ctrl-C, SIGTERM or SIGHUP during a recording removes the unfinished file. The run notices between
+  rounds, which are short if it has an antenna. After 5 seconds it's killed anyway, and like any kill,
+  that leaves a hidden `.saving~` file, which the next recording to that name removes.
 - A plan may be compiled for more memory than this machine has. Running it then exits with 102.

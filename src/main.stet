@@ -1,6 +1,8 @@
 // The command line. Only this module reads or writes anything.
 import cli
 import io
+import sockets
+import tasks
 import ./balance
 import ./dataflow { Graph }
 import ./explain
@@ -79,13 +81,25 @@ fn play(
     recording else return session.run(graph, compiled, periods, check, _ => {}, as_printed)
 
   var summaries = List<session.Summary>()
-  io.save_with(file.path, add => {
+  save_unless_stopped(file.path, add => {
     add(file.header)
     summaries =
       session.run(graph, compiled, periods, check, samples => add(wav.encode(samples)), as_printed)
   })
 
   summaries
+}
+
+// Ctrl-C or a kill still ends the program, but only once the unfinished file has been removed.
+fn save_unless_stopped<E>(path: Path, fill: fn(fn([u8]) fails io.Error) fails E | io.Error) {
+  (_, received) = sockets.until_signal([:int, :term, :hup], 5s, () => {
+    io.save_with(path, add => fill(bytes => {
+      if not tasks.yield_now() { fail io.error(path, :canceled) }
+      add(bytes)
+    })) catch io.Error { reason: :canceled, .. } {}
+  })
+
+  if received is some(signal) { Signals.exit_with_signal(signal) }
 }
 
 fn run(file: cli.File, options: Run) {
