@@ -78,3 +78,12 @@ test "a run as printed uses the plan's own offsets, even for what an oscillator 
   expect run(graph, broken, 40, should_check: true, _ => {})[0].samples == 40
   expect run(graph, broken, 40, should_check: true, _ => {}, as_printed: true) fails Mismatch { .. }
 }
+
+test "a speaker that a plan names twice has one summary" {
+  graph = notation.parse("a = block out=1,1\nc = block in=2\nb = speaker\na -> b\na -> c")
+  var compiled = plan.compile(graph)
+  expect schedule.text(graph, compiled.steps) == "2(a b) c"
+
+  compiled.steps = [:fire(1, 0), :fire(1, 2), :fire(1, 0), :fire(1, 2), :fire(1, 1)]
+  expect run(graph, compiled, 3, should_check: true, _ => {}).map(summary => summary.samples) == [6]
+}
