@@ -1,5 +1,10 @@
+import bitset { BitSet }
+import random
+import ./feedback
+import ./model
 import ./notation
 import ./plain { PlainRun }
+import ./samples { random_links, text_of }
 
 test "a summary covers every batch" {
   var summary = Summary { speaker: 0 }
@@ -86,4 +91,42 @@ test "a speaker that a plan names twice has one summary" {
 
   compiled.steps = [:fire(1, 0), :fire(1, 2), :fire(1, 0), :fire(1, 2), :fire(1, 1)]
   expect run(graph, compiled, 3, should_check: true, _ => {}).map(summary => summary.samples) == [6]
+}
+
+// Returns a plan that fires any node that can, in a random order, and shares no memory.
+fn shuffled_plan(graph: Graph, repetitions: [Count], seed: u32) -> Plan {
+  var rng = random.new(seed), levels = model.initial_levels(graph), steps = List<Step>()
+  var left = repetitions.map(count => Int(count))
+  nodes = List<Size>.filled_by(left.size, node => node)
+  loop {
+    ready = nodes.filter(node => left[node] > 0 and model.can_fire(graph, levels, node))
+    node = rng.choice(ready) else break
+    model.fire(graph, edit levels, node)
+    left[node] -= 1
+    steps.push(:fire(1, node))
+  }
+
+  var offset = 0
+  slots = graph.queues.map(queue => {
+    size = queue.initial + repetitions[queue.from] * queue.produced
+    offset += size
+    packing.Slot { size, offset: offset - size, lifetime: BitSet.of(nodes.map(node => Int(node))) }
+  })
+
+  Plan { repetitions, steps, slots }
+}
+
+test "any safe plan gives each speaker one summary, of the naive run's samples" (seed: u32) {
+  graph = notation.parse(text_of(random_links(seed, has_feedback: true), has_speakers: true))
+  repetitions = (plan.compile(graph) catch feedback.Deadlock(_) { return }).repetitions
+  shuffled = shuffled_plan(graph, repetitions, seed)
+
+  var reference = PlainRun.new(graph)
+  expected = graph.speakers().map(speaker => {
+    var summary = Summary { speaker }
+    summary.add(reference.listen(speaker, 3 * repetitions[speaker]))
+    summary
+  })
+
+  expect run(graph, shuffled, 3, should_check: true, _ => {}, each(false, true)) == expected
 }
