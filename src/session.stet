@@ -122,6 +122,7 @@ fn Listener.new(graph: Graph, plan: Plan, take reference: Naive?) -> Listener {
   var meters = List<Meter>()
   add_meters(graph, plan.steps, edit meters)
   meters.sort_by(meter => meter.summary.speaker)
+  meters.dedup_by(meter => meter.summary.speaker)
   Listener { meters, reference }
 }
 
@@ -139,7 +140,7 @@ fn Listener.listen(edit self, tape: Tape) {
   }
 }
 
-// A speaker is in no feedback loop, so a plan's steps name it once.
+// Adds a meter each time that the steps name a speaker, which is usually once.
 fn add_meters(graph: Graph, steps: [Step], edit meters: List<Meter>) {
   for step in steps {
     match step {
