@@ -93,6 +93,13 @@ test "a period that's too long to count is refused" with scenarios {
   })
 }
 
+test "a graph that's too large for its initial samples is told about those" with scenarios {
+  with_graph("a = antenna\nb = speaker\na -> b initial 72057594037927936*0", () => {
+    result = run_command("compile g")
+    expect result.exit_code == 1 and result.stderr.contains("initial")
+  })
+}
+
 test "a deadlock is explained by its circle, without the nodes that only wait for it"
     with scenarios {
   graph = """
