@@ -86,6 +86,9 @@ test "a node that unbalances its own queue is explained" with scenarios {
   })
 }
 
+const too_large =
+  "the rates are consistent, but a period's samples and the initial ones come to more than 2^56"
+
 test "a period that's too long to count is refused" with scenarios {
   with_graph("a = block out=1000000007\nb = block in=1000000009\na -> b", () => {
     expect run_command("compile g")
@@ -97,6 +100,15 @@ test "a graph that's too large for its initial samples is told about those" with
   with_graph("a = antenna\nb = speaker\na -> b initial 72057594037927936*0", () => {
     result = run_command("compile g")
     expect result.exit_code == 1 and result.stderr.contains("initial")
+  })
+}
+
+// It's refused for the sum, so neither part has to be over the limit by itself.
+test "a graph that's too large is told nothing false about its size" (part: u32) with scenarios {
+  moved = each(1 + Int(part), (1 << 56) - Int(part))
+  initial = (1 << 56) + 1 - moved
+  with_graph("a = block out=1\nb = block in={moved}\na -> b initial {initial}*0", () => {
+    expect run_command("compile g") == refused(too_large)
   })
 }
 
