@@ -2,7 +2,8 @@
 
 ## Open questions about the spec
 - The spec sets no limit on a graph's rates, but a plan has to count its samples. A consistent graph
-  whose period would move more than 2^56 samples is refused as too large. Is that enough?
+  is refused as too large if a period's samples and the initial ones come to more than 2^56. Is that
+  enough?
 - The spec doesn't say whether a filter's own state, such as a lowpass filter's past inputs, belongs
   in the shared block. It's kept outside, and the memory figures count queues only.
 - The spec says to run the plan. For speed, `run` plays it with its inner loops vectorized and its

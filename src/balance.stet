@@ -12,7 +12,7 @@ import ./ratios { Ratio, divide, divides, lcm, nat }
 // along or against the arrows. Each ratio is the consumer's firings to the producer's.
 pub data Inconsistent { queue: Size, by_queue: Ratio, others: List<Size>, by_others: Ratio }
 
-// The rates are consistent, but a period has more than `max_count` samples.
+// The rates are consistent, but a period's samples and the initial ones are more than `max_count`.
 pub data TooLarge {}
 
 // A number of firings for each node, of any size.

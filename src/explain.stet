@@ -32,7 +32,8 @@ fn rates_line(graph: Graph, index: Size) -> Text {
   "    line {queue.line}: {graph.queue_name(queue)} gives {queue.produced} and takes {queue.consumed}"
 }
 
-pub const too_large = "the rates are consistent, but one period would move more than 2^56 samples"
+pub const too_large =
+  "the rates are consistent, but a period's samples and the initial ones come to more than 2^56"
 
 pub fn deadlock(graph: Graph, problem: Deadlock) -> Text {
   var lines: List<Text> = ["the graph deadlocks, with these nodes waiting in a circle"]

@@ -91,8 +91,7 @@ const too_large =
 
 test "a period that's too long to count is refused" with scenarios {
   with_graph("a = block out=1000000007\nb = block in=1000000009\na -> b", () => {
-    expect run_command("compile g")
-      == refused("the rates are consistent, but one period would move more than 2^56 samples")
+    expect run_command("compile g") == refused(too_large)
   })
 }
 
