@@ -61,6 +61,19 @@ pub spec fn is_to_blame(graph: Graph, problem: Inconsistent) -> Bool {
     }
 }
 
+// A fraction of a firing for each node.
+spec data Shares { ratios: List<Ratio> }
+
+spec fn Shares.balance(self, graph: Graph) -> Bool {
+  @ratios.size == graph.nodes.size
+    and every queue in graph.queues { agrees(queue, @ratios[queue.from], @ratios[queue.to]) }
+}
+
+// Some fractions balance every queue, and so a multiple of them is a solution.
+pub spec fn is_consistent(graph: Graph) -> Bool {
+  any shares: Shares { shares.balance(graph) }
+}
+
 // Every solution has more than 2^56 firings of a node, or more than 2^56 samples in all.
 pub spec fn is_too_large(graph: Graph) -> Bool {
   every tally: Tally {
@@ -79,10 +92,11 @@ spec fn Tally.samples(self, queues: [Queue]) -> Int {
 pub fn solve(graph: Graph) -> List<Count> {
   claim if succeeds { is_balanced(graph, result) and is_fewest(graph, result) }
   claim if fails Inconsistent(problem) { is_to_blame(graph, problem) }
-  claim if fails TooLarge(_) { is_too_large(graph) }
+  claim if fails TooLarge(_) { is_consistent(graph) and is_too_large(graph) }
 
   visits = search(graph)
   for index, queue in graph.queues { check(graph, visits, index) }
+  prove Shares { ratios: visits.map(visit => visit.ratio) }.balance(graph)
 
   repetitions = whole_numbers(graph, visits)
   prove every queue in graph.queues {

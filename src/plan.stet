@@ -30,7 +30,10 @@ pub fn compile(graph: Graph) -> Plan {
 
   // A graph is only refused if it really is at fault.
   claim if fails balance.Inconsistent(problem) { balance.is_to_blame(graph, problem) }
-  claim if fails balance.TooLarge(_) { balance.is_too_large(graph) }
+  claim if fails balance.TooLarge(_) {
+    balance.is_consistent(graph) and balance.is_too_large(graph)
+  }
+
   claim if fails feedback.Deadlock(problem) { feedback.is_to_blame(graph, problem) }
 
   repetitions = balance.solve(graph)
