@@ -75,6 +75,7 @@ fn play(
   recording: Recording?,
 ) -> List<session.Summary> {
   proved require compiled.is_for(graph)
+  claim if succeeds { session.run returned _ }
 
   Run { check, as_printed, .. } = options
   some(file) =
@@ -96,13 +97,21 @@ fn save_unless_stopped<E>(path: Path, fill: fn(fn([u8]) fails io.Error) fails E 
     io.save_with(path, add => fill(bytes => {
       if not tasks.yield_now() { fail io.error(path, :canceled) }
       add(bytes)
-    })) catch io.Error { reason: :canceled, .. } {}
+    }))
   })
 
   if received is some(signal) { Signals.exit_with_signal(signal) }
 }
 
 fn run(file: cli.File, options: Run) {
+  // The run is checked, and played as printed, just when the options say. It only succeeds if the
+  // session does, so a mismatch is never passed over.
+  claim before session.run(should_check: checked, as_printed: printed) {
+    checked == options.check and printed == options.as_printed
+  }
+
+  claim if succeeds { session.run returned _ }
+
   graph = load(file)
   compiled = compile(graph)
   if graph.speakers().is_empty() {
@@ -148,6 +157,8 @@ fn main() -> u8 {
   perform(command) catch e {
     stop = match e {
       Stop(reason) => reason
+      // Only a signal cancels a save, and the program then ends by that signal and not this code.
+      io.Error(error) if error.reason is :canceled => return file_code
       io.Error(error) => Stop { code: file_code, message: "{error}" }
     }
 

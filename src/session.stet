@@ -43,6 +43,11 @@ pub fn run<E>(
   as_printed: Bool = false,
 ) -> List<Summary> {
   proved require plan.is_for(graph)
+  claim if succeeds { follow returned _ }
+  claim before follow(program: played, should_check: checked) {
+    played.is_run_of(graph, plan, periods) and checked == should_check
+  }
+
   claim before follow(program: played) {
     if as_printed {
       identical(played.slots, plan.slots)
@@ -76,6 +81,7 @@ fn follow<E>(
   proved require program.is_run_of(graph, plan, periods)
   claim before Player.new(_, played) { identical(played, program) }
   claim if succeeds { last Player.is_done returned true }
+  claim before Listener.new(reference: naive) { (naive is not none) == should_check }
 
   var player = Player.new(graph, program)
 
