@@ -9,6 +9,16 @@
 - The spec says to run the plan. For speed, `run` plays it with its inner loops vectorized and its
   one block stretched to suit, so the printed sizes and offsets are only in use with `--as-printed`.
   Should that be the default?
+- The spec lets the layout be heuristic, and says nothing of the nodes' order. Where branches of very
+  different rates leave one `split`, the memory depends on which is declared first: a speaker beside
+  four decimators by 100 takes 402 samples one way, and 100,000,401 the other. Should the compiler try
+  more than one order? That would change some of today's plans.
+- A tight feedback loop's compile time follows its firings, and not its nodes. Two nodes with rates
+  near a million take under a second, but near a hundred million they can take minutes. Should such a
+  loop be refused, or given a shorter schedule by some other method?
+- By default, `--check` shares its row code with the player in all but one burst in 1,021, and only
+  tests say that rows give the bits of single samples. Should it always take the slower, plain way,
+  as it does with `--as-printed`?
 
 ## Rules that must always hold
 1. What I hear is, sample for sample, what a naive run with separate growing queues gives.
