@@ -417,7 +417,6 @@ fn Scrambler.fire(
 
     for port, rate in @outputs {
       invariant have_moved(outputs, old outputs, @outputs, done, port)
-      invariant ring.wrote_only(outputs, old outputs, old memory, memory)
 
       generate(rate, edit outputs[port], edit memory, () => {
         @hash = scrambled(@hash)

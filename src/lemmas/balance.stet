@@ -236,8 +236,4 @@ proof fn scales_grow(graph: Graph, visits: [Visit], scales: [Nat], visit: Visit,
   require ratios.is_lcm(scale.value(), before, bottom)
 
   claim are_scales(graph, visits + [visit], scales.with_item_at(visit.start, scale))
-
-  prove every tally: Tally {
-    if tally.solves(graph) { divides(scale.value(), tally.of(visit.start)) }
-  }
 }

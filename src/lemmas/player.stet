@@ -203,7 +203,6 @@ proof fn write_misses(
   if index == output {
     unrolling.growth_of_repeated(queue, [burst.node], burst.count - 1)
     prove level(queue, most) + queue.produced <= layout.slots[index].size
-    prove new < waiting + layout.slots[index].size
 
     // The queue never overflows, so its writer can't lap its reader.
     ring.addresses_differ(layout.slots[index].offset, layout.slots[index].size, waiting, new)

@@ -97,10 +97,6 @@ proof fn untangled_schedules(
 
   claim schedules(tight, graph, repetitions, nodes)
 
-  prove every index, node in nodes {
-    members[index].node == node and tight.fires(node) and tight.total(node) == repetitions[node]
-  }
-
   prove every queue in graph.queues { tight.feeds(queue) } by {
     if nodes.find(queue.to) is some(index) and is_stocked(queue, members[index].firings) {
       stocked_is_fed(queue, members[index].firings, order)

@@ -377,7 +377,6 @@ proof fn scaled_is_fed(
       scaled_is_stocked(widener, body, times, queue, start, at)
       scaled_counts(body[..at], wide[..at], times)
       unrolling.growth_by_counts(queue, firings(body[..at]))
-      prove growth(queue, before) == times * growth(queue, firings(body[..at]))
     }
 
     unrolling.times_fired_of_repeated([node_of(body[at])], count_of(body[at]) * times)
