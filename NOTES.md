@@ -14,8 +14,8 @@
   four decimators by 100 takes 402 samples one way, and 100,000,401 the other. Should the compiler try
   more than one order? That would change some of today's plans.
 - A tight feedback loop's compile time follows its firings, and not its nodes. Two nodes with rates
-  near a million take under a second, but near a hundred million they can take minutes. Should such a
-  loop be refused, or given a shorter schedule by some other method?
+  near a million take under a second, but near a hundred million they can take 30 seconds and
+  1.6 GB. Should such a loop be refused, or given a shorter schedule by some other method?
 - By default, `--check` shares its row code with the player in all but one burst in 1,021, and only
   tests say that rows give the bits of single samples. Should it always take the slower, plain way,
   as it does with `--as-printed`?
