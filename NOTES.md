@@ -1,24 +1,10 @@
 # Notes
 
 ## Open questions about the spec
-- The spec sets no limit on a graph's rates, but a plan has to count its samples. A consistent graph
-  is refused as too large if a period's samples and the initial ones come to more than 2^56. Is that
-  enough?
-- The spec doesn't say whether a filter's own state, such as a lowpass filter's past inputs, belongs
-  in the shared block. It's kept outside, and the memory figures count queues only.
-- The spec says to run the plan. For speed, `run` plays it with its inner loops vectorized and its
-  one block stretched to suit, so the printed sizes and offsets are only in use with `--as-printed`.
-  Should that be the default?
 - The spec lets the layout be heuristic, and says nothing of the nodes' order. Where branches of very
   different rates leave one `split`, the memory depends on which is declared first: a speaker beside
   four decimators by 100 takes 402 samples one way, and 100,000,401 the other. Should the compiler try
   more than one order? That would change some of today's plans.
-- A tight feedback loop's compile time follows its firings, and not its nodes. Two nodes with rates
-  near a million take under a second, but near a hundred million they can take 30 seconds and
-  1.6 GB. Should such a loop be refused, or given a shorter schedule by some other method?
-- By default, `--check` shares its row code with the player in all but one burst in 1,021, and only
-  tests say that rows give the bits of single samples. Should it always take the slower, plain way,
-  as it does with `--as-printed`?
 
 ## Rules that must always hold
 1. What I hear is, sample for sample, what a naive run with separate growing queues gives.
@@ -32,11 +18,20 @@
 ## Other rules
 - Every port has exactly one queue. To send a signal to two places, use `split`.
 - A graph may have unconnected parts. Each has its own shortest period within the plan's one period.
+- A consistent graph is refused as too large if a period's samples and the initial ones come to more
+  than 2^56.
+- A tight feedback loop is never refused for its rates, however slowly it compiles.
 - Inconsistent rates are reported first, then a period that's too large, and then a deadlock.
 - A queue counts as live during every firing of a node if it's live during any one of them.
+- A filter's own state, such as a lowpass filter's past inputs, is kept outside the block. The memory
+  figures count queues only.
 - A sample is a 32-bit float, so it takes 4 bytes.
 - The antenna's signal is the same in every run, and so is a `block`'s noise.
 - What a run prints and saves is the same on any number of cores.
+- `run` plays the plan widened. `--as-printed` is only an option, since it gives the same samples far
+  more slowly.
+- `--check` takes its quick way, which shares row code with the player. `--check --as-printed` is the
+  plain one.
 - `run` needs a speaker, and `--out` needs exactly one. `compile` needs none.
 - The WAV file has 16-bit samples, clipped to -1 and 1, with silence for a NaN. It's written whole or
   not at all, never over the graph's file, and a run too long for its 4 GiB is refused at the start.
