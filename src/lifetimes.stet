@@ -16,7 +16,7 @@ pub fn lifetime(steps: [Step], queue: Queue) -> BitSet {
   claim covers(result, queue, queue.initial, firings(steps))
 
   var live = BitSet.new()
-  mark(steps, queue, queue.initial, edit live)
+  _ = mark(steps, queue, queue.initial, edit live)
   live
 }
 
@@ -30,8 +30,10 @@ pub spec fn covers(live: BitSet, queue: Queue, start: Int, nodes: [Size]) -> Boo
   }
 }
 
-// `start` is the most that the queue holds on any occasion when these steps begin.
-pub fn mark(steps: [Step], queue: Queue, start: Int, edit live: BitSet) {
+// `start` is the most that the queue holds on any occasion when these steps begin. Returns the
+// most that it holds when they end.
+pub fn mark(steps: [Step], queue: Queue, start: Int, edit live: BitSet) -> Int {
+  claim result == start + growth(queue, firings(steps))
   claim covers(live, queue, start, firings(steps))
   claim every node: Int {
     if (old live).has(node) { live.has(node) }
@@ -51,7 +53,7 @@ pub fn mark(steps: [Step], queue: Queue, start: Int, edit live: BitSet) {
       }
       :repeat(count, body) => {
         rise = max((count - 1) * levels.swing(body, queue).net, 0)
-        mark(body, queue, level + rise, edit live)
+        _ = mark(body, queue, level + rise, edit live)
         proof covers_repeated(live, queue, level, level + rise, firings(body), count)
       }
     }
@@ -59,4 +61,6 @@ pub fn mark(steps: [Step], queue: Queue, start: Int, edit live: BitSet) {
     proof covers_both(live, queue, start, firings(steps[..done]), step_firings(step))
     level += levels.step_swing(step, queue).net
   }
+
+  level
 }

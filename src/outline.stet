@@ -105,11 +105,13 @@ pub fn Outline.lifetime(self, queue: Queue) -> BitSet {
   claim covers(result, queue, queue.initial, outline_firings(self))
 
   var live = BitSet.new()
-  @mark(queue, queue.initial, edit live)
+  _ = @mark(queue, queue.initial, edit live)
   live
 }
 
-fn Outline.mark(self, queue: Queue, start: Int, edit live: BitSet) {
+// Returns the queue's level afterwards, which saves going through each first half again to find it.
+fn Outline.mark(self, queue: Queue, start: Int, edit live: BitSet) -> Int {
+  claim result == start + growth(queue, outline_firings(self))
   claim covers(live, queue, start, outline_firings(self))
   claim every node: Int {
     if (old live).has(node) { live.has(node) }
@@ -117,14 +119,15 @@ fn Outline.mark(self, queue: Queue, start: Int, edit live: BitSet) {
 
   if not @touches(queue) {
     if start > 0 { live.add_all(@nodes) }
-    return
+    return start
   }
 
   match @shape {
     :few(steps) => lifetimes.mark(steps, queue, start, edit live)
     :repeat(count, body) => {
-      rise = max((count - 1) * body.swing(queue).net, 0)
-      body.mark(queue, start + rise, edit live)
+      net = body.swing(queue).net
+      rise = max((count - 1) * net, 0)
+      _ = body.mark(queue, start + rise, edit live)
       proof lifetimes.covers_repeated(
         live,
         queue,
@@ -133,10 +136,12 @@ fn Outline.mark(self, queue: Queue, start: Int, edit live: BitSet) {
         outline_firings(body),
         count,
       )
+      proof unrolling.growth_of_repeated(queue, outline_firings(body), count)
+      start + count * net
     }
     :halves(first, second) => {
-      first.mark(queue, start, edit live)
-      second.mark(queue, start + first.swing(queue).net, edit live)
+      middle = first.mark(queue, start, edit live)
+      end = second.mark(queue, middle, edit live)
       proof lifetimes.covers_both(
         live,
         queue,
@@ -144,6 +149,7 @@ fn Outline.mark(self, queue: Queue, start: Int, edit live: BitSet) {
         outline_firings(first),
         outline_firings(second),
       )
+      end
     }
   }
 }
