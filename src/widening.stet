@@ -92,6 +92,7 @@ fn Widener.repeated(self, count: Count, take body: Widened) -> Widened {
   }
 
   if most <= 1 {
+    if body.is_flat and @split_at_feedback(count, body.steps) is some(split) { return split }
     return Widened { steps: [:repeat(count, take body.steps)], is_flat: false }
   }
 
@@ -101,6 +102,39 @@ fn Widener.repeated(self, count: Count, take body: Widened) -> Widened {
   rest = if count % width > 0 { @scaled(body.steps, count % width) } else { [] }
   proof replaces_in_strides(self, firings(body.steps), count, width, wide, rest)
   Widened { steps: [Step.repeat(count / width, wide)] + rest, is_flat: false }
+}
+
+// Where feedback keeps a loop narrow, the nodes ahead of it can still be widened. If only `b` and
+// `c` wait for each other, `2(a b c)` can run as `2(a) 2(b c)`.
+fn Widener.split_at_feedback(self, count: Count, body: [Step]) -> Widened? {
+  proved require @is_flat(body)
+  claim if result is some(split) { @stands_for(split, repeated(firings(body), count)) }
+
+  cut = @steps_before_feedback(body)
+  if cut == 0 or count > @most_iterations(body[..cut]) { return none }
+
+  wide = @scaled(body[..cut], count)
+  narrow = [Step.repeat(count, body[cut..])]
+  proof split_replaces(self, body, cut, count, wide, narrow)
+  Widened { steps: wide + narrow, is_flat: false }
+}
+
+// Returns how many steps of a flat body come before the first that a later one feeds.
+fn Widener.steps_before_feedback(self, body: [Step]) -> Size {
+  claim result <= body.size and every at in 0..result { not @is_fed_back(body, at) }
+
+  var cut = body.size, later = Set<Size>()
+  for at, step in reverse body {
+    invariant cut <= body.size and every done in at..body.size {
+      later.has(node_of(body[done])) and (done >= cut or not @is_fed_back(body, done))
+    }
+
+    :fire(_, node) = step else panic("a flat body has no loops")
+    if @graph.nodes[node].inputs.any(input => later.has(@graph.queues[input].from)) { cut = at }
+    later.add(node)
+  }
+
+  cut
 }
 
 // Returns how many iterations of a flat body can be done as one, which may be 0 if it's large.

@@ -21,6 +21,12 @@ test "a feedback loop is only as wide as its initial samples" {
   expect widened_text([link(0, 1, 1, 1), link(1, 1, 0, 1, initial: 3)], 6, 99) == "2(3(n0) 3(n1))"
 }
 
+test "the nodes ahead of a narrow feedback loop are widened without it, if they have room" {
+  links = [link(0, 1, 1, 1), link(1, 1, 2, 1), link(2, 1, 3, 1), link(3, 1, 2, 1, initial: 1)]
+  expect widened_text(links, 6, 6) == "6(n0) 6(n1) 6(n2 n3)"
+  expect widened_text(links, 6, 5) == "6(n0 n1 n2 n3)"
+}
+
 test "widened steps have the same firings, and each finds its samples" (seed: u32) {
   graph = graph_of(random_links(seed, has_feedback: each(false, true)))
   compiled = plan.compile(graph) catch feedback.Deadlock(_) { return }

@@ -422,3 +422,122 @@ proof fn scaled_replaces(widener: Widener, body: [Step], wide: [Step], times: Co
     }
   }
 }
+
+// A later step of the body gives samples to this one.
+spec fn Widener.is_fed_back(self, body: [Step], at: Int) -> Bool {
+  0 <= at < body.size and any queue in @graph.queues {
+    queue.to == node_of(body[at])
+      and any later in at + 1..body.size { node_of(body[later]) == queue.from }
+  }
+}
+
+// The late firings give the early ones nothing, and don't share the reading of the queue with them.
+spec fn can_go_ahead(queue: Queue, early: [Size], late: [Size]) -> Bool {
+  times_fired(early, queue.to) == 0
+    or (times_fired(late, queue.from) == 0 and times_fired(late, queue.to) == 0)
+}
+
+proof fn going_ahead_is_fed(queue: Queue, start: Int, early: [Size], late: [Size]) {
+  require can_go_ahead(queue, early, late), never_dry(queue, start, late + early)
+  claim never_dry(queue, start, early + late)
+
+  unrolling.never_dry_in_turn(queue, start, late, early)
+  unrolling.never_dry_in_turn(queue, start, early, late)
+  unrolling.growth_by_counts(queue, early)
+  unrolling.growth_by_counts(queue, late)
+  if times_fired(early, queue.to) == 0 {
+    unrolling.never_dry_if_stocked(queue, start, early)
+    prove growth(queue, early) >= 0
+    prove never_dry(queue, start + growth(queue, early), late)
+  } else {
+    prove growth(queue, late) == 0
+    unrolling.never_dry_if_stocked(queue, start + growth(queue, early), late)
+  }
+}
+
+proof fn split_is_fed(queue: Queue, start: Int, early: [Size], late: [Size], count: Int) {
+  require count >= 0, can_go_ahead(queue, early, late)
+  require never_dry(queue, start, repeated(early + late, count))
+  claim never_dry(queue, start, repeated(early, count) + repeated(late, count))
+
+  if count > 0 {
+    spec (ahead, behind) = (repeated(early, count - 1), repeated(late, count - 1))
+    spec mixed = repeated(early + late, count - 1)
+    unrolling.never_dry_in_turn(queue, start, mixed, early + late)
+    split_is_fed(queue, start, early, late, count - 1)
+    unrolling.growth_of_repeated(queue, early, count - 1)
+    unrolling.growth_of_repeated(queue, late, count - 1)
+    unrolling.growth_of_repeated(queue, early + late, count - 1)
+    prove growth(queue, mixed) == growth(queue, ahead) + growth(queue, behind)
+
+    // The last iteration's early firings move ahead of all the late ones.
+    spec level = start + growth(queue, ahead)
+    unrolling.never_dry_in_turn(queue, start, ahead, behind)
+    unrolling.never_dry_in_turn(queue, start + growth(queue, mixed), early, late)
+    unrolling.never_dry_in_turn(queue, level, behind, early)
+    unrolling.times_fired_of_repeated(late, count - 1)
+    going_ahead_is_fed(queue, level, early, behind)
+    unrolling.never_dry_in_turn(queue, level, early + behind, late)
+    unrolling.never_dry_in_turn(queue, start, ahead, early + behind + late)
+    prove repeated(early, count) + repeated(late, count) == ahead + (early + behind + late)
+  }
+}
+
+proof fn split_replaces(
+  widener: Widener,
+  body: [Step],
+  cut: Int,
+  count: Count,
+  wide: [Step],
+  narrow: [Step],
+) {
+  require widener.is_flat(body), 0 <= cut <= body.size
+  require every at in 0..cut { not widener.is_fed_back(body, at) }
+
+  spec (early, late) = (firings(body[..cut]), firings(body[cut..]))
+
+  require widener.replaces(firings(wide), repeated(early, count))
+  require firings(narrow) == repeated(late, count)
+
+  claim widener.replaces(firings(wide + narrow), repeated(firings(body), count))
+
+  spec (ahead, behind) = (repeated(early, count), repeated(late, count))
+  unrolling.firings_of_both(body[..cut], body[cut..])
+  prove firings(body) == early + late
+  flat_fires(body[..cut])
+  flat_fires(body[cut..])
+  prove every node: Size {
+    times_fired(early, node) == 0 or times_fired(late, node) == 0
+  }
+
+  prove every queue in widener.graph.queues { can_go_ahead(queue, early, late) }
+  unrolling.times_fired_of_repeated(early, count)
+  unrolling.times_fired_of_repeated(late, count)
+  unrolling.times_fired_of_repeated(early + late, count)
+  prove every queue in widener.graph.queues {
+    every start: ratios.Number {
+      if widener.may_begin(queue, start.value, repeated(early + late, count)) {
+        never_dry(queue, start.value, ahead + behind)
+      }
+    }
+  } by {
+    split_is_fed(queue, start.value, early, late, count)
+  }
+
+  prove unrolling.have_same_counts(ahead + behind, repeated(early + late, count))
+  prove widener.replaces(ahead + behind, repeated(early + late, count))
+  prove widener.replaces(behind, behind)
+  prove every queue in widener.graph.queues {
+    if growth(queue, ahead + behind) == 0
+        and (widener.is_inside(queue, ahead) or widener.is_inside(queue, behind)) {
+      growth(queue, ahead) == 0
+    }
+  } by {
+    unrolling.growth_by_counts(queue, ahead)
+    unrolling.growth_by_counts(queue, behind)
+  }
+
+  replaces_both(widener, firings(wide), ahead, behind, behind)
+  unrolling.firings_of_both(wide, narrow)
+  replaces_in_turn(widener, firings(wide + narrow), ahead + behind, repeated(early + late, count))
+}
