@@ -198,3 +198,79 @@ test "a damaged graph is compiled or refused, and never panics" (position: u16, 
   compiled = compile(graph) catch _ { return }
   expect report.describe(graph, compiled).contains("one shared block")
 }
+
+test "a split's plan stays depth first if no other order would save memory" with scenarios {
+  graph = """
+    aerial = antenna
+    fork = split
+    right = speaker rate=48000
+    down1 = lowpass taps=8 cutoff=0.005 down=120
+    up1 = lowpass taps=8 cutoff=0.4 up=30
+    left = speaker rate=96000
+    down0 = lowpass taps=8 cutoff=0.005 down=80
+    up0 = lowpass taps=8 cutoff=0.4 up=40
+    aerial -> fork
+    fork -> up0 -> down0 -> left
+    fork -> up1 -> down1 -> right
+    """
+  expected = """
+    Schedule of one period, with 22 firings
+      2(2(aerial fork up0) down0 left) 4(up1) down1 right
+
+    Nodes, in the order that they first fire
+      node    firings
+      aerial        4
+      fork          4
+      up0           4
+      down0         2
+      left          2
+      up1           4
+      down1         1
+      right         1
+
+    Queues, in samples
+      queue           gives  takes  initial  size  offset  live
+      aerial -> fork      1      1        0     1      80  aerial..fork
+      fork -> up0         1      1        0     1      81  fork..up0
+      up0 -> down0       40     80        0    80       0  aerial..down0
+      down0 -> left       1      1        0     1      80  down0..left
+      fork -> up1         1      1        0     4     120  aerial..up1
+      up1 -> down1       30    120        0   120       0  up1..down1
+      down1 -> right      1      1        0     1     120  down1..right
+
+    Queue memory
+      separate queues, each holding a whole period  295 samples  1,180 bytes
+      separate queues, with this schedule           208 samples    832 bytes
+      one shared block                              124 samples    496 bytes
+      saved by nesting the loops                     87 samples    348 bytes  29.4%
+      saved by sharing the block                     84 samples    336 bytes  40.3%
+    """
+  with_graph(graph, () => {
+    expect run_command("compile g") == CommandResult { stdout: "{expected}\n" }
+  })
+}
+
+test "a deadlock in one branch of a split is explained" with scenarios {
+  graph = """
+    aerial = antenna
+    fork = split
+    out = speaker rate=192000
+    slow = lowpass taps=16 cutoff=0.02 down=24
+    volume = mixer
+    tap = split
+    control = agc window=80 target=0.5
+    voice = speaker
+    aerial -> fork -> out
+    fork -> slow -> volume -> tap -> voice
+    tap -> control -> volume initial 79*1
+    """
+  with_graph(graph, () => {
+    expect run_command("compile g") == refused("""
+      the graph deadlocks, with these nodes waiting in a circle
+          line 11: volume needs 1 sample, but control -> volume has 0
+          line 11: control needs 80 samples, but tap -> control has 79
+          line 10: tap needs 1 sample, but volume -> tap has 0
+        Give one of those queues more initial samples.
+      """)
+  })
+}

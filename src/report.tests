@@ -1,5 +1,7 @@
 // Reads a printed plan back as its designer would, and plays what it says.
+import crc
 import ./antenna
+import ./explain
 import ./feedback
 import ./notation
 import ./plain { PlainRun }
@@ -83,4 +85,25 @@ test "what's printed for any graph plays what single firings do" (seed: u32) {
   graph = notation.parse(each(blocks, random_receiver(seed)))
   compiled = plan.compile(graph) catch feedback.Deadlock(_) { return }
   expect_report_plays(graph, compiled, 3)
+}
+
+// A designer's plan may only change if its block gets smaller, so these must stay as they are.
+test "the depth-first plans and the refusals of 1,500 graphs are what they have always been" {
+  var checksum = u32(0)
+  for seed in 0..500 {
+    for text in [
+      text_of(random_links(seed, has_feedback: false), has_speakers: true),
+      text_of(random_links(seed, has_feedback: true), has_speakers: true),
+      random_receiver(seed),
+    ] {
+      graph = notation.parse(text)
+      printed = describe(graph, plan.compile(graph)) catch feedback.Deadlock(problem) {
+        explain.deadlock(graph, problem)
+      }
+
+      checksum = crc.crc32(checksum, printed)
+    }
+  }
+
+  expect checksum == 58243187
 }

@@ -86,6 +86,19 @@ expect_exit 0 run monitor.flow --samples 200000 --out audio.wav
 expect_checksum 2845968395 out audio.wav
 expect_match monitor.flow 1000000
 
+# `expect_monitor CHANNELS CHECKSUM` checks a monitor's summary and audio, which no plan may change.
+expect_monitor() {
+  monitor "$1" > monitor.flow
+  expect_exit 0 run monitor.flow --samples 200000 --out audio.wav
+  tail -n 3 out > summary
+  expect_checksum "$2" summary audio.wav
+}
+
+expect_monitor 2 304106989
+expect_monitor 4 1279857653
+expect_monitor 32 1440073431
+expect_monitor 128 448767724
+
 # A recording that's stopped ends by that signal, and leaves its folder as it was.
 mkdir stopped
 echo earlier > stopped/audio.wav
