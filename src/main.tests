@@ -1,5 +1,6 @@
 // These tests run the real main on a simulated machine.
 import server/scenarios { CommandResult, read_file, read_file_bytes, run_command }
+import ./samples
 
 // Runs a test's commands on a machine that has the graph in a file named g.
 fn with_graph(graph: Str, scene: fn()) {
@@ -272,5 +273,138 @@ test "a deadlock in one branch of a split is explained" with scenarios {
           line 10: tap needs 1 sample, but volume -> tap has 0
         Give one of those queues more initial samples.
       """)
+  })
+}
+
+test "a speaker beside a chain of decimators plays in the innermost loop" with scenarios {
+  expected = """
+    Schedule of one period, with 301,010,102 firings
+      100(100(100(100(aerial fork out) d1) d2) d3) d4 meter
+
+    Nodes, in the order that they first fire
+      node        firings
+      aerial  100,000,000
+      fork    100,000,000
+      out     100,000,000
+      d1        1,000,000
+      d2           10,000
+      d3              100
+      d4                1
+      meter             1
+
+    Queues, in samples
+      queue           gives  takes  initial  size  offset  live
+      aerial -> fork      1      1        0     1     400  aerial..fork
+      fork -> out         1      1        0     1     401  fork..out
+      fork -> d1          1    100        0   100       0  aerial..d1
+      d1 -> d2            1    100        0   100     100  aerial..d2
+      d2 -> d3            1    100        0   100     200  aerial..d3
+      d3 -> d4            1    100        0   100     300  aerial..d4
+      d4 -> meter         1      1        0     1       0  d4..meter
+
+    Queue memory
+      separate queues, each holding a whole period  301,010,101 samples  1,204,040,404 bytes
+      separate queues, with this schedule                   403 samples          1,612 bytes
+      one shared block                                      402 samples          1,608 bytes
+      saved by nesting the loops                    301,009,698 samples  1,204,038,792 bytes  99.9%
+      saved by sharing the block                               1 sample              4 bytes   0.2%
+    """
+  with_graph(samples.meter, () => {
+    expect run_command("compile g") == CommandResult { stdout: "{expected}\n" }
+  })
+}
+
+test "branches of three rates are nested from the fastest out" with scenarios {
+  expected = """
+    Schedule of one period, with 498 firings
+      8(6(4(aerial fork) fast wide) mid voice) slow level
+
+    Nodes, in the order that they first fire
+      node    firings
+      aerial      192
+      fork        192
+      fast         48
+      wide         48
+      mid           8
+      voice         8
+      slow          1
+      level         1
+
+    Queues, in samples
+      queue           gives  takes  initial  size  offset  live
+      aerial -> fork      1      1        0     1     220  aerial..fork
+      fork -> fast        1      4        0     4     216  aerial..fast
+      fast -> wide        1      1        0     1     220  fast..wide
+      fork -> mid         1     24        0    24     192  aerial..mid
+      mid -> voice        1      1        0     1     216  mid..voice
+      fork -> slow        1    192        0   192       0  aerial..slow
+      slow -> level       1      1        0     1     192  slow..level
+
+    Queue memory
+      separate queues, each holding a whole period  825 samples  3,300 bytes
+      separate queues, with this schedule           224 samples    896 bytes
+      one shared block                              221 samples    884 bytes
+      saved by nesting the loops                    601 samples  2,404 bytes  72.8%
+      saved by sharing the block                      3 samples     12 bytes   1.3%
+    """
+  summary = """
+    Ran 500 periods, with 96,000 samples in the busiest queue
+      speaker  samples    peak     rms
+      wide      24,000  0.0226  0.0081
+      voice      4,000  0.0037  0.0010
+      level        500  0.0032  0.0010
+    Every sample matches the naive run's.
+    """
+  with_graph(samples.three_rates, () => {
+    expect run_command("compile g") == CommandResult { stdout: "{expected}\n" }
+    expect run_command("run g -n 96000 --check")
+      == CommandResult { stdout: "{expected}\n\n{summary}\n" }
+  })
+}
+
+test "a branch that decimates goes ahead of one that waits for a whole frame" with scenarios {
+  expected = """
+    Schedule of one period, with 1,226 firings
+      25(5(4(aerial fork) fine) finer) frames 25(coarse sum out)
+
+    Nodes, in the order that they first fire
+      node    firings
+      aerial      500
+      fork        500
+      fine        125
+      finer        25
+      frames        1
+      coarse       25
+      sum          25
+      out          25
+
+    Queues, in samples
+      queue             gives  takes  initial  size  offset  live
+      aerial -> fork        1      1        0     1     509  aerial..fork
+      fork -> frames        1    500        0   500       0  aerial..frames
+      frames -> coarse    500     20        0   500     500  frames..out
+      coarse -> sum         1      1        0     1       0  coarse..sum
+      fork -> fine          1      4        0     4     505  aerial..fine
+      fine -> finer         1      5        0     5     500  aerial..finer
+      finer -> sum          1      1        0    25   1,000  always
+      sum -> out            1      1        0     1       1  sum..out
+
+    Queue memory
+      separate queues, each holding a whole period  2,200 samples  8,800 bytes
+      separate queues, with this schedule           1,037 samples  4,148 bytes
+      one shared block                              1,025 samples  4,100 bytes
+      saved by nesting the loops                    1,163 samples  4,652 bytes  52.8%
+      saved by sharing the block                       12 samples     48 bytes   1.1%
+    """
+  summary = """
+    Ran 192 periods, with 96,000 samples in the busiest queue
+      speaker  samples    peak     rms
+      out        4,800  0.6268  0.1848
+    Every sample matches the naive run's.
+    """
+  with_graph(samples.rejoined, () => {
+    expect run_command("compile g") == CommandResult { stdout: "{expected}\n" }
+    expect run_command("run g -n 96000 --check --as-printed")
+      == CommandResult { stdout: "{expected}\n\n{summary}\n" }
   })
 }

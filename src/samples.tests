@@ -120,3 +120,46 @@ fn random_stage(edit rng: random.Rng, from: Str, to: Str) -> Text {
       + "{from} -> {a} -> {to}\n{to} -> {c} -> {a} initial {19 + length}*1\n"
   }
 }
+
+// Receivers in which branches of different rates leave a split.
+pub const meter = """
+  aerial = antenna
+  fork = split
+  out = speaker rate=192000
+  d1 = lowpass taps=8 cutoff=1/200 down=100
+  d2 = lowpass taps=8 cutoff=1/200 down=100
+  d3 = lowpass taps=8 cutoff=1/200 down=100
+  d4 = lowpass taps=8 cutoff=1/200 down=100
+  meter = speaker
+  aerial -> fork -> out
+  fork -> d1 -> d2 -> d3 -> d4 -> meter
+  """
+
+pub const three_rates = """
+  aerial = antenna
+  fork = split
+  fast = lowpass taps=16 cutoff=0.1 down=4
+  wide = speaker rate=48000
+  mid = lowpass taps=32 cutoff=0.02 down=24
+  voice = speaker rate=8000
+  slow = lowpass taps=32 cutoff=0.002 down=192
+  level = speaker rate=1000
+  aerial -> fork
+  fork -> fast -> wide
+  fork -> mid -> voice
+  fork -> slow -> level
+  """
+
+pub const rejoined = """
+  aerial = antenna
+  fork = split
+  frames = block in=500 out=500
+  coarse = lowpass taps=16 cutoff=0.02 down=20
+  fine = lowpass taps=16 cutoff=0.1 down=4
+  finer = lowpass taps=16 cutoff=0.1 down=5
+  sum = add
+  out = speaker rate=9600
+  aerial -> fork
+  fork -> frames -> coarse -> sum
+  fork -> fine -> finer -> sum -> out
+  """

@@ -86,18 +86,29 @@ expect_exit 0 run monitor.flow --samples 200000 --out audio.wav
 expect_checksum 2845968395 out audio.wav
 expect_match monitor.flow 1000000
 
-# `expect_monitor CHANNELS CHECKSUM` checks a monitor's summary and audio, which no plan may change.
+expect_block_within() {
+  block=$(awk '/one shared block/ { gsub(",", "", $4); print $4 }' out)
+  [ "$block" -le "$1" ] || { echo "the block has $block samples, which is over $1"; exit 1; }
+}
+
+# `expect_monitor CHANNELS BLOCK CHECKSUM` checks a monitor's summary and audio, which no plan may
+# change, and the most that its block may be, with its nodes declared in either direction.
 expect_monitor() {
   monitor "$1" > monitor.flow
   expect_exit 0 run monitor.flow --samples 200000 --out audio.wav
   tail -n 3 out > summary
-  expect_checksum "$2" summary audio.wav
+  expect_checksum "$3" summary audio.wav
+  expect_block_within "$2"
+
+  { grep -v -e '->' monitor.flow | tac; grep -e '->' monitor.flow; } > reversed.flow
+  expect_exit 0 compile reversed.flow
+  expect_block_within "$2"
 }
 
-expect_monitor 2 304106989
-expect_monitor 4 1279857653
-expect_monitor 32 1440073431
-expect_monitor 128 448767724
+expect_monitor 2 900 304106989
+expect_monitor 4 1100 1279857653
+expect_monitor 32 11000 1440073431
+expect_monitor 128 43000 448767724
 
 # A recording that's stopped ends by that signal, and leaves its folder as it was.
 mkdir stopped
