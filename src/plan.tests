@@ -1,6 +1,8 @@
+import random
 import ./balance
 import ./feedback
 import ./model
+import ./notation
 import ./samples { Link, graph_of, link, random_links }
 
 // Plays the steps one firing at a time, and gives each live queue its part of an empty block.
@@ -64,4 +66,42 @@ test "counts near the limit are compiled and widened, or refused as too large" (
   graph = graph_of(small + [link(small[0].from, 1, 9, (1 << 40) + 15)])
   slow = compile(graph)
   expect slow.widened(graph, 3).slots.size == graph.queues.size
+}
+
+// Returns a tree of splits and decimators, with a node for each name. Of any two nodes' rates, one
+// is a multiple of the other.
+fn random_tree(edit rng: random.Rng, names: [Int]) -> List<Link> {
+  var decimations: List<Int> = [1], links = List<Link>()
+  for stage in 0..4 { decimations.push(decimations[stage] * rng.between(2, 100)) }
+
+  var stages: List<Int> = [0]
+  for child in 1..names.size {
+    parent = rng.below(child)
+    stages.push(min(stages[parent] + rng.below(3), 4))
+    down = decimations[stages[child]] / decimations[stages[parent]]
+    links.push(link(names[parent], 1, names[child], down))
+  }
+
+  links
+}
+
+test "trees of decimators need room for just one firing's samples in each queue" (seed: u32) {
+  var rng = random.new(seed), names = List.filled_by(rng.between(6, 24), node => node)
+  rng.shuffle(edit names)
+
+  // There's one tree, or two that aren't connected.
+  cut = each(names.size, names.size / 2)
+  var links = random_tree(edit rng, names[..cut]) + random_tree(edit rng, names[cut..])
+  rng.shuffle(edit links)
+  expect packing.block_size(compile(graph_of(links)).slots) <= links.sum(l => l.consumed)
+}
+
+test "a receiver with branches gets the same block however its lines are ordered" (seed: u32) {
+  (text, block) = each((samples.meter, 402), (samples.three_rates, 221), (samples.rejoined, 1025))
+  var rng = random.new(seed), lines = text.lines()
+  rng.shuffle(edit lines)
+
+  // A node has to be declared before it's connected.
+  lines.sort_by(line => line.contains("->"))
+  expect packing.block_size(compile(notation.parse(lines.join("\n"))).slots) == block
 }
