@@ -1,19 +1,19 @@
 # Notes
 
 ## Open questions about the spec
-- The spec lets the layout be heuristic, and says nothing of the nodes' order. Where branches of very
-  different rates leave one `split`, the memory depends on which is declared first: a speaker beside
-  four decimators by 100 takes 402 samples one way, and 100,000,401 the other. Should the compiler try
-  more than one order? That would change some of today's plans.
+None.
 
 ## Rules that must always hold
-1. What I hear is, sample for sample, what a naive run with separate growing queues gives.
+1. What I hear is, sample for sample, what a naive run with separate growing queues gives, whichever
+   order the nodes are put in.
 2. No node reads a sample that isn't there yet, and no queue holds more than it has room for.
 3. Two queues that are live together never share memory.
 4. The rates are solved exactly: a period leaves every queue as full as it found it, so the plan can
    loop forever, and no shorter period would do.
 5. A graph with inconsistent rates or a deadlock is refused, and I'm told which queues are to blame.
    A graph that could run is never refused for either.
+6. No graph's block is larger than the depth-first order gives, and that order's plan is only replaced
+   by one with a smaller block.
 
 ## Other rules
 - Every port has exactly one queue. To send a signal to two places, use `split`.
@@ -27,6 +27,7 @@
   figures count queues only.
 - A sample is a 32-bit float, so it takes 4 bytes.
 - The antenna's signal is the same in every run, and so is a `block`'s noise.
+- The same file always gives the same plan. The summary's rows are in the order of declarations.
 - What a run prints and saves is the same on any number of cores.
 - `run` plays the plan widened. `--as-printed` is only an option, since it gives the same samples far
   more slowly.

@@ -1,7 +1,7 @@
 #!/bin/sh
 # Times a designer's day of listening with the built program, $PROGRAM. Each line has the best time
-# of $TRIES runs, the peak memory, and a checksum of all that the run printed and saved. That has
-# to be what the program gave before it was tuned.
+# of $TRIES runs, the peak memory, and a checksum of all that the run printed and saved. Tuning
+# mustn't change that.
 set -eu
 top=$(cd "$(dirname "$0")/.." && pwd)
 . "$top/test/monitor.sh"
@@ -34,8 +34,8 @@ measure 487086716 run fm.flow -n 100000000 -o audio.wav
 measure 3125291806 run fm.flow -n 20000000 -o audio.wav --check
 measure 1013070868 run morse.flow -n 100000000 -o audio.wav
 measure 190144953 run morse.flow -n 20000000 -o audio.wav --check
-measure 1013709811 run monitor32.flow -n 4000000 -o audio.wav
-measure 263757612 compile monitor32.flow
-measure 1350373642 compile monitor64.flow
-measure 1828050743 compile monitor128.flow
+measure 2212487668 run monitor32.flow -n 4000000 -o audio.wav
+measure 3013205680 compile monitor32.flow
+measure 3945760858 compile monitor64.flow
+measure 2849022830 compile monitor128.flow
 printf '%6d ms in all\n' $total

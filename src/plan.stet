@@ -28,6 +28,13 @@ pub fn compile(graph: Graph) -> Plan {
   // The schedule fires each node as often as the rates say, and is safe in the printed layout.
   claim if succeeds { result.is_for(graph) }
 
+  // Another order only replaces the depth-first plan if its block is smaller.
+  claim if succeeds {
+    usual =
+      laid_out(graph, result.repetitions, scheduler.build(graph, result.repetitions).depth_first)
+    identical(result, usual) or packing.block_size(result.slots) < packing.block_size(usual.slots)
+  }
+
   // A graph is only refused if it really is at fault.
   claim if fails balance.Inconsistent(problem) { balance.is_to_blame(graph, problem) }
   claim if fails balance.TooLarge(_) {
@@ -37,7 +44,18 @@ pub fn compile(graph: Graph) -> Plan {
   claim if fails feedback.Deadlock(problem) { feedback.is_to_blame(graph, problem) }
 
   repetitions = balance.solve(graph)
-  steps = scheduler.build(graph, repetitions)
+  schedules = scheduler.build(graph, repetitions)
+  first = laid_out(graph, repetitions, take schedules.depth_first)
+  steps = take schedules.fastest_first else return first
+  second = laid_out(graph, repetitions, steps)
+  if packing.block_size(second.slots) < packing.block_size(first.slots) { second } else { first }
+}
+
+// Gives each queue the room that a period's steps need, in one block.
+pub fn laid_out(graph: Graph, repetitions: [Count], take steps: List<Step>) -> Plan {
+  proved require scheduler.is_period(graph, repetitions, steps)
+  claim result.is_for(graph) and result.repetitions == repetitions
+
   needed = slots_for(graph, steps)
   slots = packing.pack(needed)
   proof layout_is_safe(graph, firings(steps), needed, slots)

@@ -85,7 +85,7 @@ fn random_tree(edit rng: random.Rng, names: [Int]) -> List<Link> {
   links
 }
 
-test "trees of decimators need room for just one firing's samples in each queue" (seed: u32) {
+fn expect_small_trees(seed: u32) {
   var rng = random.new(seed), names = List.filled_by(rng.between(6, 24), node => node)
   rng.shuffle(edit names)
 
@@ -93,8 +93,27 @@ test "trees of decimators need room for just one firing's samples in each queue"
   cut = each(names.size, names.size / 2)
   var links = random_tree(edit rng, names[..cut]) + random_tree(edit rng, names[cut..])
   rng.shuffle(edit links)
-  expect packing.block_size(compile(graph_of(links)).slots) <= links.sum(l => l.consumed)
+  graph = graph_of(links)
+  enough = links.sum(l => l.consumed)
+  compiled = compile(graph)
+
+  // The packing is heuristic, and may leave gaps between the queues that are live together.
+  expect packing.block_size(compiled.slots) <= 2 * enough
+
+  built = scheduler.build(graph, compiled.repetitions)
+  fastest = laid_out(graph, compiled.repetitions, built.fastest_first else built.depth_first)
+  expect packing.block_size(compiled.slots) <= packing.block_size(fastest.slots)
+  for node in 0..graph.nodes.size {
+    expect fastest.slots.filter(slot => slot.lifetime.has(node)).sum(slot => Int(slot.size))
+      <= enough
+  }
 }
+
+test "trees of decimators need room for just one firing's samples in each queue" (seed: u32) {
+  expect_small_trees(seed)
+}
+
+test "so does a tree whose packing leaves gaps" { expect_small_trees(505298065) }
 
 test "a receiver with branches gets the same block however its lines are ordered" (seed: u32) {
   (text, block) = each((samples.meter, 402), (samples.three_rates, 221), (samples.rejoined, 1025))

@@ -1,6 +1,7 @@
 // Reads a printed plan back as its designer would, and plays what it says.
 import crc
 import ./antenna
+import ./balance
 import ./explain
 import ./feedback
 import ./notation
@@ -8,6 +9,7 @@ import ./plain { PlainRun }
 import ./plan { Program }
 import ./player { Player }
 import ./samples { random_links, random_receiver, text_of }
+import ./scheduler
 
 const am_receiver: Str = embed "../examples/receiver.flow"
 const morse_receiver: Str = embed "../examples/morse.flow"
@@ -87,6 +89,11 @@ test "what's printed for any graph plays what single firings do" (seed: u32) {
   expect_report_plays(graph, compiled, 3)
 }
 
+fn depth_first_plan(graph: Graph) -> Plan {
+  repetitions = balance.solve(graph)
+  plan.laid_out(graph, repetitions, scheduler.build(graph, repetitions).depth_first)
+}
+
 // A designer's plan may only change if its block gets smaller, so these must stay as they are.
 test "the depth-first plans and the refusals of 1,500 graphs are what they have always been" {
   var checksum = u32(0)
@@ -97,7 +104,7 @@ test "the depth-first plans and the refusals of 1,500 graphs are what they have 
       random_receiver(seed),
     ] {
       graph = notation.parse(text)
-      printed = describe(graph, plan.compile(graph)) catch feedback.Deadlock(problem) {
+      printed = describe(graph, depth_first_plan(graph)) catch feedback.Deadlock(problem) {
         explain.deadlock(graph, problem)
       }
 

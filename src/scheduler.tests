@@ -4,8 +4,15 @@ import ./samples { Link, graph_of, link, random_links }
 
 fn schedule_of(links: [Link]) -> Text {
   graph = graph_of(links)
-  schedule.text(graph, build(graph, balance.solve(graph)))
+  schedule.text(graph, build(graph, balance.solve(graph)).depth_first)
 }
+
+fn fastest_first_of(links: [Link]) -> Text? {
+  graph = graph_of(links)
+  build(graph, balance.solve(graph)).fastest_first.map(steps => schedule.text(graph, steps))
+}
+
+fn Schedules.both(self) -> List<List<Step>> { [@depth_first, @fastest_first else @depth_first] }
 
 fn expect_one_period(graph: Graph, repetitions: [Count], steps: [Step]) {
   firings = model.unrolled(steps)
@@ -30,9 +37,24 @@ test "nodes fire in the order of the flow, and each source just before it's need
 test "with no feedback, a schedule is one period and names each node once" (seed: u32) {
   graph = graph_of(random_links(seed, has_feedback: false))
   repetitions = balance.solve(graph)
-  steps = build(graph, repetitions)
-  expect_one_period(graph, repetitions, steps)
-  expect schedule.text(graph, steps).count("n") == graph.nodes.size
+  for steps in build(graph, repetitions).both() {
+    expect_one_period(graph, repetitions, steps)
+    expect schedule.text(graph, steps).count("n") == graph.nodes.size
+  }
+}
+
+test "the second order puts a fast branch ahead of a slow one, and is left out if it's the same" {
+  branches = [link(0, 1, 1, 1), link(0, 1, 2, 6), link(0, 1, 3, 2)]
+  expect schedule_of(branches) == "3(2(n0) n3) n2 6(n1)"
+  expect fastest_first_of(branches) == "3(2(n0 n1) n3) n2"
+  expect fastest_first_of([link(0, 1, 1, 4), link(1, 3, 2, 1)]) is none
+}
+
+test "the second order applies inside a feedback loop too" {
+  branches = [link(0, 1, 1, 4), link(0, 1, 2, 1), link(1, 1, 3, 1), link(2, 1, 3, 4)]
+  links = branches[..] + [link(3, 4, 0, 1, initial: 4), link(3, 1, 4, 5)]
+  expect schedule_of(links) == "5(4(n0) n1 4(n2) n3) n4"
+  expect fastest_first_of(links) == "5(4(n0 n2) n1 n3) n4"
 }
 
 test "a feedback path with a period's samples is scheduled as if it weren't there" {
@@ -61,7 +83,7 @@ test "a tight loop of billions of firings is folded without trying each" {
 fn expect_verdict(graph: Graph) {
   repetitions = balance.solve(graph)
   is_deadlocked = model.deadlocks(graph, repetitions.map(count => Int(count)))
-  steps = build(graph, repetitions) catch feedback.Deadlock(problem) {
+  built = build(graph, repetitions) catch feedback.Deadlock(problem) {
     expect is_deadlocked and not problem.waits.is_empty()
     for index, wait in problem.waits {
       expect graph.queues.has(wait.queue) and 0 <= wait.level < wait.queue.consumed
@@ -72,7 +94,7 @@ fn expect_verdict(graph: Graph) {
   }
 
   expect not is_deadlocked
-  expect_one_period(graph, repetitions, steps)
+  for steps in built.both() { expect_one_period(graph, repetitions, steps) }
 }
 
 test "a graph is scheduled unless it deadlocks, and then a circle is blamed" (seed: u32) {
@@ -105,7 +127,7 @@ test "every small circle of two, on both sides of the least samples that it need
 test "an order is only used if it has each node once, after those that it waits for" {
   graph = graph_of([link(0, 1, 1, 1), link(1, 1, 2, 1), link(2, 1, 1, 1, initial: 1)])
   members = members_of(graph, [2, 2, 2], [0, 1, 2], 1)
-  expect in_order(members) == [[0], [1, 2]]
+  expect depth_first_order(members) == [[0], [1, 2]]
 
   orders: List<List<List<Size>>> = [
     [[0], [1, 2]],
