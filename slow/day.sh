@@ -28,6 +28,8 @@ measure() {
   [ "$sum" = "$expected" ] || { echo "expected the checksum $expected"; exit 1; }
 }
 
+expect_within() { [ $best -le "$1" ] || { echo "that should take $1 ms at most"; exit 1; }; }
+
 measure 4067828671 run receiver.flow -n 100000000 -o audio.wav
 measure 4018109489 run receiver.flow -n 20000000 -o audio.wav --check
 measure 487086716 run fm.flow -n 100000000 -o audio.wav
@@ -36,6 +38,8 @@ measure 1013070868 run morse.flow -n 100000000 -o audio.wav
 measure 190144953 run morse.flow -n 20000000 -o audio.wav --check
 measure 2212487668 run monitor32.flow -n 4000000 -o audio.wav
 measure 3013205680 compile monitor32.flow
+expect_within 500
 measure 3945760858 compile monitor64.flow
 measure 2849022830 compile monitor128.flow
+expect_within 3000
 printf '%6d ms in all\n' $total

@@ -45,6 +45,22 @@ done
 # Speed mustn't come from looking less hard for loops, so this is what a plain search gives.
 [ "$(cksum < plans | cut -d ' ' -f 1)" = 1379765888 ] || { echo "the plans changed"; exit 1; }
 
+# `expect_branches FRAME STEPS` compiles a tight loop that feeds a speaker and a block of that rate,
+# so it's laid out in both orders, and looks for those steps in its schedule.
+expect_branches() {
+  {
+    circle 300 44101 48000 | sed '/^second = /s/$/,48000/'
+    printf '%s\n' 'fork = split' 'out = speaker' "slow = block in=$1"
+    printf '%s\n' 'second -> fork -> out' 'fork -> slow'
+  } > branches.flow
+  expect_quick compile branches.flow
+  tr -s ' \n' ' ' < out | grep -qF "$2" || { echo "expected '$2' in the schedule"; exit 1; }
+}
+
+# A short frame fits in the room that the loop's queues leave, so fastest first saves nothing.
+expect_branches 7 '7(fork) slow 7(out)'
+expect_branches $((44101 * 48000)) '(fork out) slow'
+
 # `comb TEETH KIND` prints a receiver that feeds each sample back along that many paths, to a node of
 # that kind.
 comb() {
