@@ -24,9 +24,19 @@ pub fn pack(slots: [Slot]) -> List<Slot> {
   List.filled_by(slots.size, index => Slot { ..slots[index], offset: offsets[index] })
 }
 
+// Places `slots`, which have grown since `layout` was made. Keeping its order may leave wide gaps,
+// so they're packed afresh if that takes less room.
+pub fn refit(layout: [Slot], slots: [Slot]) -> List<Slot> {
+  require layout.size == slots.size
+  claim is_layout_of(result, slots)
+
+  (kept, fresh) = (stretch(layout, slots), stretch(pack(slots), slots))
+  if block_size(fresh) < block_size(kept) { fresh } else { kept }
+}
+
 // Places `slots` as `layout` has them, though they may have grown. Each stays above those below it
 // that are live with it, and a large one starts at a multiple of 16 samples, where a vector would.
-pub fn stretch(layout: [Slot], slots: [Slot]) -> List<Slot> {
+fn stretch(layout: [Slot], slots: [Slot]) -> List<Slot> {
   require layout.size == slots.size
   claim is_layout_of(result, slots)
 

@@ -95,7 +95,7 @@ pub fn Plan.widened(self, graph: Graph, periods: Count) -> Program {
   proof safe_is_cycle(graph, firings(printed.steps), printed.slots)
   steps = widening.widen(graph, printed.steps)
   needed = slots_for(graph, steps)
-  slots = packing.stretch(printed.slots, needed)
+  slots = packing.refit(printed.slots, needed)
   proof layout_is_safe(graph, firings(steps), needed, slots)
   Program { steps, slots, is_widened: true }
 }

@@ -115,6 +115,23 @@ test "trees of decimators need room for just one firing's samples in each queue"
 
 test "so does a tree whose packing leaves gaps" { expect_small_trees(505298065) }
 
+// A monitor plays more slowly if its rows of samples don't stay in the processor's cache.
+test "widened branches that share a loop reuse the rows that earlier ones have read" {
+  branches = 32
+  var links: List<Link> = [link(0, 1, 1, 1)]
+  for branch in 0..branches {
+    (tone, mixer, decimator) = (3 * branch + 2, 3 * branch + 3, 3 * branch + 4)
+    down = [8, 6, 12][branch % 3]
+    links += [link(1, 1, mixer, 1), link(tone, 1, mixer, 1), link(mixer, 1, decimator, down)]
+  }
+
+  graph = graph_of(links)
+  widened = compile(graph).widened(graph, widening.max_width)
+
+  // There's a row for each branch, and two for the tone and the output of the mixer that's firing.
+  expect packing.block_size(widened.slots) <= (branches + 2) * widening.max_width
+}
+
 test "a receiver with branches gets the same block however its lines are ordered" (seed: u32) {
   (text, block) = each((samples.meter, 402), (samples.three_rates, 221), (samples.rejoined, 1025))
   var rng = random.new(seed), lines = text.lines()

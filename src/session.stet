@@ -55,9 +55,9 @@ pub fn run<E>(
     }
   }
 
-  // Stretching a block that's nearly the largest could overflow, before it fails for lack of
-  // memory.
-  has_room = packing.block_size(plan.slots) <= kinds.max_count / 2
+  // Refitting queues that come to nearly the largest size could overflow, before the run fails for
+  // lack of memory.
+  has_room = plan.slots.sum(slot => Int(slot.size)) <= kinds.max_count / 2
   program = if has_room and not as_printed {
     plan.widened(graph, periods)
   } else {
