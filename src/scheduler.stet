@@ -39,6 +39,8 @@ pub fn build(graph: Graph, repetitions: [Count]) -> Schedules {
   nodes = List<Size>.filled_by(graph.nodes.size, node => node)
   Clusters { depth_first, fastest_first } = cluster(graph, repetitions, nodes)
   proof whole_graph_loops(graph, repetitions, nodes, depth_first)
+
+  // The second order is a period for the same reason.
   proof if fastest_first is some(whole) { whole_graph_loops(graph, repetitions, nodes, whole) }
   Schedules {
     depth_first: schedule.looped(depth_first.repetitions, depth_first.steps),

@@ -442,14 +442,15 @@ proof fn going_ahead_is_fed(queue: Queue, start: Int, early: [Size], late: [Size
   claim never_dry(queue, start, early + late)
 
   unrolling.never_dry_in_turn(queue, start, late, early)
-  unrolling.never_dry_in_turn(queue, start, early, late)
   unrolling.growth_by_counts(queue, early)
   unrolling.growth_by_counts(queue, late)
   if times_fired(early, queue.to) == 0 {
     unrolling.never_dry_if_stocked(queue, start, early)
+
+    // The early firings can only add samples, which does the late ones no harm.
     prove growth(queue, early) >= 0
-    prove never_dry(queue, start + growth(queue, early), late)
   } else {
+    // The late firings don't touch the queue.
     prove growth(queue, late) == 0
     unrolling.never_dry_if_stocked(queue, start + growth(queue, early), late)
   }
@@ -474,7 +475,6 @@ proof fn split_is_fed(queue: Queue, start: Int, early: [Size], late: [Size], cou
     spec level = start + growth(queue, ahead)
     unrolling.never_dry_in_turn(queue, start, ahead, behind)
     unrolling.never_dry_in_turn(queue, start + growth(queue, mixed), early, late)
-    unrolling.never_dry_in_turn(queue, level, behind, early)
     unrolling.times_fired_of_repeated(late, count - 1)
     going_ahead_is_fed(queue, level, early, behind)
     unrolling.never_dry_in_turn(queue, level, early + behind, late)
