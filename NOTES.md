@@ -14,6 +14,9 @@ None.
    A graph that could run is never refused for either.
 6. No graph's block is larger than the depth-first order gives, and that order's plan is only replaced
    by one with a smaller block.
+7. With the starts and buffers that `fit` tells me, no buffer overflows and no speaker runs dry,
+   however long the receiver plays.
+8. No start, buffer or least clock that `fit` tells me could be smaller by one.
 
 ## Other rules
 - Every port has exactly one queue. To send a signal to two places, use `split`.
@@ -24,7 +27,7 @@ None.
 - Inconsistent rates are reported first, then a period that's too large, and then a deadlock.
 - A queue counts as live during every firing of a node if it's live during any one of them.
 - A filter's own state, such as a lowpass filter's past inputs, is kept outside the block. The memory
-  figures count queues only.
+  figures of `compile` and `run` count queues only, and `fit` adds state, weights and buffers.
 - A sample is a 32-bit float, so it takes 4 bytes.
 - The antenna's signal is the same in every run, and so is a `block`'s noise.
 - The same file always gives the same plan. The summary's rows are in the order of declarations.
@@ -33,10 +36,16 @@ None.
   more slowly.
 - `--check` takes its quick way, which shares row code with the player. `--check --as-printed` is the
   plain one.
-- `run` needs a speaker, and `--out` needs exactly one. `compile` needs none.
+- `run` needs a speaker, and `--out` needs exactly one. `compile` and `fit` need none.
 - The WAV file has 16-bit samples, clipped to -1 and 1, with silence for a NaN. It's written whole or
   not at all, never over the graph's file, and a run too long for its 4 GiB is refused at the start.
 - Ctrl-C, SIGTERM or SIGHUP during a recording removes the unfinished file. The run notices between
   rounds, which are short if it has an antenna. After 5 seconds it's killed anyway, and like any kill,
   that leaves a hidden `.saving~` file, which the next recording to that name removes.
 - A plan may be compiled for more memory than this machine has. Running it then exits with 102.
+- `cycles=` and `state=` only change what `fit` says. A lowpass keeps its weights whatever they are.
+- Two cutoffs are equal if they're the same 64-bit float, which is what the filters are built from. So
+  1/16 and 0.0625 share weights, but 0.3/3 rounds differently from 0.1, and is charged again.
+- `fit` counts each unconnected part's firings as they are in the plan's one period. So antennas in
+  different parts have to fire equally often, and a speaker in a part with none is timed by them too.
+- A least clock above 10^12 Hz is still given exactly, though `--clock` can't be that high.
