@@ -1,6 +1,6 @@
 // A dataflow graph: nodes that take and give a fixed number of samples in each firing, and the
 // queues between them. Nodes and queues are known by their positions in the graph's lists.
-import ./kinds { Count, Kind }
+import ./kinds { Count, Kind, Overrides }
 
 pub type Graph { pub readonly nodes: List<Node>, pub readonly queues: List<Queue> }
   claim every queue in @queues { lists_initial(queue) }
@@ -9,6 +9,7 @@ pub type Graph { pub readonly nodes: List<Node>, pub readonly queues: List<Queue
 pub data Node {
   name: Text,
   kind: Kind,
+  overrides: Overrides = Overrides {},
   inputs: List<Size> = [],  // the queue on each port
   outputs: List<Size> = [],
 }

@@ -74,13 +74,16 @@ pub fn Kind.rates(self, arrows_in: Size, arrows_out: Size) -> Rates {
   }
 }
 
+// A designer's own figures for a node: the cycles that a firing takes, and its state in samples.
+pub data Overrides { cycles: Count? = none, state: Size? = none }
+
 // What's wrong with a line of a graph's file, in words for its author.
 pub data Mistake { message: Text }
 
 pub fn mistake(take message: Text) -> Mistake { Mistake { message } }
 
 // Reads a kind from its name and its settings, which are words such as "rate=8000".
-pub fn parse(name: Str, words: [Str]) -> Kind {
+pub fn parse(name: Str, words: [Str]) -> (Kind, Overrides) {
   var settings = Settings.parse(words)
   kind: Kind = match name {
     "antenna" => :antenna
@@ -106,8 +109,16 @@ pub fn parse(name: Str, words: [Str]) -> Kind {
     else => fail mistake("`{name}` isn't a kind of node")
   }
 
+  overrides = parse_overrides(edit settings)
   if settings.unread.keys() is [key, ..] { fail mistake("`{name}` has no setting `{key}`") }
-  kind
+  (kind, overrides)
+}
+
+fn parse_overrides(edit settings: Settings) -> Overrides {
+  Overrides {
+    cycles: settings.unread.swap_remove("cycles").map(word => parse_count(word)),
+    state: settings.unread.swap_remove("state").map(word => parse_size(word)),
+  }
 }
 
 fn parse_lowpass(edit settings: Settings) -> Lowpass {
@@ -132,6 +143,11 @@ fn parse_block(edit settings: Settings) -> Kind {
 pub fn parse_count(word: Str) -> Count {
   number = word.parse_digits(10) else 0
   Count.of(number) else fail mistake("`{word}` isn't a whole number from 1 to 2^56")
+}
+
+fn parse_size(word: Str) -> Size {
+  if word.parse_digits(10) is some(number) and Size.of(number) is some(size) { return size }
+  fail mistake("`{word}` isn't a whole number from 0 to 2^56")
 }
 
 // Reads a decimal, or a fraction such as 3000/24000.

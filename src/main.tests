@@ -1,5 +1,5 @@
 // These tests run the real main on a simulated machine.
-import server/scenarios { CommandResult, read_file, read_file_bytes, run_command }
+import server/scenarios { CommandResult, read_file, read_file_bytes, run_command, write_file }
 import ./samples
 
 // Runs a test's commands on a machine that has the graph in a file named g.
@@ -406,5 +406,47 @@ test "a branch that decimates goes ahead of one that waits for a whole frame" wi
     expect run_command("compile g") == CommandResult { stdout: "{expected}\n" }
     expect run_command("run g -n 96000 --check --as-printed")
       == CommandResult { stdout: "{expected}\n\n{summary}\n" }
+  })
+}
+
+// The settings go on the lowpass.
+fn small_receiver(settings: Str = "") -> Text {
+  """
+    aerial = antenna
+    slow = lowpass taps=15 cutoff=0.1 down=4 {settings}
+    out = speaker rate=48000
+    aerial -> slow -> out
+    """
+}
+
+test "a node's cycles and state don't change what compile and run give" with scenarios {
+  expected = """
+    Schedule of one period, with 6 firings
+      4(aerial) slow out
+
+    Nodes, in the order that they first fire
+      node    firings
+      aerial        4
+      slow          1
+      out           1
+
+    Queues, in samples
+      queue           gives  takes  initial  size  offset  live
+      aerial -> slow      1      4        0     4       0  aerial..slow
+      slow -> out         1      1        0     1       4  slow..out
+
+    Queue memory
+      separate queues, each holding a whole period  5 samples  20 bytes
+      separate queues, with this schedule           5 samples  20 bytes
+      one shared block                              5 samples  20 bytes
+      saved by nesting the loops                    0 samples   0 bytes  0.0%
+      saved by sharing the block                    0 samples   0 bytes  0.0%
+    """
+  with_graph(small_receiver("cycles=500 state=0"), () => {
+    expect run_command("compile g") == CommandResult { stdout: "{expected}\n" }
+
+    write_file("plain", small_receiver())
+    expect run_command("run g -n 400 -o a.wav") == run_command("run plain -n 400 -o b.wav")
+    expect read_file_bytes("a.wav") is some(audio) and read_file_bytes("b.wav") == audio
   })
 }

@@ -33,13 +33,14 @@ pub fn parse(text: Str) -> Graph {
 fn Draft.add_line(edit self, words: [Str], line: Int) {
   match words {
     [] => {}
-    [name, "=", kind, ..] => @add_node(name, kinds.parse(kind, words[3..]), line)
+    [name, "=", kind, ..] => @add_node(name, kind, words[3..], line)
     [_, "->", _, ..] => @add_arrows(words, line)
     else => fail mistake("expected `NAME = KIND` or `NAME -> NAME`, with spaces between the words")
   }
 }
 
-fn Draft.add_node(edit self, name: Str, take kind: kinds.Kind, line: Int) {
+fn Draft.add_node(edit self, name: Str, kind_name: Str, settings: [Str], line: Int) {
+  (kind, overrides) = kinds.parse(kind_name, settings)
   if not is_name(name) {
     fail mistake("a name is a letter and then letters, digits or _, but found `{name}`")
   }
@@ -49,7 +50,7 @@ fn Draft.add_node(edit self, name: Str, take kind: kinds.Kind, line: Int) {
   }
 
   @by_name[name] = @nodes.size
-  @nodes.push(Node { name, kind })
+  @nodes.push(Node { name, kind, overrides })
   @node_lines.push(line)
 }
 

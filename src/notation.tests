@@ -48,6 +48,31 @@ test "a mistake in a node is reported with its line" {
   expect error_of("a = block in={count}") == "1: `{count}` isn't a whole number from 1 to 2^56"
 }
 
+test "any node may set its cycles and its state" {
+  graph = parse("""
+    a = antenna cycles=72057594037927936
+    b = gain state=0 by=2 cycles=1
+    c = split state=72057594037927936
+    d = speaker
+    a -> b -> c -> d
+    """)
+  expect graph.nodes.map(node => node.overrides) == [
+    kinds.Overrides { cycles: 1 << 56 },
+    kinds.Overrides { cycles: 1, state: 0 },
+    kinds.Overrides { state: 1 << 56 },
+    kinds.Overrides {},
+  ]
+}
+
+test "cycles and state have to be in their ranges" {
+  expect error_of("a = add cycles=0") == "1: `0` isn't a whole number from 1 to 2^56"
+  expect error_of("a = add state=1 state=1") == "1: `state` is set twice"
+
+  word = each("-1", "", "1.5", "72057594037927937", "99999999999999999999")
+  expect error_of("a = add cycles={word}") == "1: `{word}` isn't a whole number from 1 to 2^56"
+  expect error_of("a = add state={word}") == "1: `{word}` isn't a whole number from 0 to 2^56"
+}
+
 test "a mistake in a connection is reported with its line" {
   expect error_of(pair + "a -> c") == "3: `c` isn't declared above this line"
   expect error_of(pair) == "1: `a` needs 0 inputs and 1 output, but has 0 inputs and 0 outputs"
