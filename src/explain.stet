@@ -2,7 +2,9 @@
 import ./balance { Inconsistent }
 import ./dataflow { Graph }
 import ./feedback { Deadlock }
-import ./ratios { Ratio }
+import ./fitting { Refusal, max_firings }
+import ./plan { Plan }
+import ./ratios { Ratio, nat }
 
 pub fn inconsistent(graph: Graph, problem: Inconsistent) -> Text {
   queue = graph.queues[problem.queue]
@@ -46,4 +48,30 @@ pub fn deadlock(graph: Graph, problem: Deadlock) -> Text {
 
   lines.push("  Give one of those queues more initial samples.")
   lines.join("\n")
+}
+
+pub fn misfit(graph: Graph, plan: Plan, refusal: Refusal) -> Text {
+  match refusal {
+    :no_antenna => "the graph has no antenna, so nothing sets its pace"
+    :uneven_antennas(first, other) => {
+      "the antennas have to fire equally often, but in a period {times(graph, plan, first)} and "
+        + times(graph, plan, other)
+    }
+    :wrong_rate(speaker, setting, actual) => {
+      given = "the graph gives it {fraction(actual)} samples a second"
+      "{graph.nodes[speaker].name} has rate={setting}, but {given}"
+    }
+    :too_many_firings(count) =>
+      "a period has {count.with_commas()} firings, and the limit is {max_firings.with_commas()}"
+    :too_slow(least_clock) =>
+      "the clock is too slow, and the least clock is {least_clock.text().with_commas()} Hz"
+  }
+}
+
+fn times(graph: Graph, plan: Plan, node: Size) -> Text {
+  "{graph.nodes[node].name} fires {plan.repetitions[node].with_noun("time")}"
+}
+
+fn fraction(ratio: Ratio) -> Text {
+  if ratio.bottom == nat(1) { "{ratio.top}" } else { "{ratio.top}/{ratio.bottom}" }
 }

@@ -7,6 +7,7 @@ import ./balance
 import ./dataflow { Graph }
 import ./explain
 import ./feedback
+import ./fitting { Hertz }
 import ./kinds { Count }
 import ./notation
 import ./plan { Plan }
@@ -16,8 +17,9 @@ import ./wav
 
 // Compiles a multirate filter graph into a looped schedule and one block of queue memory.
 type Command =
-  | compile(graph: cli.File)   // print a graph's plan
-  | run(graph: cli.File, Run)  // print a graph's plan, and then play it
+  | compile(graph: cli.File)    // print a graph's plan
+  | run(graph: cli.File, Run)   // print a graph's plan, and then play it
+  | fit(graph: cli.File, Chip)  // say whether a graph's plan fits a chip
 
 data Run {
   samples: Count = 2_000_000,  // run whole periods until the busiest queue has carried this many
@@ -26,7 +28,12 @@ data Run {
   out: cli.File?,              // save what the speaker plays as a WAV file
 }
 
+data Chip {
+  clock: Hertz,  // the processor's cycles in a second
+}
+
 Command is cli.Cli
+Chip is cli.Cli { clock as "--clock HZ" }
 Run is cli.Cli { samples as "-n --samples N", out as "-o --out FILE" }
 
 // Ends the program with this exit code and message.
@@ -142,6 +149,16 @@ fn run(file: cli.File, options: Run) {
   if options.check { Console.print("Every sample matches the naive run's.") }
 }
 
+fn fit(file: cli.File, chip: Chip) {
+  graph = load(file)
+  compiled = compile(graph)
+  judged = fitting.judge(graph, compiled, chip.clock) catch e {
+    fail refusal(explain.misfit(graph, compiled, e))
+  }
+
+  Console.print(report.describe_fit(judged))
+}
+
 fn perform(command: Command) {
   match command {
     :compile(file) => {
@@ -149,6 +166,7 @@ fn perform(command: Command) {
       Console.print(report.describe(graph, compile(graph)))
     }
     :run(file, options) => run(file, options)
+    :fit(file, chip) => fit(file, chip)
   }
 }
 

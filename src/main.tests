@@ -450,3 +450,104 @@ test "a node's cycles and state don't change what compile and run give" with sce
     expect read_file_bytes("a.wav") is some(audio) and read_file_bytes("b.wav") == audio
   })
 }
+
+fn first_line(result: CommandResult) -> Text { result.stdout.cut('\n').0 }
+
+test "the load is rounded up, and the least clock just keeps up" with scenarios {
+  with_graph(small_receiver(), () => {
+    for (clock, load) in [
+      (1_200_000, "100.0"),
+      (1_200_001, "100.0"),
+      (2_399_999, "50.1"),
+      (2_400_000, "50.0"),
+      (1_000_000_000_000, "0.1"),
+    ] {
+      expect first_line(run_command("fit g --clock {clock}"))
+        == "At {clock.with_commas()} Hz the load is {load}%, and the least clock is 1,200,000 Hz"
+    }
+
+    expect run_command("fit g --clock 1199999") == too_slow("1,200,000")
+  })
+}
+
+fn too_slow(least_clock: Str) -> CommandResult {
+  refused("the clock is too slow, and the least clock is {least_clock} Hz")
+}
+
+test "the least clock is rounded up, however large it is" with scenarios {
+  (graph, least_clock) = each(
+    ("a = antenna\nb = block in=7 cycles=1\na -> b", "219,429"),
+    (
+      "a = antenna\nb = block in=1 out=99999998\nc = block in=1 cycles={1 << 56}\na -> b -> c",
+      "1,383,505,777,858,100,279,835,672,576,000",
+    ),
+  )
+  with_graph(graph, () => {
+    expect run_command("fit g --clock 1") == too_slow(least_clock)
+  })
+}
+
+test "a bad clock exits with 2" with scenarios {
+  options = each("", "--clock", "--clock 0", "--clock -1", "--clock 1.5", "--clock 1000000000001")
+  with_graph(small_receiver(), () => {
+    result = run_command("fit g {options}")
+    expect result.exit_code == 2 and result.stdout == ""
+  })
+}
+
+test "fit gives the first refusal that applies" with scenarios {
+  // Each graph has the faults of those below it too.
+  long = "m = block out=1\nn = block in=100000000\nm -> n\n"
+  speakers = "p = block out=1,1,1\nq = speaker rate=192000\nr = speaker\ns = speaker rate=9\n"
+    + "p -> s\np -> r\np -> q\n"
+  antennas = "a = antenna\nb = antenna\nc = antenna\nd = antenna\ne = block in=1,1,3,2\n"
+    + "a -> e\nb -> e\nc -> e\nd -> e\n"
+  antenna = "a = antenna\nb = block in=1\na -> b\n"
+  (graph, message) = each(
+    (speakers + long, "the graph has no antenna, so nothing sets its pace"),
+    (
+      speakers + long + antennas,
+      "the antennas have to fire equally often, but in a period a fires 1 time and c fires 3 times",
+    ),
+    (speakers + long + antenna, "r has rate=8000, but the graph gives it 192000 samples a second"),
+    (long + antenna, "a period has 100,000,003 firings, and the limit is 100,000,000"),
+    (antenna, "the clock is too slow, and the least clock is 384,000 Hz"),
+  )
+  with_graph(graph, () => { expect run_command("fit g --clock 1") == refused(message) })
+}
+
+test "fit refuses what compile does, in the same words" with scenarios {
+  graph = each(
+    "a = valve",
+    "a = block in=1 out=2\na -> a initial 0",
+    "a = block out=1000000007\nb = block in=1000000009\na -> b",
+    "a = block in=1 out=1\na -> a",
+  )
+  with_graph(graph, () => {
+    result = run_command("fit g --clock 1")
+    expect result.exit_code == 1 and result == run_command("compile g")
+  })
+}
+
+test "a speaker's true rate is given in its lowest terms" with scenarios {
+  (filter, actual) = each(
+    ("lowpass taps=32 cutoff=0.05 down=7", "192000/7"),
+    ("block in=2560 out=147", "11025"),
+    ("block in=7 out={1 << 55}", "6917529027641081856000/7"),
+  )
+  graph = "aerial = antenna\nslow = {filter}\nout = speaker rate=27429\naerial -> slow -> out"
+  with_graph(graph, () => {
+    expect run_command("fit g --clock 1")
+      == refused("out has rate=27429, but the graph gives it {actual} samples a second")
+  })
+}
+
+test "a period may have 100,000,000 firings, and no more" with scenarios {
+  (taken, expected) = each(
+    (99_999_999, too_slow("384,000")),
+    (100_000_000, refused("a period has 100,000,001 firings, and the limit is 100,000,000")),
+  )
+  with_graph("aerial = antenna\nmeter = block in={taken}\naerial -> meter", () => {
+    expect run_command("fit g --clock 1") == expected
+  })
+}

@@ -2,6 +2,7 @@
 import bitset { BitSet }
 import unicode
 import ./dataflow { Graph }
+import ./fitting { Fit }
 import ./packing
 import ./plan { Plan }
 import ./schedule { Step }
@@ -37,6 +38,11 @@ pub fn describe_run(graph: Graph, periods: Int, samples: Int, summaries: [Summar
   heading =
     "Ran {periods.with_noun("period")}, with {samples.with_noun("sample")} in the busiest queue"
   "{heading}\n{indented(unicode.format_table(rows, [:left, :right, :right, :right])).trim_end()}"
+}
+
+pub fn describe_fit(fit: Fit) -> Text {
+  load = "At {fit.clock.with_commas()} Hz the load is {tenths_text(fit.load)}"
+  "{load}, and the least clock is {fit.least_clock.with_commas()} Hz"
 }
 
 fn first_firings(steps: [Step]) -> List<Size> {
@@ -123,10 +129,9 @@ fn memory_row(label: Str, samples: Int) -> List<Text> {
 }
 
 // This rounds down, so that it never says 100% while some memory is still needed.
-fn percent(part: Int, whole: Int) -> Text {
-  tenths = Int(i128(part) * 1000 / whole)
-  "{tenths / 10}.{tenths % 10}%"
-}
+fn percent(part: Int, whole: Int) -> Text { tenths_text(Int(i128(part) * 1000 / whole)) }
+
+fn tenths_text(tenths: Int) -> Text { "{tenths / 10}.{tenths % 10}%" }
 
 fn wrapped(text: Str) -> Text {
   var lines = "", width = 0

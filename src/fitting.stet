@@ -1,0 +1,66 @@
+// Judges whether a plan keeps up with its antennas on a chip with a given clock.
+import ./costs
+import ./dataflow { Graph }
+import ./kinds { Count, SampleRate }
+import ./plan { Plan }
+import ./ratios { Ratio, nat }
+import ./tunes { sample_rate }
+
+pub type Hertz = Int where 1 <= it <= 1_000_000_000_000
+
+pub const max_firings = 100_000_000
+
+pub data Fit {
+  clock: Hertz,
+  load: Int,  // in tenths of a percent
+  least_clock: Hertz,
+}
+
+pub type Refusal =
+  | no_antenna
+  | uneven_antennas(first: Size, other: Size)
+  | wrong_rate(speaker: Size, setting: SampleRate, actual: Ratio)
+  | too_many_firings(Int)
+  | too_slow(least_clock: i128)
+
+pub fn judge(graph: Graph, plan: Plan, clock: Hertz) -> Fit {
+  samples = antenna_samples(graph, plan.repetitions)
+  check_rates(graph, plan.repetitions, samples)
+  firings = plan.repetitions.sum(count => Int(count))
+  if firings > max_firings { fail Refusal.too_many_firings(firings) }
+
+  var busy = i128(0)
+  for node, count in plan.repetitions { busy += i128(count) * costs.cycles(graph, node) }
+
+  // A period lasts samples / sample_rate seconds.
+  least_clock = ceil_div(busy * sample_rate, samples)
+  if clock < least_clock { fail Refusal.too_slow(least_clock) }
+
+  load = ceil_div(busy * sample_rate * 1000, i128(samples) * clock)
+  Fit { clock, load: Int(load), least_clock: Int(least_clock) }
+}
+
+// Returns how many samples every antenna delivers in a period.
+fn antenna_samples(graph: Graph, repetitions: [Count]) -> Count {
+  first = graph.nodes.find_where(node => node.kind is :antenna) else fail Refusal.no_antenna
+  for other, node in graph.nodes {
+    if node.kind is :antenna and repetitions[other] != repetitions[first] {
+      fail Refusal.uneven_antennas(first, other)
+    }
+  }
+
+  repetitions[first]
+}
+
+// Each speaker has to play its samples just as fast as it's given them.
+fn check_rates(graph: Graph, repetitions: [Count], samples: Count) {
+  for speaker, node in graph.nodes {
+    :speaker(setting) = node.kind else continue
+    if i128(setting) * samples != i128(repetitions[speaker]) * sample_rate {
+      actual = Ratio(nat(repetitions[speaker]).mul(nat(sample_rate)), nat(samples))
+      fail Refusal.wrong_rate(speaker, setting, actual)
+    }
+  }
+}
+
+fn ceil_div(number: i128, divisor: i128) -> i128 { (number + divisor - 1) / divisor }
