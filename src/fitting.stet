@@ -1,12 +1,12 @@
-// Judges whether a plan keeps up with its antennas on a chip with a given clock.
+// Judges whether a plan keeps up with its antennas on a chip with a given clock, and what
+// buffers it needs there.
 import ./costs
 import ./dataflow { Graph }
-import ./kinds { Count, SampleRate }
+import ./kinds { Count, Kind, SampleRate }
 import ./plan { Plan }
 import ./ratios { Ratio, nat }
+import ./timing { Buffer, Duty, Hertz, Machine, Role, ceil_div }
 import ./tunes { sample_rate }
-
-pub type Hertz = Int where 1 <= it <= 1_000_000_000_000
 
 pub const max_firings = 100_000_000
 
@@ -14,6 +14,7 @@ pub data Fit {
   clock: Hertz,
   load: Int,  // in tenths of a percent
   least_clock: Hertz,
+  buffers: List<Buffer>,  // one for each node
 }
 
 pub type Refusal =
@@ -37,7 +38,25 @@ pub fn judge(graph: Graph, plan: Plan, clock: Hertz) -> Fit {
   if clock < least_clock { fail Refusal.too_slow(least_clock) }
 
   load = ceil_div(busy * sample_rate * 1000, i128(samples) * clock)
-  Fit { clock, load: Int(load), least_clock: Int(least_clock) }
+  buffers = machine_for(graph, clock).buffers(plan.steps, samples, Int(busy))
+  Fit { clock, load: Int(load), least_clock: Int(least_clock), buffers }
+}
+
+fn machine_for(graph: Graph, clock: Hertz) -> Machine {
+  duties = List.filled_by(graph.nodes.size, node => Duty {
+    cycles: costs.cycles(graph, node),
+    role: role_of(graph.nodes[node].kind),
+  })
+
+  Machine { clock, duties }
+}
+
+fn role_of(kind: Kind) -> Role {
+  match kind {
+    :antenna => :antenna
+    :speaker(rate) => :speaker(rate)
+    else => :inner
+  }
 }
 
 // Returns how many samples every antenna delivers in a period.
@@ -62,5 +81,3 @@ fn check_rates(graph: Graph, repetitions: [Count], samples: Count) {
     }
   }
 }
-
-fn ceil_div(number: i128, divisor: i128) -> i128 { (number + divisor - 1) / divisor }

@@ -7,12 +7,13 @@ import ./balance
 import ./dataflow { Graph }
 import ./explain
 import ./feedback
-import ./fitting { Hertz }
+import ./fitting
 import ./kinds { Count }
 import ./notation
 import ./plan { Plan }
 import ./report
 import ./session
+import ./timing { Hertz }
 import ./wav
 
 // Compiles a multirate filter graph into a looped schedule and one block of queue memory.
