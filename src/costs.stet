@@ -1,5 +1,5 @@
 // What each node costs on the designer's chip.
-import ./dataflow { Graph }
+import ./dataflow { Graph, Node }
 
 // Returns the cycles that one firing of a node takes.
 pub fn cycles(graph: Graph, index: Size) -> Int {
@@ -9,4 +9,26 @@ pub fn cycles(graph: Graph, index: Size) -> Int {
   taken = node.inputs.sum(queue => Int(graph.queues[queue].consumed))
   given = node.outputs.sum(queue => Int(graph.queues[queue].produced))
   taken + given + if node.kind is :lowpass(lowpass) { lowpass.taps * lowpass.up } else { 0 }
+}
+
+// Returns the samples that a node keeps from one firing to the next.
+pub fn state(node: Node) -> Size {
+  node.overrides.state else match node.kind {
+    :lowpass(lowpass) => lowpass.taps - 1
+    :discriminator => 2
+    :oscillator(_, _) | :dc_block(_) | :agc(_, _) => 1
+    :antenna | :mixer | :add | :gain(_) | :split | :envelope | :block(_, _) | :speaker(_) => 0
+  }
+}
+
+// Returns the weights that each node is charged for. Of those that share them, that's the first.
+pub fn weights(graph: Graph) -> List<Size> {
+  var charged = Set<(Int, u64, Int)>()
+  graph.nodes.map(node => {
+    :lowpass(lowpass) = node.kind else return 0
+    design = (lowpass.taps, lowpass.cutoff.abs().bits(), lowpass.up)  // A cutoff may be -0.
+    if charged.has(design) { return 0 }
+    charged.add(design)
+    lowpass.taps * lowpass.up
+  })
 }

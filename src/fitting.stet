@@ -1,8 +1,9 @@
 // Judges whether a plan keeps up with its antennas on a chip with a given clock, and what
-// buffers it needs there.
+// memory it needs there.
 import ./costs
 import ./dataflow { Graph }
 import ./kinds { Count, Kind, SampleRate }
+import ./packing
 import ./plan { Plan }
 import ./ratios { Ratio, nat }
 import ./timing { Buffer, Duty, Hertz, Machine, Role, ceil_div }
@@ -14,8 +15,21 @@ pub data Fit {
   clock: Hertz,
   load: Int,  // in tenths of a percent
   least_clock: Hertz,
-  buffers: List<Buffer>,  // one for each node
+  needs: List<Needs>,  // one for each node
+  block: Int,
 }
+
+// A node's cycles in a period, and its memory in samples.
+pub data Needs { cycles: Int, state: Size, weights: Size, buffer: Buffer }
+
+// The memory of all the nodes, in samples. Each may have 2^56, so an Int wouldn't do.
+pub fn Fit.state(self) -> i128 { @needs.sum(needs => i128(needs.state)) }
+
+pub fn Fit.weights(self) -> i128 { @needs.sum(needs => i128(needs.weights)) }
+
+pub fn Fit.buffers(self) -> i128 { @needs.sum(needs => i128(needs.buffer.size)) }
+
+pub fn Fit.memory(self) -> i128 { @block + @state() + @weights() + @buffers() }
 
 pub type Refusal =
   | no_antenna
@@ -39,7 +53,16 @@ pub fn judge(graph: Graph, plan: Plan, clock: Hertz) -> Fit {
 
   load = ceil_div(busy * sample_rate * 1000, i128(samples) * clock)
   buffers = machine_for(graph, clock).buffers(plan.steps, samples, Int(busy))
-  Fit { clock, load: Int(load), least_clock: Int(least_clock), buffers }
+  weights = costs.weights(graph)
+  needs = List.filled_by(graph.nodes.size, node => Needs {
+    cycles: plan.repetitions[node] * costs.cycles(graph, node),
+    state: costs.state(graph.nodes[node]),
+    weights: weights[node],
+    buffer: buffers[node],
+  })
+
+  block = packing.block_size(plan.slots)
+  Fit { clock, load: Int(load), least_clock: Int(least_clock), needs, block }
 }
 
 fn machine_for(graph: Graph, clock: Hertz) -> Machine {

@@ -31,10 +31,11 @@ data Run {
 
 data Chip {
   clock: Hertz,  // the processor's cycles in a second
+  ram: Count?,   // exit with 1 if the receiver needs more bytes than this
 }
 
 Command is cli.Cli
-Chip is cli.Cli { clock as "--clock HZ" }
+Chip is cli.Cli { clock as "--clock HZ", ram as "--ram BYTES" }
 Run is cli.Cli { samples as "-n --samples N", out as "-o --out FILE" }
 
 // Ends the program with this exit code and message.
@@ -157,7 +158,12 @@ fn fit(file: cli.File, chip: Chip) {
     fail refusal(explain.misfit(graph, compiled, e))
   }
 
-  Console.print(report.describe_fit(judged))
+  Console.print(report.describe_fit(graph, judged))
+  bytes = judged.memory() * report.sample_bytes
+  if chip.ram is some(ram) and bytes > ram {
+    _ = Stdout.flush()  // The report comes first, even if both streams go to one file.
+    fail refusal("the memory in all is {report.counted(bytes - ram, "byte")} over --ram")
+  }
 }
 
 fn perform(command: Command) {

@@ -551,3 +551,211 @@ test "a period may have 100,000,000 firings, and no more" with scenarios {
     expect run_command("fit g --clock 1") == expected
   })
 }
+
+test "a bad amount of RAM exits with 2" with scenarios {
+  ram = each("", "0", "-1", "8K", "72057594037927937")
+  with_graph(small_receiver(), () => {
+    result = run_command("fit g --clock 1200000 --ram {ram}")
+    expect result.exit_code == 2 and result.stdout == ""
+  })
+}
+
+fn over_ram(printed: Str, excess: Str) -> CommandResult {
+  stderr = "radioflow: the memory in all is {excess} over --ram\n"
+  CommandResult { exit_code: 1, stdout: "{printed}\n", stderr }
+}
+
+test "fit reports a receiver that keeps the processor busy all the time" with scenarios {
+  expected = """
+    At 1,200,000 Hz the load is 100.0%, and the least clock is 1,200,000 Hz
+
+    Nodes, with cycles in a period and memory in samples
+      node    cycles  state  weights  buffer
+      aerial       4      0        0       3
+      slow        20     14       15       0
+      out          1      0        0       1
+
+    Speakers, with starts in microseconds
+      speaker    rate  start
+      out      48,000     34
+
+    Memory
+      one shared block   5 samples   20 bytes
+      state             14 samples   56 bytes
+      weights           15 samples   60 bytes
+      buffers            4 samples   16 bytes
+      in all            38 samples  152 bytes
+    """
+  with_graph(small_receiver(), () => {
+    expect run_command("fit g --clock 1200000") == CommandResult { stdout: "{expected}\n" }
+  })
+}
+
+test "the AM receiver doesn't fit in 8 KiB at 16 MHz" with scenarios {
+  expected = """
+    At 16,000,000 Hz the load is 46.4%, and the least clock is 7,418,050 Hz
+
+    Nodes, with cycles in a period and memory in samples
+      node      cycles  state  weights  buffer
+      aerial     7,680      0        0     171
+      fork      23,040      0        0       0
+      cosine     7,680      1        0       0
+      sine       7,680      1        0       0
+      mix_i     23,040      0        0       0
+      mix_q     23,040      0        0       0
+      wide_i    70,080     63       64       0
+      wide_q    70,080     63        0       0
+      narrow_i  16,640     47       48       0
+      narrow_q  16,640     47        0       0
+      detector     960      0        0       0
+      volume       960      0        0       0
+      tap          960      0        0       0
+      control      640      1        0       0
+      audio        640      1        0       0
+      to_11200  11,520     23      168       0
+      to_9800    7,112     15      112       0
+      to_11025   7,889     15      144       0
+      out          441      0        0     435
+
+    Speakers, with starts in microseconds
+      speaker    rate   start
+      out      11,025  40,378
+
+    Memory
+      one shared block    713 samples  2,852 bytes
+      state               277 samples  1,108 bytes
+      weights             536 samples  2,144 bytes
+      buffers             606 samples  2,424 bytes
+      in all            2,132 samples  8,528 bytes
+    """
+  with_graph(receiver.utf8_lossy(), () => {
+    expect run_command("fit g --clock 16000000 --ram 8192") == over_ram(expected, "336 bytes")
+  })
+}
+
+test "a receiver with two antennas and its own costs just fits its RAM" with scenarios {
+  graph = """
+    north = antenna
+    south = antenna cycles=5
+    low_n = lowpass taps=16 cutoff=1/16 down=4
+    low_s = lowpass taps=16 cutoff=0.0625 down=4 state=20
+    sum = add
+    fork = split
+    line = speaker rate=48000
+    voice = lowpass taps=16 cutoff=0.05 down=6 cycles=300
+    level = agc window=10 target=0.5 state=0
+    phones = speaker
+    lamp = block out=3 cycles=900 state=4
+    panel = block in=2
+    north -> low_n -> sum
+    south -> low_s -> sum
+    sum -> fork -> line
+    fork -> voice -> level -> phones
+    lamp -> panel
+    """
+  expected = """
+    At 12,000,000 Hz the load is 61.5%, and the least clock is 7,372,800 Hz
+
+    Nodes, with cycles in a period and memory in samples
+      node    cycles  state  weights  buffer
+      north      240      0        0      35
+      south    1,200      0        0      35
+      low_n    1,260     15       16       0
+      low_s    1,260     20        0       0
+      sum        180      0        0       0
+      fork       180      0        0       0
+      line        60      0        0      10
+      voice    3,000     15       16       0
+      level       20      0        0       0
+      phones      10      0        0      10
+      lamp     1,800      4        0       0
+      panel        6      0        0       0
+
+    Speakers, with starts in microseconds
+      speaker    rate  start
+      line     48,000    216
+      phones    8,000  1,280
+
+    Memory
+      one shared block   25 samples  100 bytes
+      state              54 samples  216 bytes
+      weights            32 samples  128 bytes
+      buffers            90 samples  360 bytes
+      in all            201 samples  804 bytes
+    """
+  with_graph(graph, () => {
+    expect run_command("fit g --clock 12000000 --ram 804")
+      == CommandResult { stdout: "{expected}\n" }
+    expect run_command("fit g --clock 12000000 --ram 803") == over_ram(expected, "1 byte")
+  })
+}
+
+test "a speaker that runs ahead after the first period gets room for that" with scenarios {
+  graph = """
+    aerial = antenna
+    smooth = lowpass taps=27 cutoff=0.1
+    out = speaker rate=192000
+    aerial -> smooth initial 0
+    smooth -> out
+    """
+  expected = """
+    At 12,000,000 Hz the load is 49.6%, and the least clock is 5,952,000 Hz
+
+    Nodes, with cycles in a period and memory in samples
+      node    cycles  state  weights  buffer
+      aerial       1      0        0       1
+      smooth      29     26       27       0
+      out          1      0        0       2
+
+    Speakers, with starts in microseconds
+      speaker     rate  start
+      out      192,000      3
+
+    Memory
+      one shared block   2 samples    8 bytes
+      state             26 samples  104 bytes
+      weights           27 samples  108 bytes
+      buffers            3 samples   12 bytes
+      in all            58 samples  232 bytes
+    """
+  with_graph(graph, () => {
+    expect run_command("fit g --clock 12000000") == CommandResult { stdout: "{expected}\n" }
+  })
+}
+
+test "a report with no speaker leaves that section out" with scenarios {
+  expected = """
+    At 384,000 Hz the load is 100.0%, and the least clock is 384,000 Hz
+
+    Nodes, with cycles in a period and memory in samples
+      node    cycles  state  weights  buffer
+      meter        1      0        0       0
+      aerial       1      0        0       1
+
+    Memory
+      one shared block   1 sample  4 bytes
+      state             0 samples  0 bytes
+      weights           0 samples  0 bytes
+      buffers            1 sample  4 bytes
+      in all            2 samples  8 bytes
+    """
+  with_graph("meter = block in=1\naerial = antenna\naerial -> meter", () => {
+    expect run_command("fit g --clock 384000") == CommandResult { stdout: "{expected}\n" }
+  })
+}
+
+test "memory is added up exactly, even past 2^64" with scenarios {
+  var graph = "n0 = antenna\nmeter = block in=1\n"
+  for n in 1..=300 {
+    graph.add("n{n} = lowpass taps={1 << 56} cutoff={n}/1000 cycles=1\nn{n - 1} -> n{n}\n")
+  }
+
+  with_graph(graph + "n300 -> meter", () => {
+    result = run_command("fit g --clock 1000000000000 --ram {1 << 56}")
+    expect result.exit_code == 1
+      and result.stderr.contains(" 172,866,168,096,989,117,276 bytes over")
+    expect result.stdout.contains(
+      " 43,234,556,422,756,761,303 samples  172,938,225,691,027,045,212 bytes"
+    )
+  })
+}

@@ -1,4 +1,4 @@
-// Writes a plan and its run out for the graph's designer.
+// Writes a plan, its run and its fit to a chip out for the graph's designer.
 import bitset { BitSet }
 import unicode
 import ./dataflow { Graph }
@@ -9,7 +9,7 @@ import ./schedule { Step }
 import ./session { Summary }
 
 const page_width = 100
-const sample_bytes = 4
+pub const sample_bytes = 4
 
 pub fn describe(graph: Graph, plan: Plan) -> Text {
   order = first_firings(plan.steps)
@@ -40,9 +40,52 @@ pub fn describe_run(graph: Graph, periods: Int, samples: Int, summaries: [Summar
   "{heading}\n{indented(unicode.format_table(rows, [:left, :right, :right, :right])).trim_end()}"
 }
 
-pub fn describe_fit(fit: Fit) -> Text {
+pub fn describe_fit(graph: Graph, fit: Fit) -> Text {
   load = "At {fit.clock.with_commas()} Hz the load is {tenths_text(fit.load)}"
-  "{load}, and the least clock is {fit.least_clock.with_commas()} Hz"
+  var sections: List<Text> = [
+    "{load}, and the least clock is {fit.least_clock.with_commas()} Hz\n",
+    "Nodes, with cycles in a period and memory in samples",
+    indented(needs_table(graph, fit)),
+  ]
+  if not graph.speakers().is_empty() {
+    sections.append(["Speakers, with starts in microseconds", indented(start_table(graph, fit))])
+  }
+
+  sections.append(["Memory", indented(chip_memory_table(fit))])
+  sections.join("\n").trim_end()
+}
+
+fn needs_table(graph: Graph, fit: Fit) -> Text {
+  var rows: List<List<Text>> = [["node", "cycles", "state", "weights", "buffer"]]
+  for node, needs in fit.needs {
+    numbers: List<Int> = [needs.cycles, needs.state, needs.weights, needs.buffer.size]
+    rows.push([graph.nodes[node].name] + numbers.map(number => number.with_commas()))
+  }
+
+  unicode.format_table(rows, [:left, :right, :right, :right, :right])
+}
+
+fn start_table(graph: Graph, fit: Fit) -> Text {
+  var rows: List<List<Text>> = [["speaker", "rate", "start"]]
+  for index, node in graph.nodes {
+    :speaker(rate) = node.kind else continue
+    rows.push([node.name, rate.with_commas(), fit.needs[index].buffer.start.with_commas()])
+  }
+
+  unicode.format_table(rows, [:left, :right, :right])
+}
+
+fn chip_memory_table(fit: Fit) -> Text {
+  unicode.format_table(
+    [
+      memory_row("one shared block", fit.block),
+      memory_row("state", fit.state()),
+      memory_row("weights", fit.weights()),
+      memory_row("buffers", fit.buffers()),
+      memory_row("in all", fit.memory()),
+    ],
+    [:left, :right, :right],
+  )
 }
 
 fn first_firings(steps: [Step]) -> List<Size> {
@@ -124,8 +167,13 @@ fn memory_table(graph: Graph, plan: Plan) -> Text {
   )
 }
 
-fn memory_row(label: Str, samples: Int) -> List<Text> {
-  [label, samples.with_noun("sample"), (samples * sample_bytes).with_noun("byte")]
+fn memory_row(label: Str, samples: i128) -> List<Text> {
+  [label, counted(samples, "sample"), counted(samples * sample_bytes, "byte")]
+}
+
+// This is `with_noun`, which an i128 doesn't have.
+pub fn counted(count: i128, noun: Str) -> Text {
+  "{count.text().with_commas()} {noun}{if count == 1 { "" } else { "s" }}"
 }
 
 // This rounds down, so that it never says 100% while some memory is still needed.
