@@ -5,10 +5,12 @@
 set -eu
 top=$(cd "$(dirname "$0")/.." && pwd)
 . "$top/test/monitor.sh"
+. "$top/test/longest.sh"
 folder=$(mktemp -d)
 trap 'rm -r "$folder"' EXIT
 cp "$top"/examples/*.flow "$folder"
 for channels in 32 64 128; do monitor $channels > "$folder/monitor$channels.flow"; done
+for speakers in 1 1000; do longest $speakers > "$folder/longest$speakers.flow"; done
 
 total=0
 measure() {
@@ -42,4 +44,11 @@ expect_within 500
 measure 3945760858 compile monitor64.flow
 measure 2849022830 compile monitor128.flow
 expect_within 3000
+compile_ms=$best
+measure 2052115000 fit monitor128.flow --clock 1000000000
+expect_within $((compile_ms + 1000))
+measure 3814850569 fit longest1.flow --clock 1152000
+expect_within 10000
+measure 3461695291 fit longest1000.flow --clock 1000000000000
+expect_within 10000
 printf '%6d ms in all\n' $total
