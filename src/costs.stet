@@ -3,12 +3,25 @@ import ./dataflow { Graph, Node }
 
 // Returns the cycles that one firing of a node takes.
 pub fn cycles(graph: Graph, index: Size) -> Int {
+  claim result == firing_cycles(graph, index)
+
   node = graph.nodes[index]
   if node.overrides.cycles is some(own) { return own }
 
   taken = node.inputs.sum(queue => Int(graph.queues[queue].consumed))
   given = node.outputs.sum(queue => Int(graph.queues[queue].produced))
   taken + given + if node.kind is :lowpass(lowpass) { lowpass.taps * lowpass.up } else { 0 }
+}
+
+// The same for claims, which add it up over any number of firings.
+pub spec fn firing_cycles(graph: Graph, index: Size) -> Int {
+  node = graph.nodes.get(index) else return 0
+  node.overrides.cycles
+    else (
+      node.inputs.sum(queue => graph.queues.get(queue)?.consumed else 0)
+        + node.outputs.sum(queue => graph.queues.get(queue)?.produced else 0)
+        + if node.kind is :lowpass(lowpass) { lowpass.taps * lowpass.up } else { 0 }
+    )
 }
 
 // Returns the samples that a node keeps from one firing to the next.

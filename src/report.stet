@@ -41,7 +41,7 @@ pub fn describe_run(graph: Graph, periods: Int, samples: Int, summaries: [Summar
 }
 
 pub fn describe_fit(graph: Graph, fit: Fit) -> Text {
-  load = "At {fit.clock.with_commas()} Hz the load is {tenths_text(fit.load)}"
+  load = "At {fit.machine.clock.with_commas()} Hz the load is {tenths_text(fit.load)}"
   var sections: List<Text> = [
     "{load}, and the least clock is {fit.least_clock.with_commas()} Hz\n",
     "Nodes, with cycles in a period and memory in samples",
