@@ -53,10 +53,6 @@ pub fn Machine.buffers(self, steps: [Step], samples: Count, busy: Int) -> List<B
 
   var buffers = List<Buffer>()
   for node, duty in @duties {
-    invariant buffers.size == node and every earlier, buffer in buffers {
-      timeline.is_just_enough(self, firings(steps), earlier, buffer.size, buffer.start)
-    }
-
     size = @buffer_size(duty.role, delays[node], max(first[node], settled[node]))
     proof buffer_is_just_enough(self, firings(steps), samples, node, starts, size)
     buffers.push(Buffer { size, start: starts[node] })

@@ -95,8 +95,6 @@ proof fn lag_falls(machine: Machine, period: [Size], samples: Int, periods: Int)
   finish_after_periods(machine, period, samples, periods - 1, period)
   spec before = lag(machine, period, samples, periods - 1)
   finish_from_later(machine, -arrival(machine, samples), before, period)
-  prove lag(machine, period, samples, periods)
-    == finish(machine, before, period) - arrival(machine, samples)
 }
 
 // A period that has any spare time has at least a tick of it, which bounds how long settling takes.
@@ -173,8 +171,6 @@ pub proof fn lateness_of_turn(
   prove turn.sample(period, node)
     == turn.periods * each_period + times_fired(period[..turn.at], node)
   prove each_period * 192_000 == rate * samples
-  prove arrival(machine, turn.periods * samples) * rate
-    == turn.periods * each_period * second(machine)
 }
 
 pub proof fn lateness_grows(
@@ -188,6 +184,4 @@ pub proof fn lateness_grows(
   require early <= late, rate > 0
   claim lateness(machine, early, earlier, node, rate)
     <= lateness(machine, late, earlier, node, rate)
-
-  finish_from_later(machine, early, late, earlier)
 }

@@ -82,7 +82,6 @@ proof fn speaker_has_delay(machine: Machine, lag: Int, fired: [Size], node: Size
     speaker_has_delay(machine, lag, earlier, node, rate)
   } else {
     timeline.finish_is_later(machine, lag, earlier)
-    prove lateness(machine, lag, earlier, node, rate) > 0
   }
 }
 
@@ -119,6 +118,8 @@ proof fn input_is_just_enough(
     }
   } by {
     timeline.wait_of_turn(machine, period, samples, node, turn)
+
+    // No period lags more than the one that was tried.
     timeline.lag_settles(machine, period, samples, turn.periods)
     timeline.finish_from_later(
       machine,
@@ -133,8 +134,6 @@ proof fn input_is_just_enough(
   peak_is_reached(machine, :delay, highest, period, node)
   timeline.lag_settles(machine, period, samples, worst.periods)
   timeline.wait_of_turn(machine, period, samples, node, worst)
-  prove worst.begins(machine, period, node)
-    >= arrival(machine, worst.sample(period, node) + size - 1)
 }
 
 proof fn start_is_just_enough(
@@ -159,6 +158,8 @@ proof fn start_is_just_enough(
     }
   } by {
     timeline.lateness_of_turn(machine, period, samples, node, rate, turn)
+
+    // No period lags more than the one that was tried.
     timeline.lag_settles(machine, period, samples, turn.periods)
     timeline.lateness_grows(
       machine,
@@ -172,13 +173,10 @@ proof fn start_is_just_enough(
   }
 
   spec worst = slowest_turn(machine, period, samples, node)
-  prove times_fired(period, node) > 0
   speaker_has_delay(machine, highest, period, node, rate)
   peak_is_reached(machine, :delay, highest, period, node)
   timeline.lag_settles(machine, period, samples, worst.periods)
   timeline.lateness_of_turn(machine, period, samples, node, rate, worst)
-  prove worst.ends(machine, period, node) * rate
-    > played(machine, rate, start - 1, worst.sample(period, node))
 }
 
 spec fn worst_backlog(
@@ -282,10 +280,7 @@ proof fn output_is_needed(
 
   timeline.lag_settles(machine, period, samples, fullest.periods)
   timeline.lateness_of_turn(machine, period, samples, node, rate, fullest)
-  prove overflows(machine, period, node, rate, starts[node], size, fullest) by {
-    cases size == 0
-    cases is_in_first
-  }
+  prove overflows(machine, period, node, rate, starts[node], size, fullest)
 }
 
 // The start and the size are the worst delay and the worst backlog, rounded as they should be.
