@@ -3,7 +3,8 @@
 import bitset { BitSet }
 
 // A queue's room in the block, in samples, and the nodes during whose firings it needs that room.
-pub data Slot { size: Size, lifetime: BitSet, offset: Size = 0 }
+// A fixed slot has its offset from the start, and the others are packed around it.
+pub data Slot { size: Size, lifetime: BitSet, offset: Size = 0, is_fixed: Bool = false }
 
 pub fn Slot.end(self) -> Int { @offset + @size }
 
@@ -13,7 +14,20 @@ pub fn block_size(slots: [Slot]) -> Int {
   slots.map(slot => slot.end()).max() else 0
 }
 
-// Returns the slots with their offsets chosen.
+// Returns the positions of two fixed slots that overlap and are live together, if there are any.
+pub fn find_clash(slots: [Slot]) -> (Size, Size)? {
+  for later, slot in slots {
+    if not slot.is_fixed { continue }
+    for earlier, other in slots[..later] {
+      overlaps = other.is_fixed and other.offset < slot.end() and slot.offset < other.end()
+      if overlaps and other.lifetime.has_any(slot.lifetime) { return (earlier, later) }
+    }
+  }
+
+  none
+}
+
+// Returns the slots with their offsets chosen. The fixed ones mustn't clash.
 pub fn pack(slots: [Slot]) -> List<Slot> {
   claim is_layout_of(result, slots)
 
@@ -115,7 +129,7 @@ fn first_fit(slots: [Slot], order: [Int]) -> List<Size> {
     }
   }
 
-  var offsets = List<Size>.filled(slots.size, 0), taken = List<Span>()
+  var offsets = slots.map(slot => slot.offset), taken = fixed_spans(slots)
   for done, index in order {
     // `taken` stays sorted, and has a true span for each slot that's been placed.
     invariant are_in_order(taken) and every span in taken { is_span_of(span, slots) }
@@ -134,6 +148,7 @@ fn first_fit(slots: [Slot], order: [Int]) -> List<Size> {
       }
     }
 
+    if slots[index].is_fixed { continue }
     next = lowest_span(slots, taken, index)
     offsets[index] = next.start
     add_in_order(edit taken, next)
@@ -161,6 +176,17 @@ spec fn are_in_order(spans: [Span]) -> Bool {
   every later in 0..spans.size {
     every earlier in 0..later { spans[earlier].start <= spans[later].start }
   }
+}
+
+fn fixed_spans(slots: [Slot]) -> List<Span> {
+  var spans = List<Span>()
+  for index, slot in slots {
+    if not slot.is_fixed { continue }
+    (first, last) = bounds(slot.lifetime)
+    add_in_order(edit spans, Span { start: slot.offset, end: slot.end(), slot: index, first, last })
+  }
+
+  spans
 }
 
 fn add_in_order(edit spans: List<Span>, next: Span) {

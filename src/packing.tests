@@ -1,7 +1,17 @@
 type Length = Int where 1 <= it <= 6
 type Node = Int where 0 <= it < 5
+type Address = Int where 0 <= it <= 20
 
 fn slot(size: Size, nodes: [Size]) -> Slot { Slot { size, lifetime: BitSet.of(nodes) } }
+
+fn Slot.at(self, offset: Size) -> Slot { Slot { ..self, offset, is_fixed: true } }
+
+fn slots_of(wanted: [(Length, Node, Node, Address?)]) -> List<Slot> {
+  wanted.map(((size, first, second, address)) => {
+    free = slot(size, [first, second])
+    if address is some(offset) { free.at(offset) } else { free }
+  })
+}
 
 test "a chain needs room for only two neighbors" {
   slots = pack([slot(4, [0, 1]), slot(4, [1, 2]), slot(4, [2, 3]), slot(4, [3, 4])])
@@ -34,10 +44,15 @@ test "no sample of the block has two owners at once" (wanted: List<(Length, Node
   }
 }
 
-// Tries each offset in turn against every slot that has been placed.
+// Tries each offset in turn against every slot that's fixed or has been placed.
 fn plain_first_fit(slots: [Slot]) -> List<Size> {
-  var placed = List<Slot>()
+  var placed = slots.filter(wanted => wanted.is_fixed), offsets = List<Size>()
   for wanted in slots {
+    if wanted.is_fixed {
+      offsets.push(wanted.offset)
+      continue
+    }
+
     var offset = 0
     while placed.any(other => {
       other.lifetime.has_any(wanted.lifetime)
@@ -48,14 +63,35 @@ fn plain_first_fit(slots: [Slot]) -> List<Size> {
     }
 
     placed.push(Slot { ..wanted, offset })
+    offsets.push(offset)
   }
 
-  placed.map(done => done.offset)
+  offsets
 }
 
 test "each slot gets the lowest offset that's free" (wanted: List<(Length, Node, Node)>) {
   slots = wanted.map(((size, first, second)) => slot(size, [first, second]))
   expect first_fit(slots, List.filled_by(slots.size, index => index)) == plain_first_fit(slots)
+}
+
+test "a slot goes below a fixed one if it fits there, and over one that's never live with it" {
+  slots = pack([slot(4, [0, 1]), slot(1, [1, 2]).at(3), slot(3, [2, 3]), slot(9, [4])])
+  expect slots.map(placed => placed.offset) == [4, 3, 0, 0]
+}
+
+test "each slot gets the lowest offset that the fixed ones leave free" (
+  wanted: List<(Length, Node, Node, Address?)>,
+) {
+  var slots = slots_of(wanted)
+  while find_clash(slots) is some((_, later)) { slots[later].is_fixed = false }
+  expect first_fit(slots, List.filled_by(slots.size, index => index)) == plain_first_fit(slots)
+}
+
+test "fixed slots only clash if they have a sample and a node in common" {
+  low = slot(4, [0, 1]).at(10)
+  expect find_clash([low, slot(9, [1]), slot(2, [1, 2]).at(each(9, 11, 13))]) == (0, 2)
+  expect find_clash([low, slot(2, [1, 2]).at(each(8, 14))]) is none
+  expect find_clash([low, slot(4, [2, 3]).at(10)]) is none
 }
 
 test "stretching moves slots up only as far as others have grown" {
