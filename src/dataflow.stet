@@ -21,8 +21,11 @@ pub data Queue {
   consumed: Count,                 // by each firing of `to`
   initial: Size = 0,               // how many samples it starts with
   initial_values: List<Run> = [],  // those samples, oldest first
+  fixed_at: FixedOffset? = none,   // where in the block it has to begin
   line: Int = 0,                   // where the graph's file declares it
 }
+
+pub type FixedOffset = Int where 0 <= it <= 1_000_000_000
 
 // The same sample, several times over.
 pub data Run { count: Count, value: F32 }

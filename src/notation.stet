@@ -3,9 +3,10 @@
 //   half = block in=2 out=1       # a node: its name, its kind and its settings
 //   source -> half -> sink        # a queue for each arrow
 //   late -> early initial 3*0 1   # a queue that starts with the samples 0, 0, 0 and 1
+//   mix -> wide at 64             # a queue that begins at offset 64 in the block
 //
 // A node's ports are connected in the order that its arrows are written.
-import ./dataflow { Graph, Node, Queue, Run, has_rates, is_wired, lists_initial }
+import ./dataflow { FixedOffset, Graph, Node, Queue, Run, has_rates, is_wired, lists_initial }
 import ./kinds { Mistake, mistake }
 
 pub data Error { line: Int, message: Text }
@@ -67,13 +68,24 @@ fn Draft.add_arrows(edit self, words: [Str], line: Int) {
     rest = rest[2..]
   }
 
-  if rest.size == 1 { return }
-  if rest is not [_, "initial", _, ..] {
-    fail mistake("expected `-> NAME` or `initial SAMPLES` after `{rest[0]}`")
+  // `rest` begins with the last word that has been read.
+  edit last = @arrows[@arrows.size - 1]
+  if rest is [_, "at", ..] {
+    last.fixed_at = parse_offset(rest.get(2) else fail mistake("expected an offset after `at`"))
+    rest = rest[2..]
   }
 
-  edit last = @arrows[@arrows.size - 1]
+  if rest.size == 1 { return }
+  if rest is not [_, "initial", _, ..] {
+    choices = if last.fixed_at is none { "`-> NAME`, `at OFFSET`" } else { "the end of the line" }
+    fail mistake("expected {choices} or `initial SAMPLES` after `{rest[0]}`")
+  }
+
   for word in rest[2..] {
+    if word == "at" {
+      fail mistake("a line can only have one `at`, which goes before `initial`")
+    }
+
     run = parse_run(word)
     last.initial = Size.of(last.initial + run.count)
       else fail mistake("there are more than 2^56 initial samples")
@@ -91,6 +103,11 @@ fn Draft.connect(edit self, take arrow: Queue) {
 
 fn Draft.find(self, name: Str) -> Size {
   @by_name.get(name) else fail mistake("`{name}` isn't declared above this line")
+}
+
+fn parse_offset(word: Str) -> FixedOffset {
+  if word.parse_digits(10) is some(n) and FixedOffset.of(n) is some(offset) { return offset }
+  fail mistake("an offset is from 0 to 1,000,000,000, in digits alone, but found `{word}`")
 }
 
 // Reads VALUE or COUNT*VALUE.

@@ -83,11 +83,42 @@ test "a mistake in a connection is reported with its line" {
 
   for tail in ["->", "initial", "c"] {
     expect error_of(pair + "a -> b {tail}")
-      == "3: expected `-> NAME` or `initial SAMPLES` after `b`"
+      == "3: expected `-> NAME`, `at OFFSET` or `initial SAMPLES` after `b`"
   }
 
   for value in ["x", "1/0", "0/0", "1e39"] {
     expect error_of(pair + "a -> b initial {value}")
       == "3: `{value}` isn't a number that a sample can hold"
+  }
+}
+
+test "`at` fixes a line's last queue, and is still a name for a node" {
+  graph = parse("""
+    at = block in=1,1 out=1,1,1
+    initial = block in=1,1 out=1
+    at -> initial -> at at 1000000000 initial 2*0
+    at -> initial at 0  # at 5
+    at -> at initial 7
+    """)
+  expect graph.queues.map(queue => queue.fixed_at) == [none, 1_000_000_000, 0, none]
+  expect graph.queues.map(queue => queue.initial) == [0, 2, 0, 1]
+}
+
+test "a mistake in an `at` is reported with its line" {
+  expect error_of(pair + "a -> b at") == "3: expected an offset after `at`"
+
+  for word in ["1000000001", "99999999999999999999", "-1", "+1", "1,000", "1.5", "1e3", "at"] {
+    expect error_of(pair + "a -> b at {word}")
+      == "3: an offset is from 0 to 1,000,000,000, in digits alone, but found `{word}`"
+  }
+
+  for tail in ["at 8", "at 9", "9", "-> b", "initial"] {
+    expect error_of(pair + "a -> b at 8 {tail}")
+      == "3: expected the end of the line or `initial SAMPLES` after `8`"
+  }
+
+  for tail in ["initial 0 at 8", "initial at 8", "at 8 initial 0 at 8"] {
+    expect error_of(pair + "a -> b {tail}")
+      == "3: a line can only have one `at`, which goes before `initial`"
   }
 }
