@@ -3,7 +3,7 @@ import ./balance { Inconsistent }
 import ./dataflow { Graph }
 import ./feedback { Deadlock }
 import ./fitting { Refusal, max_firings }
-import ./plan { Plan }
+import ./plan { Clash, NoLayout, Plan, Room }
 import ./ratios { Ratio, nat }
 
 pub fn inconsistent(graph: Graph, problem: Inconsistent) -> Text {
@@ -48,6 +48,28 @@ pub fn deadlock(graph: Graph, problem: Deadlock) -> Text {
 
   lines.push("  Give one of those queues more initial samples.")
   lines.join("\n")
+}
+
+pub fn no_layout(graph: Graph, problem: NoLayout) -> Text {
+  var lines: List<Text> = ["two fixed queues would share memory while both are live"]
+  lines.append(clash_lines(graph, problem.depth_first))
+  if problem.fastest_first is some(other) and other != problem.depth_first {
+    lines.push("  and so would these, with the nodes in the compiler's other order")
+    lines.append(clash_lines(graph, other))
+  }
+
+  lines.push("  Move one of those queues, or take away its `at`.")
+  lines.join("\n")
+}
+
+fn clash_lines(graph: Graph, clash: Clash) -> List<Text> {
+  [room_line(graph, clash.first), room_line(graph, clash.second)]
+}
+
+fn room_line(graph: Graph, room: Room) -> Text {
+  queue = graph.queues[room.queue]
+  needs = "{room.size.with_noun("sample")} at {room.offset.with_commas()}"
+  "    line {queue.line}: {graph.queue_name(queue)} needs {needs}"
 }
 
 pub fn misfit(graph: Graph, plan: Plan, refusal: Refusal) -> Text {

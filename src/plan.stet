@@ -19,6 +19,13 @@ pub data Plan {
   slots: List<Slot>,  // one for each queue
 }
 
+// Two fixed queues that would share memory while both are live, and the room that each needs.
+pub data Clash { first: Room, second: Room }
+pub data Room { queue: Size, offset: Size, size: Size }
+
+// Fixed queues clash in each order of the nodes. There's no second if both orders are the same.
+pub data NoLayout { depth_first: Clash, fastest_first: Clash? }
+
 pub fn compile(graph: Graph) -> Plan {
   // The rates are solved exactly, and no shorter period would do.
   claim if succeeds {
@@ -45,21 +52,46 @@ pub fn compile(graph: Graph) -> Plan {
 
   repetitions = balance.solve(graph)
   schedules = scheduler.build(graph, repetitions)
-  first = laid_out(graph, repetitions, take schedules.depth_first)
-  steps = take schedules.fastest_first else return first
-  second = laid_out(graph, repetitions, steps)
+  fastest_first = take schedules.fastest_first
+  first = laid_out(graph, repetitions, take schedules.depth_first) catch clash {
+    steps = fastest_first else fail NoLayout { depth_first: clash, fastest_first: none }
+    return laid_out(graph, repetitions, steps) catch other {
+      fail NoLayout { depth_first: clash, fastest_first: other }
+    }
+  }
+
+  steps = fastest_first else return first
+  second = laid_out(graph, repetitions, steps) catch _ { return first }
   if packing.block_size(second.slots) < packing.block_size(first.slots) { second } else { first }
 }
 
 // Gives each queue the room that a period's steps need, in one block.
 pub fn laid_out(graph: Graph, repetitions: [Count], take steps: List<Step>) -> Plan {
   proved require scheduler.is_period(graph, repetitions, steps)
-  claim result.is_for(graph) and result.repetitions == repetitions
+  claim if succeeds { result.is_for(graph) and result.repetitions == repetitions }
 
-  needed = slots_for(graph, steps)
+  needed = with_fixed_offsets(graph, slots_for(graph, steps))
+  if packing.find_clash(needed) is some((first, second)) {
+    fail Clash { first: room_of(needed, first), second: room_of(needed, second) }
+  }
+
   slots = packing.pack(needed)
   proof layout_is_safe(graph, firings(steps), needed, slots)
   Plan { repetitions, steps, slots }
+}
+
+fn with_fixed_offsets(graph: Graph, take slots: List<Slot>) -> List<Slot> {
+  for index, queue in graph.queues {
+    offset = queue.fixed_at else continue
+    slots[index].offset = offset
+    slots[index].is_fixed = true
+  }
+
+  slots
+}
+
+fn room_of(slots: [Slot], queue: Size) -> Room {
+  Room { queue, offset: slots[queue].offset, size: slots[queue].size }
 }
 
 pub spec fn Plan.is_for(self, graph: Graph) -> Bool {
@@ -87,6 +119,7 @@ pub fn Plan.unwidened(self, graph: Graph, periods: Count) -> Program {
 }
 
 // Returns the plan's periods with their inner loops vectorized, and its block stretched to suit.
+// That may move a fixed queue too.
 pub fn Plan.widened(self, graph: Graph, periods: Count) -> Program {
   proved require @is_for(graph)
   claim result.is_run_of(graph, self, periods)

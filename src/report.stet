@@ -154,14 +154,14 @@ fn memory_table(graph: Graph, plan: Plan) -> Text {
   flat = graph.queues.sum(queue => queue.initial + plan.repetitions[queue.from] * queue.produced)
   separate = plan.slots.sum(slot => Int(slot.size))
   block = packing.block_size(plan.slots)
+  shared = max(separate - block, 0)  // The gaps below fixed queues may outweigh the sharing.
   unicode.format_table(
     [
       memory_row("separate queues, each holding a whole period", flat),
       memory_row("separate queues, with this schedule", separate),
       memory_row("one shared block", block),
       memory_row("saved by nesting the loops", flat - separate) + [percent(flat - separate, flat)],
-      memory_row("saved by sharing the block", separate - block)
-        + [percent(separate - block, separate)],
+      memory_row("saved by sharing the block", shared) + [percent(shared, separate)],
     ],
     [:left, :right, :right, :right],
   )
