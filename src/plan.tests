@@ -1,9 +1,10 @@
 import random
 import ./balance
 import ./feedback
+import ./levels
 import ./model
 import ./notation
-import ./samples { Link, graph_of, link, random_links }
+import ./samples { Link, graph_of, link, random_links, text_of }
 
 // Plays the steps one firing at a time, and gives each live queue its part of an empty block.
 fn expect_safe(graph: Graph, plan: Program) {
@@ -140,4 +141,73 @@ test "a receiver with branches gets the same block however its lines are ordered
   // A node has to be declared before it's connected.
   lines.sort_by(line => line.contains("->"))
   expect packing.block_size(compile(notation.parse(lines.join("\n"))).slots) == block
+}
+
+// Returns each queue's slot under these steps, at the offset that the file gives, if any.
+fn plain_slots(graph: Graph, steps: [Step]) -> List<Slot> {
+  graph.queues.map(queue => Slot {
+    size: queue.initial + levels.swing(steps, queue).highest,
+    lifetime: lifetimes.lifetime(steps, queue),
+    offset: queue.fixed_at else 0,
+    is_fixed: queue.fixed_at is not none,
+  })
+}
+
+fn collide(a: Slot, b: Slot) -> Bool {
+  max(a.offset, b.offset) < min(a.end(), b.end()) and a.lifetime.has_any(b.lifetime)
+}
+
+fn expect_real_clash(graph: Graph, steps: [Step], clash: Clash) {
+  slots = plain_slots(graph, steps)
+  for room in [clash.first, clash.second] {
+    expect graph.queues[room.queue].fixed_at == room.offset and slots[room.queue].size == room.size
+  }
+
+  expect clash.first.queue < clash.second.queue
+  expect collide(slots[clash.first.queue], slots[clash.second.queue])
+}
+
+test "fixed queues are in their places and the rest as low as they go, or else they clash" (
+  seed: u32,
+) {
+  text = text_of(random_links(seed, has_feedback: each(false, true)))
+  graph = notation.parse(samples.with_random_offsets(text, seed))
+  built = scheduler.build(graph, balance.solve(graph)) catch feedback.Deadlock(_) { return }
+  plan = compile(graph) catch NoLayout(problem) {
+    expect_real_clash(graph, built.depth_first, problem.depth_first)
+    if built.fastest_first is some(steps) {
+      expect_real_clash(graph, steps, problem.fastest_first else panic("an order wasn't tried"))
+    }
+
+    return
+  }
+
+  expect_safe(graph, plan.unwidened(graph, 1))
+  expect_safe(graph, plan.widened(graph, 2))
+  for index, slot in plan.slots {
+    if graph.queues[index].fixed_at is some(offset) {
+      expect slot.offset == offset
+      continue
+    }
+
+    others = plan.slots[..index] + plan.slots[index + 1..]
+    for offset in 0..slot.offset {
+      expect others.any(other => collide(other, Slot { ..slot, offset }))
+    }
+  }
+}
+
+test "queues can always be fixed where the compiler put them, whichever order it chose" (
+  seed: u32,
+) {
+  text = text_of(random_links(seed, has_feedback: each(false, true)))
+  free = compile(notation.parse(text)) catch feedback.Deadlock(_) { return }
+  fixed = compile(notation.parse(samples.with_offsets(text, queue => free.slots[queue].offset)))
+  expect fixed.slots.map(slot => slot.offset) == free.slots.map(slot => slot.offset)
+  expect packing.block_size(fixed.slots) <= packing.block_size(free.slots)
+}
+
+test "a widened plan leaves out the gap below a fixed queue" {
+  graph = notation.parse("a = antenna\nb = speaker\na -> b at 1000000000")
+  expect packing.block_size(compile(graph).widened(graph, 100).slots) == 100
 }

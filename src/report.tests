@@ -52,6 +52,7 @@ fn read_program(graph: Graph, report: Str, periods: Int) -> Program {
     expect from == graph.nodes[queue.from].name and to == graph.nodes[queue.to].name
     expect number(gives) == queue.produced and number(takes) == queue.consumed
     expect number(initial) == queue.initial
+    if queue.fixed_at is some(fixed) { expect number(offset) == fixed }
     slots.push(packing.Slot { size: number(size), offset: number(offset), lifetime: BitSet.new() })
   }
 
@@ -86,6 +87,15 @@ test "what's printed for any graph plays what single firings do" (seed: u32) {
   blocks = text_of(random_links(seed, has_feedback: true), has_speakers: true)
   graph = notation.parse(each(blocks, random_receiver(seed)))
   compiled = plan.compile(graph) catch feedback.Deadlock(_) { return }
+  expect_report_plays(graph, compiled, 3)
+}
+
+test "what's printed for fixed queues has their offsets, and plays what single firings do" (
+  seed: u32,
+) {
+  blocks = text_of(random_links(seed, has_feedback: true), has_speakers: true)
+  graph = notation.parse(samples.with_random_offsets(each(blocks, random_receiver(seed)), seed))
+  compiled = plan.compile(graph) catch feedback.Deadlock(_) | plan.NoLayout(_) { return }
   expect_report_plays(graph, compiled, 3)
 }
 

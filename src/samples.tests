@@ -70,6 +70,27 @@ pub fn random_links(seed: Int, has_feedback: Bool) -> List<Link> {
   })
 }
 
+// Returns a graph's text with `at` on some of its lines. `offset_for` is given a line's last queue.
+pub fn with_offsets(text: Str, offset_for: fn(Size) -> Int?) -> Text {
+  var fixed = "", queues = 0
+  for line in text.lines() {
+    queues += line.count("->")
+    (arrows, initial) = line.cut_text(" initial")
+    fixed.add(arrows)
+    if line.contains("->") and offset_for(queues - 1) is some(offset) { fixed.add(" at {offset}") }
+    if initial is some(values) { fixed.add(" initial{values}") }
+    fixed.add("\n")
+  }
+
+  fixed
+}
+
+// Fixes about a third of the lines' queues, close enough together that they may clash.
+pub fn with_random_offsets(text: Str, seed: Int) -> Text {
+  var rng = random.new(seed + 1)
+  with_offsets(text, _ => if rng.chance(0.35) { some(rng.below(120)) } else { none })
+}
+
 // Returns nested loops over the nodes 0 to 3, which needn't be a valid schedule of any graph.
 pub fn random_steps(seed: Int) -> List<Step> {
   var rng = random.new(seed)

@@ -130,3 +130,22 @@ test "any safe plan gives each speaker one summary, of the naive run's samples" 
 
   expect run(graph, shuffled, 3, should_check: true, _ => {}, each(false, true)) == expected
 }
+
+// Returns the bits of what the graph's one speaker plays.
+fn heard(graph: Graph, compiled: Plan, as_printed: Bool) -> List<u32> {
+  var bits = List<u32>()
+  periods = 300.ceil_div(busiest_traffic(graph, compiled))
+  _ = run(graph, compiled, periods, should_check: true, audio => {
+    bits.append(audio.map(sample => sample.bits()))
+  }, as_printed)
+
+  bits
+}
+
+test "fixing queues doesn't change what's heard" (seed: u32) {
+  text = samples.random_receiver(seed)
+  (free, fixed) = (notation.parse(text), notation.parse(samples.with_random_offsets(text, seed)))
+  compiled = plan.compile(fixed) catch plan.NoLayout(_) { return }
+  expected = heard(free, plan.compile(free), as_printed: false)
+  expect heard(fixed, compiled, as_printed: each(false, true)) == expected
+}
