@@ -1055,3 +1055,18 @@ test "fixed queues that clash depth first get the other order, or are told of bo
       """)
   })
 }
+
+test "gaps that are too small to use can put a queue beyond 2^56" with scenarios {
+  graph = """
+    a = block in=1,1,1,1 out=1,1,1,1
+    a -> a at 1000000000 initial {(1 << 56) - 700_000_000}*0
+    a -> a at 300000000 initial 0
+    a -> a at 600000000 initial 0
+    a -> a initial 500000000*0
+    """
+  with_graph(graph, () => {
+    result = run_command("compile g")
+    expect result.exit_code == 0 and result.stdout.contains("  72,057,594,337,927,937  always\n")
+    expect result.stdout.contains("  72,057,594,837,927,938 samples")
+  })
+}

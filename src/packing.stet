@@ -2,9 +2,12 @@
 // queue the lowest place that's free, tries that in a few orders, and keeps the best.
 import bitset { BitSet }
 
+// The slots' sizes come to 2^56 at most, but the gaps below fixed ones can put a slot beyond that.
+pub type Offset = Int where 0 <= it <= 1 << 57
+
 // A queue's room in the block, in samples, and the nodes during whose firings it needs that room.
 // A fixed slot has its offset from the start, and the others are packed around it.
-pub data Slot { size: Size, lifetime: BitSet, offset: Size = 0, is_fixed: Bool = false }
+pub data Slot { size: Size, lifetime: BitSet, offset: Offset = 0, is_fixed: Bool = false }
 
 pub fn Slot.end(self) -> Int { @offset + @size }
 
@@ -68,7 +71,7 @@ fn stretch(layout: [Slot], slots: [Slot]) -> List<Slot> {
 }
 
 // Returns an offset above all the slots that `earlier` lists and that are live with `slot`.
-fn offset_above(placed: [Slot], earlier: [Int], slot: Slot) -> Size {
+fn offset_above(placed: [Slot], earlier: [Int], slot: Slot) -> Offset {
   proved require every index in earlier { 0 <= index < placed.size }
   claim every index in earlier { never_clash(placed[index], Slot { ..slot, offset: result }) }
 
@@ -86,7 +89,7 @@ fn offset_above(placed: [Slot], earlier: [Int], slot: Slot) -> Size {
   if slot.size >= 64 { offset.round_up(16) } else { offset }
 }
 
-fn extent(slots: [Slot], offsets: [Size]) -> Int {
+fn extent(slots: [Slot], offsets: [Offset]) -> Int {
   var end = 0
   for index, slot in slots { end = max(end, offsets[index] + slot.size) }
   end
@@ -118,7 +121,7 @@ spec fn are_disjoint(a: BitSet, b: BitSet) -> Bool {
 }
 
 // Returns the slots' offsets.
-fn first_fit(slots: [Slot], order: [Int]) -> List<Size> {
+fn first_fit(slots: [Slot], order: [Int]) -> List<Offset> {
   proved require every index in order { 0 <= index < slots.size }
   proved require order.all_distinct(index => index)
   proved require every index in 0..slots.size { order.has(index) }

@@ -45,8 +45,8 @@ test "no sample of the block has two owners at once" (wanted: List<(Length, Node
 }
 
 // Tries each offset in turn against every slot that's fixed or has been placed.
-fn plain_first_fit(slots: [Slot]) -> List<Size> {
-  var placed = slots.filter(wanted => wanted.is_fixed), offsets = List<Size>()
+fn plain_first_fit(slots: [Slot]) -> List<Offset> {
+  var placed = slots.filter(wanted => wanted.is_fixed), offsets = List<Offset>()
   for wanted in slots {
     if wanted.is_fixed {
       offsets.push(wanted.offset)

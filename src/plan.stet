@@ -7,7 +7,7 @@ import ./feedback
 import ./kinds { Count }
 import ./lifetimes
 import ./outline { Outline, outline_firings }
-import ./packing { Slot }
+import ./packing { Offset, Slot }
 import ./schedule { Step }
 import ./scheduler
 import ./unrolling { fires_each, firings, growth, is_cycle, reads, repeated, writes }
@@ -21,7 +21,7 @@ pub data Plan {
 
 // Two fixed queues that would share memory while both are live, and the room that each needs.
 pub data Clash { first: Room, second: Room }
-pub data Room { queue: Size, offset: Size, size: Size }
+pub data Room { queue: Size, offset: Offset, size: Size }
 
 // Fixed queues clash in each order of the nodes. There's no second if both orders are the same.
 pub data NoLayout { depth_first: Clash, fastest_first: Clash? }

@@ -136,6 +136,10 @@ fork -> sum initial 72057594037927932*0
 END
 expect_exit 102 run huge.flow
 
+# So does one whose fixed queue ends beyond that.
+sed 's/initial/at 1000000000 initial/' huge.flow > higher.flow
+expect_exit 102 run higher.flow
+
 expect_exit 1 compile "$examples/inconsistent.flow"
 expect_text err 'the rates are inconsistent'
 expect_exit 1 run "$examples/deadlock.flow"
