@@ -19,9 +19,19 @@ pub fn block_size(slots: [Slot]) -> Int {
 
 // Returns the positions of two fixed slots that overlap and are live together, if there are any.
 pub fn find_clash(slots: [Slot]) -> (Size, Size)? {
+  claim if result is some((a, b)) {
+    a < b < slots.size and are_fixed_to_clash(slots[a], slots[b])
+  } else {
+    can_be_packed(slots)
+  }
+
   for later, slot in slots {
+    invariant can_be_packed(slots[..later])
+
     if not slot.is_fixed { continue }
     for earlier, other in slots[..later] {
+      invariant every passed in 0..earlier { not are_fixed_to_clash(slots[passed], slot) }
+
       overlaps = other.is_fixed and other.offset < slot.end() and slot.offset < other.end()
       if overlaps and other.lifetime.has_any(slot.lifetime) { return (earlier, later) }
     }
@@ -30,9 +40,13 @@ pub fn find_clash(slots: [Slot]) -> (Size, Size)? {
   none
 }
 
-// Returns the slots with their offsets chosen. The fixed ones mustn't clash.
+// Returns the slots with their offsets chosen.
 pub fn pack(slots: [Slot]) -> List<Slot> {
+  proved require can_be_packed(slots)
   claim is_layout_of(result, slots)
+  claim every index, slot in slots {
+    if slot.is_fixed { result[index].offset == slot.offset }
+  }
 
   lengths = slots.map(slot => (slot.lifetime.count(), slot.size))
   by_size = first_fit(slots, slots.sorted_indexes((a, b) => a.size > b.size))
@@ -45,6 +59,7 @@ pub fn pack(slots: [Slot]) -> List<Slot> {
 // so they're packed afresh if that takes less room.
 pub fn refit(layout: [Slot], slots: [Slot]) -> List<Slot> {
   require layout.size == slots.size
+  proved require every slot in slots { not slot.is_fixed }
   claim is_layout_of(result, slots)
 
   (kept, fresh) = (stretch(layout, slots), stretch(pack(slots), slots))
@@ -108,6 +123,16 @@ pub spec fn only_offsets_differ(placed: [Slot], slots: [Slot]) -> Bool {
   }
 }
 
+pub spec fn can_be_packed(slots: [Slot]) -> Bool {
+  every b in 0..slots.size {
+    every a in 0..b { not are_fixed_to_clash(slots[a], slots[b]) }
+  }
+}
+
+pub spec fn are_fixed_to_clash(a: Slot, b: Slot) -> Bool {
+  a.is_fixed and b.is_fixed and not never_clash(a, b)
+}
+
 pub spec fn never_clash(a: Slot, b: Slot) -> Bool {
   are_apart(a, b) or every node: Int { not (a.lifetime.has(node) and b.lifetime.has(node)) }
 }
@@ -125,7 +150,12 @@ fn first_fit(slots: [Slot], order: [Int]) -> List<Offset> {
   proved require every index in order { 0 <= index < slots.size }
   proved require order.all_distinct(index => index)
   proved require every index in 0..slots.size { order.has(index) }
+  proved require can_be_packed(slots)
   claim result.size == slots.size
+  claim every index, slot in slots {
+    if slot.is_fixed { result[index] == slot.offset }
+  }
+
   claim every a in 0..slots.size {
     every b in 0..slots.size {
       a == b or can_be_at(slots[a], result[a], slots[b], result[b])
@@ -138,6 +168,16 @@ fn first_fit(slots: [Slot], order: [Int]) -> List<Offset> {
     invariant are_in_order(taken) and every span in taken { is_span_of(span, slots) }
     invariant every earlier in order[..done] {
       any span in taken { span.slot == earlier and span.start == offsets[earlier] }
+    }
+
+    // The fixed slots stay where they are, and each slot so far keeps clear of them all.
+    invariant offsets.size == slots.size and has_fixed(taken, slots)
+    invariant every fixed, slot in slots {
+      if slot.is_fixed {
+        offsets[fixed] == slot.offset and every earlier in order[..done] {
+          earlier == fixed or can_be_at(slot, slot.offset, slots[earlier], offsets[earlier])
+        }
+      }
     }
 
     invariant every later in 0..done {
@@ -181,9 +221,23 @@ spec fn are_in_order(spans: [Span]) -> Bool {
   }
 }
 
+spec fn has_fixed(spans: [Span], slots: [Slot]) -> Bool {
+  every index, slot in slots {
+    if slot.is_fixed {
+      any span in spans { span.slot == index and span.start == slot.offset }
+    }
+  }
+}
+
 fn fixed_spans(slots: [Slot]) -> List<Span> {
+  claim are_in_order(result) and every span in result { is_span_of(span, slots) }
+  claim has_fixed(result, slots)
+
   var spans = List<Span>()
   for index, slot in slots {
+    invariant are_in_order(spans) and every span in spans { is_span_of(span, slots) }
+    invariant has_fixed(spans, slots[..index])
+
     if not slot.is_fixed { continue }
     (first, last) = bounds(slot.lifetime)
     add_in_order(edit spans, Span { start: slot.offset, end: slot.end(), slot: index, first, last })

@@ -35,11 +35,17 @@ pub fn compile(graph: Graph) -> Plan {
   // The schedule fires each node as often as the rates say, and is safe in the printed layout.
   claim if succeeds { result.is_for(graph) }
 
-  // Another order only replaces the depth-first plan if its block is smaller.
+  // Each fixed queue is just where the graph says.
+  claim if succeeds { keeps_fixed_offsets(graph, result.slots) }
+
+  // Another order only replaces the depth-first plan if its block is smaller. There's always such a
+  // plan, unless fixed queues clash in it.
   claim if succeeds {
-    usual =
-      laid_out(graph, result.repetitions, scheduler.build(graph, result.repetitions).depth_first)
-    identical(result, usual) or packing.block_size(result.slots) < packing.block_size(usual.slots)
+    steps = scheduler.build(graph, result.repetitions).depth_first
+    if packing.can_be_packed(with_fixed_offsets(graph, slots_for(graph, steps))) {
+      usual = laid_out(graph, result.repetitions, steps)
+      identical(result, usual) or packing.block_size(result.slots) < packing.block_size(usual.slots)
+    }
   }
 
   // A graph is only refused if it really is at fault.
@@ -49,6 +55,13 @@ pub fn compile(graph: Graph) -> Plan {
   }
 
   claim if fails feedback.Deadlock(problem) { feedback.is_to_blame(graph, problem) }
+  claim if fails NoLayout(problem) {
+    built = scheduler.build(graph, balance.solve(graph))
+    problem.depth_first.is_real(graph, slots_for(graph, built.depth_first))
+      and if built.fastest_first is some(steps) {
+        problem.fastest_first is some(clash) and clash.is_real(graph, slots_for(graph, steps))
+      }
+  }
 
   repetitions = balance.solve(graph)
   schedules = scheduler.build(graph, repetitions)
@@ -69,6 +82,9 @@ pub fn compile(graph: Graph) -> Plan {
 pub fn laid_out(graph: Graph, repetitions: [Count], take steps: List<Step>) -> Plan {
   proved require scheduler.is_period(graph, repetitions, steps)
   claim if succeeds { result.is_for(graph) and result.repetitions == repetitions }
+  claim if succeeds { keeps_fixed_offsets(graph, result.slots) }
+  claim succeeds == packing.can_be_packed(with_fixed_offsets(graph, slots_for(graph, old steps)))
+  claim if fails Clash(clash) { clash.is_real(graph, slots_for(graph, old steps)) }
 
   needed = with_fixed_offsets(graph, slots_for(graph, steps))
   if packing.find_clash(needed) is some((first, second)) {
@@ -81,6 +97,12 @@ pub fn laid_out(graph: Graph, repetitions: [Count], take steps: List<Step>) -> P
 }
 
 fn with_fixed_offsets(graph: Graph, take slots: List<Slot>) -> List<Slot> {
+  proved require slots.size == graph.queues.size and every slot in slots { not slot.is_fixed }
+  claim packing.only_offsets_differ(result, old slots) and keeps_fixed_offsets(graph, result)
+  claim every index, queue in graph.queues {
+    result[index].is_fixed == (queue.fixed_at is not none)
+  }
+
   for index, queue in graph.queues {
     offset = queue.fixed_at else continue
     slots[index].offset = offset
@@ -92,6 +114,32 @@ fn with_fixed_offsets(graph: Graph, take slots: List<Slot>) -> List<Slot> {
 
 fn room_of(slots: [Slot], queue: Size) -> Room {
   Room { queue, offset: slots[queue].offset, size: slots[queue].size }
+}
+
+pub spec fn keeps_fixed_offsets(graph: Graph, slots: [Slot]) -> Bool {
+  slots.size == graph.queues.size and every index, queue in graph.queues {
+    if queue.fixed_at is some(offset) { slots[index].offset == offset }
+  }
+}
+
+// The two rooms overlap, and there's a node during whose firings both their queues are live.
+pub spec fn Clash.is_real(self, graph: Graph, needed: [Slot]) -> Bool {
+  @first.queue != @second.queue
+    and @first.is_needed(graph, needed)
+    and @second.is_needed(graph, needed)
+    and @first.offset < @second.offset + @second.size
+    and @second.offset < @first.offset + @first.size
+    and any node: Int {
+      needed[@first.queue].lifetime.has(node) and needed[@second.queue].lifetime.has(node)
+    }
+}
+
+pub spec fn Room.is_needed(self, graph: Graph, needed: [Slot]) -> Bool {
+  graph.queues.get(@queue) is some(queue)
+    and queue.fixed_at is some(offset)
+    and offset == @offset
+    and needed.get(@queue) is some(slot)
+    and slot.size == @size
 }
 
 pub spec fn Plan.is_for(self, graph: Graph) -> Bool {
@@ -171,7 +219,7 @@ pub spec fn is_live(queue: Queue, period: [Size], at: Int) -> Bool {
 // Returns each queue's size and lifetime.
 fn slots_for(graph: Graph, steps: [Step]) -> List<Slot> {
   proved require every queue in graph.queues { is_cycle(queue, firings(steps)) }
-  claim are_enough(result, graph, firings(steps))
+  claim are_enough(result, graph, firings(steps)) and every slot in result { not slot.is_fixed }
 
   outline = Outline.new(steps)
   graph.queues.map(queue => slot_for(outline, queue))
@@ -179,7 +227,7 @@ fn slots_for(graph: Graph, steps: [Step]) -> List<Slot> {
 
 fn slot_for(outline: Outline, queue: Queue) -> Slot {
   proved require is_cycle(queue, outline_firings(outline))
-  claim fits(queue, outline_firings(outline), result.size)
+  claim fits(queue, outline_firings(outline), result.size) and not result.is_fixed
   claim lifetimes.covers(result.lifetime, queue, queue.initial, outline_firings(outline))
 
   Slot { size: queue.initial + outline.swing(queue).highest, lifetime: outline.lifetime(queue) }
