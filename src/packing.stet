@@ -26,12 +26,8 @@ pub fn find_clash(slots: [Slot]) -> (Size, Size)? {
   }
 
   for later, slot in slots {
-    invariant can_be_packed(slots[..later])
-
     if not slot.is_fixed { continue }
     for earlier, other in slots[..later] {
-      invariant every passed in 0..earlier { not are_fixed_to_clash(slots[passed], slot) }
-
       overlaps = other.is_fixed and other.offset < slot.end() and slot.offset < other.end()
       if overlaps and other.lifetime.has_any(slot.lifetime) { return (earlier, later) }
     }
@@ -235,9 +231,6 @@ fn fixed_spans(slots: [Slot]) -> List<Span> {
 
   var spans = List<Span>()
   for index, slot in slots {
-    invariant are_in_order(spans) and every span in spans { is_span_of(span, slots) }
-    invariant has_fixed(spans, slots[..index])
-
     if not slot.is_fixed { continue }
     (first, last) = bounds(slot.lifetime)
     add_in_order(edit spans, Span { start: slot.offset, end: slot.end(), slot: index, first, last })

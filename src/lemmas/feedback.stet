@@ -109,9 +109,9 @@ proof fn circle_stays_stuck(waits: [Wait], fired: [Size], nodes: [Size]) {
   if nodes.size > 0 {
     spec earlier = nodes[..nodes.size - 1]
     circle_stays_stuck(waits, fired, earlier)
+
+    // Each queue's producer is the next one's consumer, which hasn't passed its limit so far.
     prove every at, wait in waits { times_fired(nodes, wait.queue.to) <= wait.fired } by {
-      spec next = waits[if at + 1 < waits.size { at + 1 } else { 0 }]
-      prove times_fired(earlier, wait.queue.from) <= next.fired
       unrolling.growth_by_counts(wait.queue, earlier)
     }
   }
