@@ -110,6 +110,15 @@ expect_monitor 4 1100 1279857653
 expect_monitor 32 11000 1440073431
 expect_monitor 128 43000 448767724
 
+# The 32-channel monitor sounds the same with the last queue of each of its lines fixed. They're a
+# million samples apart, and the highest is at the highest offset.
+monitor 32 | awk '/->/ { sub(/( initial|$)/, sprintf(" at %d&", 1000000000 - n++ * 1000000)) } 1' \
+  > fixed.flow
+expect_match fixed.flow 200000
+tail -n 4 out | head -n 3 > summary
+expect_checksum 1440073431 summary audio.wav
+grep -q '^  aerial -> fork  .* 1,000,000,000  ' out || { echo "aerial -> fork has moved"; exit 1; }
+
 # A recording that's stopped ends by that signal, and leaves its folder as it was.
 mkdir stopped
 echo earlier > stopped/audio.wav
