@@ -49,3 +49,59 @@ None of these breaks a stated rule, but each could hurt a user. The worst is fir
 6. **An echo that dies away in silence plays 60 times more slowly.** Feed zeros to an echo that starts
    with `100*1`, and follow it with ten 64-tap lowpasses. Two million samples take 5.9 seconds if the
    echo's gain is 0.9, and 0.1 if it's 0.
+
+## 2027-01-07, a second look, at 3e92419
+**One small bug.** It gives no wrong sample, and loses no saved file.
+
+### The bug: a recording with an antenna can miss Ctrl-C, and leave its unfinished file
+This graph logs the band twice a second:
+
+    aerial = antenna
+    slow = lowpass taps=96000 cutoff=0 down=96000
+    out = speaker rate=2
+    aerial -> slow -> out
+
+Record a day of it with `run g.flow --samples 16588800000 --out log.wav`, which takes 85 seconds, and
+press Ctrl-C a second in.
+- **The right answer:** it stops at once, and leaves no file. NOTES.md says that Ctrl-C, SIGTERM or
+  SIGHUP "removes the unfinished file", and that the run notices between rounds, "which are short if it
+  has an antenna".
+- **What it did:** it ran on for 5.3 seconds, was killed with "stopped: the grace period after a signal
+  ran out", and left a hidden `.log.wav.….saving~`. The next recording to that name removed it.
+
+SIGTERM and SIGHUP do the same, and so do `--check` and `--as-printed`. With `taps` and `down` at 92,160
+it stops at once and leaves nothing, and at 92,161 it fails.
+
+### What I tried
+- 1,812 generated graphs, with up to 2,500 taps, windows of 4,096 and delays of 20,000, in runs of up
+  to a million samples. Each passed `--check`, and printed the same with `--as-printed`. Another 188
+  compiled, but I didn't play them, as their periods were too long.
+- 906 of those against a separate model in 32-bit floats. Every WAV matched it exactly, including 220
+  with an `agc` whose target is 0. That backs the last review's guess about its 11 files, though I
+  didn't have those. The model has no antenna, and these graphs had no discriminator.
+- Graphs of 300 to 425 nodes in other shapes: the monitor inside one feedback loop, with its
+  declarations shuffled too, 400 speakers, 200 antennas, 130 unconnected parts, and filters written out
+  as gains and delays. The slowest had 80 one-sample loops, and took 7 seconds, or 42 with `--check`.
+- The AM receiver with `--check` for 5,000 million samples. The longest WAV, whose header is right and
+  whose last seconds still have all three stations, and one sample more, which is refused.
+- Two-node loops with rates near a million, with just enough initial samples and with one too few.
+- A hangup under `nohup`, a full or closed standard output, `--out` to the graph by a hard link or as
+  standard input, the longest file name, and malformed options.
+
+I didn't try a plan that's only a little larger than the machine's memory.
+
+### For the owner to decide
+1. **Ordinary `agc` windows can make a tight loop fill the machine,** as resamplers did in the last
+   review's item 2. Take `monitor 8` from test/monitor.sh, with windows and initial gains of 80, 90,
+   100, 110, 130, 140, 170 and 190. Put a mixer before `fork`, and feed it from a split after `sum`,
+   through `agc window=80` and a lowpass with `up=24`, with `initial 9600*1`. Those 113 nodes had 6 GB
+   after 12 seconds, when I stopped them. With the first four channels they take 0.03 seconds.
+2. **An `agc` with a window of many millions misses its target, with no warning.** Given a steady 0.3 and
+   `target=0.3`, its gain should stay at 1. After ten windows it's 1.16 with `window=11520000`, a minute
+   at the antenna's rate, and 3.25 with `window=57600000`. `--check` shares that arithmetic. I don't
+   count it as a bug, since no small receiver could hold such a window. Should one be refused?
+3. **Two receivers in one file don't play for the same time.** With receiver.flow and fm.flow together,
+   their names made distinct, the AM one plays ten seconds and the FM one 261 samples. `fit` refuses the
+   pair. Both follow from NOTES.md's rules for unconnected parts.
+4. **A recording that runs out of memory leaves its `.saving~` file too,** as with `taps=1000000000000`.
+   It exits with 102, as NOTES.md says, but that only mentions the file for a kill.
