@@ -1,10 +1,10 @@
 # Notes
 
 ## Open questions about the spec
-- The ticket for `at` doesn't say what happens if two fixed queues overlap while both are live. Rules 3
-  and 9 can't both hold of such a plan, so none is printed: the graph is refused with exit 1, and I'm
-  told both lines. Only the compiler's two orders are tried. Should it search for some other schedule
-  that keeps the two apart?
+- No one limit both keeps every report of 10 MB or less and ends every compile in about ten seconds.
+  `nested 30 | backward` from test/loops.sh has a schedule of a few kilobytes that takes minutes to
+  find, and each level doubles that. So the limit is on the schedule's size, but the search also stops
+  after about ten seconds' work, and such a loop is called too tight. Should it go on for longer?
 
 ## Rules that must always hold
 1. What I hear is, sample for sample, what a naive run with separate growing queues gives, whichever
@@ -14,7 +14,8 @@
 4. The rates are solved exactly: a period leaves every queue as full as it found it, so the plan can
    loop forever, and no shorter period would do.
 5. A graph with inconsistent rates or a deadlock is refused, and I'm told which queues are to blame.
-   A graph that could run is never refused for either.
+   A graph that could run is never refused for either, however tight its loops. A deadlock that's
+   beyond where the search of tight loops stops is refused as too tight.
 6. No graph's block is larger than the depth-first order gives, and that order's plan is only replaced
    by one with a smaller block. If my fixed queues clash in that order, it gives no plan to compare with.
 7. With the starts and buffers that `fit` tells me, no buffer overflows and no speaker runs dry,
@@ -22,16 +23,17 @@
 8. No start, buffer or least clock that `fit` tells me could be smaller by one.
 9. In every plan that's printed, a queue with `at N` begins at just that offset.
 10. Fixing a queue never changes what I hear.
-11. A graph with no `at` gets the plan and the report that it got before there was `at`, as quickly.
+11. A graph with no `at` gets the plan and the report that it got before there was `at`, as quickly,
+    unless a loop is too tight.
 
 ## Other rules
 - Every port has exactly one queue. To send a signal to two places, use `split`.
 - A graph may have unconnected parts. Each has its own shortest period within the plan's one period.
 - A consistent graph is refused as too large if a period's samples and the initial ones come to more
   than 2^56.
-- A tight feedback loop is never refused for its rates, however slowly it compiles.
-- Inconsistent rates are reported first, then a period that's too large, then a deadlock, and then
-  fixed queues that clash.
+- If several tight loops pass the limit together, the one that's blamed is the one that goes past it.
+- Inconsistent rates are reported first, then a period that's too large, then a deadlock, then a
+  loop that's too tight, and then fixed queues that clash.
 - If fixed queues clash in just one of the two orders, the other is used, whatever its block.
 - A gap below a fixed queue doesn't count toward the 2^56 samples, so a block may be larger than that.
 - A queue counts as live during every firing of a node if it's live during any one of them.

@@ -4,34 +4,36 @@ import ./schedule { Step }
 
 pub type Echoes {
   marks: List<Mark> = [],  // one for each of the schedule's steps
-  latest: List<Size?>,     // for each node, the last step that begins with it
+  latest: List<Size?>,     // the last step in each bucket. Equal steps share one
   powers: List<u64>,       // of `base`, up to the longest run that's looked for
+  pub readonly lengths_tried: Int = 0,
 }
 
 // `hash` is the fingerprint of the schedule up to and including this step, and `earlier` is the
-// last step before it that begins with the same node.
-data Mark { hash: u64, node: Size, earlier: Size? }
+// last step before it in the same bucket.
+data Mark { hash: u64, bucket: u32, earlier: Size? }
 
 // A run's fingerprint is a number in this base, with a digit for each step.
 const base: u64 = 0x9e37_79b9_7f4a_7c15
 
 // Runs of more than `longest` steps aren't looked for.
-pub fn Echoes.new(node_count: Size, longest: Size) -> Echoes {
+pub fn Echoes.new(longest: Size) -> Echoes {
   var powers: List<u64> = [1]
   for length in 0..longest { powers.push(powers[length] *% base) }
-  Echoes { latest: List.filled(node_count, none), powers }
+  Echoes { latest: List.filled(powers.size, none), powers }
 }
 
 pub fn Echoes.push(edit self, step: Step) {
-  node = first_node(step)
-  hash = @hash_before(@marks.size) *% base +% digit(step)
-  earlier = @latest[node]
-  @latest[node] = @marks.size
-  @marks.push(Mark { hash, node, earlier })
+  own = digit(step)
+  hash = @hash_before(@marks.size) *% base +% own
+  bucket = u32(((own >> 32) * u64(@latest.size)) >> 32)
+  earlier = @latest[bucket]
+  @latest[bucket] = @marks.size
+  @marks.push(Mark { hash, bucket, earlier })
 }
 
 pub fn Echoes.truncate(edit self, size: Size) {
-  while @marks.size > size and @marks.pop() is some(mark) { @latest[mark.node] = mark.earlier }
+  while @marks.size > size and @marks.pop() is some(mark) { @latest[mark.bucket] = mark.earlier }
 }
 
 pub spec fn ends_twice(steps: [Step], length: Int) -> Bool {
@@ -41,7 +43,7 @@ pub spec fn ends_twice(steps: [Step], length: Int) -> Bool {
 
 // Returns the length of the shortest run that `steps`, which are those that were pushed, end with
 // twice.
-pub fn Echoes.shortest(self, steps: [Step]) -> Size? {
+pub fn Echoes.shortest(edit self, steps: [Step]) -> Size? {
   require steps.size == @marks.size
   claim if result is some(length) { ends_twice(steps, length) }
 
@@ -50,6 +52,7 @@ pub fn Echoes.shortest(self, steps: [Step]) -> Size? {
   while candidate is some(at) {
     length = end - 1 - at
     if 2 * length > end or length >= @powers.size { break }
+    @lengths_tried += 1
     if @hash_of(end - length, length) == @hash_of(end - 2 * length, length)
         and steps[end - length..] == steps[end - 2 * length..end - length] {
       return length
@@ -67,13 +70,6 @@ fn Echoes.hash_before(self, at: Size) -> u64 {
 
 fn Echoes.hash_of(self, start: Size, length: Size) -> u64 {
   @hash_before(start + length) -% @hash_before(start) *% @powers[length]
-}
-
-fn first_node(step: Step) -> Size {
-  match step {
-    :fire(_, node) => node
-    :repeat(_, body) => first_node(body[0])
-  }
 }
 
 fn digit(step: Step) -> u64 {

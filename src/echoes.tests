@@ -14,7 +14,7 @@ test "it finds what trying every length does, as a schedule grows and is cut bac
   var rng = random.new(seed), steps = List<Step>()
   choices = random_steps(seed) + [Step.fire(1, 0), Step.fire(2, 0)]
   longest = rng.between(1, 12)
-  var echoes = Echoes.new(4, longest)
+  var echoes = Echoes.new(longest)
   for _ in 0..40 {
     expect echoes.shortest(steps) == plain_shortest(steps, longest)
 

@@ -1,7 +1,7 @@
 // Says why a graph was refused, in words for its designer.
 import ./balance { Inconsistent }
 import ./dataflow { Graph }
-import ./feedback { Deadlock }
+import ./feedback { Deadlock, TooTight }
 import ./fitting { Refusal, max_firings }
 import ./plan { Clash, NoLayout, Plan, Room }
 import ./ratios { Ratio, nat }
@@ -47,6 +47,18 @@ pub fn deadlock(graph: Graph, problem: Deadlock) -> Text {
   }
 
   lines.push("  Give one of those queues more initial samples.")
+  lines.join("\n")
+}
+
+pub fn too_tight(graph: Graph, problem: TooTight) -> Text {
+  var lines: List<Text> = ["a feedback loop is too tight, so the schedule would be too long"]
+  for queue in problem.queues {
+    has = "{graph.queue_name(queue)} has {queue.initial.with_noun("initial sample")}"
+    lines.push("    line {queue.line}: {has}")
+  }
+
+  lines.push("  Give those queues more initial samples, or give the loop's nodes rates and windows")
+  lines.push("  that have more factors in common.")
   lines.join("\n")
 }
 

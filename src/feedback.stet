@@ -5,6 +5,7 @@
 // order does, and the graph has a deadlock.
 part lemmas/feedback
 
+import bitset { BitSet }
 import ./dataflow { Graph, Queue }
 import ./echoes { Echoes, ends_twice }
 import ./kinds { Count }
@@ -32,6 +33,26 @@ pub spec fn is_to_blame(graph: Graph, problem: Deadlock) -> Bool {
     }
 }
 
+// A loop whose schedule is too long to print or to find, and its queues that have initial samples.
+pub data TooTight { queues: List<Queue> }
+
+// The limit on what a graph's tight loops take to print, together.
+pub const max_bytes = 11_000_000
+
+// The search for their schedule has to end too, however short that turns out to be. Its effort is
+// the same on every machine, and a unit is about a nanosecond or two. A step is charged for its
+// memory until it's folded away, so fewer than 16 million are ever kept. That's more than can be
+// printed, because a deadlock may be further on.
+const max_effort = 4_500_000_000
+const turn_effort = 30
+const step_effort = 260
+
+// Each loop gets this much even if others have used up the rest, so a small one is still judged.
+const least_effort = 1_000_000
+
+// What's left for a graph's other tight loops.
+pub data Allowance { bytes: Int = max_bytes, effort: Int = max_effort }
+
 // A node of the loop, and the queues that it may have to wait for.
 pub data Member { node: Size, firings: Count, inputs: List<Queue> }
 
@@ -54,7 +75,7 @@ pub spec fn is_safe_for(members: [Member], nodes: [Size]) -> Bool {
 }
 
 // Returns steps that fire each member `firings` times.
-pub fn untangle(graph: Graph, members: [Member]) -> List<Step> {
+pub fn untangle(graph: Graph, members: [Member], edit allowance: Allowance) -> List<Step> {
   proved require are_members_of(graph, members)
   claim if succeeds {
     is_safe_for(members, firings(result))
@@ -68,25 +89,43 @@ pub fn untangle(graph: Graph, members: [Member]) -> List<Step> {
     graph,
     members,
     fired: List.filled(graph.nodes.size, 0),
-    echoes: Echoes.new(graph.nodes.size, 16 * members.size),
+    echoes: Echoes.new(16 * members.size),
+    consumers: consumers_of(members),
+    unchecked: BitSet.new().complement(members.size),
   }
 
-  while members.any(member => trial.firings_left(member) > 0) {
-    var is_stuck = true
-    for member in members {
-      count = Count.of(trial.firings_ready(member)) else continue
-      trial.fire(count, member)
+  has_ended = trial.search(max(allowance.effort, least_effort))
+  if has_ended and members.any(member => trial.firings_left(member) > 0) { fail trial.deadlock() }
 
-      // Once some steps have run twice in a row, run them as many more times as they can, all at
-      // once.
-      while trial.echoes.shortest(trial.steps) is some(length) { trial.fold(length) }
-      is_stuck = false
-    }
+  // A node by itself isn't a tight loop.
+  if has_ended and members.size == 1 { return trial.steps }
 
-    if is_stuck { fail trial.deadlock() }
-  }
+  allowance.effort -= trial.effort()
+  if not has_ended { fail too_tight(graph, members) }
 
+  size = schedule.text_size(graph, trial.steps)
+  if size > allowance.bytes { fail too_tight(graph, members) }
+  allowance.bytes -= size
   trial.steps
+}
+
+fn too_tight(graph: Graph, members: [Member]) -> TooTight {
+  inside = Set.of(members.map(member => member.node))
+  TooTight {
+    queues: graph.queues.filter(queue => {
+      queue.initial > 0 and inside.has(queue.from) and inside.has(queue.to)
+    }),
+  }
+}
+
+// Returns, for each member, the positions of those that may wait for it.
+fn consumers_of(members: [Member]) -> List<List<Size>> {
+  var by_node = Map<Size, List<Size>>()
+  for index, member in members {
+    for queue in member.inputs { by_node.get_or_insert(queue.from, []).push(index) }
+  }
+
+  members.map(member => by_node.get(member.node) else [])
 }
 
 type Trial {
@@ -95,6 +134,9 @@ type Trial {
   fired: List<Size>,
   steps: List<Step> = [],
   echoes: Echoes,  // follows `steps`
+  consumers: List<List<Size>>,
+  unchecked: BitSet,  // the positions of the members that may be able to fire
+  spent: Int = 0,     // effort, apart from the echoes'
 }
   claim are_members_of(@graph, @members) and @fired.size == @graph.nodes.size
   claim is_safe_for(@members, firings(@steps)) and are_counts_of(@fired, firings(@steps))
@@ -102,6 +144,36 @@ type Trial {
   claim every method {
     identical(@graph, old @graph) and identical(@members, old @members)
   }
+
+// Gives the members turns, round and round, until none can fire. Returns false if it gives up
+// first.
+fn Trial.search(edit self, most_effort: Int) -> Bool {
+  var next = 0
+  while (@unchecked.first_from(next) else @unchecked.first_from(0)) is some(index) {
+    @unchecked.remove(index)
+    next = index + 1
+    member = @members[index]
+    @spent += 4 + member.inputs.size
+    count = Count.of(@firings_ready(member)) else continue
+    if @effort() > most_effort { return false }
+
+    @fire(count, member)
+    @wake_consumers(index)
+
+    // Once some steps have run twice in a row, run them as many more times as they can, all at
+    // once.
+    while @echoes.shortest(@steps) is some(length) { @fold(length) }
+  }
+
+  true
+}
+
+fn Trial.effort(self) -> Int { @spent + 3 * @echoes.lengths_tried }
+
+fn Trial.wake_consumers(edit self, index: Size) {
+  for consumer in @consumers[index] { @unchecked.add(consumer) }
+  @spent += @consumers[index].size
+}
 
 fn Trial.level(self, queue: Queue) -> Int {
   claim result == queue.initial + unrolling.growth(queue, firings(@steps))
@@ -132,6 +204,7 @@ fn Trial.fire(edit self, count: Count, member: Member) {
   @fired[member.node] += count
   @steps.push(:fire(count, member.node))
   @echoes.push(:fire(count, member.node))
+  @spent += turn_effort + step_effort
 }
 
 // Makes a loop of the last `length` steps and the same ones before them.
@@ -141,7 +214,8 @@ fn Trial.fold(edit self, length: Size) {
   body = copy @steps[@steps.size - length..]
   var counts = List<Size>.filled(@fired.size, 0)
   count_firings(body, 1, edit counts)
-  more = @possible_runs(body, counts)
+  (more, passes) = @possible_runs(body, counts)
+  size = schedule.step_count(body)
 
   proof fold_adds_runs(@steps, length, more)
   proof runs_are_safe(self, body, more)
@@ -151,15 +225,20 @@ fn Trial.fold(edit self, length: Size) {
   added = schedule.looped(2 + more, body)
   for step in added { @echoes.push(step) }
   proof unrolling.firings_of_both(@steps, added)
+  @spent += counts.size + passes * size - (2 * size - schedule.step_count(added)) * step_effort
   @steps.append(added)
+  for index, member in @members {
+    if more > 0 and counts[member.node] > 0 { @wake_consumers(index) }
+  }
 }
 
-// Returns how many times in a row `body` could run now, given its firings of each node.
-fn Trial.possible_runs(self, body: [Step], counts: [Size]) -> Int {
+// Returns how many more times `body` could run, given its firings of each node, and how many passes
+// through it that took to find out.
+fn Trial.possible_runs(self, body: [Step], counts: [Size]) -> (Int, Int) {
   proved require counts.size == @fired.size and are_counts_of(counts, firings(body))
-  claim result >= 0 and every member in @members { @can_run(result, body, member) }
+  claim result.0 >= 0 and every member in @members { @can_run(result.0, body, member) }
 
-  var runs = Int.max_value()
+  var runs = Int.max_value(), passes = 0
   for done, member in @members {
     invariant runs >= 0 and every earlier in @members[..done] { @can_run(runs, body, earlier) }
 
@@ -170,14 +249,18 @@ fn Trial.possible_runs(self, body: [Step], counts: [Size]) -> Int {
       invariant runs * counts[member.node] <= member.firings - @fired[member.node]
       invariant every earlier in member.inputs[..index] { @lasts(earlier, runs, body) }
 
+      // The body has just run, so it can go on doing that unless it drains the queue.
+      if counts[queue.from] * queue.produced >= counts[queue.to] * queue.consumed { continue }
+
       swing = levels.swing(body, queue)
+      passes += 1
       spare = @level(queue) + swing.lowest
-      if spare < 0 { return 0 }
-      if swing.net < 0 { runs = min(runs, 1 + spare / -swing.net) }
+      if spare < 0 { return (0, passes) }
+      runs = min(runs, 1 + spare / -swing.net)
     }
   }
 
-  runs
+  (runs, passes)
 }
 
 fn count_firings(steps: [Step], times: Int, edit counts: [Size]) {

@@ -58,6 +58,7 @@ fn compile(graph: Graph) -> Plan {
       balance.Inconsistent(problem) => explain.inconsistent(graph, problem)
       balance.TooLarge(_) => explain.too_large
       feedback.Deadlock(problem) => explain.deadlock(graph, problem)
+      feedback.TooTight(problem) => explain.too_tight(graph, problem)
       plan.NoLayout(problem) => explain.no_layout(graph, problem)
     })
   }

@@ -13,6 +13,9 @@ import ./kinds { Count }
 // Cutting a piece with this few nodes wouldn't let their queues skip much.
 const few_nodes = 6
 
+// A tight loop's long schedule is cut anyway, as a queue is often live for all its nodes early on.
+const few_steps = 1000
+
 pub type Outline { nodes: BitSet, shape: Shape }
   claim every node in shape_firings(@shape) { @nodes.has(node) }
 
@@ -37,7 +40,7 @@ pub fn Outline.new(steps: [Step]) -> Outline {
 
   var nodes = BitSet.new()
   add_nodes(steps, edit nodes)
-  shape: Shape = if nodes.count() <= few_nodes {
+  shape: Shape = if nodes.count() <= few_nodes and schedule.step_count(steps) <= few_steps {
     :few(steps)
   } else if steps is [:repeat(count, body)] {
     :repeat(count, Box.of(Outline.new(body)))
@@ -121,6 +124,8 @@ fn Outline.mark(self, queue: Queue, start: Int, edit live: BitSet) -> Int {
     if start > 0 { live.add_all(@nodes) }
     return start
   }
+
+  if live.has_all(@nodes) { return start + @swing(queue).net }
 
   match @shape {
     :few(steps) => lifetimes.mark(steps, queue, start, edit live)

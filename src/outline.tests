@@ -23,3 +23,14 @@ test "an outline gives the same swing and lifetime as its steps" (
   expect outline.swing(queue) == levels.swing(steps, queue)
   expect outline.lifetime(queue).list() == lifetimes.lifetime(steps, queue).list()
 }
+
+test "so does one of a long schedule of few nodes, as a tight loop's is" (seed: u32) {
+  parts = List.filled_by(3, part => {
+    Step.repeat(2, List.filled_by(150, at => random_steps(Int(seed) + 150 * part + at)).flatten())
+  })
+
+  queue = Queue { from: 0, to: each(1, 7), produced: 2, consumed: 3, initial: each(0, 900) }
+  outline = Outline.new(parts)
+  expect outline.swing(queue) == levels.swing(parts, queue)
+  expect outline.lifetime(queue).list() == lifetimes.lifetime(parts, queue).list()
+}

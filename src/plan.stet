@@ -1,6 +1,7 @@
 // Compiles a graph into a plan: a schedule for one period, and a place in the block for each queue.
 part lemmas/plan
 
+import parallel
 import ./balance
 import ./dataflow { Graph, Queue }
 import ./feedback
@@ -222,7 +223,7 @@ fn slots_for(graph: Graph, steps: [Step]) -> List<Slot> {
   claim are_enough(result, graph, firings(steps)) and every slot in result { not slot.is_fixed }
 
   outline = Outline.new(steps)
-  graph.queues.map(queue => slot_for(outline, queue))
+  parallel.map(graph.queues, queue => slot_for(outline, queue))
 }
 
 fn slot_for(outline: Outline, queue: Queue) -> Slot {

@@ -47,6 +47,11 @@ pub fn only(steps: [Step], is_kept: [Bool]) -> List<Step> {
   shorter
 }
 
+// Counts the steps, and those inside their loops.
+pub fn step_count(steps: [Step]) -> Int {
+  steps.sum(step => if step is :repeat(_, body) { 1 + step_count(body) } else { 1 })
+}
+
 // Writes a schedule such as "2(a 3(b)) c", which stands for a b b b a b b b c.
 pub fn text(graph: Graph, steps: [Step]) -> Text {
   steps
@@ -56,4 +61,14 @@ pub fn text(graph: Graph, steps: [Step]) -> Text {
       :repeat(count, body) => "{count}({text(graph, body)})"
     })
     .join(" ")
+}
+
+// Returns the size of that text, without the memory to write it.
+pub fn text_size(graph: Graph, steps: [Step]) -> Int {
+  spaces = max(steps.size - 1, 0)
+  spaces + steps.sum(step => match step {
+    :fire(1, node) => graph.nodes[node].name.size
+    :fire(count, node) => "{count}()".size + graph.nodes[node].name.size
+    :repeat(count, body) => "{count}()".size + text_size(graph, body)
+  })
 }

@@ -11,7 +11,7 @@ part lemmas/scheduler
 import graph as digraph
 import ./balance { is_balanced }
 import ./dataflow { Graph, Queue }
-import ./feedback { Member }
+import ./feedback { Allowance, Member }
 import ./kinds { Count }
 import ./nesting { Cluster, Traffic }
 import ./schedule { Step }
@@ -30,14 +30,15 @@ pub spec fn is_period(graph: Graph, repetitions: [Count], steps: [Step]) -> Bool
 }
 
 // Returns one period, with the nodes in each order.
-pub fn build(graph: Graph, repetitions: [Count]) -> Schedules {
+pub fn build(graph: Graph, repetitions: [Count], allowance: Allowance = Allowance {}) -> Schedules {
   proved require is_balanced(graph, repetitions)
   claim if succeeds { is_period(graph, repetitions, result.depth_first) }
   claim if succeeds and result.fastest_first is some(steps) { is_period(graph, repetitions, steps) }
   claim if fails feedback.Deadlock(problem) { feedback.is_to_blame(graph, problem) }
 
   nodes = List<Size>.filled_by(graph.nodes.size, node => node)
-  Clusters { depth_first, fastest_first } = cluster(graph, repetitions, nodes)
+  var left = allowance
+  Clusters { depth_first, fastest_first } = cluster(graph, repetitions, nodes, edit left)
   proof whole_graph_loops(graph, repetitions, nodes, depth_first)
 
   // The second order is a period for the same reason.
@@ -50,7 +51,12 @@ pub fn build(graph: Graph, repetitions: [Count]) -> Schedules {
 
 // Schedules the shortest period of some nodes, as if the others weren't there. It does both orders
 // at once, so that a tight loop, which is slow to untangle, is only untangled once.
-fn cluster(graph: Graph, repetitions: [Count], nodes: [Size]) -> Clusters {
+fn cluster(
+  graph: Graph,
+  repetitions: [Count],
+  nodes: [Size],
+  edit allowance: Allowance,
+) -> Clusters {
   proved require is_balanced(graph, repetitions) and are_nodes_of(graph, nodes)
   claim if succeeds { schedules(result.depth_first, graph, repetitions, nodes) }
   claim if succeeds and result.fastest_first is some(whole) {
@@ -66,7 +72,11 @@ fn cluster(graph: Graph, repetitions: [Count], nodes: [Size]) -> Clusters {
 
   // The library that finds the order isn't proved, and trying the firings out works without one.
   if groups.size == 1 or not is_in_order(members, groups, group_of) {
-    tight = Cluster { steps: feedback.untangle(graph, members), repetitions: periods }
+    tight = Cluster {
+      steps: feedback.untangle(graph, members, edit allowance),
+      repetitions: periods,
+    }
+
     proof untangled_schedules(graph, repetitions, nodes, members, tight)
     return Clusters { depth_first: tight }
   }
@@ -79,7 +89,17 @@ fn cluster(graph: Graph, repetitions: [Count], nodes: [Size]) -> Clusters {
       if alternative is some(part) { schedules(part, graph, repetitions, groups[index]) }
     }
 
-    both = cluster(graph, repetitions, group)
+    both = cluster(graph, repetitions, group, edit allowance) catch feedback.TooTight(problem) {
+      // A deadlock in another loop comes first.
+      for later in groups[done + 1..] {
+        _ = cluster(graph, repetitions, later, edit allowance) catch feedback.TooTight(_) {
+          continue
+        }
+      }
+
+      fail problem
+    }
+
     parts.push(take both.depth_first)
     alternatives.push(take both.fastest_first)
   }

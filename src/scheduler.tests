@@ -1,3 +1,4 @@
+import random
 import ./balance
 import ./model
 import ./samples { Link, graph_of, link, random_links }
@@ -138,4 +139,73 @@ test "an order is only used if it has each node once, after those that it waits 
     [[0], [1, 2], [3]],
   ]
   expect orders.filter(groups => is_in_order(members, groups, positions(groups))) == orders[..1]
+}
+
+// Returns a loop of blocks with these rates, numbered from `first`.
+fn ring(first: Int, rates: [Int], initial: Int) -> List<Link> {
+  List.filled_by(rates.size, at => {
+    next = (at + 1) % rates.size
+    link(first + at, rates[at], first + next, rates[next], if next == 0 { initial } else { 0 })
+  })
+}
+
+// Returns the schedule, or why there's none.
+fn verdict_within(links: [Link], allowance: Allowance) -> Text {
+  graph = graph_of(links)
+  repetitions = balance.solve(graph)
+  built = build(graph, repetitions, allowance) catch e {
+    return match e {
+      feedback.Deadlock(_) => "deadlock"
+      feedback.TooTight(problem) =>
+        "too tight: {problem.queues.map(queue => graph.queue_name(queue)).join(", ")}"
+    }
+  }
+
+  schedule.text(graph, built.depth_first)
+}
+
+test "tight loops may take just the limit to print, together, and other nodes don't count" {
+  one = ring(0, [2, 3], 4)
+  size = "2(n0) n1 n0 n1".size
+  expect verdict_within(one, Allowance { bytes: size }) == "2(n0) n1 n0 n1"
+  expect verdict_within(one, Allowance { bytes: size - 1 }) == "too tight: n1 -> n0"
+
+  two = one + ring(2, [2, 3], 4) + [link(1, 1, 2, 1, initial: 5), link(3, 1, 4, 1)]
+  expect verdict_within(two, Allowance { bytes: 2 * size }) == schedule_of(two)
+  expect verdict_within(two, Allowance { bytes: 2 * size - 1 }).starts_with("too tight")
+}
+
+test "a loop that isn't tight needs no allowance" {
+  links = [link(0, 1, 1, 4), link(1, 4, 0, 1, initial: 4)]
+  expect verdict_within(links, Allowance { bytes: 0, effort: 0 }) == "4(n0) n1"
+}
+
+test "a refusal names all of the loop's queues that have initial samples, and no others" {
+  links = ring(0, [2, 3], 4)
+    + [link(0, 2, 1, 3, initial: 99), link(2, 1, 0, 1, initial: 1), link(1, 1, 3, 1, initial: 1)]
+  expect verdict_within(links, Allowance { bytes: 0 }) == "too tight: n1 -> n0, n0 -> n1"
+}
+
+test "a small loop's deadlock is explained, before or after a loop that's too tight" {
+  (tight, stuck) = each((0, 3), (2, 0))
+  links = ring(tight, [1009, 1013, 1019], 3041) + ring(stuck, [2, 3], 3)
+  expect verdict_within(links, each(Allowance { bytes: 0 }, Allowance { effort: 0 })) == "deadlock"
+}
+
+test "a smaller allowance can only turn a verdict into too tight" (seed: u32) {
+  var rng = random.new(seed)
+  rates = List.filled_by(3, _ => rng.between(2, 90))
+  links = ring(0, rates, rng.between(rates.sum() * 3 / 4, rates.sum()))
+  graph = graph_of(links)
+  whole = verdict_within(links, Allowance {})
+  expect (whole == "deadlock")
+    == model.deadlocks(graph, balance.solve(graph).map(count => Int(count)))
+
+  expect [whole, "too tight: n2 -> n0"].has(verdict_within(links, Allowance { effort: 0 }))
+
+  // The limit on the schedule's size never hides a deadlock.
+  bytes = rng.below(2 * whole.size)
+  limited = verdict_within(links, Allowance { bytes })
+  if whole == "deadlock" or whole.size <= bytes { expect limited == whole }
+  expect [whole, "too tight: n2 -> n0"].has(limited)
 }

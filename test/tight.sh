@@ -1,5 +1,5 @@
 #!/bin/sh
-# Gives the built program, $PROGRAM, tight feedback loops. Each takes about two seconds at most, so
+# Gives the built program, $PROGRAM, tight feedback loops. Each takes about three seconds at most, so
 # the time limit leaves room for a much slower machine.
 set -eu
 . "$(dirname "$0")/monitor.sh"
@@ -10,14 +10,26 @@ expect_refusal() {
   text=$1
   shift
   code=0
-  timeout 15 "$PROGRAM" "$@" > out 2> err || code=$?
+  timeout 20 "$PROGRAM" "$@" > out 2> err || code=$?
   [ $code = 1 ] && [ ! -s out ] || { echo "$*: exit code $code: $(cat err)"; exit 1; }
   grep -qF -- "$text" err || { echo "$*: expected '$text' in: $(cat err)"; exit 1; }
 }
 
 resamplers 110420 > resamplers.flow
 expect_refusal 'too tight' compile resamplers.flow
-expect_refusal 'g -> m' run resamplers.flow
+expect_refusal 'too tight' run resamplers.flow
+diff - err <<END
+radioflow: a feedback loop is too tight, so the schedule would be too long
+    line 19: g -> m has 110,420 initial samples
+  Give those queues more initial samples, or give the loop's nodes rates and windows
+  that have more factors in common.
+END
+
+# The rates' own faults come first.
+{ cat resamplers.flow; printf '%s\n' 'z = block in=1 out=2' 'z -> z initial 0'; } > graph.flow
+expect_refusal 'the rates are inconsistent' compile graph.flow
+{ cat resamplers.flow; ring z 0 1 4000000001 4000000002; } > graph.flow
+expect_refusal 'more than 2^56' compile graph.flow
 
 looped_monitor 80 90 100 110 130 140 170 190 > monitor.flow
 expect_refusal 'raise -> front' fit monitor.flow --clock 300000000
@@ -27,3 +39,22 @@ looped_monitor 80 80 80 80 80 80 80 80 > even.flow
 
 resamplers 1000 > stuck.flow
 expect_refusal 'the graph deadlocks' compile stuck.flow
+
+# This deadlock is seven million steps in, which is more than could be printed.
+{
+  printf '%s\n' 'tap = block in=1,1 out=1,1' 'slow = block in=500000000 out=500000000'
+  ring n 0 710 67 75 66 82 70 64 | sed 's/-> n1 initial/-> tap &/'
+  echo 'tap -> slow -> tap initial 499999999*0'
+} > late.flow
+expect_refusal 'tap needs 1 sample, but slow -> tap has 0' compile late.flow
+
+# These reports are 8 to 10 MB, and the last two take many times their length in tries to find.
+ring n 1 3293 1262 1078 953 > three.flow
+ring n 0 92393430 53279378 39114053 > two.flow
+ring n 150 390049 114243 275807 | backward > long.flow
+for graph in three two long; do timeout 20 "$PROGRAM" compile $graph.flow; done > reports
+[ "$(cksum < reports | cut -d ' ' -f 1)" = 2327623443 ] || { echo "the reports changed"; exit 1; }
+
+# Two loops are over the limit together, though either would be compiled alone.
+{ cat three.flow; sed 's/n\([0-9]\)/m\1/g' three.flow; } > both.flow
+expect_refusal 'too tight' compile both.flow
