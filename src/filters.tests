@@ -78,3 +78,10 @@ test "a gain control loop brings a weak or a strong signal to its target" {
 test "silence turns the gain up, but only so far" {
   expect response("agc window=1 target={each("0", "1")}", "99*0", 99)[98] == 1000.0
 }
+
+test "an agc with a long window leaves its gain alone if its input is on target" {
+  window = 11_520_000
+  var agc = Agc { window, target: 0.3 }, gains = List.filled(window, F32(0))
+  agc.compute(List.filled(window, F32(0.3)), edit gains)
+  expect gains[0].is_near(1.0, 0.000125)
+}
