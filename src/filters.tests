@@ -1,3 +1,4 @@
+import random
 import ./naive { Naive }
 import ./notation
 
@@ -84,4 +85,47 @@ test "an agc with a long window leaves its gain alone if its input is on target"
   var agc = Agc { window, target: 0.3 }, gains = List.filled(window, F32(0))
   agc.compute(List.filled(window, F32(0.3)), edit gains)
   expect gains[0].is_near(1.0, 0.000125)
+}
+
+// Returns an agc's gain after one window, which has to be the same in rows and a sample at a time.
+fn gain_after(samples: [F32], target: F32) -> F32 {
+  window = samples.size
+  var in_rows = Agc { window, target }, gains = List.filled(window, F32(0))
+  in_rows.compute(samples, edit gains)
+
+  var singly = Agc { window, target }, memory = samples + List.filled(window, F32(0))
+  var input = Cursor.new(0, window), output = Cursor.new(window, window)
+  singly.fire(1, edit input, edit output, edit memory)
+  expect memory[window..] == gains
+  gains[0]
+}
+
+// The sizes are steady or noisy, and the first may be as large as all the rest together.
+fn drawn_window(edit rng: random.Rng, window: Count) -> List<F32> {
+  (size, spread) = (0.01 + 0.4 * rng.float(), if rng.chance(0.5) { 0.0 } else { rng.float() })
+  var samples = List.filled_by(window, at => {
+    F32(size * (1.0 - spread * rng.float()) * if at % 3 == 0 { -1.0 } else { 1.0 })
+  })
+
+  if rng.chance(0.3) { samples[0] *= F32(window) }
+  samples
+}
+
+test "an agc measures its input's mean size to within 0.1%, whatever its window" (seed: u32) {
+  set_time_limit(120s)
+  var rng = random.new(seed)
+  samples = drawn_window(edit rng, rng.between(1, 1 << rng.between(0, 20)))
+  mean = math.sum_of(samples, sample => F64(sample.abs())) / F64(samples.size)
+
+  // It makes an eighth of the correction.
+  correction = (F64(gain_after(samples, F32(mean))) - 1.0) * 8.0
+  expect correction.abs() <= 0.001
+}
+
+test "a window of up to 4,096 is added up in 32 bits, in order" (seed: u32) {
+  var rng = random.new(seed), total = F32(0)
+  samples = drawn_window(edit rng, each(4096, rng.between(1, 4096)))
+  for sample in samples { total += sample.abs() }
+  mean = total / F32(samples.size)
+  expect gain_after(samples, 1.5 * mean) == 0.875 + 0.125 * (1.5 * mean / mean)
 }
