@@ -40,6 +40,7 @@
 - A filter's own state, such as a lowpass filter's past inputs, is kept outside the block. The memory
   figures of `compile` and `run` count queues only, and `fit` adds state, weights and buffers.
 - A sample is a 32-bit float, so it takes 4 bytes.
+- An `agc` adds up a window of 4,096 or fewer in 32-bit floats, and a longer one in 64-bit floats.
 - The antenna's signal is the same in every run, and so is a `block`'s noise.
 - The same file always gives the same plan. The summary's rows are in the order of declarations.
 - What a run prints and saves is the same on any number of cores.

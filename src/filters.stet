@@ -372,8 +372,8 @@ fn Agc.fire(edit self, count: Count, edit input: Cursor, edit output: Cursor, ed
     invariant input.is_past(old input, done * @window)
       and output.has_written(old output, done * @window, old memory, memory)
 
-    var total = F32(0)
-    drain(@window, edit input, memory, sample => { total += sample.abs() })
+    var total = Total {}
+    drain(@window, edit input, memory, sample => total.add(sample))
     @adjust(total)
     generate(@window, edit output, edit memory, () => @gain)
   }
@@ -381,16 +381,31 @@ fn Agc.fire(edit self, count: Count, edit input: Cursor, edit output: Cursor, ed
 
 fn Agc.compute(edit self, input: [F32], edit output: [F32]) {
   for start in 0..input.size by @window {
-    var total = F32(0)
-    for sample in input[start..start + @window] { total += sample.abs() }
+    var total = Total {}
+    for sample in input[start..start + @window] { total.add(sample) }
     @adjust(total)
     output[start..start + @window].fill(@gain)
   }
 }
 
+// The sum of some samples' sizes, in 32 bits and in 64.
+type Total { narrow: F32 = 0.0, wide: F64 = 0.0 }
+
+// A 32-bit sum of this many is within 0.025%, but a longer one loses more of each sample.
+const longest_narrow = 4096
+
+inline fn Total.add(edit self, sample: F32) {
+  @narrow += sample.abs()
+  @wide += F64(sample.abs())
+}
+
+inline fn Total.mean(self, count: Count) -> F32 {
+  if count <= longest_narrow { @narrow / F32(count) } else { F32(@wide / F64(count)) }
+}
+
 // It makes an eighth of the correction each time, within 60 dB either way. Silence turns it up.
-fn Agc.adjust(edit self, total: F32) {
-  mean = total / F32(@window)
+fn Agc.adjust(edit self, total: Total) {
+  mean = total.mean(@window)
   wanted = if mean * 2.0 <= @target { 2.0 } else { @target / mean }
   @gain = (@gain * (0.875 + 0.125 * wanted)).clamp(0.001, 1000.0)
 }

@@ -119,6 +119,15 @@ tail -n 4 out | head -n 3 > summary
 expect_checksum 1440073431 summary audio.wav
 grep -q '^  aerial -> fork  .* 1,000,000,000  ' out || { echo "aerial -> fork has moved"; exit 1; }
 
+# An agc with a window of a minute, or of five, keeps a gain of 1 for a signal that's on target.
+for window in 11520000 57600000; do
+  printf '%s\n' 'steady = oscillator frequency=0' 'level = gain by=0.3' \
+    "control = agc window=$window target=0.3" 'scale = gain by=0.01' 'out = speaker' \
+    'steady -> level -> control -> scale -> out' > steady.flow
+  expect_exit 0 run steady.flow --samples 115200000 --check
+  expect_text out '115,200,000  0.0100  0.0100'
+done
+
 # A recording that's stopped ends by that signal, and leaves its folder as it was.
 mkdir stopped
 echo earlier > stopped/audio.wav
