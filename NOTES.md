@@ -51,9 +51,9 @@
 - `run` needs a speaker, and `--out` needs exactly one. `compile` and `fit` need none.
 - The WAV file has 16-bit samples, clipped to -1 and 1, with silence for a NaN. It's written whole or
   not at all, never over the graph's file, and a run too long for its 4 GiB is refused at the start.
-- Ctrl-C, SIGTERM or SIGHUP during a recording removes the unfinished file. The run notices between
-  rounds, which are short if it has an antenna. After 5 seconds it's killed anyway, and like any kill,
-  that leaves a hidden `.saving~` file, which the next recording to that name removes.
+- Ctrl-C, SIGTERM or SIGHUP ends a recording within a second, unless one firing takes longer, and
+  removes the unfinished file. After 5 seconds it's killed anyway, and like any kill, that leaves a
+  hidden `.saving~` file, which the next recording to that name removes.
 - A plan may be compiled for more memory than this machine has. Running it then exits with 102.
 - `cycles=` and `state=` only change what `fit` says. A lowpass keeps its weights whatever they are.
 - Two cutoffs are equal if they're the same 64-bit float, which is what the filters are built from. So

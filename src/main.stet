@@ -12,7 +12,7 @@ import ./kinds { Count }
 import ./notation
 import ./plan { Plan }
 import ./report
-import ./session
+import ./session { Session }
 import ./timing { Hertz }
 import ./wav
 
@@ -78,25 +78,15 @@ fn prepare_recording(graph: Graph, compiled: Plan, periods: Count, path: Path) -
   fail refusal("--out records one speaker, but the graph has {speakers.size}")
 }
 
-fn play(
-  graph: Graph,
-  compiled: Plan,
-  periods: Count,
-  options: Run,
-  recording: Recording?,
-) -> List<session.Summary> {
-  proved require compiled.is_for(graph)
-  claim if succeeds { session.run returned _ }
+fn play(take ready: Session, recording: Recording?) -> List<session.Summary> {
+  claim if succeeds { Session.play returned _ }
 
-  Run { check, as_printed, .. } = options
-  some(file) =
-    recording else return session.run(graph, compiled, periods, check, _ => {}, as_printed)
+  some(file) = recording else return ready.play(_ => {})
 
   var summaries = List<session.Summary>()
   save_unless_stopped(file.path, add => {
     add(file.header)
-    summaries =
-      session.run(graph, compiled, periods, check, samples => add(wav.encode(samples)), as_printed)
+    summaries = ready.play(samples => add(wav.encode(samples)))
   })
 
   summaries
@@ -117,11 +107,11 @@ fn save_unless_stopped<E>(path: Path, fill: fn(fn([u8]) fails io.Error) fails E 
 fn run(file: cli.File, options: Run) {
   // The run is checked, and played as printed, just when the options say. It only succeeds if the
   // session does, so a mismatch is never passed over.
-  claim before session.run(should_check: checked, as_printed: printed) {
+  claim before session.prepare(should_check: checked, as_printed: printed) {
     checked == options.check and printed == options.as_printed
   }
 
-  claim if succeeds { session.run returned _ }
+  claim if succeeds { session.prepare returned _ and Session.play returned _ }
 
   graph = load(file)
   compiled = compile(graph)
@@ -143,7 +133,9 @@ fn run(file: cli.File, options: Run) {
   Console.print("{report.describe(graph, compiled)}\n")
   _ = Stdout.flush()  // The plan can be read while a long run goes on.
 
-  summaries = play(graph, compiled, periods, options, recording) catch session.Mismatch(e) {
+  // There's no file yet, so a signal can simply end the program during this.
+  ready = session.prepare(graph, compiled, periods, options.check, options.as_printed)
+  summaries = play(ready, recording) catch session.Mismatch(e) {
     sample = "sample {e.position} of {graph.nodes[e.speaker].name}"
     message = "{sample} is {e.planned}, but the naive run gives {e.naive}"
     fail Stop { code: mismatch_code, message }

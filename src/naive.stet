@@ -8,6 +8,7 @@ import ./antenna { Tape }
 import ./dataflow { Graph }
 import ./filters { Unit }
 import ./kinds { Count }
+import ./pace { Work }
 import ./ring { Cursor }
 
 // A node fires as often as it's wanted and able to, but moves about this many samples at most.
@@ -28,6 +29,7 @@ pub type Naive {
 type Runner {
   unit: Unit,
   has_rows: Bool,
+  work: Work,
   most_firings: Count,
   dead_ends: List<Size>,  // its outputs that lead to no speaker, and so are never read
   fired: Int = 0,
@@ -48,7 +50,8 @@ pub fn Naive.new(take graph: Graph, plain_interval: Count = spot_check_interval)
     Runner {
       unit: Unit.new(node.kind, index),
       has_rows: filters.has_rows(graph, index),
-      most_firings: max(max_burst / most, 1),
+      work: pace.firing_work(graph, index),
+      most_firings: min(max(max_burst / most, 1), pace.longest_burst(graph, index)),
       dead_ends: node.outputs.filter(output => not heard.has(graph.queues[output].to)),
     }
   })
@@ -73,18 +76,22 @@ fn heard_nodes(graph: Graph) -> Set<Size> {
   heard
 }
 
-// Calls `hear` with the next samples that a speaker plays.
+// Calls `hear` with the next `count` samples that a speaker plays, or as many as a slice's work
+// gives.
 pub fn Naive.listen<E>(edit self, speaker: Size, count: Size, tape: Tape, hear: fn([F32]) fails E) {
   @runners[speaker].unit.heard.clear()
-  var waiting = List<Want>()
-  while Count.of(count - @runners[speaker].unit.heard.size) is some(missing) {
+  var waiting = List<Want>(), work = 0
+  while work < pace.slice_work
+      and Count.of(count - @runners[speaker].unit.heard.size) is some(missing) {
     waiting.push(@want(speaker, missing))
-    while edit waiting.last() is some(want) {
+    while work < pace.slice_work and edit waiting.last() is some(want) {
       if @awaited_by(edit want) is some(producer) {
         if waiting.size == @runners.size { panic("a graph that deadlocks isn't run") }
         waiting.push(producer)
       } else {
-        @fire(want.node, @possible_firings(want), tape)
+        firings = @possible_firings(want)
+        @fire(want.node, firings, tape)
+        work += pace.burst_work + firings * @runners[want.node].work
         for output in @runners[want.node].dead_ends { @queues[output].clear() }
         waiting.pop()
       }

@@ -5,6 +5,7 @@ import ./antenna { Tape }
 import ./dataflow { Graph, Queue }
 import ./filters { Unit }
 import ./kinds { Count }
+import ./pace { Work }
 import ./packing { Slot }
 import ./plan { Program }
 import ./ring { Cursor, first_are_past }
@@ -28,6 +29,7 @@ pub type Player {
   pub readonly layout: ProofOnly<Layout>,
   pub readonly antenna_time: Int = 0,  // the most samples that any antenna has given
   pub readonly time_wanted: Int = 0,   // what that will be after the firing that it paused at
+  heard: Int = 0,                      // the speakers' samples that haven't been handed over
 }
   claim @layout.is_safe(@walk.planned)
   // Each node's cursors are in its queues' slots, at the samples that its firings so far have
@@ -73,8 +75,9 @@ type Part {
   sources: ProofOnly<List<Size>>,  // the queue that each of the unit's inputs reads
   takes: Count,
   gives: Count,
+  work: Work,
   row_firings: Int,  // a burst this long is fired in rows
-  quick_limit: Int,  // a shorter one needs no rows and can't pause the player
+  quick_limit: Int,  // a shorter one needs no rows and is neither an antenna's nor a speaker's
 }
 
 pub fn Player.new(graph: Graph, program: Program) -> Player {
@@ -102,7 +105,8 @@ pub fn Player.new(graph: Graph, program: Program) -> Player {
     parts.push(Part.new(graph, program.slots, is_fired, writers, node))
   }
 
-  steps = schedule.only(program.steps, is_fired)
+  longest = List.filled_by(graph.nodes.size, node => pace.longest_burst(graph, node))
+  steps = schedule.chopped(schedule.only(program.steps, is_fired), longest)
   proof kept_is_safe(layout, firings(program.steps))
   var waves = filters.Waves()
   prepare(edit parts, steps, 1, edit waves)
@@ -168,7 +172,8 @@ fn Part.new(graph: Graph, slots: [Slot], is_fired: [Bool], writers: [Cursor], in
   least = rows.width.ceil_div(max(takes, gives))
   row_firings = if filters.has_rows(graph, index) { least } else { Int.max_value() }
   quick_limit = if node.kind is :antenna | :speaker(_) { 0 } else { row_firings }
-  Part { unit, sources: proof_only(sources), takes, gives, row_firings, quick_limit }
+  work = pace.firing_work(graph, index)
+  Part { unit, sources: proof_only(sources), takes, gives, work, row_firings, quick_limit }
 }
 
 // Returns a node's unit, and the queues that it reads from the block.
@@ -214,15 +219,21 @@ pub fn Player.is_done(self) -> Bool {
 pub fn Player.hand_over(edit self, speaker: Size, edit samples: List<F32>) {
   samples.clear()
   swap(edit samples, edit @parts[speaker].unit.heard)
+  @heard -= samples.size
 }
 
 // Plays until an antenna would pass the end of the tape, or the speakers have a lot to hand on.
-pub fn Player.play(edit self, tape: Tape) {
-  var heard = 0, fetched = @antenna_time
+// Returns false if it has to pause before that, having done a slice of work.
+pub fn Player.play(edit self, tape: Tape) -> ignorable Bool {
+  if @heard >= max_heard { return true }
+
+  var work = 0, fetched = @antenna_time
   while @walk.seek() is some(burst) {
     invariant @keeps_samples(old self)
 
+    if work >= pace.slice_work { return false }
     part = @parts[burst.node]
+    work += pace.burst_work + burst.count * part.work
 
     // Short bursts are the most frequent, so they skip the tests below.
     if burst.count < part.quick_limit {
@@ -232,7 +243,7 @@ pub fn Player.play(edit self, tape: Tape) {
 
     if part.unit.antenna_time() is some(time) and time + burst.count > @antenna_time {
       @time_wanted = time + burst.count
-      if @time_wanted > tape.end() and burst.count <= longest_taped { return }
+      if @time_wanted > tape.end() and burst.count <= longest_taped { return true }
       @antenna_time = @time_wanted
     }
 
@@ -246,10 +257,12 @@ pub fn Player.play(edit self, tape: Tape) {
       }
     }
 
-    if part.unit.is_speaker() { heard += burst.count }
+    if part.unit.is_speaker() { @heard += burst.count }
     @fire(burst, in_rows, tape)
-    if heard >= max_heard { return }
+    if @heard >= max_heard { return true }
   }
+
+  true
 }
 
 // Every firing goes through here.

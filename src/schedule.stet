@@ -47,6 +47,30 @@ pub fn only(steps: [Step], is_kept: [Bool]) -> List<Step> {
   shorter
 }
 
+// Returns the same firings, with no burst longer than `longest` says for its node.
+pub fn chopped(steps: [Step], longest: [Count]) -> List<Step> {
+  claim firings(result) == firings(steps)
+
+  var pieces = List<Step>()
+  for done, step in steps {
+    invariant firings(pieces) == firings(steps[..done])
+
+    match step {
+      :fire(count, node) if count > longest[node] => {
+        most = longest[node]
+        proof unrolling.repeated_twice([node], most, count / most)
+        proof unrolling.repeated_in_turn([node], count / most * most, count % most)
+        pieces.push(:repeat(count / most, [:fire(most, node)]))
+        if count % most > 0 { pieces.push(:fire(count % most, node)) }
+      }
+      :fire(_, _) => pieces.push(step)
+      :repeat(count, body) => pieces.push(:repeat(count, chopped(body, longest)))
+    }
+  }
+
+  pieces
+}
+
 // Counts the steps, and those inside their loops.
 pub fn step_count(steps: [Step]) -> Int {
   steps.sum(step => if step is :repeat(_, body) { 1 + step_count(body) } else { 1 })

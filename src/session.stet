@@ -20,7 +20,13 @@ const batch_size = 4096
 
 // Adds up a speaker's samples in batches that end where the plan's firings of it do. The energy's
 // last digits depend on where those are, and so they're the same however the plan is widened.
-type Meter { summary: Summary, batch: Count, waiting: List<F32> = [], latest: List<F32> = [] }
+type Meter {
+  summary: Summary,
+  batch: Count,
+  waiting: List<F32> = [],
+  latest: List<F32> = [],
+  added: Size = 0,  // how many of the latest
+}
 
 // The first sample at which the plan and the naive run differ. It means a bug in this program.
 pub data Mismatch { speaker: Size, position: Int, planned: F32, naive: F32 }
@@ -32,23 +38,25 @@ pub fn busiest_traffic(graph: Graph, plan: Plan) -> Count {
     else panic("every node has a port, so every graph has a queue")
 }
 
-// Plays the plan, and passes the speakers' samples to `hear`. With `should_check`, a naive run goes
-// beside it, and has to give the same bits. The plan is widened for speed, unless `as_printed`.
-pub fn run<E>(
+// A run that's ready to be played. The naive run reads the tape `lag` samples behind the player.
+pub type Session { player: Player, listener: Listener, ahead: Studio, lag: Int }
+
+// Gets a run ready, which may take long. With `should_check`, a naive run will go beside it, and
+// has to give the same bits. The plan is widened for speed, unless `as_printed`.
+pub fn prepare(
   graph: Graph,
   plan: Plan,
   periods: Count,
   should_check: Bool,
-  hear: fn([F32]) fails E,
-  as_printed: Bool = false,
-) -> List<Summary> {
+  as_printed: Bool,
+) -> Session {
   proved require plan.is_for(graph)
-  claim if succeeds { follow returned _ }
-  claim before follow(program: played, should_check: checked) {
+  claim Session.new returned _
+  claim before Session.new(program: played, should_check: checked) {
     played.is_run_of(graph, plan, periods) and checked == should_check
   }
 
-  claim before follow(program: played) {
+  claim before Session.new(program: played) {
     if as_printed {
       identical(played.slots, plan.slots)
         and firings(played.steps) == repeated(firings(plan.steps), periods)
@@ -64,51 +72,70 @@ pub fn run<E>(
     plan.unwidened(graph, periods)
   }
 
-  follow(graph, plan, periods, program, should_check, hear)
+  Session.new(graph, plan, periods, program, should_check)
 }
 
-// The run goes in rounds. In each, one core plays the program, while others make the next round's
-// signal and go through the last round's audio.
-fn follow<E>(
+fn Session.new(
   graph: Graph,
   plan: Plan,
   periods: Count,
   program: Program,
   should_check: Bool,
-  hear: fn([F32]) fails E,
-) -> List<Summary> {
+) -> Session {
   // Whichever program is played, it's a safe one, and has just that many periods' firings.
   proved require program.is_run_of(graph, plan, periods)
   claim before Player.new(_, played) { identical(played, program) }
-  claim if succeeds { last Player.is_done returned true }
   claim before Listener.new(reference: naive) { (naive is not none) == should_check }
 
-  var player = Player.new(graph, program)
+  player = Player.new(graph, program)
 
   // A run as printed is for checking and not for speed, so its naive run takes no shortcuts.
   plain_interval = if program.is_widened { naive.spot_check_interval } else { 1 }
   reference = if should_check { some(Naive.new(graph, plain_interval)) } else { none }
-  var listener = Listener.new(graph, plan, reference)
-  var tape = Tape {}, ahead = Studio.new(periods * most_antenna_firings(graph, plan))
+  Session {
+    player,
+    listener: Listener.new(graph, plan, reference),
+    ahead: Studio.new(periods * most_antenna_firings(graph, plan)),
+    lag: if should_check { (studio.batch_size + 1) * antenna.piece_size } else { 0 },
+  }
+}
 
-  // The naive run reads the tape a round after the player does.
-  lag = if should_check { (studio.batch_size + 1) * antenna.piece_size } else { 0 }
+// The run goes in rounds. In each, one core plays the program, while others make the next round's
+// signal and go through the last round's audio.
+//
+// The speakers' samples are passed to `hear`, which can fail to stop the run. So a long round is
+// done in slices, and `hear` is called with no samples between them.
+pub fn Session.play<E>(take self, hear: fn([F32]) fails E) -> List<Summary> {
+  claim if succeeds { last Player.is_done returned true }
+  claim if succeeds { last Listener.is_done returned true }
+
+  var player = take @player, listener = take @listener, ahead = take @ahead, tape = Tape {}
   while not player.is_done() {
-    ahead.wind(edit tape, player.antenna_time - lag, player.time_wanted)
-    _ = parallel.both_complete(
+    ahead.wind(edit tape, player.antenna_time - @lag, player.time_wanted)
+    var (has_played, _) = parallel.both_complete(
       () => player.play(tape),
       () => {
         _ = parallel.both_complete(() => listener.listen(tape), () => ahead.make())
       },
     )
 
+    while not (has_played and listener.is_done()) {
+      hear([])
+      has_played = parallel.both_complete(() => player.play(tape), () => listener.listen(tape)).0
+    }
+
     for edit meter in listener.meters {
       player.hand_over(meter.summary.speaker, edit meter.latest)
+      meter.added = 0
       hear(meter.latest)
     }
   }
 
-  listener.listen(tape)
+  while not listener.is_done() {
+    listener.listen(tape)
+    hear([])
+  }
+
   listener.meters.map(meter => meter.total())
 }
 
@@ -132,17 +159,23 @@ fn Listener.new(graph: Graph, plan: Plan, take reference: Naive?) -> Listener {
   Listener { meters, reference }
 }
 
+fn Listener.is_done(self) -> Bool { @meters.all(meter => meter.added == meter.latest.size) }
+
+// Goes on through the latest samples, as far as the naive run gets in a slice.
 fn Listener.listen(edit self, tape: Tape) {
   for edit meter in @meters {
-    samples = meter.latest.take()
+    latest = meter.latest.take()
+    var samples = latest[meter.added..]
     if edit @reference is some(naive) {
       naive.listen(meter.summary.speaker, samples.size, tape, expected => {
+        samples = samples[..expected.size]
         meter.compare(samples, expected)
       })
     }
 
     meter.add(samples)
-    meter.latest = samples
+    meter.added += samples.size
+    meter.latest = latest
   }
 }
 

@@ -5,6 +5,18 @@ import ./model
 import ./notation
 import ./plain { PlainRun }
 import ./samples { random_links, text_of }
+import ./pace
+
+pub fn run(
+  graph: Graph,
+  compiled: Plan,
+  periods: Count,
+  should_check: Bool,
+  hear: fn([F32]),
+  as_printed: Bool = false,
+) -> List<Summary> {
+  prepare(graph, compiled, periods, should_check, as_printed).play(hear)
+}
 
 test "a summary covers every batch" {
   var summary = Summary { speaker: 0 }
@@ -21,7 +33,7 @@ test "a check reports the first sample that a broken plan gets wrong" {
   // The first firing's third sample now lands on the first initial one.
   broken.slots[0].size -= 1
   program = broken.unwidened(graph, 2)
-  expect follow(graph, broken, 2, program, should_check: true, _ => {}) fails Mismatch {
+  expect Session.new(graph, broken, 2, program, should_check: true).play(_ => {}) fails Mismatch {
     speaker: 1,
     position: 0,
     ..,
@@ -148,4 +160,42 @@ test "fixing queues doesn't change what's heard" (seed: u32) {
   compiled = plan.compile(fixed) catch plan.NoLayout(_) { return }
   expected = heard(free, plan.compile(free), as_printed: false)
   expect heard(fixed, compiled, as_printed: each(false, true)) == expected
+}
+
+// The sample needs 30 million of the source's, which is several slices' work for each run.
+test "a sample that takes several slices to play and to check is heard once, with a pause after each" {
+  set_time_limit(120s)
+  graph = notation.parse("""
+    tone = oscillator frequency=0
+    slow = lowpass taps=1 cutoff=0 down=3000
+    slower = lowpass taps=1 cutoff=0 down=10000
+    out = speaker
+    tone -> slow -> slower -> out
+    """)
+  var sizes = List<Size>()
+  summaries = run(graph, plan.compile(graph), 2, should_check: true, samples => {
+    sizes.push(samples.size)
+  }, as_printed: each(false, true))
+
+  expect summaries == [Summary { speaker: 3, samples: 2, peak: 1.0, energy: 2.0 }]
+  expect sizes.sum() == 2 and sizes.size >= 2 * 120_000_000 / pace.slice_work - 2
+}
+
+test "a mismatch is found at its place, though the naive run takes several slices to get there" {
+  set_time_limit(120s)
+  graph = notation.parse("""
+    tone = oscillator frequency=0
+    slow = lowpass taps=1 cutoff=0 down=10000000
+    out = speaker
+    tone -> slow -> out
+    """)
+  var listener = Listener.new(graph, plan.compile(graph), Naive.new(graph))
+  listener.meters[0].latest = [1.0, 1.0, 0.5]
+  listener.listen(Tape {})
+  expect not listener.is_done()
+  expect listener.finish() fails Mismatch { position: 2, .. }
+}
+
+fn Listener.finish(edit self) {
+  while not @is_done() { @listen(Tape {}) }
 }

@@ -128,6 +128,12 @@ for window in 11520000 57600000; do
   expect_text out '115,200,000  0.0100  0.0100'
 done
 
+# The antenna's bursts are too long for its tape.
+printf '%s\n' 'aerial = antenna' 'slow = lowpass taps=96000 cutoff=0 down=96000' \
+  'out = speaker rate=2' 'aerial -> slow -> out' > log.flow
+expect_match log.flow 9600000
+expect_text out '100  0.0001  0.0000'
+
 # A recording that's stopped ends by that signal, and leaves its folder as it was.
 mkdir stopped
 echo earlier > stopped/audio.wav
