@@ -124,3 +124,22 @@ test "a receiver that's driven to infinities and NaNs plays what the naive run d
   compiled = plan.compile(graph)
   expect matches_naive(graph, compiled, 300.ceil_div(session.busiest_traffic(graph, compiled)))
 }
+
+test "a fixed queue's nth sample is at its offset plus n mod its size, in every period" {
+  offset = each(0, 40)
+  graph = notation.parse("""
+    a = antenna
+    l = lowpass taps=8 cutoff=0.1 down=8
+    o = speaker rate=24000
+    a -> l at {offset} initial 3*0
+    l -> o
+    """)
+  compiled = plan.compile(graph)
+  expect compiled.slots[0].offset == offset and compiled.slots[0].size == 11
+
+  periods = each(1..=12)
+  var player = Player.new(graph, compiled.unwidened(graph, periods)), aerial = antenna.Antenna.new()
+  player.play(Tape { first: 1 << 40 })
+  given = List.filled(3, F32(0)) + List.filled_by(8 * periods, _ => aerial.next(Tape {}))
+  for n in given.size - 11..given.size { expect player.block[offset + n % 11] == given[n] }
+}
