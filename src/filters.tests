@@ -129,3 +129,16 @@ test "a window of up to 4,096 is added up in 32 bits, in order" (seed: u32) {
   mean = total / F32(samples.size)
   expect gain_after(samples, 1.5 * mean) == 0.875 + 0.125 * (1.5 * mean / mean)
 }
+
+test "an echo dies away to silence" {
+  graph = """
+    tone = oscillator frequency=0
+    zero = gain by=0
+    sum = add
+    fork = split
+    fade = gain by=0.9
+    tone -> zero -> sum -> fork -> out
+    fork -> fade -> sum initial 1
+    """
+  expect heard(graph, 2000)[1999] == 0.0
+}
