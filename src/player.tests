@@ -143,3 +143,14 @@ test "a fixed queue's nth sample is at its offset plus n mod its size, in every 
   given = List.filled(3, F32(0)) + List.filled_by(8 * periods, _ => aerial.next(Tape {}))
   for n in given.size - 11..given.size { expect player.block[offset + n % 11] == given[n] }
 }
+
+test "any signal that fades in feedback ends in silence, and is never subnormal" (seed: u32) {
+  set_time_limit(120s)
+  graph = notation.parse(samples.fading_receiver(seed))
+  heard = PlainRun.new(graph).listen(0, 4000)
+  expect heard.all(sample => sample == 0.0 or sample.abs() >= F32.smallest_normal())
+  expect heard[3999] == 0.0
+
+  compiled = plan.compile(graph)
+  expect matches_naive(graph, compiled, 2000.ceil_div(session.busiest_traffic(graph, compiled)))
+}

@@ -184,3 +184,30 @@ pub const rejoined = """
   fork -> frames -> coarse -> sum
   fork -> fine -> finer -> sum -> out
   """
+
+// Returns a graph whose faint signal dies away within 4,000 samples, and then goes through a random
+// node to the speaker.
+pub fn fading_receiver(seed: Int) -> Text {
+  var rng = random.new(seed)
+  start = "initial {rng.between(1, 20)}*1e-15"
+  faders = [
+    "a = gain by=-0.7\nfork -> a -> sum {start}",
+    "a = mixer\nb = oscillator frequency=0 phase=1/8\nb -> a\nfork -> a -> sum {start}",
+    "a = gain by=0.7\nb = lowpass taps=3 cutoff=0.1\nfork -> a -> b -> sum {start}",
+    "a = gain by=0.6\nb = envelope\nc = split\nfork -> a -> c -> b\nc -> b -> sum {start}",
+    "a = discriminator\nb = oscillator frequency=0\nb -> a\nfork -> a -> sum {start}",
+    "a = dc_block cutoff=0.02\nb = oscillator frequency=0\nc = gain by=0\nd = speaker\n"
+      + "b -> c -> a {start}\na -> sum\nfork -> d",
+  ]
+  (two, one) = ("both = split\nfork -> both -> it\nboth -> it initial 0", "fork -> it")
+  (kind, arrows) = [
+    ("gain by=0.001", one),
+    ("lowpass taps={rng.between(1, 70)} cutoff=0.25 down={rng.between(1, 3)}", one),
+    ("dc_block cutoff=0.05", one),
+    ("mixer", two),
+    ("envelope", two),
+  ][rng.below(5)]
+
+  "out = speaker\ntone = oscillator frequency=0\nzero = gain by=0\nsum = add\nfork = split\n"
+    + "it = {kind}\ntone -> zero -> sum -> fork\n{faders[rng.below(6)]}\n{arrows}\nit -> out\n"
+}
