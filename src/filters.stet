@@ -2,6 +2,7 @@
 import math { tau }
 import ./antenna { Antenna, Tape }
 import ./dataflow { Graph }
+import ./faint
 import ./fir { Fir }
 import ./kinds { Count, Kind }
 import ./ring { Cursor, are_past, first_are_past }
@@ -11,6 +12,7 @@ import ./waves { Oscillator, Wave }
 // A node as it runs. Whoever runs it points the cursors at its queues.
 pub type Unit {
   state: State,
+  may_fade: Bool,  // whether it cuts the faint samples that it makes
   pub inputs: List<Cursor> = [],
   pub outputs: List<Cursor> = [],
   pub heard: List<F32> = [],   // what a speaker has played since this was last cleared
@@ -98,7 +100,7 @@ pub proof fn fired_in_turn(
 }
 
 // `seed` sets this node's noise apart from the others'.
-pub fn Unit.new(kind: Kind, seed: Size) -> Unit {
+pub fn Unit.new(kind: Kind, seed: Size, may_fade: Bool) -> Unit {
   claim every port: Size {
     result.takes(port) == kind.takes(port) and result.gives(port) == kind.gives(port)
   }
@@ -111,7 +113,7 @@ pub fn Unit.new(kind: Kind, seed: Size) -> Unit {
       :add => :add
       :gain(factor) => :gain(factor)
       :split => :split
-      :lowpass(settings) => :lowpass(Fir.new(settings))
+      :lowpass(settings) => :lowpass(Fir.new(settings, may_fade))
       :envelope => :envelope
       :discriminator => :discriminator(Discriminator {})
       :dc_block(cutoff) => :dc_block(DcBlock { pull: F32(1.0 - (-tau * cutoff).exp()) })
@@ -119,14 +121,15 @@ pub fn Unit.new(kind: Kind, seed: Size) -> Unit {
       :block(inputs, outputs) => :block(Scrambler { inputs, outputs, hash: u32.wrap(seed) })
       :speaker(_) => :speaker
     },
+    may_fade,
   }
 }
 
 // Returns a mixer with an oscillator built in, which takes each of its samples as it's made.
-pub fn Unit.tuner(frequency: F64, phase: F64) -> Unit {
+pub fn Unit.tuner(frequency: F64, phase: F64, may_fade: Bool) -> Unit {
   claim result.takes(0) == 1 and result.gives(0) == 1
 
-  Unit { state: :tuner(Oscillator.new(frequency, phase)) }
+  Unit { state: :tuner(Oscillator.new(frequency, phase)), may_fade }
 }
 
 pub fn Unit.is_speaker(self) -> Bool { @state is :speaker }
@@ -155,23 +158,29 @@ pub fn Unit.prepare(edit self, firings: Int, edit shared: Waves) {
 pub inline fn Unit.fire(edit self, count: Count, edit memory: [F32], tape: Tape) {
   claim @has_fired(old self, count, old memory, memory)
 
+  may_fade = @may_fade
   match edit @state {
     :antenna(antenna) => generate(count, edit @outputs[0], edit memory, () => antenna.next(tape))
     :oscillator(oscillator) =>
       generate(count, edit @outputs[0], edit memory, () => oscillator.next())
-    :mixer => combine(count, edit @inputs, edit @outputs[0], edit memory, (a, b) => a * b)
+    :mixer => combine(count, edit @inputs, edit @outputs[0], edit memory, (a, b) => {
+      faint.cut(may_fade, a * b)
+    })
     :tuner(oscillator) => convert(count, edit @inputs[0], edit @outputs[0], edit memory, sample => {
-      sample * oscillator.next()
+      faint.cut(may_fade, sample * oscillator.next())
     })
     :add => add_up(count, edit @inputs, edit @outputs[0], edit memory)
-    :gain(factor) =>
-      convert(count, edit @inputs[0], edit @outputs[0], edit memory, sample => sample * factor)
+    :gain(factor) => convert(count, edit @inputs[0], edit @outputs[0], edit memory, sample => {
+      faint.cut(may_fade, sample * factor)
+    })
     :split => fan_out(count, edit @inputs[0], edit @outputs, edit memory)
     :lowpass(fir) => fir.fire(count, edit @inputs[0], edit @outputs[0], edit memory)
-    :envelope =>
-      combine(count, edit @inputs, edit @outputs[0], edit memory, (i, q) => { envelope(i, q) })
-    :discriminator(state) =>
-      combine(count, edit @inputs, edit @outputs[0], edit memory, (i, q) => { state.next(i, q) })
+    :envelope => combine(count, edit @inputs, edit @outputs[0], edit memory, (i, q) => {
+      envelope(may_fade, i, q)
+    })
+    :discriminator(state) => combine(count, edit @inputs, edit @outputs[0], edit memory, (i, q) => {
+      faint.cut(may_fade, state.next(i, q))
+    })
     :dc_block(state) => convert(count, edit @inputs[0], edit @outputs[0], edit memory, sample => {
       state.next(sample)
     })
@@ -193,6 +202,7 @@ pub fn has_rows(graph: Graph, node: Size) -> Bool {
 pub simd fn Unit.compute(edit self, first: [F32], second: [F32], edit output: [F32], tape: Tape) {
   claim @has_rates_of(old self)
 
+  may_fade = @may_fade
   match edit @state {
     :antenna(antenna) => antenna.fill(edit output, tape)
     :oscillator(oscillator) => if @wave is some(wave) and output.size >= rows.width {
@@ -211,11 +221,15 @@ pub simd fn Unit.compute(edit self, first: [F32], second: [F32], edit output: [F
     :gain(factor) => combine_rows(first, first, edit output, (sample, _) => sample * factor)
     :split => rows.copy_into(first, edit output)
     :lowpass(fir) => fir.compute(first, edit output)
-    :envelope => combine_rows(first, second, edit output, (i, q) => envelope(i, q))
+    :envelope => combine_rows(first, second, edit output, (i, q) => envelope(may_fade, i, q))
     :discriminator(state) => state.compute(first, second, edit output)
     :dc_block(state) => state.compute(first, edit output)
     :agc(agc) => agc.compute(first, edit output)
     :block(_) | :speaker => panic("a block or a speaker isn't computed in rows")
+  }
+
+  if may_fade and @state is :mixer | :tuner(_) | :gain(_) | :discriminator(_) {
+    faint.cut_all(edit output)
   }
 }
 
@@ -319,7 +333,9 @@ inline fn fan_out(count: Count, edit input: Cursor, edit outputs: [Cursor], edit
   }
 }
 
-inline fn envelope(i: F32, q: F32) -> F32 { (i * i + q * q).sqrt() }
+inline fn envelope(may_fade: Bool, i: F32, q: F32) -> F32 {
+  (faint.square(may_fade, i) + faint.square(may_fade, q)).sqrt()
+}
 
 // Demodulates FM, by measuring how far the point (i, q) has turned since the last sample.
 type Discriminator { i: F32 = 1.0, q: F32 = 0.0 }
@@ -349,7 +365,7 @@ simd fn Discriminator.compute(edit self, i: [F32], q: [F32], edit output: [F32])
 type DcBlock { pull: F32, average: F32 = 0.0 }
 
 fn DcBlock.next(edit self, sample: F32) -> F32 {
-  difference = sample - @average
+  difference = faint.cut(may_fade: true, sample - @average)
   @average += difference * @pull
   difference
 }

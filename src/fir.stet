@@ -2,6 +2,7 @@
 // `up - 1` zeros after each input, filtering, and keeping one sample in `down`, but works out only
 // the samples that are kept, and never multiplies by those zeros.
 import math { pi, tau }
+import ./faint
 import ./kinds { Lowpass }
 import ./polyphase { Polyphase }
 import ./ring { Cursor }
@@ -9,20 +10,25 @@ import ./rows { width }
 
 pub type Fir {
   pub readonly settings: Lowpass,
+  may_fade: Bool,
   bank: List<F32>,     // a row of weights for each of the `up` phases, for the newest input first
+  is_boosted: Bool,    // whether those are multiplied by `faint.boost`
   history: List<F32>,  // the latest inputs, twice over, so that they can be read with no wrap
   newest: Size = 0,
   in_rows: Polyphase? = none,  // made when it's first needed
   is_in_rows: Bool = false,    // whether that has the latest inputs, and `history` is out of date
 }
 
-pub fn Fir.new(settings: Lowpass) -> Fir {
+pub fn Fir.new(settings: Lowpass, may_fade: Bool) -> Fir {
+  boost = if may_fade { faint.boost } else { 1.0 }
   response = impulse_response(settings)
   Fir {
     settings,
+    may_fade,
     bank: List.filled_by(response.size, index => {
-      F32(response[index % settings.taps * settings.up + index / settings.taps])
+      F32(response[index % settings.taps * settings.up + index / settings.taps]) * boost
     }),
+    is_boosted: may_fade,
     history: List.filled(2 * settings.taps, F32(0)),
   }
 }
@@ -76,10 +82,13 @@ pub simd fn Fir.fire(
 pub inline fn Fir.compute(edit self, input: [F32], edit output: [F32]) {
   if output.size >= width and not @is_in_rows and polyphase.suits(@settings) { @enter_rows() }
   if output.size >= width and @is_in_rows and edit @in_rows is some(filter) {
-    filter.compute(input, edit output)
-  } else {
-    @compute_singly(input, edit output)
+    if filter.compute(input, @is_boosted, edit output) {
+      if @may_fade and not @is_boosted { faint.cut_all(edit output) }
+      return
+    }
   }
+
+  @compute_singly(input, edit output)
 }
 
 fn Fir.enter_rows(edit self) {
@@ -122,9 +131,26 @@ inline fn Fir.feed(edit self, sample: F32, edit phase: Int, give: fn(F32)) {
   @history[@newest] = sample
   @history[@newest + taps] = sample
   while phase < up {
-    give(math.dot(@bank[phase * taps..(phase + 1) * taps], @history[@newest..@newest + taps]))
+    var sum = @weighted_sum(phase)
+    if @is_boosted and not sum.is_finite() {
+      @drop_boost()
+      sum = @weighted_sum(phase)
+    }
+
+    give(if @is_boosted { faint.unboosted(sum) } else { faint.cut(@may_fade, sum) })
     phase += down
   }
 
   phase -= up
+}
+
+inline fn Fir.weighted_sum(self, phase: Int) -> F32 {
+  taps = @settings.taps
+  math.dot(@bank[phase * taps..(phase + 1) * taps], @history[@newest..@newest + taps])
+}
+
+fn Fir.drop_boost(edit self) {
+  for edit weight in @bank { weight /= faint.boost }
+  @is_boosted = false
+  @in_rows = none
 }

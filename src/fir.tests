@@ -3,11 +3,11 @@ import random
 type Factor = Int where 1 <= it <= 5
 type Taps = Int where 1 <= it <= 40
 
-fn filtered(settings: Lowpass, signal: [F32]) -> List<F32> {
+fn filtered(settings: Lowpass, signal: [F32], may_fade: Bool = false) -> List<F32> {
   count = signal.size / settings.down
   var memory = signal + List.filled(count * settings.up, F32(0))
   var input = Cursor.new(0, signal.size), output = Cursor.new(signal.size, count * settings.up)
-  var filter = Fir.new(settings)
+  var filter = Fir.new(settings, may_fade)
   filter.fire(1, edit input, edit output, edit memory)
   if count > 1 { filter.fire(count - 1, edit input, edit output, edit memory) }
   memory.split_off(signal.size)
@@ -51,7 +51,8 @@ fn bits_of(samples: [F32]) -> List<u32> { samples.map(sample => sample.bits()) }
 fn expect_rows_match(settings: Lowpass, bursts: [Int], signal: fn(Int) -> F32) {
   input = List.filled_by(bursts.sum() * settings.down, signal)
   var output = List.filled(bursts.sum() * settings.up, F32(9))
-  var filter = Fir.new(settings), done = 0
+  may_fade = each(false, true)
+  var filter = Fir.new(settings, may_fade), done = 0
   for index, burst in bursts {
     taken = input[done * settings.down..][..burst * settings.down]
     edit given = output[done * settings.up..][..burst * settings.up]
@@ -64,7 +65,7 @@ fn expect_rows_match(settings: Lowpass, bursts: [Int], signal: fn(Int) -> F32) {
     done += burst
   }
 
-  expect bits_of(output) == bits_of(filtered(settings, input))
+  expect bits_of(output) == bits_of(filtered(settings, input, may_fade))
 }
 
 test "rows give the same bits for every number of taps" {
@@ -90,4 +91,23 @@ test "rows give the same bits on both sides of the steepest ratio that can slide
   var rng = random.new(2)
   settings = Lowpass { taps: each(16, 31), cutoff: 0.1, up: 25, down: each(44, 45, 46) }
   expect_rows_match(settings, [3, 1, 1, 2], _ => F32(rng.float() - 0.5))
+}
+
+test "a boost changes no sample, however loud the signal gets" (seed: u32, up: Factor) {
+  var rng = random.new(seed)
+  settings = Lowpass { taps: rng.between(1, 70), cutoff: 0.25, up, down: 2 }
+  loud = each(1e-9, 1e19, 1e21, 3e38)
+  signal =
+    List.filled_by(240, at => F32((rng.float() - 0.5) * if 90 < at < 99 { loud } else { 1.0 }))
+  expect bits_of(filtered(settings, signal, may_fade: true)) == bits_of(filtered(settings, signal))
+  expect_rows_match(settings, [20, 40, 20, 40], at => signal[at])
+}
+
+test "rows cut the same faint samples, with a boost and after it's dropped" (seed: u32) {
+  var rng = random.new(seed)
+  settings = Lowpass { taps: rng.between(1, 70), cutoff: 0.25, up: each(1, 3), down: 2 }
+  first = each(F32(0), F32(1e30))
+  expect_rows_match(settings, [20, 40, 20, 40], at => {
+    if at == 0 { first } else { F32((rng.float() - 0.5) * 1e-29) }
+  })
 }

@@ -2,6 +2,7 @@
 // the player and the naive run have to match it.
 import ./antenna { Tape }
 import ./dataflow { Graph }
+import ./faint
 import ./filters { Unit }
 import ./ring { Cursor }
 
@@ -14,7 +15,9 @@ pub type PlainRun {
 
 // The graph mustn't deadlock.
 pub fn PlainRun.new(take graph: Graph) -> PlainRun {
-  units = List.filled_by(graph.nodes.size, node => Unit.new(graph.nodes[node].kind, node))
+  may_fade = faint.fading_nodes(graph)
+  units =
+    List.filled_by(graph.nodes.size, node => Unit.new(graph.nodes[node].kind, node, may_fade[node]))
   queues = graph.queues.map(queue => {
     Deque.of(queue.initial_values.flat_map(run => List.filled(run.count, run.value)))
   })

@@ -1,5 +1,6 @@
 // A lowpass filter that works out a row of outputs at a time.
 import ./dots
+import ./faint
 import ./kinds { Count, Lowpass }
 import ./rows { Row, width }
 
@@ -64,8 +65,14 @@ pub fn Polyphase.new(settings: Lowpass, bank: [F32]) -> Polyphase {
 // The latest inputs, oldest first.
 pub fn Polyphase.history(self) -> edit [F32] { @seam[..@settings.taps] }
 
-// Gives the outputs of whole firings, which have to fill a row at least.
-pub simd fn Polyphase.compute(edit self, input: [F32], edit output: [F32]) {
+// Gives the outputs of whole firings, which have to fill a row at least. If the weights are boosted
+// and a sum overflows, it returns false and leaves the history as it was.
+pub simd fn Polyphase.compute(
+  edit self,
+  input: [F32],
+  is_boosted: Bool,
+  edit output: [F32],
+) -> Bool {
   taps = @settings.taps
   is_all_seam = output.size < @seam_outputs + width or @method is :slide(_, _)
   (early, joined) = if is_all_seam {
@@ -81,11 +88,23 @@ pub simd fn Polyphase.compute(edit self, input: [F32], edit output: [F32]) {
   if not is_all_seam { @filter(input, 1 - taps, early, edit output[early..]) }
   @filter(@seam, 1, 0, edit output[..early])
 
+  if is_boosted {
+    var overflows = u32(0)
+    for edit sample in output {
+      overflows |= u32(not sample.is_finite())
+      sample = faint.unboosted(sample)
+    }
+
+    if overflows > 0 { return false }
+  }
+
   if input.size >= taps {
     rows.copy_into(input.last_items(taps), edit @seam[..taps])
   } else {
     @seam.copy_items(input.size, 0, taps)
   }
+
+  true
 }
 
 // Gives the outputs from number `first` on. The window that ends at input 0 begins at `offset`.

@@ -134,6 +134,18 @@ printf '%s\n' 'aerial = antenna' 'slow = lowpass taps=96000 cutoff=0 down=96000'
 expect_match log.flow 9600000
 expect_text out '100  0.0001  0.0000'
 
+# An echo dies away through ten lowpasses. That would take most of a minute if it stayed subnormal.
+{
+  printf '%s\n' 'z = oscillator frequency=0' 'zero = gain by=0' 'sum = add' 'fork = split' \
+    'fade = gain by=0.9' 'out = speaker'
+  seq -f 'l%g = lowpass taps=64 cutoff=0.1' 0 9
+  echo "z -> zero -> sum -> fork -> $(seq -f 'l%g ->' -s ' ' 0 9) out"
+  echo 'fork -> fade -> sum initial 100*1'
+} > echo.flow
+timeout 15 "$PROGRAM" run echo.flow --samples 20000000 > out || { echo "the echo is slow"; exit 1; }
+expect_text out '20,000,000  1.0858  0.0051'
+expect_match echo.flow 200000
+
 # A recording that's stopped ends by that signal, and leaves its folder as it was.
 mkdir stopped
 echo earlier > stopped/audio.wav

@@ -1,0 +1,56 @@
+// A signal that fades in feedback would sink to subnormal floats, and often stick there. A
+// processor may take a hundred times as long to multiply those, so a faint sample is cut to 0
+// before then.
+import ./dataflow { Graph }
+
+// The sums and differences of samples that are no smaller than this are never subnormal.
+const least: F32 = 1e-30
+
+// The square of anything smaller is subnormal.
+const least_to_square: F32 = 1.0 / F32(1 << 62) / 2.0
+
+// Some of a lowpass's weights are as small as 1e-20, and their products with a faint signal would
+// be subnormal. So they're all multiplied by this, which changes no rounding, until a sum
+// overflows.
+pub const boost = F32(1 << 62)
+
+// Returns whether each node's signal may fade, since it's in or after a feedback loop. A dc_block
+// has one inside it. The other nodes cut nothing, and so lose no time.
+pub fn fading_nodes(graph: Graph) -> List<Bool> {
+  var may_fade = List.filled(graph.nodes.size, true)
+  var doubtful_inputs = graph.nodes.map(node => Int(node.inputs.size))
+  var steady = List<Size>.filled_by(graph.nodes.size, node => node)
+  steady.retain(node => doubtful_inputs[node] == 0)
+  while steady.pop() is some(node) {
+    if graph.nodes[node].kind is :dc_block(_) { continue }
+    may_fade[node] = false
+    for output in graph.nodes[node].outputs {
+      next = graph.queues[output].to
+      doubtful_inputs[next] -= 1
+      if doubtful_inputs[next] == 0 { steady.push(next) }
+    }
+  }
+
+  may_fade
+}
+
+pub inline fn cut(may_fade: Bool, sample: F32) -> F32 {
+  if may_fade { cut_below(least, sample) } else { sample }
+}
+
+pub simd fn cut_all(edit samples: [F32]) {
+  for edit sample in samples { sample = cut_below(least, sample) }
+}
+
+// Cuts a sum of boosted products, and undoes the boost.
+pub inline fn unboosted(sum: F32) -> F32 { cut_below(least * boost, sum) * (1.0 / boost) }
+
+pub inline fn square(may_fade: Bool, sample: F32) -> F32 {
+  kept = if may_fade { cut_below(least_to_square, sample) } else { sample }
+  kept * kept
+}
+
+// The 0 keeps the sample's sign, so that a 0 never changes.
+inline fn cut_below(size: F32, sample: F32) -> F32 {
+  if sample.abs() < size { F32.from_bits(sample.bits() & 0x8000_0000) } else { sample }
+}
