@@ -37,7 +37,7 @@ pub spec fn is_to_blame(graph: Graph, problem: Deadlock) -> Bool {
 pub data TooTight { queues: List<Queue> }
 
 // The limit on what a graph's tight loops take to print, together.
-pub const max_bytes = 11_000_000
+const max_bytes = 11_000_000
 
 // The search for their schedule has to end too, however short that turns out to be. Its effort is
 // the same on every machine, and a unit is about a nanosecond or two. A step is charged for its
@@ -214,6 +214,7 @@ fn Trial.fold(edit self, length: Size) {
   body = copy @steps[@steps.size - length..]
   var counts = List<Size>.filled(@fired.size, 0)
   count_firings(body, 1, edit counts)
+  proof last_steps_have_run(self, length)
   (more, passes) = @possible_runs(body, counts)
   size = schedule.step_count(body)
 
@@ -236,6 +237,7 @@ fn Trial.fold(edit self, length: Size) {
 // through it that took to find out.
 fn Trial.possible_runs(self, body: [Step], counts: [Size]) -> (Int, Int) {
   proved require counts.size == @fired.size and are_counts_of(counts, firings(body))
+  proved require @has_just_run(body)
   claim result.0 >= 0 and every member in @members { @can_run(result.0, body, member) }
 
   var runs = Int.max_value(), passes = 0
@@ -250,7 +252,11 @@ fn Trial.possible_runs(self, body: [Step], counts: [Size]) -> (Int, Int) {
       invariant every earlier in member.inputs[..index] { @lasts(earlier, runs, body) }
 
       // The body has just run, so it can go on doing that unless it drains the queue.
-      if counts[queue.from] * queue.produced >= counts[queue.to] * queue.consumed { continue }
+      proof unrolling.growth_by_counts(queue, firings(body))
+      if counts[queue.from] * queue.produced >= counts[queue.to] * queue.consumed {
+        proof undrained_lasts(self, queue, runs, body)
+        continue
+      }
 
       swing = levels.swing(body, queue)
       passes += 1

@@ -59,10 +59,12 @@ pub simd fn Fir.fire(
   claim output.has_written(old output, count * @settings.up, old memory, memory)
 
   @leave_rows()
+  spec (up, down) = (@settings.up, @settings.down)
   var phase = 0
   for done in 0..count * @settings.down {
     spec given = output.passed() - (old output).passed()
 
+    invariant identical(@settings, old @settings)
     invariant input.is_past(old input, done)
       and output.has_written(old output, given, old memory, memory)
 
@@ -70,8 +72,7 @@ pub simd fn Fir.fire(
       spec so_far = output.passed() - (old output).passed()
 
       invariant output.has_written(old output, so_far, old memory, memory)
-      invariant 0 <= phase < @settings.up + @settings.down
-        and so_far * @settings.down == done * @settings.up + phase
+      invariant 0 <= phase < up + down and so_far * down == done * up + phase
 
       output.put(edit memory, sample)
     })
@@ -150,6 +151,8 @@ inline fn Fir.weighted_sum(self, phase: Int) -> F32 {
 }
 
 fn Fir.drop_boost(edit self) {
+  claim identical(@settings, old @settings)
+
   for edit weight in @bank { weight /= faint.boost }
   @is_boosted = false
   @in_rows = none

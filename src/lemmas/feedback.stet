@@ -28,6 +28,42 @@ spec fn Trial.can_run(self, runs: Int, body: [Step], member: Member) -> Bool {
       or every queue in member.inputs { @lasts(queue, runs, body) })
 }
 
+// `body` found enough in each queue, if it's what brought the queue to its present level.
+spec fn Trial.has_just_run(self, body: [Step]) -> Bool {
+  every member in @members {
+    every queue in member.inputs {
+      never_dry(queue, @holds(queue) - unrolling.growth(queue, firings(body)), firings(body))
+    }
+  }
+}
+
+proof fn last_steps_have_run(trial: Trial, length: Size) {
+  require length <= trial.steps.size
+
+  spec start = trial.steps[..trial.steps.size - length]
+  spec body = trial.steps[trial.steps.size - length..]
+  claim trial.has_just_run(body)
+
+  unrolling.firings_of_both(start, body)
+  prove every member in trial.members {
+    every queue in member.inputs {
+      never_dry(queue, trial.holds(queue) - unrolling.growth(queue, firings(body)), firings(body))
+    }
+  } by {
+    unrolling.never_dry_in_turn(queue, queue.initial, firings(start), firings(body))
+  }
+}
+
+proof fn undrained_lasts(trial: Trial, queue: Queue, runs: Int, body: [Step]) {
+  require unrolling.growth(queue, firings(body)) >= 0
+  require never_dry(
+    queue,
+    trial.holds(queue) - unrolling.growth(queue, firings(body)),
+    firings(body),
+  )
+  claim trial.lasts(queue, runs, body)
+}
+
 proof fn firing_is_safe(trial: Trial, count: Count, member: Member) {
   require any own in trial.members { identical(own, member) }, trial.can_fire(count, member)
 
