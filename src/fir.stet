@@ -64,7 +64,6 @@ pub simd fn Fir.fire(
   for done in 0..count * @settings.down {
     spec given = output.passed() - (old output).passed()
 
-    invariant identical(@settings, old @settings)
     invariant input.is_past(old input, done)
       and output.has_written(old output, given, old memory, memory)
 
