@@ -119,6 +119,12 @@ tail -n 4 out | head -n 3 > summary
 expect_checksum 1440073431 summary audio.wav
 grep -q '^  aerial -> fork  .* 1,000,000,000  ' out || { echo "aerial -> fork has moved"; exit 1; }
 
+# A fixed queue keeps its plan, though a firing's samples wrap around in it.
+printf '%s\n' 'a = antenna' 'l = lowpass taps=8 cutoff=0.1 down=8' 'o = speaker rate=24000' \
+  'a -> l at 0 initial 3*0' 'l -> o' > ring.flow
+expect_exit 0 compile ring.flow
+expect_checksum 1351668822 out
+
 # An agc with a window of a minute, or of five, keeps a gain of 1 for a signal that's on target.
 for window in 11520000 57600000; do
   printf '%s\n' 'steady = oscillator frequency=0' 'level = gain by=0.3' \

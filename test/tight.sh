@@ -37,6 +37,11 @@ expect_refusal 'raise -> front' fit monitor.flow --clock 300000000
 looped_monitor 80 80 80 80 80 80 80 80 > even.flow
 "$PROGRAM" compile even.flow > out
 
+printf '%s\n' 'a = antenna' 'm = mixer' 'f = split' 'o = speaker rate=192000' \
+  'l0 = lowpass taps=8 cutoff=0.1 up=147 down=160' 'l1 = lowpass taps=8 cutoff=0.1 up=160 down=147' \
+  'g = agc window=1001 target=0.3' 'a -> m -> f -> o' 'f -> l0 -> l1 -> g -> m initial 1400*1' > short.flow
+[ "$("$PROGRAM" compile short.flow | cksum)" = '3608034004 2058' ] || { echo "a report changed"; exit 1; }
+
 resamplers 1000 > stuck.flow
 expect_refusal 'the graph deadlocks' compile stuck.flow
 
