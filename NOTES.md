@@ -41,6 +41,9 @@
   figures of `compile` and `run` count queues only, and `fit` adds state, weights and buffers.
 - A sample is a 32-bit float, so it takes 4 bytes.
 - An `agc` adds up a window of 4,096 or fewer in 32-bit floats, and a longer one in 64-bit floats.
+- A `lowpass` and a `dc_block` work in 32-bit floats, however many taps or however low a cutoff.
+- A `lowpass` whose signal may fade works out its subnormal products in full, so a sample near 10^-30
+  can differ in its last bit from what other lowpasses give.
 - The antenna's signal is the same in every run, and so is a `block`'s noise.
 - The same file always gives the same plan. The summary's rows are in the order of declarations.
 - What a run prints and saves is the same on any number of cores.
