@@ -43,9 +43,10 @@ const max_bytes = 11_000_000
 // the same on every machine, and a unit is about a nanosecond or two. A step is charged for its
 // memory until it's folded away, so fewer than 16 million are ever kept. That's more than can be
 // printed, because a deadlock may be further on.
-const max_effort = 4_500_000_000
-const turn_effort = 30
-const step_effort = 260
+const max_effort = 6_500_000_000
+const turn_effort = 25
+const fold_effort = 60
+const step_effort = 390
 
 // Each loop gets this much even if others have used up the rest, so a small one is still judged.
 const least_effort = 1_000_000
@@ -168,7 +169,7 @@ fn Trial.search(edit self, most_effort: Int) -> Bool {
   true
 }
 
-fn Trial.effort(self) -> Int { @spent + 3 * @echoes.lengths_tried }
+fn Trial.effort(self) -> Int { @spent + 4 * @echoes.lengths_tried }
 
 fn Trial.wake_consumers(edit self, index: Size) {
   for consumer in @consumers[index] { @unchecked.add(consumer) }
@@ -226,7 +227,8 @@ fn Trial.fold(edit self, length: Size) {
   added = schedule.looped(2 + more, body)
   for step in added { @echoes.push(step) }
   proof unrolling.firings_of_both(@steps, added)
-  @spent += counts.size + passes * size - (2 * size - schedule.step_count(added)) * step_effort
+  @spent += fold_effort + 4 * counts.size + passes * size
+  @spent -= (2 * size - schedule.step_count(added)) * step_effort
   @steps.append(added)
   for index, member in @members {
     if more > 0 and counts[member.node] > 0 { @wake_consumers(index) }
