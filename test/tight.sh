@@ -53,6 +53,12 @@ expect_refusal 'the graph deadlocks' compile stuck.flow
 } > late.flow
 expect_refusal 'tap needs 1 sample, but slow -> tap has 0' compile late.flow
 
+# A small loop's deadlock comes first, though an earlier loop is too tight.
+printf '%s\n' 'a = block in=24157817 out=24157817' 'b = block in=39088169 out=39088169,1' \
+  'c = block in=1,2 out=2' 'd = block in=3 out=3' \
+  'a -> b -> a initial 63245985*0' 'b -> c' 'c -> d -> c initial 3*0' > graph.flow
+expect_refusal 'c needs 2 samples, but d -> c has 1' compile graph.flow
+
 # These reports are 8 to 10 MB, and the last two take many times their length in tries to find.
 ring n 1 3293 1262 1078 953 > three.flow
 ring n 0 92393430 53279378 39114053 > two.flow
