@@ -42,12 +42,39 @@ pub simd fn cut_all(edit samples: [F32]) {
   for edit sample in samples { sample = cut_below(least, sample) }
 }
 
-// Cuts a sum of boosted products, and undoes the boost.
-pub inline fn unboosted(sum: F32) -> F32 { cut_below(least * boost, sum) * (1.0 / boost) }
-
 pub inline fn square(may_fade: Bool, sample: F32) -> F32 {
   kept = if may_fade { cut_below(least_to_square, sample) } else { sample }
   kept * kept
+}
+
+// How a lowpass's sums of products become its samples.
+pub type Sums =
+  | kept     // its signal can't fade
+  | boosted  // it may fade, and its weights are multiplied by `boost`
+  | cut      // it may fade, but was too loud for the boost
+
+// Whether a sum has to be worked out again, without the boost.
+pub inline fn Sums.overflows(self, sum: F32) -> Bool { self is :boosted and not sum.is_finite() }
+
+pub inline fn Sums.sample(self, sum: F32) -> F32 {
+  match self {
+    :kept => sum
+    :boosted => cut_below(least * boost, sum) * (1.0 / boost)
+    :cut => cut_below(least, sum)
+  }
+}
+
+// Turns sums into samples. Returns false if one overflows, and then they're of no use.
+pub inline fn Sums.finish(self, edit sums: [F32]) -> Bool {
+  var overflows = u32(0)
+  if self is not :kept {
+    for edit sum in sums {
+      overflows |= u32(@overflows(sum))
+      sum = @sample(sum)
+    }
+  }
+
+  overflows == 0
 }
 
 // The 0 keeps the sample's sign, so that a 0 never changes.

@@ -4,7 +4,10 @@ test "only a sample below 1e-30 is cut, and a zero or a NaN keeps its bits" {
   kept = each(F32(1e-30), F32(-1e-30), F32(0), F32(-0.0), F32(1), F32.infinity(), F32.nan())
   expect cut(true, kept).bits() == kept.bits()
   expect cut(true, 0.999e-30) == 0.0 and cut(true, -1e-45) == 0.0 and cut(false, 1e-40) == 1e-40
-  expect unboosted(1e-30 * boost) == 1e-30 and unboosted(0.999e-30 * boost) == 0.0
+  expect Sums.boosted.sample(1e-30 * boost) == 1e-30
+  expect Sums.boosted.sample(0.999e-30 * boost) == 0.0
+  expect Sums.cut.sample(kept).bits() == kept.bits() and Sums.cut.sample(0.999e-30) == 0.0
+  expect Sums.kept.sample(1e-40) == 1e-40
 }
 
 test "a square is only cut if it would be subnormal" {

@@ -2,7 +2,7 @@
 // `up - 1` zeros after each input, filtering, and keeping one sample in `down`, but works out only
 // the samples that are kept, and never multiplies by those zeros.
 import math { pi, tau }
-import ./faint
+import ./faint { Sums }
 import ./kinds { Lowpass }
 import ./polyphase { Polyphase }
 import ./ring { Cursor }
@@ -10,11 +10,10 @@ import ./rows { width }
 
 pub type Fir {
   pub readonly settings: Lowpass,
-  may_fade: Bool,
   bank: List<F32>,     // a row of weights for each of the `up` phases, for the newest input first
-  is_boosted: Bool,    // whether those are multiplied by `faint.boost`
   history: List<F32>,  // the latest inputs, twice over, so that they can be read with no wrap
   newest: Size = 0,
+  sums: Sums,
   in_rows: Polyphase? = none,  // made when it's first needed
   is_in_rows: Bool = false,    // whether that has the latest inputs, and `history` is out of date
 }
@@ -24,12 +23,11 @@ pub fn Fir.new(settings: Lowpass, may_fade: Bool) -> Fir {
   response = impulse_response(settings)
   Fir {
     settings,
-    may_fade,
     bank: List.filled_by(response.size, index => {
       F32(response[index % settings.taps * settings.up + index / settings.taps]) * boost
     }),
-    is_boosted: may_fade,
     history: List.filled(2 * settings.taps, F32(0)),
+    sums: if may_fade { :boosted } else { :kept },
   }
 }
 
@@ -78,14 +76,14 @@ pub simd fn Fir.fire(
   }
 }
 
-// Gives the outputs of whole firings, just as `fire` would.
+// Gives the outputs of whole firings, just as `fire` would. It goes a sample at a time if they
+// don't fill a row, or if rows would be slower. It also does so if a boosted sum overflows in rows,
+// since the boost has to be dropped at just that sample.
 pub inline fn Fir.compute(edit self, input: [F32], edit output: [F32]) {
   if output.size >= width and not @is_in_rows and polyphase.suits(@settings) { @enter_rows() }
   if output.size >= width and @is_in_rows and edit @in_rows is some(filter) {
-    if filter.compute(input, @is_boosted, edit output) {
-      if @may_fade and not @is_boosted { faint.cut_all(edit output) }
-      return
-    }
+    filter.sum(input, edit output)
+    if @sums.finish(edit output) { return filter.remember(input) }
   }
 
   @compute_singly(input, edit output)
@@ -132,12 +130,12 @@ inline fn Fir.feed(edit self, sample: F32, edit phase: Int, give: fn(F32)) {
   @history[@newest + taps] = sample
   while phase < up {
     var sum = @weighted_sum(phase)
-    if @is_boosted and not sum.is_finite() {
+    if @sums.overflows(sum) {
       @drop_boost()
       sum = @weighted_sum(phase)
     }
 
-    give(if @is_boosted { faint.unboosted(sum) } else { faint.cut(@may_fade, sum) })
+    give(@sums.sample(sum))
     phase += down
   }
 
@@ -153,6 +151,6 @@ fn Fir.drop_boost(edit self) {
   claim identical(@settings, old @settings)
 
   for edit weight in @bank { weight /= faint.boost }
-  @is_boosted = false
+  @sums = :cut
   @in_rows = none
 }

@@ -1,6 +1,5 @@
 // A lowpass filter that works out a row of outputs at a time.
 import ./dots
-import ./faint
 import ./kinds { Count, Lowpass }
 import ./rows { Row, width }
 
@@ -65,14 +64,9 @@ pub fn Polyphase.new(settings: Lowpass, bank: [F32]) -> Polyphase {
 // The latest inputs, oldest first.
 pub fn Polyphase.history(self) -> edit [F32] { @seam[..@settings.taps] }
 
-// Gives the outputs of whole firings, which have to fill a row at least. If the weights are boosted
-// and a sum overflows, it returns false and leaves the history as it was.
-pub simd fn Polyphase.compute(
-  edit self,
-  input: [F32],
-  is_boosted: Bool,
-  edit output: [F32],
-) -> Bool {
+// Gives the sums of whole firings, which have to fill a row at least. The history stays as it was
+// until `remember` is called, so that the firings can be done again.
+pub simd fn Polyphase.sum(edit self, input: [F32], edit output: [F32]) {
   taps = @settings.taps
   is_all_seam = output.size < @seam_outputs + width or @method is :slide(_, _)
   (early, joined) = if is_all_seam {
@@ -87,24 +81,16 @@ pub simd fn Polyphase.compute(
   // The seam is done last, when the copy has had time to reach the cache.
   if not is_all_seam { @filter(input, 1 - taps, early, edit output[early..]) }
   @filter(@seam, 1, 0, edit output[..early])
+}
 
-  if is_boosted {
-    var overflows = u32(0)
-    for edit sample in output {
-      overflows |= u32(not sample.is_finite())
-      sample = faint.unboosted(sample)
-    }
-
-    if overflows > 0 { return false }
-  }
-
+// Moves the history on past the input that was last summed.
+pub inline fn Polyphase.remember(edit self, input: [F32]) {
+  taps = @settings.taps
   if input.size >= taps {
     rows.copy_into(input.last_items(taps), edit @seam[..taps])
   } else {
     @seam.copy_items(input.size, 0, taps)
   }
-
-  true
 }
 
 // Gives the outputs from number `first` on. The window that ends at input 0 begins at `offset`.
