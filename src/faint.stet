@@ -14,13 +14,13 @@ const least_to_square: F32 = 1.0 / F32(1 << 62) / 2.0
 // overflows.
 pub const boost = F32(1 << 62)
 
-// Returns whether each node's signal may fade, since it's in or after a feedback loop. A dc_block
+// Returns the nodes whose signals may fade, since they're in or after a feedback loop. A dc_block
 // has one inside it. The other nodes cut nothing, and so lose no time.
-pub fn fading_nodes(graph: Graph) -> List<Bool> {
-  var may_fade = List.filled(graph.nodes.size, true)
+pub fn fading_nodes(graph: Graph) -> List<Size> {
+  nodes = List<Size>.filled_by(graph.nodes.size, node => node)
+  var may_fade = List.filled(nodes.size, true)
   var doubtful_inputs = graph.nodes.map(node => Int(node.inputs.size))
-  var steady = List<Size>.filled_by(graph.nodes.size, node => node)
-  steady.retain(node => doubtful_inputs[node] == 0)
+  var steady = nodes.filter(node => doubtful_inputs[node] == 0)
   while steady.pop() is some(node) {
     if graph.nodes[node].kind is :dc_block(_) { continue }
     may_fade[node] = false
@@ -31,7 +31,7 @@ pub fn fading_nodes(graph: Graph) -> List<Bool> {
     }
   }
 
-  may_fade
+  nodes.filter(node => may_fade[node])
 }
 
 pub inline fn cut(may_fade: Bool, sample: F32) -> F32 {

@@ -30,5 +30,5 @@ test "the nodes in or after a feedback loop or a dc_block may fade, and no other
     fork -> sum -> tap -> echoed
     tap -> sum initial 0
     """)
-  expect fading_nodes(graph) == [false, false, false, true, true, true, true, true]
+  expect fading_nodes(graph) == [3, 4, 5, 6, 7]
 }

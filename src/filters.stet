@@ -12,7 +12,7 @@ import ./waves { Oscillator, Wave }
 // A node as it runs. Whoever runs it points the cursors at its queues.
 pub type Unit {
   state: State,
-  may_fade: Bool,  // whether it cuts the faint samples that it makes
+  cuts_output: Bool = false,  // whether it gives 0 in place of a faint sample
   pub inputs: List<Cursor> = [],
   pub outputs: List<Cursor> = [],
   pub heard: List<F32> = [],   // what a speaker has played since this was last cleared
@@ -28,7 +28,7 @@ type State =
   | gain(F32)
   | split
   | lowpass(Fir)
-  | envelope
+  | envelope(Envelope)
   | discriminator(Discriminator)
   | dc_block(DcBlock)
   | agc(Agc)
@@ -39,7 +39,7 @@ type State =
 pub spec fn Unit.takes(self, port: Size) -> Int {
   match @state {
     :antenna(_) | :oscillator(_) => 0
-    :mixer | :envelope | :discriminator(_) => Int(port < 2)
+    :mixer | :envelope(_) | :discriminator(_) => Int(port < 2)
     :add => 1
     :tuner(_) | :gain(_) | :dc_block(_) | :split | :speaker => Int(port == 0)
     :lowpass(fir) => if port == 0 { fir.settings.down } else { 0 }
@@ -100,7 +100,7 @@ pub proof fn fired_in_turn(
 }
 
 // `seed` sets this node's noise apart from the others'.
-pub fn Unit.new(kind: Kind, seed: Size, may_fade: Bool) -> Unit {
+pub fn Unit.new(kind: Kind, seed: Size) -> Unit {
   claim every port: Size {
     result.takes(port) == kind.takes(port) and result.gives(port) == kind.gives(port)
   }
@@ -113,23 +113,42 @@ pub fn Unit.new(kind: Kind, seed: Size, may_fade: Bool) -> Unit {
       :add => :add
       :gain(factor) => :gain(factor)
       :split => :split
-      :lowpass(settings) => :lowpass(Fir.new(settings, may_fade))
-      :envelope => :envelope
+      :lowpass(settings) => :lowpass(Fir.new(settings))
+      :envelope => :envelope(Envelope {})
       :discriminator => :discriminator(Discriminator {})
       :dc_block(cutoff) => :dc_block(DcBlock { pull: F32(1.0 - (-tau * cutoff).exp()) })
       :agc(window, target) => :agc(Agc { window, target })
       :block(inputs, outputs) => :block(Scrambler { inputs, outputs, hash: u32.wrap(seed) })
       :speaker(_) => :speaker
     },
-    may_fade,
   }
 }
 
 // Returns a mixer with an oscillator built in, which takes each of its samples as it's made.
-pub fn Unit.tuner(frequency: F64, phase: F64, may_fade: Bool) -> Unit {
+pub fn Unit.tuner(frequency: F64, phase: F64) -> Unit {
   claim result.takes(0) == 1 and result.gives(0) == 1
 
-  Unit { state: :tuner(Oscillator.new(frequency, phase)), may_fade }
+  Unit { state: :tuner(Oscillator.new(frequency, phase)) }
+}
+
+// Makes a unit cut its faint samples, each kind in its own way. Call it before the first firing.
+pub fn Unit.allow_for_fading(edit self) {
+  claim @is_wired_as(old self)
+
+  match edit @state {
+    :mixer | :tuner(_) | :gain(_) | :discriminator(_) => @cuts_output = true
+    :envelope(envelope) => envelope.cuts_squares = true
+    :lowpass(fir) => fir.allow_for_fading()
+    // A dc_block always cuts, and the others can't make a signal fade.
+    :dc_block(_)
+      | :antenna(_)
+      | :oscillator(_)
+      | :add
+      | :split
+      | :agc(_)
+      | :block(_)
+      | :speaker => {}
+  }
 }
 
 pub fn Unit.is_speaker(self) -> Bool { @state is :speaker }
@@ -158,32 +177,31 @@ pub fn Unit.prepare(edit self, firings: Int, edit shared: Waves) {
 pub inline fn Unit.fire(edit self, count: Count, edit memory: [F32], tape: Tape) {
   claim @has_fired(old self, count, old memory, memory)
 
-  may_fade = @may_fade
+  cuts = @cuts_output
   match edit @state {
     :antenna(antenna) => generate(count, edit @outputs[0], edit memory, () => antenna.next(tape))
     :oscillator(oscillator) =>
       generate(count, edit @outputs[0], edit memory, () => oscillator.next())
-    :mixer => combine(count, edit @inputs, edit @outputs[0], edit memory, (a, b) => {
-      faint.cut(may_fade, a * b)
-    })
-    :tuner(oscillator) => convert(count, edit @inputs[0], edit @outputs[0], edit memory, sample => {
-      faint.cut(may_fade, sample * oscillator.next())
-    })
+    :mixer => combine(count, edit @inputs, edit @outputs[0], edit memory, cuts, (a, b) => a * b)
+    :tuner(oscillator) => convert(
+      count,
+      edit @inputs[0],
+      edit @outputs[0],
+      edit memory,
+      cuts,
+      a => a * oscillator.next(),
+    )
     :add => add_up(count, edit @inputs, edit @outputs[0], edit memory)
-    :gain(factor) => convert(count, edit @inputs[0], edit @outputs[0], edit memory, sample => {
-      faint.cut(may_fade, sample * factor)
-    })
+    :gain(factor) =>
+      convert(count, edit @inputs[0], edit @outputs[0], edit memory, cuts, a => a * factor)
     :split => fan_out(count, edit @inputs[0], edit @outputs, edit memory)
     :lowpass(fir) => fir.fire(count, edit @inputs[0], edit @outputs[0], edit memory)
-    :envelope => combine(count, edit @inputs, edit @outputs[0], edit memory, (i, q) => {
-      envelope(may_fade, i, q)
-    })
-    :discriminator(state) => combine(count, edit @inputs, edit @outputs[0], edit memory, (i, q) => {
-      faint.cut(may_fade, state.next(i, q))
-    })
-    :dc_block(state) => convert(count, edit @inputs[0], edit @outputs[0], edit memory, sample => {
-      state.next(sample)
-    })
+    :envelope(envelope) =>
+      combine(count, edit @inputs, edit @outputs[0], edit memory, cuts, (i, q) => envelope.of(i, q))
+    :discriminator(state) =>
+      combine(count, edit @inputs, edit @outputs[0], edit memory, cuts, (i, q) => state.next(i, q))
+    :dc_block(state) =>
+      convert(count, edit @inputs[0], edit @outputs[0], edit memory, cuts, a => state.next(a))
     :agc(agc) => agc.fire(count, edit @inputs[0], edit @outputs[0], edit memory)
     :block(scrambler) => scrambler.fire(count, edit @inputs, edit @outputs, edit memory)
     :speaker => drain(count, edit @inputs[0], memory, sample => @heard.push(sample))
@@ -202,7 +220,6 @@ pub fn has_rows(graph: Graph, node: Size) -> Bool {
 pub simd fn Unit.compute(edit self, first: [F32], second: [F32], edit output: [F32], tape: Tape) {
   claim @has_rates_of(old self)
 
-  may_fade = @may_fade
   match edit @state {
     :antenna(antenna) => antenna.fill(edit output, tape)
     :oscillator(oscillator) => if @wave is some(wave) and output.size >= rows.width {
@@ -221,16 +238,14 @@ pub simd fn Unit.compute(edit self, first: [F32], second: [F32], edit output: [F
     :gain(factor) => combine_rows(first, first, edit output, (sample, _) => sample * factor)
     :split => rows.copy_into(first, edit output)
     :lowpass(fir) => fir.compute(first, edit output)
-    :envelope => combine_rows(first, second, edit output, (i, q) => envelope(may_fade, i, q))
+    :envelope(envelope) => combine_rows(first, second, edit output, (i, q) => envelope.of(i, q))
     :discriminator(state) => state.compute(first, second, edit output)
     :dc_block(state) => state.compute(first, edit output)
     :agc(agc) => agc.compute(first, edit output)
     :block(_) | :speaker => panic("a block or a speaker isn't computed in rows")
   }
 
-  if may_fade and @state is :mixer | :tuner(_) | :gain(_) | :discriminator(_) {
-    faint.cut_all(edit output)
-  }
+  if @cuts_output { faint.cut_all(edit output) }
 }
 
 pub simd fn accumulate(input: [F32], edit sums: [F32]) {
@@ -270,6 +285,7 @@ inline fn convert(
   edit input: Cursor,
   edit output: Cursor,
   edit memory: [F32],
+  cuts: Bool,
   rule: fn(F32) -> F32,
 ) {
   claim input.is_past(old input, count)
@@ -280,7 +296,7 @@ inline fn convert(
       and output.has_written(old output, done, old memory, memory)
 
     sample = rule(input.get(memory))
-    output.put(edit memory, sample)
+    output.put(edit memory, faint.cut(cuts, sample))
   }
 }
 
@@ -289,6 +305,7 @@ inline fn combine(
   edit inputs: [Cursor],
   edit output: Cursor,
   edit memory: [F32],
+  cuts: Bool,
   rule: fn(F32, F32) -> F32,
 ) {
   claim first_are_past(inputs, old inputs, 2, count, 0)
@@ -299,7 +316,7 @@ inline fn combine(
       and output.has_written(old output, done, old memory, memory)
 
     sample = rule(inputs[0].get(memory), inputs[1].get(memory))
-    output.put(edit memory, sample)
+    output.put(edit memory, faint.cut(cuts, sample))
   }
 }
 
@@ -333,8 +350,11 @@ inline fn fan_out(count: Count, edit input: Cursor, edit outputs: [Cursor], edit
   }
 }
 
-inline fn envelope(may_fade: Bool, i: F32, q: F32) -> F32 {
-  (faint.square(may_fade, i) + faint.square(may_fade, q)).sqrt()
+// Demodulates AM, by measuring how far the point (i, q) is from 0.
+type Envelope { cuts_squares: Bool = false }
+
+inline fn Envelope.of(self, i: F32, q: F32) -> F32 {
+  (faint.square(@cuts_squares, i) + faint.square(@cuts_squares, q)).sqrt()
 }
 
 // Demodulates FM, by measuring how far the point (i, q) has turned since the last sample.

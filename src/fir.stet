@@ -13,22 +13,28 @@ pub type Fir {
   bank: List<F32>,     // a row of weights for each of the `up` phases, for the newest input first
   history: List<F32>,  // the latest inputs, twice over, so that they can be read with no wrap
   newest: Size = 0,
-  sums: Sums,
+  sums: Sums = :kept,
   in_rows: Polyphase? = none,  // made when it's first needed
   is_in_rows: Bool = false,    // whether that has the latest inputs, and `history` is out of date
 }
 
-pub fn Fir.new(settings: Lowpass, may_fade: Bool) -> Fir {
-  boost = if may_fade { faint.boost } else { 1.0 }
+pub fn Fir.new(settings: Lowpass) -> Fir {
   response = impulse_response(settings)
   Fir {
     settings,
     bank: List.filled_by(response.size, index => {
-      F32(response[index % settings.taps * settings.up + index / settings.taps]) * boost
+      F32(response[index % settings.taps * settings.up + index / settings.taps])
     }),
     history: List.filled(2 * settings.taps, F32(0)),
-    sums: if may_fade { :boosted } else { :kept },
   }
+}
+
+// Makes it cut its faint samples. Call it before the first firing.
+pub fn Fir.allow_for_fading(edit self) {
+  claim identical(@settings, old @settings)
+
+  for edit weight in @bank { weight *= faint.boost }
+  @sums = :boosted
 }
 
 // A sinc in a Blackman window, scaled so that a steady input comes out unchanged.

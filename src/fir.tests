@@ -3,11 +3,17 @@ import random
 type Factor = Int where 1 <= it <= 5
 type Taps = Int where 1 <= it <= 40
 
+fn new_filter(settings: Lowpass, may_fade: Bool) -> Fir {
+  var filter = Fir.new(settings)
+  if may_fade { filter.allow_for_fading() }
+  filter
+}
+
 fn filtered(settings: Lowpass, signal: [F32], may_fade: Bool = false) -> List<F32> {
   count = signal.size / settings.down
   var memory = signal + List.filled(count * settings.up, F32(0))
   var input = Cursor.new(0, signal.size), output = Cursor.new(signal.size, count * settings.up)
-  var filter = Fir.new(settings, may_fade)
+  var filter = new_filter(settings, may_fade)
   filter.fire(1, edit input, edit output, edit memory)
   if count > 1 { filter.fire(count - 1, edit input, edit output, edit memory) }
   memory.split_off(signal.size)
@@ -52,7 +58,7 @@ fn expect_rows_match(settings: Lowpass, bursts: [Int], signal: fn(Int) -> F32) {
   input = List.filled_by(bursts.sum() * settings.down, signal)
   var output = List.filled(bursts.sum() * settings.up, F32(9))
   may_fade = each(false, true)
-  var filter = Fir.new(settings, may_fade), done = 0
+  var filter = new_filter(settings, may_fade), done = 0
   for index, burst in bursts {
     taken = input[done * settings.down..][..burst * settings.down]
     edit given = output[done * settings.up..][..burst * settings.up]

@@ -44,19 +44,20 @@ data Want { node: Size, firings: Count, ready: Size = 0 }
 // The graph mustn't deadlock. One burst in `plain_interval` is plain, starting with a node's first.
 pub fn Naive.new(take graph: Graph, plain_interval: Count = spot_check_interval) -> Naive {
   heard = heard_nodes(graph)
-  may_fade = faint.fading_nodes(graph)
-  runners = List.filled_by(graph.nodes.size, index => {
+  var runners = List.filled_by(graph.nodes.size, index => {
     node = graph.nodes[index]
     rates = node.kind.rates(node.inputs.size, node.outputs.size)
     most = (rates.inputs + rates.outputs).max() else panic("every node has a port")
     Runner {
-      unit: Unit.new(node.kind, index, may_fade[index]),
+      unit: Unit.new(node.kind, index),
       has_rows: filters.has_rows(graph, index),
       work: pace.firing_work(graph, index),
       most_firings: min(max(max_burst / most, 1), pace.longest_burst(graph, index)),
       dead_ends: node.outputs.filter(output => not heard.has(graph.queues[output].to)),
     }
   })
+
+  for node in faint.fading_nodes(graph) { runners[node].unit.allow_for_fading() }
 
   queues = graph.queues.map(queue => Fifo {
     samples: queue.initial_values.flat_map(run => List.filled(run.count, run.value)),

@@ -15,9 +15,8 @@ pub type PlainRun {
 
 // The graph mustn't deadlock.
 pub fn PlainRun.new(take graph: Graph) -> PlainRun {
-  may_fade = faint.fading_nodes(graph)
-  units =
-    List.filled_by(graph.nodes.size, node => Unit.new(graph.nodes[node].kind, node, may_fade[node]))
+  var units = List.filled_by(graph.nodes.size, node => Unit.new(graph.nodes[node].kind, node))
+  for node in faint.fading_nodes(graph) { units[node].allow_for_fading() }
   queues = graph.queues.map(queue => {
     Deque.of(queue.initial_values.flat_map(run => List.filled(run.count, run.value)))
   })

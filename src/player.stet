@@ -98,14 +98,15 @@ pub fn Player.new(graph: Graph, program: Program) -> Player {
   is_fired =
     List.filled_by(graph.nodes.size, node => not (program.is_widened and is_absorbed(graph, node)))
   spec layout = Layout { graph, slots: program.slots, is_fired }
-  may_fade = faint.fading_nodes(graph)
   var parts = List<Part>()
   for node in 0..graph.nodes.size {
     invariant parts.size == node
       and every earlier, part in parts { layout.places(part, earlier, 0) }
 
-    parts.push(Part.new(graph, program.slots, is_fired, writers, node, may_fade[node]))
+    parts.push(Part.new(graph, program.slots, is_fired, writers, node))
   }
+
+  for node in faint.fading_nodes(graph) { parts[node].unit.allow_for_fading() }
 
   longest = List.filled_by(graph.nodes.size, node => pace.longest_burst(graph, node))
   steps = schedule.chopped(schedule.only(program.steps, is_fired), longest)
@@ -161,19 +162,12 @@ fn is_absorbed(graph: Graph, node: Size) -> Bool {
     })
 }
 
-fn Part.new(
-  graph: Graph,
-  slots: [Slot],
-  is_fired: [Bool],
-  writers: [Cursor],
-  index: Size,
-  may_fade: Bool,
-) -> Part {
+fn Part.new(graph: Graph, slots: [Slot], is_fired: [Bool], writers: [Cursor], index: Size) -> Part {
   proved require writers.size == graph.queues.size and are_loaded(writers, graph, slots)
   claim Layout { graph, slots, is_fired }.places(result, index, 0)
 
   node = graph.nodes[index]
-  var (unit, sources) = unit_for(graph, is_fired, index, may_fade)
+  var (unit, sources) = unit_for(graph, is_fired, index)
   unit.inputs = sources.map(queue => Cursor.new(slots[queue].offset, slots[queue].size))
   unit.outputs = node.outputs.map(queue => writers[queue])
 
@@ -186,7 +180,7 @@ fn Part.new(
 }
 
 // Returns a node's unit, and the queues that it reads from the block.
-fn unit_for(graph: Graph, is_fired: [Bool], index: Size, may_fade: Bool) -> (Unit, List<Size>) {
+fn unit_for(graph: Graph, is_fired: [Bool], index: Size) -> (Unit, List<Size>) {
   node = graph.nodes[index]
   if node.kind is :mixer and node.inputs is [first, second] {
     (own, other) = if is_fired[graph.queues[first].from] {
@@ -197,11 +191,11 @@ fn unit_for(graph: Graph, is_fired: [Bool], index: Size, may_fade: Bool) -> (Uni
 
     source = graph.queues[own].from
     if not is_fired[source] and graph.nodes[source].kind is :oscillator(frequency, phase) {
-      return (Unit.tuner(frequency, phase, may_fade), [other])
+      return (Unit.tuner(frequency, phase), [other])
     }
   }
 
-  (Unit.new(node.kind, index, may_fade), node.inputs)
+  (Unit.new(node.kind, index), node.inputs)
 }
 
 // `times` is how often the steps will run.
