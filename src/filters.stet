@@ -400,7 +400,14 @@ fn DcBlock.compute(edit self, input: [F32], edit output: [F32]) {
 // gives the gain for each sample of a later window.
 type Agc { window: Count, target: F32, gain: F32 = 1.0 }
 
-fn Agc.fire(edit self, count: Count, edit input: Cursor, edit output: Cursor, edit memory: [F32]) {
+// A call would slow a short window noticeably, so this is inlined.
+inline fn Agc.fire(
+  edit self,
+  count: Count,
+  edit input: Cursor,
+  edit output: Cursor,
+  edit memory: [F32],
+) {
   claim input.is_past(old input, count * @window)
     and output.has_written(old output, count * @window, old memory, memory)
 
@@ -408,40 +415,40 @@ fn Agc.fire(edit self, count: Count, edit input: Cursor, edit output: Cursor, ed
     invariant input.is_past(old input, done * @window)
       and output.has_written(old output, done * @window, old memory, memory)
 
-    var total = Total {}
-    drain(@window, edit input, memory, sample => total.add(sample))
-    @adjust(total)
+    @adjust(mean_size(@window, add => drain(@window, edit input, memory, add)))
     generate(@window, edit output, edit memory, () => @gain)
   }
 }
 
 fn Agc.compute(edit self, input: [F32], edit output: [F32]) {
   for start in 0..input.size by @window {
-    var total = Total {}
-    for sample in input[start..start + @window] { total.add(sample) }
-    @adjust(total)
+    @adjust(mean_size(@window, add => {
+      for sample in input[start..start + @window] { add(sample) }
+    }))
+
     output[start..start + @window].fill(@gain)
   }
 }
 
-// The sum of some samples' sizes, in 32 bits and in 64.
-type Total { narrow: F32 = 0.0, wide: F64 = 0.0 }
-
 // A 32-bit sum of this many is within 0.025%, but a longer one loses more of each sample.
 const longest_narrow = 4096
 
-inline fn Total.add(edit self, sample: F32) {
-  @narrow += sample.abs()
-  @wide += F64(sample.abs())
-}
-
-inline fn Total.mean(self, count: Count) -> F32 {
-  if count <= longest_narrow { @narrow / F32(count) } else { F32(@wide / F64(count)) }
+// Returns the mean size of the `count` samples that `each_sample` goes through. A short window is
+// added up in 32 bits, since 64 would change the last bits of what receivers play.
+inline fn mean_size(count: Count, each_sample: fn(fn(F32))) -> F32 {
+  if count <= longest_narrow {
+    var total = F32(0)
+    each_sample(sample => { total += sample.abs() })
+    total / F32(count)
+  } else {
+    var total = F64(0)
+    each_sample(sample => { total += F64(sample.abs()) })
+    F32(total / F64(count))
+  }
 }
 
 // It makes an eighth of the correction each time, within 60 dB either way. Silence turns it up.
-fn Agc.adjust(edit self, total: Total) {
-  mean = total.mean(@window)
+fn Agc.adjust(edit self, mean: F32) {
   wanted = if mean * 2.0 <= @target { 2.0 } else { @target / mean }
   @gain = (@gain * (0.875 + 0.125 * wanted)).clamp(0.001, 1000.0)
 }
