@@ -209,3 +209,31 @@ test "a smaller allowance can only turn a verdict into too tight" (seed: u32) {
   if whole == "deadlock" or whole.size <= bytes { expect limited == whole }
   expect [whole, "too tight: n2 -> n0"].has(limited)
 }
+
+// Returns the effort that the search of a graph's tight loops is charged.
+fn effort_of(links: [Link]) -> Int {
+  graph = graph_of(links)
+  var left = Allowance {}
+  nodes = List<Size>.filled_by(graph.nodes.size, node => node)
+  _ = cluster(graph, balance.solve(graph), nodes, edit left)
+  Allowance {}.effort - left.effort
+}
+
+// A change to any charge would change which graphs are refused.
+test "the effort of 600 graphs is what it has always been" {
+  var total = 0
+  for seed in 0..300 {
+    var rng = random.new(seed)
+    rates = List.filled_by(rng.between(2, 4), _ => rng.between(2, 30))
+    total += effort_of(ring(0, rates, rates.sum()))
+    total += effort_of(random_links(seed, has_feedback: true)) catch feedback.Deadlock(_) { 0 }
+  }
+
+  expect total == 48_379_538
+}
+
+test "the search gives up at the first turn that's past its allowance" {
+  links = ring(0, [1009, 1013, 1019], 3041)
+  expect verdict_within(links, Allowance { effort: 27_147_531 }) == schedule_of(links)
+  expect verdict_within(links, Allowance { effort: 27_147_530 }) == "too tight: n2 -> n0"
+}
