@@ -1,12 +1,12 @@
 // Notices when a growing schedule ends with the same steps twice. Only a few lengths could do, and
 // a fingerprint rules out nearly all of those at once, so most steps are never compared.
+import ./budget { Bill }
 import ./schedule { Step }
 
 pub type Echoes {
   marks: List<Mark> = [],  // one for each of the schedule's steps
   latest: List<Size?>,     // the last step in each bucket. Equal steps share one
   powers: List<u64>,       // of `base`, up to the longest run that's looked for
-  pub readonly lengths_tried: Int = 0,
 }
 
 // `hash` is the fingerprint of the schedule up to and including this step, and `earlier` is the
@@ -43,7 +43,7 @@ pub spec fn ends_twice(steps: [Step], length: Int) -> Bool {
 
 // Returns the length of the shortest run that `steps`, which are those that were pushed, end with
 // twice.
-pub fn Echoes.shortest(edit self, steps: [Step]) -> Size? {
+pub fn Echoes.shortest(self, steps: [Step], edit bill: Bill) -> Size? {
   require steps.size == @marks.size
   claim if result is some(length) { ends_twice(steps, length) }
 
@@ -52,7 +52,7 @@ pub fn Echoes.shortest(edit self, steps: [Step]) -> Size? {
   while candidate is some(at) {
     length = end - 1 - at
     if 2 * length > end or length >= @powers.size { break }
-    @lengths_tried += 1
+    bill.charge(:try_length)
     if @hash_of(end - length, length) == @hash_of(end - 2 * length, length)
         and steps[end - length..] == steps[end - 2 * length..end - length] {
       return length

@@ -14,16 +14,16 @@ test "it finds what trying every length does, as a schedule grows and is cut bac
   var rng = random.new(seed), steps = List<Step>()
   choices = random_steps(seed) + [Step.fire(1, 0), Step.fire(2, 0)]
   longest = rng.between(1, 12)
-  var echoes = Echoes.new(longest)
+  var echoes = Echoes.new(longest), bill = budget.Allowance {}.open_bill()
   for _ in 0..40 {
-    expect echoes.shortest(steps) == plain_shortest(steps, longest)
+    expect echoes.shortest(steps, edit bill) == plain_shortest(steps, longest)
 
     // Long runs are seldom repeated by chance.
     echo = copy steps.last_items(rng.between(0, 14))
     for step in echo + [choices[rng.below(choices.size)]] {
       steps.push(step)
       echoes.push(step)
-      expect echoes.shortest(steps) == plain_shortest(steps, longest)
+      expect echoes.shortest(steps, edit bill) == plain_shortest(steps, longest)
     }
 
     if rng.chance(0.4) {

@@ -6,6 +6,7 @@
 part lemmas/feedback
 
 import bitset { BitSet }
+import ./budget { Allowance, Bill }
 import ./dataflow { Graph, Queue }
 import ./echoes { Echoes, ends_twice }
 import ./kinds { Count }
@@ -35,24 +36,6 @@ pub spec fn is_to_blame(graph: Graph, problem: Deadlock) -> Bool {
 
 // A loop whose schedule is too long to print or to find, and its queues that have initial samples.
 pub data TooTight { queues: List<Queue> }
-
-// The limit on what a graph's tight loops take to print, together.
-const max_bytes = 11_000_000
-
-// The search for their schedule has to end too, however short that turns out to be. Its effort is
-// the same on every machine, and a unit is about a nanosecond or two. A step is charged for its
-// memory until it's folded away, so fewer than 16 million are ever kept. That's more than can be
-// printed, because a deadlock may be further on.
-const max_effort = 6_500_000_000
-const turn_effort = 25
-const fold_effort = 60
-const step_effort = 390
-
-// Each loop gets this much even if others have used up the rest, so a small one is still judged.
-const least_effort = 1_000_000
-
-// What's left for a graph's other tight loops.
-pub data Allowance { bytes: Int = max_bytes, effort: Int = max_effort }
 
 // A node of the loop, and the queues that it may have to wait for.
 pub data Member { node: Size, firings: Count, inputs: List<Queue> }
@@ -95,18 +78,18 @@ pub fn untangle(graph: Graph, members: [Member], edit allowance: Allowance) -> L
     unchecked: BitSet.new().complement(members.size),
   }
 
-  has_ended = trial.search(max(allowance.effort, least_effort))
+  var bill = allowance.open_bill()
+  has_ended = trial.search(edit bill)
   if has_ended and members.any(member => trial.firings_left(member) > 0) { fail trial.deadlock() }
 
   // A node by itself isn't a tight loop.
   if has_ended and members.size == 1 { return trial.steps }
 
-  allowance.effort -= trial.effort()
-  if not has_ended { fail too_tight(graph, members) }
+  allowance.pay(bill)
+  if not (has_ended and allowance.spend_bytes(schedule.text_size(graph, trial.steps))) {
+    fail too_tight(graph, members)
+  }
 
-  size = schedule.text_size(graph, trial.steps)
-  if size > allowance.bytes { fail too_tight(graph, members) }
-  allowance.bytes -= size
   trial.steps
 }
 
@@ -137,7 +120,6 @@ type Trial {
   echoes: Echoes,  // follows `steps`
   consumers: List<List<Size>>,
   unchecked: BitSet,  // the positions of the members that may be able to fire
-  spent: Int = 0,     // effort, apart from the echoes'
 }
   claim are_members_of(@graph, @members) and @fired.size == @graph.nodes.size
   claim is_safe_for(@members, firings(@steps)) and are_counts_of(@fired, firings(@steps))
@@ -148,32 +130,31 @@ type Trial {
 
 // Gives the members turns, round and round, until none can fire. Returns false if it gives up
 // first.
-fn Trial.search(edit self, most_effort: Int) -> Bool {
+fn Trial.search(edit self, edit bill: Bill) -> Bool {
   var next = 0
   while (@unchecked.first_from(next) else @unchecked.first_from(0)) is some(index) {
     @unchecked.remove(index)
     next = index + 1
     member = @members[index]
-    @spent += 4 + member.inputs.size
+    bill.charge(:check_member)
+    bill.charge(:check_input, member.inputs.size)
     count = Count.of(@firings_ready(member)) else continue
-    if @effort() > most_effort { return false }
+    if bill.is_over_limit() { return false }
 
-    @fire(count, member)
-    @wake_consumers(index)
+    @fire(count, member, edit bill)
+    @wake_consumers(index, edit bill)
 
     // Once some steps have run twice in a row, run them as many more times as they can, all at
     // once.
-    while @echoes.shortest(@steps) is some(length) { @fold(length) }
+    while @echoes.shortest(@steps, edit bill) is some(length) { @fold(length, edit bill) }
   }
 
   true
 }
 
-fn Trial.effort(self) -> Int { @spent + 4 * @echoes.lengths_tried }
-
-fn Trial.wake_consumers(edit self, index: Size) {
+fn Trial.wake_consumers(edit self, index: Size, edit bill: Bill) {
   for consumer in @consumers[index] { @unchecked.add(consumer) }
-  @spent += @consumers[index].size
+  bill.charge(:wake_consumer, @consumers[index].size)
 }
 
 fn Trial.level(self, queue: Queue) -> Int {
@@ -198,26 +179,27 @@ fn Trial.firings_ready(self, member: Member) -> Int {
   ready
 }
 
-fn Trial.fire(edit self, count: Count, member: Member) {
+fn Trial.fire(edit self, count: Count, member: Member, edit bill: Bill) {
   proved require any own in @members { identical(own, member) } and @can_fire(count, member)
 
   proof firing_is_safe(self, count, member)
   @fired[member.node] += count
   @steps.push(:fire(count, member.node))
   @echoes.push(:fire(count, member.node))
-  @spent += turn_effort + step_effort
+  bill.charge(:fire)
+  bill.charge(:keep_step)
 }
 
 // Makes a loop of the last `length` steps and the same ones before them.
-fn Trial.fold(edit self, length: Size) {
+fn Trial.fold(edit self, length: Size, edit bill: Bill) {
   proved require ends_twice(@steps, length)
 
   body = copy @steps[@steps.size - length..]
   var counts = List<Size>.filled(@fired.size, 0)
   count_firings(body, 1, edit counts)
-  proof last_steps_have_run(self, length)
-  (more, passes) = @possible_runs(body, counts)
   size = schedule.step_count(body)
+  proof last_steps_have_run(self, length)
+  more = @possible_runs(body, size, counts, edit bill)
 
   proof fold_adds_runs(@steps, length, more)
   proof runs_are_safe(self, body, more)
@@ -227,22 +209,23 @@ fn Trial.fold(edit self, length: Size) {
   added = schedule.looped(2 + more, body)
   for step in added { @echoes.push(step) }
   proof unrolling.firings_of_both(@steps, added)
-  @spent += fold_effort + 4 * counts.size + passes * size
-  @spent -= (2 * size - schedule.step_count(added)) * step_effort
+  bill.charge(:fold)
+  bill.charge(:count_node, counts.size)
+  bill.refund(:keep_step, 2 * size - schedule.step_count(added))
   @steps.append(added)
   for index, member in @members {
-    if more > 0 and counts[member.node] > 0 { @wake_consumers(index) }
+    if more > 0 and counts[member.node] > 0 { @wake_consumers(index, edit bill) }
   }
 }
 
-// Returns how many more times `body` could run, given its firings of each node, and how many passes
-// through it that took to find out.
-fn Trial.possible_runs(self, body: [Step], counts: [Size]) -> (Int, Int) {
+// Returns how many more times `body` could run. It has `size` steps in all, and `counts` has its
+// firings of each node.
+fn Trial.possible_runs(self, body: [Step], size: Int, counts: [Size], edit bill: Bill) -> Int {
   proved require counts.size == @fired.size and are_counts_of(counts, firings(body))
   proved require @has_just_run(body)
-  claim result.0 >= 0 and every member in @members { @can_run(result.0, body, member) }
+  claim result >= 0 and every member in @members { @can_run(result, body, member) }
 
-  var runs = Int.max_value(), passes = 0
+  var runs = Int.max_value()
   for done, member in @members {
     invariant runs >= 0 and every earlier in @members[..done] { @can_run(runs, body, earlier) }
 
@@ -261,14 +244,14 @@ fn Trial.possible_runs(self, body: [Step], counts: [Size]) -> (Int, Int) {
       }
 
       swing = levels.swing(body, queue)
-      passes += 1
+      bill.charge(:replay_step, size)
       spare = @level(queue) + swing.lowest
-      if spare < 0 { return (0, passes) }
+      if spare < 0 { return 0 }
       runs = min(runs, 1 + spare / -swing.net)
     }
   }
 
-  (runs, passes)
+  runs
 }
 
 fn count_firings(steps: [Step], times: Int, edit counts: [Size]) {

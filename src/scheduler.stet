@@ -10,8 +10,9 @@ part lemmas/scheduler
 
 import graph as digraph
 import ./balance { is_balanced }
+import ./budget { Allowance }
 import ./dataflow { Graph, Queue }
-import ./feedback { Allowance, Member }
+import ./feedback { Member }
 import ./kinds { Count }
 import ./nesting { Cluster, Traffic }
 import ./schedule { Step }
