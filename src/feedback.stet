@@ -58,14 +58,31 @@ pub spec fn is_safe_for(members: [Member], nodes: [Size]) -> Bool {
     }
 }
 
-// Returns steps that fire each member `firings` times.
+// The steps are safe, and fire each member `firings` times.
+pub spec fn are_period_of(members: [Member], steps: [Step]) -> Bool {
+  is_safe_for(members, firings(steps))
+    and every member in members { times_fired(firings(steps), member.node) == member.firings }
+}
+
+// Returns one period of a loop, and takes what that costs from the allowance.
 pub fn untangle(graph: Graph, members: [Member], edit allowance: Allowance) -> List<Step> {
   proved require are_members_of(graph, members)
-  claim if succeeds {
-    is_safe_for(members, firings(result))
-      and every member in members { times_fired(firings(result), member.node) == member.firings }
-  }
+  claim if succeeds { are_period_of(members, result) }
+  claim if fails Deadlock(problem) { is_to_blame(graph, problem) }
 
+  var bill = allowance.open_bill()
+  found = find_period(graph, members, edit bill)
+  allowance.pay(bill)
+
+  steps = found else fail too_tight(graph, members)
+  if not allowance.spend_bytes(schedule.text_size(graph, steps)) { fail too_tight(graph, members) }
+  steps
+}
+
+// Returns none if the bill goes over its limit first.
+fn find_period(graph: Graph, members: [Member], edit bill: Bill) -> List<Step>? {
+  proved require are_members_of(graph, members)
+  claim if succeeds and result is some(steps) { are_period_of(members, steps) }
   claim if fails Deadlock(problem) { is_to_blame(graph, problem) }
 
   // Missing a run that's longer than a few rounds only makes the schedule longer to write down.
@@ -78,18 +95,8 @@ pub fn untangle(graph: Graph, members: [Member], edit allowance: Allowance) -> L
     unchecked: BitSet.new().complement(members.size),
   }
 
-  var bill = allowance.open_bill()
-  has_ended = trial.search(edit bill)
-  if has_ended and members.any(member => trial.firings_left(member) > 0) { fail trial.deadlock() }
-
-  // A node by itself isn't a tight loop.
-  if has_ended and members.size == 1 { return trial.steps }
-
-  allowance.pay(bill)
-  if not (has_ended and allowance.spend_bytes(schedule.text_size(graph, trial.steps))) {
-    fail too_tight(graph, members)
-  }
-
+  if not trial.search(edit bill) { return none }
+  if members.any(member => trial.firings_left(member) > 0) { fail trial.deadlock() }
   trial.steps
 }
 

@@ -68,6 +68,15 @@ fn cluster(
 
   periods = common_divisor(repetitions, nodes)
   members = members_of(graph, repetitions, nodes, periods)
+
+  // A node that waits for nothing, not even itself, isn't a loop and needs no allowance.
+  if members is [member] and member.inputs.is_empty() {
+    alone = Cluster { steps: [:fire(member.firings, member.node)], repetitions: periods }
+    proof unrolling.times_fired_of_repeated([member.node], member.firings)
+    proof untangled_schedules(graph, repetitions, nodes, members, alone)
+    return Clusters { depth_first: alone }
+  }
+
   groups = depth_first_order(members)
   group_of = positions(groups)
 
