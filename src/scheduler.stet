@@ -68,73 +68,116 @@ fn cluster(
 
   periods = common_divisor(repetitions, nodes)
   members = members_of(graph, repetitions, nodes, periods)
-
-  // A node that waits for nothing, not even itself, isn't a loop and needs no allowance.
-  if members is [member] and member.inputs.is_empty() {
-    alone = Cluster { steps: [:fire(member.firings, member.node)], repetitions: periods }
-    proof unrolling.times_fired_of_repeated([member.node], member.firings)
-    proof untangled_schedules(graph, repetitions, nodes, members, alone)
-    return Clusters { depth_first: alone }
-  }
-
-  groups = depth_first_order(members)
-  group_of = positions(groups)
+  subgraph = Subgraph { graph, repetitions, nodes, periods, members }
 
   // The library that finds the order isn't proved, and trying the firings out works without one.
-  if groups.size == 1 or not is_in_order(members, groups, group_of) {
-    tight = Cluster {
-      steps: feedback.untangle(graph, members, edit allowance),
-      repetitions: periods,
+  order = subgraph.checked_order(depth_first_order(subgraph.members))
+  if order is some(depth_first) and depth_first.groups.size > 1 {
+    parts = cluster_each(graph, repetitions, depth_first.groups, edit allowance)
+    return Clusters {
+      depth_first: subgraph.nest(depth_first, parts.depth_first),
+      fastest_first: subgraph.nest_fastest_first(depth_first, parts),
     }
-
-    proof untangled_schedules(graph, repetitions, nodes, members, tight)
-    return Clusters { depth_first: tight }
   }
 
-  var parts = List<Cluster>(), alternatives = List<Cluster?>()
+  Clusters { depth_first: subgraph.schedule_whole(edit allowance) }
+}
+
+// Each group's cluster in each order. It has no second one if that would be the same.
+data Parts { depth_first: List<Cluster> = [], fastest_first: List<Cluster?> = [] }
+
+// A deadlock is reported ahead of a loop that's too tight, so that waits until every group is done.
+fn cluster_each(
+  graph: Graph,
+  repetitions: [Count],
+  groups: [List<Size>],
+  edit allowance: Allowance,
+) -> Parts {
+  proved require is_balanced(graph, repetitions)
+    and every group in groups { are_nodes_of(graph, group) }
+  claim if succeeds { are_parts_of(result, graph, repetitions, groups) }
+  claim if fails feedback.Deadlock(problem) { feedback.is_to_blame(graph, problem) }
+
+  var parts = Parts {}, too_tight = List<feedback.TooTight>()
   for done, group in groups {
-    invariant parts.size == done
-      and every index, part in parts { schedules(part, graph, repetitions, groups[index]) }
-    invariant alternatives.size == done and every index, alternative in alternatives {
-      if alternative is some(part) { schedules(part, graph, repetitions, groups[index]) }
-    }
+    invariant if too_tight.is_empty() { are_parts_of(parts, graph, repetitions, groups[..done]) }
 
     both = cluster(graph, repetitions, group, edit allowance) catch feedback.TooTight(problem) {
-      // A deadlock in another loop comes first.
-      for later in groups[done + 1..] {
-        _ = cluster(graph, repetitions, later, edit allowance) catch feedback.TooTight(_) {
-          continue
-        }
-      }
-
-      fail problem
+      too_tight.push(problem)
+      continue
     }
 
-    parts.push(take both.depth_first)
-    alternatives.push(take both.fastest_first)
+    parts.depth_first.push(take both.depth_first)
+    parts.fastest_first.push(take both.fastest_first)
   }
 
-  depth_first = nesting.nest(parts, traffic_between(graph, repetitions, group_of))
-  proof nested_schedules(
-    graph, repetitions, nodes, periods, members, groups, group_of, parts, depth_first,
-  )
+  if too_tight.first() is some(problem) { fail problem }
+  parts
+}
 
-  // The second order is checked too, and left out if it's wrong or would give the same steps.
-  order = fastest_first_order(members, group_of, parts)
-  fast_groups = order.map(index => groups[index])
-  fast_group_of = positions(fast_groups)
-  is_same = fast_groups == groups and alternatives.all(part => part is none)
-  if is_same or not is_in_order(members, fast_groups, fast_group_of) {
-    return Clusters { depth_first }
+// Some nodes, whose own period comes `periods` times in the graph's.
+type Subgraph {
+  graph: read Graph,
+  repetitions: [Count],
+  nodes: [Size],
+  periods: Count,
+  members: List<Member>,
+}
+  claim is_balanced(@graph, @repetitions) and is_gcd(@periods, @repetitions, @nodes)
+  claim feedback.are_members_of(@graph, @members)
+    and describe(@members, @graph, @repetitions, @nodes, @periods)
+
+// Groups of nodes in the order that they fire, and the position of each node's group.
+data Order { groups: List<List<Size>>, group_of: Map<Size, Size> }
+
+// Returns none if the groups can't fire in that order.
+fn Subgraph.checked_order(self, take groups: List<List<Size>>) -> Order? {
+  claim if result is some(order) { order.groups == groups and @allows(order) }
+
+  group_of = positions(groups)
+  if is_in_order(@members, groups, group_of) { Order { groups, group_of } } else { none }
+}
+
+// Schedules nodes that can't be split into groups.
+fn Subgraph.schedule_whole(self, edit allowance: Allowance) -> Cluster {
+  claim if succeeds { schedules(result, @graph, @repetitions, @nodes) }
+  claim if fails feedback.Deadlock(problem) { feedback.is_to_blame(@graph, problem) }
+
+  // A node that waits for nothing, not even itself, isn't a loop and needs no allowance.
+  steps: List<Step> = if @members is [member] and member.inputs.is_empty() {
+    proof unrolling.times_fired_of_repeated([member.node], member.firings)
+    [:fire(member.firings, member.node)]
+  } else {
+    feedback.untangle(@graph, @members, edit allowance)
   }
 
-  fast_parts = order.map(index => alternatives[index] else parts[index])
-  fastest_first = nesting.nest(fast_parts, traffic_between(graph, repetitions, fast_group_of))
+  whole = Cluster { steps, repetitions: @periods }
+  proof untangled_schedules(@graph, @repetitions, @nodes, @members, whole)
+  whole
+}
+
+fn Subgraph.nest(self, order: Order, parts: [Cluster]) -> Cluster {
+  proved require @allows(order) and schedule_each(parts, @graph, @repetitions, order.groups)
+  claim schedules(result, @graph, @repetitions, @nodes)
+
+  whole = nesting.nest(parts, traffic_between(@graph, @repetitions, order.group_of))
   proof nested_schedules(
-    graph, repetitions, nodes, periods, members, fast_groups, fast_group_of, fast_parts,
-    fastest_first,
+    @graph, @repetitions, @nodes, @periods, @members, order.groups, order.group_of, parts, whole,
   )
-  Clusters { depth_first, fastest_first }
+  whole
+}
+
+// Returns none if the second order is wrong, or would give the same steps as the first.
+fn Subgraph.nest_fastest_first(self, depth_first: Order, parts: Parts) -> Cluster? {
+  proved require are_parts_of(parts, @graph, @repetitions, depth_first.groups)
+  claim if result is some(whole) { schedules(whole, @graph, @repetitions, @nodes) }
+
+  sequence = fastest_first_order(@members, depth_first.group_of, parts.depth_first)
+  groups = sequence.map(index => depth_first.groups[index])
+  if groups == depth_first.groups and parts.fastest_first.all(part => part is none) { return none }
+
+  order = try @checked_order(groups)
+  @nest(order, sequence.map(index => parts.fastest_first[index] else parts.depth_first[index]))
 }
 
 fn common_divisor(repetitions: [Count], nodes: [Size]) -> Count {

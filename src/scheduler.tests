@@ -192,6 +192,15 @@ test "a small loop's deadlock is explained, before or after a loop that's too ti
   expect verdict_within(links, each(Allowance { bytes: 0 }, Allowance { effort: 0 })) == "deadlock"
 }
 
+test "of several loops that are too tight, the first to go past the limit is blamed" {
+  links = ring(0, [2, 3], 4)
+    + ring(2, [2, 3], 4)
+    + ring(4, [2, 3], 4)
+    + [link(1, 1, 2, 1), link(3, 1, 4, 1)]
+  size = "2(n0) n1 n0 n1".size
+  expect verdict_within(links, Allowance { bytes: size }) == "too tight: n3 -> n2"
+}
+
 test "a smaller allowance can only turn a verdict into too tight" (seed: u32) {
   var rng = random.new(seed)
   rates = List.filled_by(3, _ => rng.between(2, 90))

@@ -68,6 +68,35 @@ spec fn are_ordered(members: [Member], groups: [List<Size>], group_of: Map<Size,
     }
 }
 
+spec fn Subgraph.allows(self, order: Order) -> Bool {
+  are_ordered(@members, order.groups, order.group_of) and every node, index in order.group_of {
+    index < order.groups.size and order.groups[index].has(node)
+  }
+}
+
+spec fn schedule_each(
+  parts: [Cluster],
+  graph: Graph,
+  repetitions: [Count],
+  groups: [List<Size>],
+) -> Bool {
+  parts.size == groups.size
+    and every index, part in parts { schedules(part, graph, repetitions, groups[index]) }
+}
+
+spec fn are_parts_of(
+  parts: Parts,
+  graph: Graph,
+  repetitions: [Count],
+  groups: [List<Size>],
+) -> Bool {
+  schedule_each(parts.depth_first, graph, repetitions, groups)
+    and parts.fastest_first.size == groups.size
+    and every index, alternative in parts.fastest_first {
+      if alternative is some(part) { schedules(part, graph, repetitions, groups[index]) }
+    }
+}
+
 // Any order suits a queue that its consumer never waits for.
 proof fn stocked_is_fed(queue: Queue, count: Int, nodes: [Size]) {
   require is_stocked(queue, count), times_fired(nodes, queue.to) <= count
