@@ -81,27 +81,27 @@ fn prepare_recording(graph: Graph, compiled: Plan, periods: Count, path: Path) -
 fn play(take ready: Session, recording: Recording?) -> List<session.Summary> {
   claim if succeeds { Session.play returned _ }
 
-  some(file) = recording else return ready.play(_ => {})
+  some(file) = recording else return ready.play(_ => {}, () => {})
 
   var summaries = List<session.Summary>()
   save_unless_stopped(file.path, add => {
     add(file.header)
-    summaries = ready.play(samples => add(wav.encode(samples)))
+    summaries = ready.play(samples => add(wav.encode(samples)), () => look_for_signal(file.path))
   })
 
   summaries
 }
 
 // Ctrl-C or a kill still ends the program, but only once the unfinished file has been removed.
+// `fill` has to call `look_for_signal` often.
 fn save_unless_stopped<E>(path: Path, fill: fn(fn([u8]) fails io.Error) fails E | io.Error) {
-  (_, received) = sockets.until_signal([:int, :term, :hup], 5s, () => {
-    io.save_with(path, add => fill(bytes => {
-      if not tasks.yield_now() { fail io.error(path, :canceled) }
-      add(bytes)
-    }))
-  })
-
+  (_, received) = sockets.until_signal([:int, :term, :hup], 5s, () => io.save_with(path, fill))
   if received is some(signal) { Signals.exit_with_signal(signal) }
+}
+
+// Fails if a signal has canceled the save to `path`.
+fn look_for_signal(path: Path) {
+  if not tasks.yield_now() { fail io.error(path, :canceled) }
 }
 
 fn run(file: cli.File, options: Run) {

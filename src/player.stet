@@ -225,16 +225,19 @@ pub fn Player.hand_over(edit self, speaker: Size, edit samples: List<F32>) {
   @heard -= samples.size
 }
 
-// Plays until an antenna would pass the end of the tape, or the speakers have a lot to hand on.
-// Returns false if it has to pause before that, having done a slice of work.
-pub fn Player.play(edit self, tape: Tape) -> ignorable Bool {
-  if @heard >= max_heard { return true }
+// Why the player has stopped for now.
+pub type Pause =
+  | end_of_slice  // it has done a slice of work, and can go straight on
+  | end_of_round  // it needs more tape, has a lot to hand over, or has no firings left
+
+pub fn Player.play(edit self, tape: Tape) -> ignorable Pause {
+  if @heard >= max_heard { return :end_of_round }
 
   var work = 0, fetched = @antenna_time
   while @walk.seek() is some(burst) {
     invariant @keeps_samples(old self)
 
-    if work >= pace.slice_work { return false }
+    if work >= pace.slice_work { return :end_of_slice }
     part = @parts[burst.node]
     work += pace.burst_work + burst.count * part.work
 
@@ -246,7 +249,7 @@ pub fn Player.play(edit self, tape: Tape) -> ignorable Bool {
 
     if part.unit.antenna_time() is some(time) and time + burst.count > @antenna_time {
       @time_wanted = time + burst.count
-      if @time_wanted > tape.end() and burst.count <= longest_taped { return true }
+      if @time_wanted > tape.end() and burst.count <= longest_taped { return :end_of_round }
       @antenna_time = @time_wanted
     }
 
@@ -262,10 +265,10 @@ pub fn Player.play(edit self, tape: Tape) -> ignorable Bool {
 
     if part.unit.is_speaker() { @heard += burst.count }
     @fire(burst, in_rows, tape)
-    if @heard >= max_heard { return true }
+    if @heard >= max_heard { return :end_of_round }
   }
 
-  true
+  :end_of_round
 }
 
 // Every firing goes through here.

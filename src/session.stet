@@ -103,25 +103,30 @@ fn Session.new(
 // The run goes in rounds. In each, one core plays the program, while others make the next round's
 // signal and go through the last round's audio.
 //
-// The speakers' samples are passed to `hear`, which can fail to stop the run. So a long round is
-// done in slices, and `hear` is called with no samples between them.
-pub fn Session.play<E>(take self, hear: fn([F32]) fails E) -> List<Summary> {
+// The speakers' samples are passed to `hear`. A long round is done in slices, and `after_slice` is
+// called after every one. Either can fail, which stops the run.
+pub fn Session.play<E>(
+  take self,
+  hear: fn([F32]) fails E,
+  after_slice: fn() fails E,
+) -> List<Summary> {
   claim if succeeds { last Player.is_done returned true }
   claim if succeeds { last Listener.is_done returned true }
 
   var player = take @player, listener = take @listener, ahead = take @ahead, tape = Tape {}
   while not player.is_done() {
     ahead.wind(edit tape, player.antenna_time - @lag, player.time_wanted)
-    var (has_played, _) = parallel.both_complete(
+    var (pause, _) = parallel.both_complete(
       () => player.play(tape),
       () => {
         _ = parallel.both_complete(() => listener.listen(tape), () => ahead.make())
       },
     )
 
-    while not (has_played and listener.is_done()) {
-      hear([])
-      has_played = parallel.both_complete(() => player.play(tape), () => listener.listen(tape)).0
+    after_slice()
+    while pause is :end_of_slice or not listener.is_done() {
+      pause = parallel.both_complete(() => player.play(tape), () => listener.listen(tape)).0
+      after_slice()
     }
 
     for edit meter in listener.meters {
@@ -133,7 +138,7 @@ pub fn Session.play<E>(take self, hear: fn([F32]) fails E) -> List<Summary> {
 
   while not listener.is_done() {
     listener.listen(tape)
-    hear([])
+    after_slice()
   }
 
   listener.meters.map(meter => meter.total())

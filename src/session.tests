@@ -15,7 +15,7 @@ pub fn run(
   hear: fn([F32]),
   as_printed: Bool = false,
 ) -> List<Summary> {
-  prepare(graph, compiled, periods, should_check, as_printed).play(hear)
+  prepare(graph, compiled, periods, should_check, as_printed).play(hear, () => {})
 }
 
 test "a summary covers every batch" {
@@ -33,11 +33,8 @@ test "a check reports the first sample that a broken plan gets wrong" {
   // The first firing's third sample now lands on the first initial one.
   broken.slots[0].size -= 1
   program = broken.unwidened(graph, 2)
-  expect Session.new(graph, broken, 2, program, should_check: true).play(_ => {}) fails Mismatch {
-    speaker: 1,
-    position: 0,
-    ..,
-  }
+  ready = Session.new(graph, broken, 2, program, should_check: true)
+  expect ready.play(_ => {}, () => {}) fails Mismatch { speaker: 1, position: 0, .. }
 }
 
 test "a meter adds up the same batches, however the samples arrive" (cut: u8) {
@@ -172,13 +169,12 @@ test "a sample that takes several slices to play and to check is heard once, wit
     out = speaker
     tone -> slow -> slower -> out
     """)
-  var sizes = List<Size>()
-  summaries = run(graph, plan.compile(graph), 2, should_check: true, samples => {
-    sizes.push(samples.size)
-  }, as_printed: each(false, true))
+  ready = prepare(graph, plan.compile(graph), 2, should_check: true, as_printed: each(false, true))
+  var played = 0, slices = 0
+  summaries = ready.play(samples => { played += samples.size }, () => { slices += 1 })
 
   expect summaries == [Summary { speaker: 3, samples: 2, peak: 1.0, energy: 2.0 }]
-  expect sizes.sum() == 2 and sizes.size >= 2 * 120_000_000 / pace.slice_work - 2
+  expect played == 2 and slices >= 2 * 120_000_000 / pace.slice_work - 2
 }
 
 test "a mismatch is found at its place, though the naive run takes several slices to get there" {
