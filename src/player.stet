@@ -77,9 +77,16 @@ type Part {
   takes: Count,
   gives: Count,
   work: Work,
-  row_firings: Int,  // a burst this long is fired in rows
-  quick_limit: Int,  // a shorter one needs no rows and is neither an antenna's nor a speaker's
+  has_rows: Bool,
+  row_firings: RowFirings,       // the fewest that fill a row
+  shortest_watched: RowFirings,  // `play` does nothing for a shorter burst but fire it
 }
+
+type RowFirings = Int where 1 <= it <= rows.width
+
+inline fn Part.uses_rows(self, count: Int) -> Bool { count >= @row_firings and @has_rows }
+
+inline fn Part.work_of(self, count: Count) -> Int { pace.burst_work + count * @work }
 
 pub fn Player.new(graph: Graph, program: Program) -> Player {
   proved require plan.is_safe(graph, firings(program.steps), program.slots)
@@ -172,11 +179,18 @@ fn Part.new(graph: Graph, slots: [Slot], is_fired: [Bool], writers: [Cursor], in
   unit.outputs = node.outputs.map(queue => writers[queue])
 
   (takes, gives) = graph.first_rates(index)
-  least = rows.width.ceil_div(max(takes, gives))
-  row_firings = if filters.has_rows(graph, index) { least } else { Int.max_value() }
-  quick_limit = if node.kind is :antenna | :speaker(_) { 0 } else { row_firings }
-  work = pace.firing_work(graph, index)
-  Part { unit, sources: proof_only(sources), takes, gives, work, row_firings, quick_limit }
+  row_firings = rows.width.ceil_div(max(takes, gives))
+  Part {
+    unit,
+    sources: proof_only(sources),
+    takes,
+    gives,
+    work: pace.firing_work(graph, index),
+    has_rows: filters.has_rows(graph, index),
+    row_firings,
+    // Even one firing of an antenna or a speaker may end a round.
+    shortest_watched: if node.kind is :antenna | :speaker(_) { 1 } else { row_firings },
+  }
 }
 
 // Returns a node's unit, and the queues that it reads from the block.
@@ -204,7 +218,7 @@ fn prepare(edit parts: [Part], steps: [Step], times: Int, edit waves: filters.Wa
 
   for step in steps {
     match step {
-      :fire(count, node) => if count >= parts[node].row_firings {
+      :fire(count, node) => if parts[node].uses_rows(count) {
         parts[node].unit.prepare(times * count, edit waves)
       }
       :repeat(count, body) => prepare(edit parts, body, times * count, edit waves)
@@ -239,14 +253,16 @@ pub fn Player.play(edit self, tape: Tape) -> ignorable Pause {
 
     if work >= pace.slice_work { return :end_of_slice }
     part = @parts[burst.node]
-    work += pace.burst_work + burst.count * part.work
 
-    // Short bursts are the most frequent, so they skip the tests below.
-    if burst.count < part.quick_limit {
+    // Short bursts are the most frequent, so they skip the tests below. Their work is added here,
+    // where it needs no guard against overflow.
+    if burst.count < part.shortest_watched {
+      work += part.work_of(burst.count)
       @fire(burst, in_rows: false, tape)
       continue
     }
 
+    work += part.work_of(burst.count)
     if part.unit.antenna_time() is some(time) and time + burst.count > @antenna_time {
       @time_wanted = time + burst.count
       if @time_wanted > tape.end() and burst.count <= longest_taped { return :end_of_round }
@@ -254,7 +270,7 @@ pub fn Player.play(edit self, tape: Tape) -> ignorable Pause {
     }
 
     // The antenna's next samples arrive bit by bit, while the other nodes work.
-    in_rows = burst.count >= part.row_firings
+    in_rows = part.uses_rows(burst.count)
     if in_rows {
       fetched = max(fetched, @antenna_time)
       if fetched < @antenna_time + widening.max_width {
@@ -274,7 +290,7 @@ pub fn Player.play(edit self, tape: Tape) -> ignorable Pause {
 // Every firing goes through here.
 inline fn Player.fire(edit self, burst: Burst, in_rows: Bool, tape: Tape) {
   proved require @walk.is_at(burst) and burst.node < @parts.size
-  proved require if in_rows { burst.count >= @parts[burst.node].row_firings }
+  proved require if in_rows { @parts[burst.node].uses_rows(burst.count) }
   claim @walk.passed == old @walk.passed + repeated([burst.node], burst.count)
 
   // What a burst reads from another node was written before it began, and isn't written over.

@@ -42,7 +42,7 @@ spec fn Layout.is_on(self, cursor: Cursor, index: Size, number: Int) -> Bool {
 spec fn Layout.places(self, part: Part, index: Int, fired: Int) -> Bool {
   (unit, queues) = (part.unit, @graph.queues)
   @graph.nodes.get(index) is some(node)
-    and (part.row_firings > kinds.max_count or part.suits_rows())
+    and (not part.has_rows or part.suits_rows())
     and (part.sources == node.inputs
       or (node.kind is :mixer
         and node.inputs.size == 2
