@@ -8,9 +8,7 @@ pub fn cycles(graph: Graph, index: Size) -> Int {
   node = graph.nodes[index]
   if node.overrides.cycles is some(own) { return own }
 
-  taken = node.inputs.sum(queue => Int(graph.queues[queue].consumed))
-  given = node.outputs.sum(queue => Int(graph.queues[queue].produced))
-  taken + given + if node.kind is :lowpass(lowpass) { lowpass.taps * lowpass.up } else { 0 }
+  graph.samples_moved(index) + node.kind.weights()
 }
 
 // The same for claims, which add it up over any number of firings.
@@ -42,6 +40,6 @@ pub fn weights(graph: Graph) -> List<Size> {
     design = (lowpass.taps, lowpass.cutoff.abs().bits(), lowpass.up)  // A cutoff may be -0.
     if charged.has(design) { return 0 }
     charged.add(design)
-    lowpass.taps * lowpass.up
+    node.kind.weights()
   })
 }

@@ -80,6 +80,13 @@ pub fn Graph.speakers(self) -> List<Size> {
   List<Size>.filled_by(@nodes.size, node => node).filter(node => @nodes[node].kind is :speaker(_))
 }
 
+// Returns the samples that a node's firing takes and gives, over all its ports.
+pub inline fn Graph.samples_moved(self, node: Size) -> Int {
+  taken = @nodes[node].inputs.sum(queue => Int(@queues[queue].consumed))
+  given = @nodes[node].outputs.sum(queue => Int(@queues[queue].produced))
+  taken + given
+}
+
 // Returns what a node's firing takes from its first input and gives to its first output, or 1 if it
 // has none. Only a block has ports whose rates differ from those.
 pub fn Graph.first_rates(self, node: Size) -> (Count, Count) {

@@ -74,6 +74,11 @@ pub fn Kind.rates(self, arrows_in: Size, arrows_out: Size) -> Rates {
   }
 }
 
+// Each of a node's weights is multiplied once in a firing.
+pub fn Kind.weights(self) -> Int {
+  if self is :lowpass(lowpass) { lowpass.taps * lowpass.up } else { 0 }
+}
+
 // A designer's own figures for a node: the cycles that a firing takes, and its state in samples.
 pub data Overrides { cycles: Count? = none, state: Size? = none }
 

@@ -13,11 +13,7 @@ pub const burst_work = 32
 pub type Work = Int where 1 <= it <= slice_work
 
 pub fn firing_work(graph: Graph, index: Size) -> Work {
-  node = graph.nodes[index]
-  taken = node.inputs.sum(queue => Int(graph.queues[queue].consumed))
-  given = node.outputs.sum(queue => Int(graph.queues[queue].produced))
-  products = if node.kind is :lowpass(lowpass) { lowpass.taps * lowpass.up } else { 0 }
-  min(taken + given + products / 8, slice_work)
+  min(graph.samples_moved(index) + graph.nodes[index].kind.weights() / 8, slice_work)
 }
 
 // Returns how many of a node's firings fit in a slice.
