@@ -113,8 +113,7 @@ pub fn Player.new(graph: Graph, program: Program) -> Player {
     parts.push(Part.new(graph, program.slots, is_fired, writers, node))
   }
 
-  for node in faint.fading_nodes(graph) { parts[node].unit.allow_for_fading() }
-
+  allow_for_fading(graph, edit parts)
   longest = List.filled_by(graph.nodes.size, node => pace.longest_burst(graph, node))
   steps = schedule.chopped(schedule.only(program.steps, is_fired), longest)
   proof kept_is_safe(layout, firings(program.steps))
@@ -210,6 +209,12 @@ fn unit_for(graph: Graph, is_fired: [Bool], index: Size) -> (Unit, List<Size>) {
   }
 
   (Unit.new(node.kind, index), node.inputs)
+}
+
+fn allow_for_fading(graph: Graph, edit parts: [Part]) {
+  claim are_wired_alike(parts, old parts)
+
+  for node in faint.fading_nodes(graph) { parts[node].unit.allow_for_fading() }
 }
 
 // `times` is how often the steps will run.
