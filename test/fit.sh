@@ -1,16 +1,17 @@
 #!/bin/sh
-# Runs `fit` with the built program, $PROGRAM, on the longest periods that it allows. Each takes a few
-# seconds, so the time limit leaves room for a much slower machine. slow/day.sh has the real limits.
+# Runs `fit` on the longest periods that it allows. slow/day.sh holds it to the real limits of time.
 set -eu
+. "$(dirname "$0")/helpers/checks.sh"
 . "$(dirname "$0")/monitor.sh"
 . "$(dirname "$0")/longest.sh"
+time_limit=40
 
 # `expect_fit CLOCK LINE...` judges graph.flow, and looks for those lines, however they're spaced.
 expect_fit() {
-  timeout 40 "$PROGRAM" fit graph.flow --clock "$1" > out || { echo "fit failed at $1 Hz"; exit 1; }
+  expect_exit 0 fit graph.flow --clock "$1"
   shift
   for line in "$@"; do
-    tr -s ' ' < out | grep -qxF -- " $line" || { echo "expected '$line' in: $(cat out)"; exit 1; }
+    tr -s ' ' < out | grep -qxF -- " $line" || fail "expected '$line' in: $(cat out)"
   done
 }
 

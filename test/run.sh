@@ -2,30 +2,8 @@
 # Runs the built program, $PROGRAM, at the sizes that the spec speaks of. It starts in an empty folder.
 set -eu
 examples=$(dirname "$0")/../examples
-
-# Runs the program, saves what it prints in the files out and err, and checks its exit code. Each run
-# takes a few seconds at most, so the time limit only catches a change that makes it far slower.
-expect_exit() {
-  expected_code=$1
-  shift
-  code=0
-  timeout 50 "$PROGRAM" "$@" > out 2> err || code=$?
-  if [ "$code" != "$expected_code" ]; then
-    echo "$*: expected exit code $expected_code, but got $code: $(cat err)"
-    exit 1
-  fi
-}
-
-expect_text() {
-  grep -qF -- "$2" "$1" || { echo "expected '$2' in $1, but got: $(cat "$1")"; exit 1; }
-}
-
-# The audio never changes, and a plan only does if its block gets smaller.
-expect_checksum() {
-  expected=$1
-  shift
-  [ "$(cat "$@" | cksum | cut -d ' ' -f 1)" = "$expected" ] || { echo "$* changed"; exit 1; }
-}
+. "$(dirname "$0")/helpers/checks.sh"
+time_limit=50
 
 # Plays a graph beside the naive run, first as its plan is printed and then widened. The two have to
 # print and save the same.
@@ -88,7 +66,7 @@ expect_match monitor.flow 1000000
 
 expect_block_within() {
   block=$(awk '/one shared block/ { gsub(",", "", $4); print $4 }' out)
-  [ "$block" -le "$1" ] || { echo "the block has $block samples, which is over $1"; exit 1; }
+  [ "$block" -le "$1" ] || fail "the block has $block samples, which is over $1"
 }
 
 # `expect_monitor CHANNELS BLOCK CHECKSUM` checks a monitor's summary and audio, which no plan may
@@ -117,7 +95,7 @@ monitor 32 | awk '/->/ { sub(/( initial|$)/, sprintf(" at %d&", 1000000000 - n++
 expect_match fixed.flow 200000
 tail -n 4 out | head -n 3 > summary
 expect_checksum 1440073431 summary audio.wav
-grep -q '^  aerial -> fork  .* 1,000,000,000  ' out || { echo "aerial -> fork has moved"; exit 1; }
+grep -q '^  aerial -> fork  .* 1,000,000,000  ' out || fail "aerial -> fork has moved"
 
 # A fixed queue keeps its plan, though a firing's samples wrap around in it.
 printf '%s\n' 'a = antenna' 'l = lowpass taps=8 cutoff=0.1 down=8' 'o = speaker rate=24000' \
@@ -148,24 +126,9 @@ expect_text out '100  0.0001  0.0000'
   echo "z -> zero -> sum -> fork -> $(seq -f 'l%g ->' -s ' ' 0 9) out"
   echo 'fork -> fade -> sum initial 100*1'
 } > echo.flow
-timeout 15 "$PROGRAM" run echo.flow --samples 20000000 > out || { echo "the echo is slow"; exit 1; }
+(time_limit=15 && expect_exit 0 run echo.flow --samples 20000000)
 expect_text out '20,000,000  1.0858  0.0051'
 expect_match echo.flow 200000
-
-# A recording that's stopped ends by that signal, and leaves its folder as it was.
-mkdir stopped
-echo earlier > stopped/audio.wav
-for signal in INT TERM HUP; do
-  code=0
-  timeout --preserve-status -s $signal 2 \
-    "$PROGRAM" run "$examples/receiver.flow" --samples 30000000000 --out stopped/audio.wav \
-    > out 2> err || code=$?
-  left=$(ls -A stopped)
-  [ "$left" = audio.wav ] || { echo "SIG$signal left $left"; exit 1; }
-  [ "$(kill -l $code)" = $signal ] || { echo "SIG$signal gave the exit code $code"; exit 1; }
-  [ ! -s err ] || { echo "SIG$signal printed $(cat err)"; exit 1; }
-  expect_text stopped/audio.wav earlier
-done
 
 # A plan that takes all 2^56 samples runs out of memory, and doesn't overflow.
 cat > huge.flow <<END
@@ -182,9 +145,7 @@ expect_exit 102 run huge.flow
 sed 's/initial/at 1000000000 initial/' huge.flow > higher.flow
 expect_exit 102 run higher.flow
 
-expect_exit 1 compile "$examples/inconsistent.flow"
-expect_text err 'the rates are inconsistent'
-expect_exit 1 run "$examples/deadlock.flow"
-expect_text err 'the graph deadlocks'
+expect_refusal 'the rates are inconsistent' compile "$examples/inconsistent.flow"
+expect_refusal 'the graph deadlocks' run "$examples/deadlock.flow"
 expect_exit 2 compile missing
 expect_text err 'no such file or folder'

@@ -2,6 +2,7 @@
 # Stops recordings of the built program, $PROGRAM. It should take a fraction of a second, and the
 # limit of two leaves room for a slower machine.
 set -eu
+. "$(dirname "$0")/helpers/checks.sh"
 mkdir stopped
 
 # `expect_stop SIGNAL OPTION...` records graph.flow, and sends the signal a second in. The program has
@@ -14,9 +15,11 @@ expect_stop() {
     "$PROGRAM" run graph.flow --out stopped/log.wav "$@" > out 2> err || code=$?
   [ "$(kill -l $code)" = $signal ] && [ ! -s err ] && [ "$(ls -A stopped)" = log.wav ] &&
     [ "$(cat stopped/log.wav)" = earlier ] && return
-  echo "SIG$signal with $* gave exit code $code and left $(ls -A stopped): $(cat err graph.flow)"
-  exit 1
+  fail "SIG$signal with $* gave exit code $code and left $(ls -A stopped): $(cat err graph.flow)"
 }
+
+cp "$(dirname "$0")/../examples/receiver.flow" graph.flow
+for signal in INT TERM HUP; do expect_stop $signal --samples 30000000000; done
 
 printf '%s\n' 'aerial = antenna' 'slow = lowpass taps=96000 cutoff=0 down=96000' \
   'out = speaker rate=2' 'aerial -> slow -> out' > graph.flow

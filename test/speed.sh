@@ -1,11 +1,8 @@
 #!/bin/sh
-# Graphs of a few hundred nodes have to take seconds, whatever their shape. Each run of $PROGRAM here
-# takes a few at most, so the time limit leaves room for a much slower machine.
+# Graphs of a few hundred nodes have to take seconds, whatever their shape.
 set -eu
-
-expect_quick() {
-  timeout 30 "$PROGRAM" "$@" > out || { echo "$*: failed, or took more than 30 seconds"; exit 1; }
-}
+. "$(dirname "$0")/helpers/checks.sh"
+time_limit=30
 
 # `circle GAINS FIRST SECOND` prints a feedback loop of two blocks with those coprime rates, and a
 # chain of gains between them. It has the fewest initial samples that avoid a deadlock.
@@ -33,17 +30,17 @@ mixed_circle() {
 for size in 3 30 300; do
   for rates in '147 160' '987 1597' '44101 48000' '1000000 1000001'; do
     circle $size $rates > "circle $size $rates.flow"
-    expect_quick compile "circle $size $rates.flow"
+    expect_exit 0 compile "circle $size $rates.flow"
     cat out >> plans
   done
 
   mixed_circle $size > "mixed $size.flow"
-  expect_quick compile "mixed $size.flow"
+  expect_exit 0 compile "mixed $size.flow"
   cat out >> plans
 done
 
 # Speed mustn't come from looking less hard for loops, so this is what a plain search gives.
-[ "$(cksum < plans | cut -d ' ' -f 1)" = 1379765888 ] || { echo "the plans changed"; exit 1; }
+expect_checksum 1379765888 plans
 
 # `expect_branches FRAME STEPS` compiles a tight loop that feeds a speaker and a block of that rate,
 # so it's laid out in both orders, and looks for those steps in its schedule.
@@ -53,8 +50,9 @@ expect_branches() {
     printf '%s\n' 'fork = split' 'out = speaker' "slow = block in=$1"
     printf '%s\n' 'second -> fork -> out' 'fork -> slow'
   } > branches.flow
-  expect_quick compile branches.flow
-  tr -s ' \n' ' ' < out | grep -qF "$2" || { echo "expected '$2' in the schedule"; exit 1; }
+  expect_exit 0 compile branches.flow
+  tr -s ' \n' ' ' < out > unwrapped
+  expect_text unwrapped "$2"
 }
 
 # A short frame fits in the room that the loop's queues leave, so fastest first saves nothing.
@@ -85,4 +83,4 @@ chain() {
 comb 700 add > sum.flow
 comb 700 "block in=$(seq 701 | sed 's/.*/1/' | paste -s -d , -) out=1" > block.flow
 chain 700 > chain.flow
-for graph in sum block chain; do expect_quick run $graph.flow --samples 100000 --check; done
+for graph in sum block chain; do expect_exit 0 run $graph.flow --samples 100000 --check; done

@@ -1,19 +1,10 @@
 #!/bin/sh
-# Gives the built program, $PROGRAM, tight feedback loops. Each takes about three seconds at most, so
-# the time limit leaves room for a much slower machine.
+# Compiles tight feedback loops, on both sides of their limits.
 set -eu
+. "$(dirname "$0")/helpers/checks.sh"
 . "$(dirname "$0")/monitor.sh"
 . "$(dirname "$0")/loops.sh"
-
-# `expect_refusal TEXT COMMAND...` expects no report, and a message with that text.
-expect_refusal() {
-  text=$1
-  shift
-  code=0
-  timeout 20 "$PROGRAM" "$@" > out 2> err || code=$?
-  [ $code = 1 ] && [ ! -s out ] || { echo "$*: exit code $code: $(cat err)"; exit 1; }
-  grep -qF -- "$text" err || { echo "$*: expected '$text' in: $(cat err)"; exit 1; }
-}
+time_limit=20
 
 resamplers 110420 > resamplers.flow
 expect_refusal 'too tight' compile resamplers.flow
@@ -35,12 +26,13 @@ looped_monitor 80 90 100 110 130 140 170 190 > monitor.flow
 expect_refusal 'raise -> front' fit monitor.flow --clock 300000000
 
 looped_monitor 80 80 80 80 80 80 80 80 > even.flow
-"$PROGRAM" compile even.flow > out
+expect_exit 0 compile even.flow
 
 printf '%s\n' 'a = antenna' 'm = mixer' 'f = split' 'o = speaker rate=192000' \
   'l0 = lowpass taps=8 cutoff=0.1 up=147 down=160' 'l1 = lowpass taps=8 cutoff=0.1 up=160 down=147' \
   'g = agc window=1001 target=0.3' 'a -> m -> f -> o' 'f -> l0 -> l1 -> g -> m initial 1400*1' > short.flow
-[ "$("$PROGRAM" compile short.flow | cksum)" = '3608034004 2058' ] || { echo "a report changed"; exit 1; }
+expect_exit 0 compile short.flow
+expect_checksum 3608034004 out
 
 resamplers 1000 > stuck.flow
 expect_refusal 'the graph deadlocks' compile stuck.flow
@@ -63,8 +55,11 @@ expect_refusal 'c needs 2 samples, but d -> c has 1' compile graph.flow
 ring n 1 3293 1262 1078 953 > three.flow
 ring n 0 92393430 53279378 39114053 > two.flow
 ring n 150 390049 114243 275807 | backward > long.flow
-for graph in three two long; do timeout 20 "$PROGRAM" compile $graph.flow; done > reports
-[ "$(cksum < reports | cut -d ' ' -f 1)" = 2327623443 ] || { echo "the reports changed"; exit 1; }
+for graph in three two long; do
+  expect_exit 0 compile $graph.flow
+  cat out >> reports
+done
+expect_checksum 2327623443 reports
 
 # Two loops are over the limit together, though either would be compiled alone.
 { cat three.flow; sed 's/n\([0-9]\)/m\1/g' three.flow; } > both.flow
