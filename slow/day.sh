@@ -4,8 +4,7 @@
 # mustn't change that.
 set -eu
 top=$(cd "$(dirname "$0")/.." && pwd)
-. "$top/test/monitor.sh"
-. "$top/test/longest.sh"
+. "$top/test/helpers/graphs.sh"
 folder=$(mktemp -d)
 trap 'rm -r "$folder"' EXIT
 cp "$top"/examples/*.flow "$folder"

@@ -3,8 +3,7 @@
 # them could run, so each has to get a report or be called too tight, in about ten seconds and 1 GB.
 set -eu
 top=$(cd "$(dirname "$0")/.." && pwd)
-. "$top/test/monitor.sh"
-. "$top/test/loops.sh"
+. "$top/test/helpers/graphs.sh"
 folder=$(mktemp -d)
 trap 'rm -r "$folder"' EXIT
 cd "$folder"

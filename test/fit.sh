@@ -2,8 +2,7 @@
 # Runs `fit` on the longest periods that it allows. slow/day.sh holds it to the real limits of time.
 set -eu
 . "$(dirname "$0")/helpers/checks.sh"
-. "$(dirname "$0")/monitor.sh"
-. "$(dirname "$0")/longest.sh"
+. "$(dirname "$0")/helpers/graphs.sh"
 time_limit=40
 
 # `expect_fit CLOCK LINE...` judges graph.flow, and looks for those lines, however they're spaced.

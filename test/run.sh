@@ -3,6 +3,7 @@
 set -eu
 examples=$(dirname "$0")/../examples
 . "$(dirname "$0")/helpers/checks.sh"
+. "$(dirname "$0")/helpers/graphs.sh"
 time_limit=50
 
 # Plays a graph beside the naive run, first as its plan is printed and then widened. The two have to
@@ -54,7 +55,6 @@ END
 expect_match bank.flow 50000
 
 # The band monitor has 421 nodes, and 1,669 with four times the channels.
-. "$(dirname "$0")/monitor.sh"
 monitor 128 > monitor.flow
 expect_exit 0 compile monitor.flow
 expect_checksum 2849022830 out
@@ -112,9 +112,7 @@ for window in 11520000 57600000; do
   expect_text out '115,200,000  0.0100  0.0100'
 done
 
-# The antenna's bursts are too long for its tape.
-printf '%s\n' 'aerial = antenna' 'slow = lowpass taps=96000 cutoff=0 down=96000' \
-  'out = speaker rate=2' 'aerial -> slow -> out' > log.flow
+slow_log > log.flow
 expect_match log.flow 9600000
 expect_text out '100  0.0001  0.0000'
 

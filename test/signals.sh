@@ -3,6 +3,7 @@
 # limit of two leaves room for a slower machine.
 set -eu
 . "$(dirname "$0")/helpers/checks.sh"
+. "$(dirname "$0")/helpers/graphs.sh"
 mkdir stopped
 
 # `expect_stop SIGNAL OPTION...` records graph.flow, and sends the signal a second in. The program has
@@ -21,20 +22,8 @@ expect_stop() {
 cp "$(dirname "$0")/../examples/receiver.flow" graph.flow
 for signal in INT TERM HUP; do expect_stop $signal --samples 30000000000; done
 
-printf '%s\n' 'aerial = antenna' 'slow = lowpass taps=96000 cutoff=0 down=96000' \
-  'out = speaker rate=2' 'aerial -> slow -> out' > graph.flow
+slow_log > graph.flow
 for signal in INT TERM HUP; do expect_stop $signal --samples 16588800000; done
-
-# `chain KIND...` prints an antenna, nodes of those kinds and a speaker, each feeding the next.
-chain() {
-  echo 'n0 = antenna'
-  n=0
-  for kind in "$@" speaker; do
-    echo "n$((n + 1)) = $kind"
-    echo "n$n -> n$((n + 1))"
-    n=$((n + 1))
-  done
-}
 
 # However the time goes, and in whichever run, no one firing of these takes long.
 expect_stops() {

@@ -2,6 +2,7 @@
 # Graphs of a few hundred nodes have to take seconds, whatever their shape.
 set -eu
 . "$(dirname "$0")/helpers/checks.sh"
+. "$(dirname "$0")/helpers/graphs.sh"
 time_limit=30
 
 # `circle GAINS FIRST SECOND` prints a feedback loop of two blocks with those coprime rates, and a
@@ -59,28 +60,8 @@ expect_branches() {
 expect_branches 7 '7(fork) slow 7(out)'
 expect_branches $((44101 * 48000)) '(fork out) slow'
 
-# `comb TEETH KIND` prints a receiver that feeds each sample back along that many paths, to a node of
-# that kind.
-comb() {
-  printf '%s\n' 'aerial = antenna' "join = $2" 'fork = split' 'out = speaker'
-  echo 'aerial -> join -> fork -> out'
-  for n in $(seq "$1"); do
-    echo "fade$n = gain by=0.001"
-    echo "fork -> fade$n -> join initial 0"
-  done
-}
-
-# `chain LINKS` prints one that feeds each sample back along one path, through that many gains.
-chain() {
-  printf '%s\n' 'aerial = antenna' 'sum = add' 'fork = split' 'out = speaker'
-  for n in $(seq "$1"); do echo "fade$n = gain by=0.999"; done
-  printf 'aerial -> sum -> fork -> '
-  for n in $(seq "$1"); do printf 'fade%d -> ' "$n"; done
-  printf '%s\n' 'sum initial 0' 'fork -> out'
-}
-
 # These leave the naive run only one sample at a time, however wide or deep the loop is.
 comb 700 add > sum.flow
 comb 700 "block in=$(seq 701 | sed 's/.*/1/' | paste -s -d , -) out=1" > block.flow
-chain 700 > chain.flow
-for graph in sum block chain; do expect_exit 0 run $graph.flow --samples 100000 --check; done
+deep_echo 700 > deep.flow
+for graph in sum block deep; do expect_exit 0 run $graph.flow --samples 100000 --check; done

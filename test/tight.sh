@@ -2,8 +2,7 @@
 # Compiles tight feedback loops, on both sides of their limits.
 set -eu
 . "$(dirname "$0")/helpers/checks.sh"
-. "$(dirname "$0")/monitor.sh"
-. "$(dirname "$0")/loops.sh"
+. "$(dirname "$0")/helpers/graphs.sh"
 time_limit=20
 
 resamplers 110420 > resamplers.flow
