@@ -26,7 +26,8 @@ drawn_ring() {
     rates="$rates $drawn" total=$((total + drawn))
   done
   draw 0 3
-  ring "$1" $((($2 / blocks) >> (2 * drawn))) $total $rates
+  gains=$((($2 / blocks) >> (2 * drawn)))
+  ring "$1" $total $(printf "%s+$gains " $rates)
 }
 
 for graph in $(seq "${GRAPHS:-80}"); do
@@ -46,7 +47,7 @@ for graph in $(seq "${GRAPHS:-80}"); do
       {
         echo 'tap = block in=1,1 out=1,1'
         sed 's/-> n1 initial/-> tap &/' ring.flow
-        ring slow 0 10007 $(yes 10007 | head -n 390) | sed 's/^slow1 ->/tap -> &/; s/slow1 init/tap init/'
+        ring slow 10007 $(yes 10007 | head -n 390) | sed 's/^slow1 ->/tap -> &/; s/slow1 init/tap init/'
       } > graph.flow
       ;;
     7)

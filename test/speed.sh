@@ -5,51 +5,35 @@ set -eu
 . "$(dirname "$0")/helpers/graphs.sh"
 time_limit=30
 
-# `circle GAINS FIRST SECOND` prints a feedback loop of two blocks with those coprime rates, and a
-# chain of gains between them. It has the fewest initial samples that avoid a deadlock.
-circle() {
-  echo "first = block in=$2 out=$2"
-  echo "second = block in=$3 out=$3"
-  for n in $(seq "$1"); do echo "gain$n = gain by=1"; done
-  printf 'first -> '
-  for n in $(seq "$1"); do printf 'gain%d -> ' "$n"; done
-  echo "second -> first initial $(($2 + $3 - 1))*0"
-}
-
-# `mixed_circle BLOCKS` prints a feedback loop of blocks whose rates go from 1 to 16.
-mixed_circle() {
-  total=0
-  for n in $(seq "$1"); do
-    rate=$((n * 7 % 16 + 1))
-    total=$((total + rate))
-    echo "block$n = block in=$rate out=$rate"
-  done
-  for n in $(seq "$1"); do printf 'block%d -> ' "$n"; done
-  echo "block1 initial $total*0"
+expect_plan() {
+  expect_exit 0 compile "$1"
+  cat out >> plans
 }
 
 for size in 3 30 300; do
-  for rates in '147 160' '987 1597' '44101 48000' '1000000 1000001'; do
-    circle $size $rates > "circle $size $rates.flow"
-    expect_exit 0 compile "circle $size $rates.flow"
-    cat out >> plans
+  # Two blocks with coprime rates have the fewest initial samples that avoid a deadlock.
+  for rates in 147,160 987,1597 44101,48000 1000000,1000001; do
+    first=${rates%,*} second=${rates#*,}
+    ring n $((first + second - 1)) $first+$size $second > "pair $size $rates.flow"
+    expect_plan "pair $size $rates.flow"
   done
 
-  mixed_circle $size > "mixed $size.flow"
-  expect_exit 0 compile "mixed $size.flow"
-  cat out >> plans
+  # Many blocks have rates from 1 to 16, and a firing's worth of initial samples for each.
+  rates=$(for n in $(seq $size); do echo $((n * 7 % 16 + 1)); done)
+  ring block $(($(echo $rates | tr ' ' +))) $rates > "mixed $size.flow"
+  expect_plan "mixed $size.flow"
 done
 
 # Speed mustn't come from looking less hard for loops, so this is what a plain search gives.
-expect_checksum 1379765888 plans
+expect_checksum 3385882831 plans
 
 # `expect_branches FRAME STEPS` compiles a tight loop that feeds a speaker and a block of that rate,
 # so it's laid out in both orders, and looks for those steps in its schedule.
 expect_branches() {
   {
-    circle 300 44101 48000 | sed '/^second = /s/$/,48000/'
+    ring n 92100 44101+300 48000 | sed '/^n302 = /s/$/,48000/'
     printf '%s\n' 'fork = split' 'out = speaker' "slow = block in=$1"
-    printf '%s\n' 'second -> fork -> out' 'fork -> slow'
+    printf '%s\n' 'n302 -> fork -> out' 'fork -> slow'
   } > branches.flow
   expect_exit 0 compile branches.flow
   tr -s ' \n' ' ' < out > unwrapped

@@ -18,7 +18,7 @@ END
 # The rates' own faults come first.
 { cat resamplers.flow; printf '%s\n' 'z = block in=1 out=2' 'z -> z initial 0'; } > graph.flow
 expect_refusal 'the rates are inconsistent' compile graph.flow
-{ cat resamplers.flow; ring z 0 1 4000000001 4000000002; } > graph.flow
+{ cat resamplers.flow; ring z 1 4000000001 4000000002; } > graph.flow
 expect_refusal 'more than 2^56' compile graph.flow
 
 looped_monitor 80 90 100 110 130 140 170 190 > monitor.flow
@@ -39,7 +39,7 @@ expect_refusal 'the graph deadlocks' compile stuck.flow
 # This deadlock is seven million steps in, which is more than could be printed.
 {
   printf '%s\n' 'tap = block in=1,1 out=1,1' 'slow = block in=500000000 out=500000000'
-  ring n 0 710 67 75 66 82 70 64 | sed 's/-> n1 initial/-> tap &/'
+  ring n 710 67 75 66 82 70 64 | sed 's/-> n1 initial/-> tap &/'
   echo 'tap -> slow -> tap initial 499999999*0'
 } > late.flow
 expect_refusal 'tap needs 1 sample, but slow -> tap has 0' compile late.flow
@@ -51,9 +51,9 @@ printf '%s\n' 'a = block in=24157817 out=24157817' 'b = block in=39088169 out=39
 expect_refusal 'c needs 2 samples, but d -> c has 1' compile graph.flow
 
 # These reports are 8 to 10 MB, and the last two take many times their length in tries to find.
-ring n 1 3293 1262 1078 953 > three.flow
-ring n 0 92393430 53279378 39114053 > two.flow
-ring n 150 390049 114243 275807 | backward > long.flow
+ring n 3293 1262+1 1078+1 953+1 > three.flow
+ring n 92393430 53279378 39114053 > two.flow
+ring n 390049 114243+150 275807+150 | backward > long.flow
 for graph in three two long; do
   expect_exit 0 compile $graph.flow
   cat out >> reports

@@ -107,14 +107,15 @@ looped_monitor() {
   echo 'back -> over -> raise -> front initial 9600*1'
 }
 
-# `ring NAME GAINS INITIAL RATE...` is a loop of blocks with those rates, and that many gains after
-# each. The nodes are NAME1, NAME2 and so on.
+# `ring NAME INITIAL BLOCK...` is a loop of blocks, with that many initial samples. Each is given as
+# its rate, or as RATE+GAINS to follow it with that many gains. The nodes are NAME1, NAME2 and so on.
 ring() {
-  name=$1 gains=$2 initial=$3 n=0
-  shift 3
-  for rate in "$@"; do
+  name=$1 initial=$2 n=0
+  shift 2
+  for block in "$@"; do
+    rate=${block%+*}
     echo "$name$((n += 1)) = block in=$rate out=$rate"
-    for _ in $(seq "$gains"); do echo "$name$((n += 1)) = gain by=1"; done
+    case $block in *+*) for _ in $(seq "${block#*+}"); do echo "$name$((n += 1)) = gain by=1"; done ;; esac
   done
   echo "$(seq -f "$name%g ->" -s ' ' $n) ${name}1 initial $initial*0"
 }
