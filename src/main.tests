@@ -910,6 +910,41 @@ test "fixed queues may share memory if they're never live together" with scenari
   })
 }
 
+test "a fixed queue keeps its plan, though a firing's samples wrap around in it" with scenarios {
+  graph = """
+    a = antenna
+    l = lowpass taps=8 cutoff=0.1 down=8
+    o = speaker rate=24000
+    a -> l at 0 initial 3*0
+    l -> o
+    """
+  expected = """
+    Schedule of one period, with 10 firings
+      8(a) l o
+
+    Nodes, in the order that they first fire
+      node  firings
+      a           8
+      l           1
+      o           1
+
+    Queues, in samples
+      queue   gives  takes  initial  size  offset  live
+      a -> l      1      8        3    11       0  always
+      l -> o      1      1        0     1      11  l..o
+
+    Queue memory
+      separate queues, each holding a whole period  12 samples  48 bytes
+      separate queues, with this schedule           12 samples  48 bytes
+      one shared block                              12 samples  48 bytes
+      saved by nesting the loops                     0 samples   0 bytes  0.0%
+      saved by sharing the block                     0 samples   0 bytes  0.0%
+    """
+  with_graph(graph, () => {
+    expect run_command("compile g") == CommandResult { stdout: "{expected}\n" }
+  })
+}
+
 test "a run as printed plays in a block of fixed queues" with scenarios {
   graph = """
     tone = oscillator frequency=1/40

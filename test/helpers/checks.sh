@@ -35,3 +35,14 @@ expect_checksum() {
   shift
   [ "$(cat "$@" | cksum | cut -d ' ' -f 1)" = "$expected_sum" ] || fail "$* changed"
 }
+
+# `expect_match GRAPH SAMPLES` plays a graph beside the naive run, first as its plan is printed and
+# then widened. The two have to print the same in out, and save the same in audio.wav.
+expect_match() {
+  expect_exit 0 run "$1" --samples "$2" --check --as-printed --out printed.wav
+  mv out printed
+  expect_exit 0 run "$1" --samples "$2" --check --out audio.wav
+  expect_text out "Every sample matches the naive run's."
+  cmp printed out
+  cmp printed.wav audio.wav
+}

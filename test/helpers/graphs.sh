@@ -63,6 +63,34 @@ monitor() {
   echo 'sum -> resample -> out'
 }
 
+# `bank CHANNELS` has a change of rate and a feedback loop in each channel. 60 take 544 nodes.
+bank() {
+  echo 'aerial = antenna'
+  echo 'fork = split'
+  echo 'sum = add'
+  echo 'out = speaker'
+  echo 'aerial -> fork'
+  echo 'sum -> out'
+  for n in $(seq "$1"); do
+    ratio=$((n % 5 + 2))
+    window=$((n % 4 + 1))
+    cat <<END
+tone$n = oscillator frequency=$n/128
+mix$n = mixer
+down$n = lowpass taps=32 cutoff=0.01 down=$((ratio * 4))
+volume$n = mixer
+tap$n = split
+control$n = agc window=$window target=0.01
+audio$n = dc_block cutoff=0.001
+up$n = lowpass taps=8 cutoff=0.4 up=$ratio
+trim$n = gain by=0.5
+fork -> mix$n
+tone$n -> mix$n -> down$n -> volume$n -> tap$n -> audio$n -> up$n -> trim$n -> sum
+tap$n -> control$n -> volume$n initial $window*1
+END
+  done
+}
+
 # `comb TEETH KIND` feeds each sample back along that many paths, to a node of that kind.
 comb() {
   printf '%s\n' 'aerial = antenna' "join = $2" 'fork = split' 'out = speaker'
@@ -79,6 +107,15 @@ deep_echo() {
   seq -f 'fade%g = gain by=0.999' "$1"
   echo "aerial -> sum -> fork -> $(seq -f 'fade%g ->' -s ' ' "$1") sum initial 0"
   echo 'fork -> out'
+}
+
+# An echo dies away through ten lowpasses.
+fading_echo() {
+  printf '%s\n' 'z = oscillator frequency=0' 'zero = gain by=0' 'sum = add' 'fork = split' \
+    'fade = gain by=0.9' 'out = speaker'
+  seq -f 'l%g = lowpass taps=64 cutoff=0.1' 0 9
+  echo "z -> zero -> sum -> fork -> $(seq -f 'l%g ->' -s ' ' 0 9) out"
+  echo 'fork -> fade -> sum initial 100*1'
 }
 
 # The rest have tight feedback loops.
