@@ -1,14 +1,11 @@
 // The example receivers, tuned to the antenna's stations, and a plain version of the antenna.
 import math { tau }
 import random
+import ./graphs { am_receiver, fm_receiver, morse_receiver }
 import ./notation
 import ./plan
 import ./session
 import ./waves { Oscillator }
-
-const am_receiver: Str = embed "../examples/receiver.flow"
-const morse_receiver: Str = embed "../examples/morse.flow"
-const fm_receiver: Str = embed "../examples/fm.flow"
 
 fn listen(receiver: Str, milliseconds: Int) -> List<F32> {
   graph = notation.parse(receiver)

@@ -1,4 +1,4 @@
-import ./samples { Link, graph_of, link, random_links }
+import ./graphs { Link, graph_of, link, random_links }
 
 fn chain(length: Int, produced: Int, consumed: Int) -> List<Link> {
   List.filled_by(length, node => link(node, produced, node + 1, consumed))

@@ -1,5 +1,5 @@
 import random
-import ./samples { random_steps }
+import ./graphs { random_steps }
 
 fn plain_shortest(steps: [Step], longest: Size) -> Size? {
   end = steps.size

@@ -1,6 +1,6 @@
 import random
+import ./graphs { random_receiver }
 import ./notation
-import ./samples { random_receiver }
 
 // Returns the least clock that a refusal gives.
 fn needed_clock(graph: Graph, compiled: Plan, clock: Hertz) -> i128? {

@@ -1,5 +1,5 @@
+import ./graphs { random_steps }
 import ./model
-import ./samples { random_steps }
 
 type Rate = Int where 1 <= it <= 5
 

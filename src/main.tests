@@ -1,6 +1,6 @@
 // These tests run the real main on a simulated machine.
 import server/scenarios { CommandResult, read_file, read_file_bytes, run_command, write_file }
-import ./samples
+import ./graphs
 
 // Runs a test's commands on a machine that has the graph in a file named g.
 fn with_graph(graph: Str, scene: fn()) {
@@ -195,10 +195,8 @@ test "the largest period compiles and is reported" with scenarios {
   })
 }
 
-const receiver: [u8] = embed "../examples/receiver.flow"
-
 test "a damaged graph is compiled or refused, and never panics" (position: u16, digit: u8) {
-  var text = copy receiver
+  var text = copy graphs.am_receiver.bytes
   replacements = "0123456789 \n#=/*-.,ea"
   text[Int(position) * 7 % text.size] = replacements[Int(digit) % replacements.size]
   graph = notation.parse(text.utf8_lossy()) catch _ { return }
@@ -315,7 +313,7 @@ test "a speaker beside a chain of decimators plays in the innermost loop" with s
       saved by nesting the loops                    301,009,698 samples  1,204,038,792 bytes  99.9%
       saved by sharing the block                               1 sample              4 bytes   0.2%
     """
-  with_graph(samples.meter, () => {
+  with_graph(graphs.meter, () => {
     expect run_command("compile g") == CommandResult { stdout: "{expected}\n" }
   })
 }
@@ -361,7 +359,7 @@ test "branches of three rates are nested from the fastest out" with scenarios {
       level        500  0.0032  0.0010
     Every sample matches the naive run's.
     """
-  with_graph(samples.three_rates, () => {
+  with_graph(graphs.three_rates, () => {
     expect run_command("compile g") == CommandResult { stdout: "{expected}\n" }
     expect run_command("run g -n 96000 --check")
       == CommandResult { stdout: "{expected}\n\n{summary}\n" }
@@ -408,7 +406,7 @@ test "a branch that decimates goes ahead of one that waits for a whole frame" wi
       out        4,800  0.6268  0.1848
     Every sample matches the naive run's.
     """
-  with_graph(samples.rejoined, () => {
+  with_graph(graphs.rejoined, () => {
     expect run_command("compile g") == CommandResult { stdout: "{expected}\n" }
     expect run_command("run g -n 96000 --check --as-printed")
       == CommandResult { stdout: "{expected}\n\n{summary}\n" }
@@ -634,7 +632,7 @@ test "the AM receiver doesn't fit in 8 KiB at 16 MHz" with scenarios {
       buffers             606 samples  2,424 bytes
       in all            2,132 samples  8,528 bytes
     """
-  with_graph(receiver.utf8_lossy(), () => {
+  with_graph(graphs.am_receiver, () => {
     expect run_command("fit g --clock 16000000 --ram 8192") == over_ram(expected, "336 bytes")
   })
 }

@@ -1,9 +1,9 @@
 import random
 import ./feedback
+import ./graphs { link, random_links, random_receiver, text_of }
 import ./notation
 import ./plain { PlainRun }
 import ./plan
-import ./samples { link, random_links, random_receiver, text_of }
 
 fn expect_plain_samples(graph: Graph, counts: [Size]) {
   var naive = Naive.new(graph, each(1, 3, spot_check_interval)), reference = PlainRun.new(graph)

@@ -1,4 +1,4 @@
-import ./samples { random_steps }
+import ./graphs { random_steps }
 
 type Rate = Int where 1 <= it <= 4
 

@@ -1,10 +1,10 @@
 import random
 import ./balance
 import ./feedback
+import ./graphs { Link, graph_of, link, random_links, text_of }
 import ./levels
 import ./model
 import ./notation
-import ./samples { Link, graph_of, link, random_links, text_of }
 
 // Plays the steps one firing at a time, and gives each live queue its part of an empty block.
 fn expect_safe(graph: Graph, plan: Program) {
@@ -134,7 +134,7 @@ test "widened branches that share a loop reuse the rows that earlier ones have r
 }
 
 test "a receiver with branches gets the same block however its lines are ordered" (seed: u32) {
-  (text, block) = each((samples.meter, 402), (samples.three_rates, 221), (samples.rejoined, 1025))
+  (text, block) = each((graphs.meter, 402), (graphs.three_rates, 221), (graphs.rejoined, 1025))
   var rng = random.new(seed), lines = text.lines()
   rng.shuffle(edit lines)
 
@@ -171,7 +171,7 @@ test "fixed queues are in their places and the rest as low as they go, or else t
   seed: u32,
 ) {
   text = text_of(random_links(seed, has_feedback: each(false, true)))
-  graph = notation.parse(samples.with_random_offsets(text, seed))
+  graph = notation.parse(graphs.with_random_offsets(text, seed))
   built = scheduler.build(graph, balance.solve(graph)) catch feedback.Deadlock(_) { return }
   plan = compile(graph) catch NoLayout(problem) {
     expect_real_clash(graph, built.depth_first, problem.depth_first)
@@ -202,7 +202,7 @@ test "queues can always be fixed where the compiler put them, whichever order it
 ) {
   text = text_of(random_links(seed, has_feedback: each(false, true)))
   free = compile(notation.parse(text)) catch feedback.Deadlock(_) { return }
-  fixed = compile(notation.parse(samples.with_offsets(text, queue => free.slots[queue].offset)))
+  fixed = compile(notation.parse(graphs.with_offsets(text, queue => free.slots[queue].offset)))
   expect fixed.slots.map(slot => slot.offset) == free.slots.map(slot => slot.offset)
   expect packing.block_size(fixed.slots) <= packing.block_size(free.slots)
 }

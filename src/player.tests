@@ -1,8 +1,8 @@
 import ./feedback
+import ./graphs { Link, link, random_links, random_receiver, text_of }
 import ./notation
 import ./plain { PlainRun }
 import ./plan { Plan }
-import ./samples { Link, link, random_links, random_receiver, text_of }
 import ./session
 
 // The tape is empty and ends after any run, so each antenna makes its own signal.
@@ -146,7 +146,7 @@ test "a fixed queue's nth sample is at its offset plus n mod its size, in every 
 
 test "any signal that fades in feedback ends in silence, and is never subnormal" (seed: u32) {
   set_time_limit(120s)
-  graph = notation.parse(samples.fading_receiver(seed))
+  graph = notation.parse(graphs.fading_receiver(seed))
   heard = PlainRun.new(graph).listen(0, 4000)
   expect heard.all(sample => sample == 0.0 or sample.abs() >= F32.smallest_normal())
   expect heard[3999] == 0.0

@@ -4,16 +4,12 @@ import ./antenna
 import ./balance
 import ./explain
 import ./feedback
+import ./graphs { am_receiver, fm_receiver, morse_receiver, random_links, random_receiver, text_of }
 import ./notation
 import ./plain { PlainRun }
 import ./plan { Program }
 import ./player { Player }
-import ./samples { random_links, random_receiver, text_of }
 import ./scheduler
-
-const am_receiver: Str = embed "../examples/receiver.flow"
-const morse_receiver: Str = embed "../examples/morse.flow"
-const fm_receiver: Str = embed "../examples/fm.flow"
 
 fn number(word: Str) -> Int {
   word.replace(",", "").to_int() else panic("expected a number")
@@ -94,7 +90,7 @@ test "what's printed for fixed queues has their offsets, and plays what single f
   seed: u32,
 ) {
   blocks = text_of(random_links(seed, has_feedback: true), has_speakers: true)
-  graph = notation.parse(samples.with_random_offsets(each(blocks, random_receiver(seed)), seed))
+  graph = notation.parse(graphs.with_random_offsets(each(blocks, random_receiver(seed)), seed))
   compiled = plan.compile(graph) catch feedback.Deadlock(_) | plan.NoLayout(_) { return }
   expect_report_plays(graph, compiled, 3)
 }

@@ -1,5 +1,5 @@
+import ./graphs { graph_of, link, random_steps }
 import ./model
-import ./samples { graph_of, link, random_steps }
 
 test "a schedule's size is that of its text" (seed: u32) {
   graph = graph_of([link(0, 1, 1, 1), link(2, 1, 3, 1)])

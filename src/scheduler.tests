@@ -1,7 +1,7 @@
 import random
 import ./balance
+import ./graphs { Link, graph_of, link, random_links }
 import ./model
-import ./samples { Link, graph_of, link, random_links }
 
 fn schedule_of(links: [Link]) -> Text {
   graph = graph_of(links)

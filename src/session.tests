@@ -1,11 +1,11 @@
 import bitset { BitSet }
 import random
 import ./feedback
+import ./graphs { random_links, text_of }
 import ./model
 import ./notation
-import ./plain { PlainRun }
-import ./samples { random_links, text_of }
 import ./pace
+import ./plain { PlainRun }
 
 pub fn run(
   graph: Graph,
@@ -152,8 +152,8 @@ fn heard(graph: Graph, compiled: Plan, as_printed: Bool) -> List<u32> {
 }
 
 test "fixing queues doesn't change what's heard" (seed: u32) {
-  text = samples.random_receiver(seed)
-  (free, fixed) = (notation.parse(text), notation.parse(samples.with_random_offsets(text, seed)))
+  text = graphs.random_receiver(seed)
+  (free, fixed) = (notation.parse(text), notation.parse(graphs.with_random_offsets(text, seed)))
   compiled = plan.compile(fixed) catch plan.NoLayout(_) { return }
   expected = heard(free, plan.compile(free), as_printed: false)
   expect heard(fixed, compiled, as_printed: each(false, true)) == expected

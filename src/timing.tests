@@ -1,7 +1,7 @@
 // Compares the buffers and starts with a plain account of many periods, written from the rules.
 import random
+import ./graphs { random_steps }
 import ./model
-import ./samples { random_steps }
 
 // When a sample enters its buffer and when it leaves, in any unit that makes both whole.
 data Stay { enters: i128, leaves: i128 }

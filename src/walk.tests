@@ -1,5 +1,5 @@
+import ./graphs { random_steps }
 import ./model
-import ./samples { random_steps }
 
 test "a walk gives the unrolled firings, and stays at a burst until it's passed" (seed: u32) {
   steps = random_steps(seed)

@@ -1,7 +1,7 @@
 import ./feedback
+import ./graphs { Link, graph_of, link, random_links }
 import ./model
 import ./plan
-import ./samples { Link, graph_of, link, random_links }
 
 fn widened_text(links: [Link], periods: Count, max_samples: Count) -> Text {
   graph = graph_of(links)

@@ -4,6 +4,10 @@ import ./dataflow { Graph }
 import ./notation
 import ./schedule { Step }
 
+pub const am_receiver: Str = embed "../examples/receiver.flow"
+pub const morse_receiver: Str = embed "../examples/morse.flow"
+pub const fm_receiver: Str = embed "../examples/fm.flow"
+
 pub data Link { from: Int, to: Int, produced: Int, consumed: Int, initial: Int = 0 }
 
 pub fn link(from: Int, produced: Int, to: Int, consumed: Int, initial: Int = 0) -> Link {
