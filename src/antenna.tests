@@ -4,6 +4,7 @@ import random
 import ./graphs { am_receiver, fm_receiver, morse_receiver }
 import ./notation
 import ./plan
+import ./playback { play_session }
 import ./session
 import ./waves { Oscillator }
 
@@ -12,7 +13,7 @@ fn listen(receiver: Str, milliseconds: Int) -> List<F32> {
   compiled = plan.compile(graph)
   periods = (milliseconds * 192).ceil_div(session.busiest_traffic(graph, compiled))
   var audio = List<F32>()
-  _ = session.run(graph, compiled, periods, should_check: false, samples => audio.extend(samples))
+  _ = play_session(graph, compiled, periods, should_check: false, samples => audio.extend(samples))
   audio
 }
 
@@ -50,7 +51,7 @@ test "each receiver matches its naive run" {
   graph = notation.parse(each(am_receiver, morse_receiver, fm_receiver))
   compiled = plan.compile(graph)
   periods = 15_000.ceil_div(session.busiest_traffic(graph, compiled))
-  expect session.run(graph, compiled, periods, should_check: true, _ => {})[0].peak > 0.1
+  expect play_session(graph, compiled, periods, should_check: true, _ => {})[0].peak > 0.1
 }
 
 // The antenna, worked out one sample after another.

@@ -1,4 +1,5 @@
 import random
+import ./playback { bits_of }
 
 type Factor = Int where 1 <= it <= 5
 type Taps = Int where 1 <= it <= 40
@@ -50,8 +51,6 @@ test "it passes a low tone, halves one at the cutoff and stops a high one" {
   expect gain_at(0.1).is_near(0.5, 0.01)
   expect gain_at(0.16) < 0.001 and gain_at(0.45) < 0.001
 }
-
-fn bits_of(samples: [F32]) -> List<u32> { samples.map(sample => sample.bits()) }
 
 // Filters bursts of these many firings, every third of them a sample at a time.
 fn expect_rows_match(settings: Lowpass, bursts: [Int], signal: fn(Int) -> F32) {

@@ -4,6 +4,7 @@ import ./graphs { link, random_links, random_receiver, text_of }
 import ./notation
 import ./plain { PlainRun }
 import ./plan
+import ./playback { bits_of }
 
 fn expect_plain_samples(graph: Graph, counts: [Size]) {
   var naive = Naive.new(graph, each(1, 3, spot_check_interval)), reference = PlainRun.new(graph)
@@ -11,8 +12,7 @@ fn expect_plain_samples(graph: Graph, counts: [Size]) {
     for speaker in graph.speakers() {
       var heard = List<F32>()
       naive.listen(speaker, count, Tape {}, samples => heard.extend(samples))
-      expect heard.map(sample => sample.bits())
-        == reference.listen(speaker, count).map(sample => sample.bits())
+      expect bits_of(heard) == bits_of(reference.listen(speaker, count))
     }
   }
 }

@@ -3,13 +3,13 @@ import ./graphs { Link, link, random_links, random_receiver, text_of }
 import ./notation
 import ./plain { PlainRun }
 import ./plan { Plan }
+import ./playback { bits_of, endless_tape }
 import ./session
 
-// The tape is empty and ends after any run, so each antenna makes its own signal.
 fn play(graph: Graph, program: Program, hear: fn(Size, [F32])) {
   var player = Player.new(graph, program)
   while not player.is_done() {
-    player.play(Tape { first: 1 << 40 })
+    player.play(endless_tape())
     for speaker in graph.speakers() {
       var samples = List<F32>()
       player.hand_over(speaker, edit samples)
@@ -18,14 +18,14 @@ fn play(graph: Graph, program: Program, hear: fn(Size, [F32])) {
   }
 }
 
-// Whether the plan matches the naive run both as it's printed and when it's widened.
-fn matches_naive(graph: Graph, compiled: Plan, periods: Count) -> Bool {
-  plays_as_naive(graph, compiled, periods, compiled.unwidened(graph, periods))
-    and plays_as_naive(graph, compiled, periods, compiled.widened(graph, periods))
+// Whether the plan matches the plain run both as it's printed and when it's widened.
+fn matches_plain_run(graph: Graph, compiled: Plan, periods: Count) -> Bool {
+  plays_as_plain_run(graph, compiled, periods, compiled.unwidened(graph, periods))
+    and plays_as_plain_run(graph, compiled, periods, compiled.widened(graph, periods))
 }
 
-// Whether every speaker plays the naive run's samples, and as many as the plan says.
-fn plays_as_naive(graph: Graph, compiled: Plan, periods: Count, program: Program) -> Bool {
+// Whether every speaker plays the plain run's samples, and as many as the plan says.
+fn plays_as_plain_run(graph: Graph, compiled: Plan, periods: Count, program: Program) -> Bool {
   var heard = List.filled(graph.nodes.size, List<F32>())
   play(graph, program, (speaker, samples) => heard[speaker].extend(samples))
 
@@ -33,9 +33,7 @@ fn plays_as_naive(graph: Graph, compiled: Plan, periods: Count, program: Program
   for index, node in graph.nodes {
     if node.kind is not :speaker(_) { continue }
     expected = reference.listen(index, periods * compiled.repetitions[index])
-    if heard[index].map(sample => sample.bits()) != expected.map(sample => sample.bits()) {
-      return false
-    }
+    if bits_of(heard[index]) != bits_of(expected) { return false }
   }
 
   true
@@ -49,32 +47,32 @@ test "initial samples come out first, in their order" {
   expect PlainRun.new(graph).listen(1, 6) == heard
 }
 
-test "any graph plays what the naive run does" (seed: u32) {
+test "any graph plays what the plain run does" (seed: u32) {
   links = random_links(seed, has_feedback: each(false, true))
   graph = notation.parse(text_of(links, has_speakers: true))
   compiled = plan.compile(graph) catch feedback.Deadlock(_) { return }
-  expect matches_naive(graph, compiled, 4)
+  expect matches_plain_run(graph, compiled, 4)
 }
 
 test "a run of several batches loses nothing between them" {
   graph = notation.parse(text_of([link(0, 7, 1, 3, initial: 2)], has_speakers: true))
-  expect matches_naive(graph, plan.compile(graph), 6000)
+  expect matches_plain_run(graph, plan.compile(graph), 6000)
 }
 
 test "the comparison notices a queue that's too small, and two that overlap" {
   graph = notation.parse(text_of([link(0, 2, 1, 3), link(0, 2, 1, 3)], has_speakers: true))
   var small = plan.compile(graph)
   small.slots[0].size -= 1
-  expect not matches_naive(graph, small, 4)
+  expect not matches_plain_run(graph, small, 4)
 
   var overlapping = plan.compile(graph)
   overlapping.slots[0].offset = overlapping.slots[1].offset
-  expect not matches_naive(graph, overlapping, 4)
+  expect not matches_plain_run(graph, overlapping, 4)
 }
 
 // A lowpass writes between its reads, which is the hard case for a queue that it shares with
 // itself.
-test "real filters in feedback loops play what the naive run does" {
+test "real filters in feedback loops play what the plain run does" {
   graph = notation.parse("""
     noise = block out=5
     sum = add
@@ -88,12 +86,12 @@ test "real filters in feedback loops play what the naive run does" {
     fork -> fade -> sum initial {each(3, 4, 14, 15, 100)}*0.25
     alone -> alone initial 1 2 3
     """)
-  expect matches_naive(graph, plan.compile(graph), 50)
+  expect matches_plain_run(graph, plan.compile(graph), 50)
 }
 
 // This follows a deadlock's advice a sample at a time, which leaves the loops as tight as they can
 // be.
-test "a graph that only just avoids deadlock plays what the naive run does" (seed: u32) {
+test "a graph that only just avoids deadlock plays what the plain run does" (seed: u32) {
   var links = random_links(seed, has_feedback: true).map(loose => Link { ..loose, initial: 0 })
   loop {
     graph = notation.parse(text_of(links, has_speakers: true))
@@ -103,26 +101,26 @@ test "a graph that only just avoids deadlock plays what the naive run does" (see
       continue
     }
 
-    expect matches_naive(graph, compiled, 3)
+    expect matches_plain_run(graph, compiled, 3)
     return
   }
 }
 
-test "any receiver plays what the naive run does" (seed: u32) {
+test "any receiver plays what the plain run does" (seed: u32) {
   graph = notation.parse(random_receiver(seed))
   compiled = plan.compile(graph)
   traffic = graph.queues.map(queue => compiled.repetitions[queue.from] * queue.produced).max()
-  expect matches_naive(graph, compiled, each(100, 2500).ceil_div(traffic else 1))
+  expect matches_plain_run(graph, compiled, each(100, 2500).ceil_div(traffic else 1))
 }
 
-test "a receiver that's driven to infinities and NaNs plays what the naive run does" (seed: u32) {
+test "a receiver that's driven to infinities and NaNs plays what the plain run does" (seed: u32) {
   text = random_receiver(seed)
     .replace("*0.25", "*3e38")
     .replace("by=0.5", "by=-1e30")
     .replace("by=-1.5", "by=3e38")
   graph = notation.parse(text)
   compiled = plan.compile(graph)
-  expect matches_naive(graph, compiled, 300.ceil_div(session.busiest_traffic(graph, compiled)))
+  expect matches_plain_run(graph, compiled, 300.ceil_div(session.busiest_traffic(graph, compiled)))
 }
 
 test "a fixed queue's nth sample is at its offset plus n mod its size, in every period" {
@@ -139,7 +137,7 @@ test "a fixed queue's nth sample is at its offset plus n mod its size, in every 
 
   periods = each(1..=12)
   var player = Player.new(graph, compiled.unwidened(graph, periods)), aerial = antenna.Antenna.new()
-  player.play(Tape { first: 1 << 40 })
+  player.play(endless_tape())
   given = List.filled(3, F32(0)) + List.filled_by(8 * periods, _ => aerial.next(Tape {}))
   for n in given.size - 11..given.size { expect player.block[offset + n % 11] == given[n] }
 }
@@ -152,5 +150,5 @@ test "any signal that fades in feedback ends in silence, and is never subnormal"
   expect heard[3999] == 0.0
 
   compiled = plan.compile(graph)
-  expect matches_naive(graph, compiled, 2000.ceil_div(session.busiest_traffic(graph, compiled)))
+  expect matches_plain_run(graph, compiled, 2000.ceil_div(session.busiest_traffic(graph, compiled)))
 }

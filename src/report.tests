@@ -1,6 +1,5 @@
 // Reads a printed plan back as its designer would, and plays what it says.
 import crc
-import ./antenna
 import ./balance
 import ./explain
 import ./feedback
@@ -8,6 +7,7 @@ import ./graphs { am_receiver, fm_receiver, morse_receiver, random_links, random
 import ./notation
 import ./plain { PlainRun }
 import ./plan { Program }
+import ./playback { bits_of, endless_tape }
 import ./player { Player }
 import ./scheduler
 
@@ -61,15 +61,14 @@ fn read_program(graph: Graph, report: Str, periods: Int) -> Program {
 fn expect_report_plays(graph: Graph, compiled: Plan, periods: Int) {
   report = describe(graph, compiled)
   var player = Player.new(graph, read_program(graph, report, periods))
-  while not player.is_done() { player.play(antenna.Tape { first: 1 << 40 }) }
+  while not player.is_done() { player.play(endless_tape()) }
 
   var reference = PlainRun.new(graph), heard = List<F32>()
   rows = section(report, "Nodes")[1..].map(line => line.words().map(word => "{word}"))
   for speaker in graph.speakers() {
     row = rows.first_where(words => words[0] == graph.nodes[speaker].name) else panic("no row")
     player.hand_over(speaker, edit heard)
-    expect heard.map(sample => sample.bits())
-      == reference.listen(speaker, periods * number(row[1])).map(sample => sample.bits())
+    expect bits_of(heard) == bits_of(reference.listen(speaker, periods * number(row[1])))
   }
 }
 

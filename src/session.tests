@@ -6,17 +6,7 @@ import ./model
 import ./notation
 import ./pace
 import ./plain { PlainRun }
-
-pub fn run(
-  graph: Graph,
-  compiled: Plan,
-  periods: Count,
-  should_check: Bool,
-  hear: fn([F32]),
-  as_printed: Bool = false,
-) -> List<Summary> {
-  prepare(graph, compiled, periods, should_check, as_printed).play(hear, () => {})
-}
+import ./playback { bits_of, play_session }
 
 test "a summary covers every batch" {
   var summary = Summary { speaker: 0 }
@@ -28,7 +18,7 @@ test "a summary covers every batch" {
 test "a check reports the first sample that a broken plan gets wrong" {
   graph = notation.parse("a = block out=3\nb = speaker\na -> b initial 1 2")
   var broken = plan.compile(graph)
-  expect run(graph, broken, 2, should_check: true, _ => {})[0].samples == 6
+  expect play_session(graph, broken, 2, should_check: true, _ => {})[0].samples == 6
 
   // The first firing's third sample now lands on the first initial one.
   broken.slots[0].size -= 1
@@ -62,7 +52,7 @@ test "a run of many rounds plays what single firings do, with antennas at differ
     slow -> sum -> out
     """)
   var audio = List<F32>()
-  summaries = run(graph, plan.compile(graph), 140_000, should_check: true, samples => {
+  summaries = play_session(graph, plan.compile(graph), 140_000, should_check: true, samples => {
     audio.extend(samples)
   })
 
@@ -72,7 +62,7 @@ test "a run of many rounds plays what single firings do, with antennas at differ
 test "an antenna's firing may be about as long as, or longer than, a round's worth of tape" {
   burst = each(90_000, 200_000)
   graph = notation.parse("a = antenna\nb = block in={burst} out=1\nc = speaker\na -> b -> c")
-  expect run(graph, plan.compile(graph), 2, should_check: true, _ => {})[0].samples == 2
+  expect play_session(graph, plan.compile(graph), 2, should_check: true, _ => {})[0].samples == 2
 }
 
 test "a run as printed uses the plan's own offsets, even for what an oscillator gives a mixer" {
@@ -85,12 +75,20 @@ test "a run as printed uses the plan's own offsets, even for what an oscillator 
     tone -> mix -> out
     """)
   var broken = plan.compile(graph)
-  expect run(graph, broken, 40, should_check: true, _ => {}, as_printed: true)[0].samples == 40
+  expect play_session(graph, broken, 40, should_check: true, _ => {}, as_printed: true)[0].samples
+    == 40
 
   // Widening gives the queues new places, so it hides the clash.
   broken.slots[1].offset = broken.slots[0].offset
-  expect run(graph, broken, 40, should_check: true, _ => {})[0].samples == 40
-  expect run(graph, broken, 40, should_check: true, _ => {}, as_printed: true) fails Mismatch { .. }
+  expect play_session(graph, broken, 40, should_check: true, _ => {})[0].samples == 40
+  expect play_session(
+    graph,
+    broken,
+    40,
+    should_check: true,
+    _ => {},
+    as_printed: true,
+  ) fails Mismatch { .. }
 }
 
 test "a speaker that a plan names twice has one summary" {
@@ -99,7 +97,9 @@ test "a speaker that a plan names twice has one summary" {
   expect schedule.text(graph, compiled.steps) == "2(a b) c"
 
   compiled.steps = [:fire(1, 0), :fire(1, 2), :fire(1, 0), :fire(1, 2), :fire(1, 1)]
-  expect run(graph, compiled, 3, should_check: true, _ => {}).map(summary => summary.samples) == [6]
+  expect play_session(graph, compiled, 3, should_check: true, _ => {})
+      .map(summary => summary.samples)
+    == [6]
 }
 
 // Returns a plan that fires any node that can, in a random order, and shares no memory.
@@ -125,7 +125,7 @@ fn shuffled_plan(graph: Graph, repetitions: [Count], seed: u32) -> Plan {
   Plan { repetitions, steps, slots }
 }
 
-test "any safe plan gives each speaker one summary, of the naive run's samples" (seed: u32) {
+test "any safe plan gives each speaker one summary, of the plain run's samples" (seed: u32) {
   graph = notation.parse(text_of(random_links(seed, has_feedback: true), has_speakers: true))
   repetitions = (plan.compile(graph) catch feedback.Deadlock(_) { return }).repetitions
   shuffled = shuffled_plan(graph, repetitions, seed)
@@ -137,15 +137,16 @@ test "any safe plan gives each speaker one summary, of the naive run's samples" 
     summary
   })
 
-  expect run(graph, shuffled, 3, should_check: true, _ => {}, each(false, true)) == expected
+  expect play_session(graph, shuffled, 3, should_check: true, _ => {}, each(false, true))
+    == expected
 }
 
 // Returns the bits of what the graph's one speaker plays.
 fn heard(graph: Graph, compiled: Plan, as_printed: Bool) -> List<u32> {
   var bits = List<u32>()
   periods = 300.ceil_div(busiest_traffic(graph, compiled))
-  _ = run(graph, compiled, periods, should_check: true, audio => {
-    bits.append(audio.map(sample => sample.bits()))
+  _ = play_session(graph, compiled, periods, should_check: true, audio => {
+    bits.append(bits_of(audio))
   }, as_printed)
 
   bits
