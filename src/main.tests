@@ -7,6 +7,13 @@ fn with_graph(graph: Str, scene: fn()) {
   scenarios.run(main, autostart: false, files: [("g", graph)], scene)
 }
 
+// How a command ends if it succeeds with this report.
+fn printed(text: Str) -> CommandResult { CommandResult { stdout: "{text}\n" } }
+
+fn expect_report(graph: Str, command: Str, expected: Str) {
+  with_graph(graph, () => { expect run_command(command) == printed(expected) })
+}
+
 fn refused(message: Str) -> CommandResult {
   CommandResult { exit_code: 1, stderr: "radioflow: {message}\n" }
 }
@@ -43,9 +50,7 @@ test "compile prints the schedule, the layout and the memory saved" with scenari
       saved by nesting the loops                     8 samples  32 bytes  40.0%
       saved by sharing the block                     4 samples  16 bytes  33.3%
     """
-  with_graph(graph, () => {
-    expect run_command("compile g") == CommandResult { stdout: "{expected}\n" }
-  })
+  expect_report(graph, "compile g", expected)
 }
 
 test "a mistake in the graph exits with 1, and a missing file with 2" with scenarios {
@@ -139,7 +144,7 @@ test "run prints the plan, and then plays whole periods" with scenarios {
         speaker  samples    peak     rms
         b              4  0.5000  0.5000
       """
-    expect run_command("run g -n 3") == CommandResult { stdout: "{plan_text}\n{summary}\n" }
+    expect run_command("run g -n 3") == printed("{plan_text}\n{summary}")
     expect run_command("run g --samples 4 --check").stdout
       == "{plan_text}\n{summary}\nEvery sample matches the naive run's.\n"
     expect run_command("run g -n 3 --as-printed") == run_command("run g -n 3")
@@ -250,9 +255,7 @@ test "a split's plan stays depth first if no other order would save memory" with
       saved by nesting the loops                     87 samples    348 bytes  29.4%
       saved by sharing the block                     84 samples    336 bytes  40.3%
     """
-  with_graph(graph, () => {
-    expect run_command("compile g") == CommandResult { stdout: "{expected}\n" }
-  })
+  expect_report(graph, "compile g", expected)
 }
 
 test "a deadlock in one branch of a split is explained" with scenarios {
@@ -313,9 +316,7 @@ test "a speaker beside a chain of decimators plays in the innermost loop" with s
       saved by nesting the loops                    301,009,698 samples  1,204,038,792 bytes  99.9%
       saved by sharing the block                               1 sample              4 bytes   0.2%
     """
-  with_graph(graphs.meter, () => {
-    expect run_command("compile g") == CommandResult { stdout: "{expected}\n" }
-  })
+  expect_report(graphs.meter, "compile g", expected)
 }
 
 test "branches of three rates are nested from the fastest out" with scenarios {
@@ -360,9 +361,8 @@ test "branches of three rates are nested from the fastest out" with scenarios {
     Every sample matches the naive run's.
     """
   with_graph(graphs.three_rates, () => {
-    expect run_command("compile g") == CommandResult { stdout: "{expected}\n" }
-    expect run_command("run g -n 96000 --check")
-      == CommandResult { stdout: "{expected}\n\n{summary}\n" }
+    expect run_command("compile g") == printed(expected)
+    expect run_command("run g -n 96000 --check") == printed("{expected}\n\n{summary}")
   })
 }
 
@@ -407,9 +407,8 @@ test "a branch that decimates goes ahead of one that waits for a whole frame" wi
     Every sample matches the naive run's.
     """
   with_graph(graphs.rejoined, () => {
-    expect run_command("compile g") == CommandResult { stdout: "{expected}\n" }
-    expect run_command("run g -n 96000 --check --as-printed")
-      == CommandResult { stdout: "{expected}\n\n{summary}\n" }
+    expect run_command("compile g") == printed(expected)
+    expect run_command("run g -n 96000 --check --as-printed") == printed("{expected}\n\n{summary}")
   })
 }
 
@@ -447,7 +446,7 @@ test "a node's cycles and state don't change what compile and run give" with sce
       saved by sharing the block                    0 samples   0 bytes  0.0%
     """
   with_graph(small_receiver("cycles=500 state=0"), () => {
-    expect run_command("compile g") == CommandResult { stdout: "{expected}\n" }
+    expect run_command("compile g") == printed(expected)
 
     write_file("plain", small_receiver())
     expect run_command("run g -n 400 -o a.wav") == run_command("run plain -n 400 -o b.wav")
@@ -564,9 +563,9 @@ test "a bad amount of RAM exits with 2" with scenarios {
   })
 }
 
-fn over_ram(printed: Str, excess: Str) -> CommandResult {
+fn over_ram(text: Str, excess: Str) -> CommandResult {
   stderr = "radioflow: the memory in all is {excess} over --ram\n"
-  CommandResult { exit_code: 1, stdout: "{printed}\n", stderr }
+  CommandResult { ..printed(text), exit_code: 1, stderr }
 }
 
 test "fit reports a receiver that keeps the processor busy all the time" with scenarios {
@@ -590,9 +589,7 @@ test "fit reports a receiver that keeps the processor busy all the time" with sc
       buffers            4 samples   16 bytes
       in all            38 samples  152 bytes
     """
-  with_graph(small_receiver(), () => {
-    expect run_command("fit g --clock 1200000") == CommandResult { stdout: "{expected}\n" }
-  })
+  expect_report(small_receiver(), "fit g --clock 1200000", expected)
 }
 
 test "the AM receiver doesn't fit in 8 KiB at 16 MHz" with scenarios {
@@ -688,8 +685,7 @@ test "a receiver with two antennas and its own costs just fits its RAM" with sce
       in all            201 samples  804 bytes
     """
   with_graph(graph, () => {
-    expect run_command("fit g --clock 12000000 --ram 804")
-      == CommandResult { stdout: "{expected}\n" }
+    expect run_command("fit g --clock 12000000 --ram 804") == printed(expected)
     expect run_command("fit g --clock 12000000 --ram 803") == over_ram(expected, "1 byte")
   })
 }
@@ -722,9 +718,7 @@ test "a speaker that runs ahead after the first period gets room for that" with 
       buffers            3 samples   12 bytes
       in all            58 samples  232 bytes
     """
-  with_graph(graph, () => {
-    expect run_command("fit g --clock 12000000") == CommandResult { stdout: "{expected}\n" }
-  })
+  expect_report(graph, "fit g --clock 12000000", expected)
 }
 
 test "a report with no speaker leaves that section out" with scenarios {
@@ -743,9 +737,11 @@ test "a report with no speaker leaves that section out" with scenarios {
       buffers            1 sample  4 bytes
       in all            2 samples  8 bytes
     """
-  with_graph("meter = block in=1\naerial = antenna\naerial -> meter", () => {
-    expect run_command("fit g --clock 384000") == CommandResult { stdout: "{expected}\n" }
-  })
+  expect_report(
+    "meter = block in=1\naerial = antenna\naerial -> meter",
+    "fit g --clock 384000",
+    expected,
+  )
 }
 
 test "memory is added up exactly, even past 2^64" with scenarios {
@@ -791,9 +787,7 @@ test "the gap below a fixed queue counts, and the saving is never less than noth
       saved by nesting the loops                                0 samples              0 bytes  0.0%
       saved by sharing the block                                0 samples              0 bytes  0.0%
     """
-  with_graph(graph, () => {
-    expect run_command("compile g") == CommandResult { stdout: "{expected}\n" }
-  })
+  expect_report(graph, "compile g", expected)
 }
 
 test "a queue goes below a fixed one if there's room, and a node may be named `at`" with scenarios {
@@ -825,9 +819,7 @@ test "a queue goes below a fixed one if there's room, and a node may be named `a
       saved by nesting the loops                    0 samples   0 bytes  0.0%
       saved by sharing the block                    0 samples   0 bytes  0.0%
     """
-  with_graph(graph, () => {
-    expect run_command("compile g") == CommandResult { stdout: "{expected}\n" }
-  })
+  expect_report(graph, "compile g", expected)
 }
 
 test "a queue goes above a fixed one if there's no room below it" with scenarios {
@@ -860,9 +852,7 @@ test "a queue goes above a fixed one if there's no room below it" with scenarios
       saved by nesting the loops                    0 samples   0 bytes  0.0%
       saved by sharing the block                    0 samples   0 bytes  0.0%
     """
-  with_graph(graph, () => {
-    expect run_command("compile g") == CommandResult { stdout: "{expected}\n" }
-  })
+  expect_report(graph, "compile g", expected)
 }
 
 test "fixed queues may share memory if they're never live together" with scenarios {
@@ -903,9 +893,7 @@ test "fixed queues may share memory if they're never live together" with scenari
       saved by nesting the loops                     0 samples   0 bytes   0.0%
       saved by sharing the block                     3 samples  12 bytes  23.0%
     """
-  with_graph(graph, () => {
-    expect run_command("compile g") == CommandResult { stdout: "{expected}\n" }
-  })
+  expect_report(graph, "compile g", expected)
 }
 
 test "a fixed queue keeps its plan, though a firing's samples wrap around in it" with scenarios {
@@ -938,9 +926,7 @@ test "a fixed queue keeps its plan, though a firing's samples wrap around in it"
       saved by nesting the loops                     0 samples   0 bytes  0.0%
       saved by sharing the block                     0 samples   0 bytes  0.0%
     """
-  with_graph(graph, () => {
-    expect run_command("compile g") == CommandResult { stdout: "{expected}\n" }
-  })
+  expect_report(graph, "compile g", expected)
 }
 
 test "a run as printed plays in a block of fixed queues" with scenarios {
@@ -992,10 +978,7 @@ test "a run as printed plays in a block of fixed queues" with scenarios {
       out        1,000  0.2891  0.1583
     Every sample matches the naive run's.
     """
-  with_graph(graph, () => {
-    expect run_command("run g --samples 1000 --check --as-printed")
-      == CommandResult { stdout: "{expected}\n" }
-  })
+  expect_report(graph, "run g --samples 1000 --check --as-printed", expected)
 }
 
 test "fit counts the gap below a fixed queue" with scenarios {
@@ -1183,9 +1166,7 @@ test "a sample below 1e-30 is cut after feedback, but not ahead of it" with scen
       kept       1,000  0.5000  0.5000
     Every sample matches the naive run's.
     """
-  with_graph(graph, () => {
-    expect run_command("run g --samples 1000 --check") == CommandResult { stdout: "{expected}\n" }
-  })
+  expect_report(graph, "run g --samples 1000 --check", expected)
 }
 
 test "a lowpass after feedback passes a signal that's too loud to boost" with scenarios {
@@ -1239,9 +1220,7 @@ test "a lowpass after feedback passes a signal that's too loud to boost" with sc
       out          100  1.0000  0.9962
     Every sample matches the naive run's.
     """
-  with_graph(graph, () => {
-    expect run_command("run g --samples 100 --check") == CommandResult { stdout: "{expected}\n" }
-  })
+  expect_report(graph, "run g --samples 100 --check", expected)
 }
 
 test "a run as printed gives a circle's radius and its frequency" with scenarios {
@@ -1298,10 +1277,7 @@ test "a run as printed gives a circle's radius and its frequency" with scenarios
       turn         100  0.0625  0.0622
     Every sample matches the naive run's.
     """
-  with_graph(graph, () => {
-    expect run_command("run g --samples 100 --check --as-printed")
-      == CommandResult { stdout: "{expected}\n" }
-  })
+  expect_report(graph, "run g --samples 100 --check --as-printed", expected)
 }
 
 test "unconnected parts each play their own shortest period, so one may last longer"
@@ -1346,9 +1322,7 @@ test "unconnected parts each play their own shortest period, so one may last lon
       short         10  1.0000  1.0000
     Every sample matches the naive run's.
     """
-  with_graph(graph, () => {
-    expect run_command("run g --samples 100 --check") == CommandResult { stdout: "{expected}\n" }
-  })
+  expect_report(graph, "run g --samples 100 --check", expected)
 }
 
 test "a decimated branch can't be added to one that isn't" with scenarios {
