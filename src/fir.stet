@@ -74,7 +74,6 @@ pub simd fn Fir.fire(
     @feed(input.get(memory), edit phase, sample => {
       spec so_far = output.passed() - (old output).passed()
 
-      invariant output.has_written(old output, so_far, old memory, memory)
       invariant 0 <= phase < up + down and so_far * down == done * up + phase
 
       output.put(edit memory, sample)

@@ -100,6 +100,7 @@ fn cluster_each(
 
   var parts = Parts {}, too_tight = List<feedback.TooTight>()
   for done, group in groups {
+    // The parts only line up with the groups until one is skipped, and then they aren't returned.
     invariant if too_tight.is_empty() { are_parts_of(parts, graph, repetitions, groups[..done]) }
 
     both = cluster(graph, repetitions, group, edit allowance) catch feedback.TooTight(problem) {

@@ -202,13 +202,9 @@ proof fn write_misses(
     and level(queue, passed) > 0
   if index == output {
     unrolling.growth_of_repeated(queue, [burst.node], burst.count - 1)
-    prove level(queue, most) + queue.produced <= layout.slots[index].size
 
     // The queue never overflows, so its writer can't lap its reader.
     ring.addresses_differ(layout.slots[index].offset, layout.slots[index].size, waiting, new)
-  } else {
-    prove layout.is_in_block(filled)
-      and packing.are_apart(layout.slots[index], layout.slots[output])
   }
 }
 

@@ -441,12 +441,7 @@ proof fn going_ahead_is_fed(queue: Queue, start: Int, early: [Size], late: [Size
   require can_go_ahead(queue, early, late), never_dry(queue, start, late + early)
   claim never_dry(queue, start, early + late)
 
-  unrolling.never_dry_in_turn(queue, start, late, early)
-  unrolling.growth_by_counts(queue, early)
-  unrolling.growth_by_counts(queue, late)
   if times_fired(early, queue.to) == 0 {
-    unrolling.never_dry_if_stocked(queue, start, early)
-
     // The early firings can only add samples, which does the late ones no harm.
     prove growth(queue, early) >= 0
   } else {
@@ -479,7 +474,6 @@ proof fn split_is_fed(queue: Queue, start: Int, early: [Size], late: [Size], cou
     going_ahead_is_fed(queue, level, early, behind)
     unrolling.never_dry_in_turn(queue, level, early + behind, late)
     unrolling.never_dry_in_turn(queue, start, ahead, early + behind + late)
-    prove repeated(early, count) + repeated(late, count) == ahead + (early + behind + late)
   }
 }
 
