@@ -17,15 +17,11 @@
 8. In every plan that's printed, a queue with `at N` begins at just that offset.
 
 ## Other rules
-- Every port has exactly one queue. To send a signal to two places, use `split`.
-- A graph may have unconnected parts. Each has its own shortest period within the plan's one period.
 - If several tight loops pass the limit together, the one that's blamed is the one that goes past it.
 - Inconsistent rates are reported first, then a period that's too large, then a deadlock, then a
   loop that's too tight, and then fixed queues that clash.
 - A gap below a fixed queue doesn't count toward the 2^56 samples, so a block may be larger than that.
 - A queue counts as live during every firing of a node if it's live during any one of them.
-- A filter's own state, such as a lowpass filter's past inputs, is kept outside the block. The memory
-  figures of `compile` and `run` count queues only, and `fit` adds state, weights and buffers.
 - A sample is a 32-bit float, so it takes 4 bytes. Filters add up in 32 bits too, except that an `agc`
   uses 64 for a window of more than 4,096.
 - A `lowpass` whose signal may fade works out its subnormal products in full, so a sample near 10^-30
@@ -36,10 +32,9 @@
 - `run` needs a speaker, and `--out` needs exactly one. `compile` and `fit` need none.
 - The WAV file has 16-bit samples, clipped to -1 and 1, with silence for a NaN. It's written whole or
   not at all, never over the graph's file, and a run too long for its 4 GiB is refused at the start.
-- A recording that hasn't stopped 5 seconds after a signal is killed. Like any kill, that leaves a
-  hidden `.saving~` file, which the next recording to that name removes.
+- A recording that hasn't stopped 5 seconds after a signal is killed. Any kill leaves the same
+  `.saving~` file as running out of memory does.
 - A plan may be compiled for more memory than this machine has. Running it then exits with 102.
-- A lowpass is charged for its weights whatever its `cycles=` and `state=` are.
 - Two cutoffs are equal if they're the same 64-bit float, which is what the filters are built from. So
   1/16 and 0.0625 share weights, but 0.3/3 rounds differently from 0.1, and is charged again.
 - `fit` counts each unconnected part's firings as they are in the plan's one period. So antennas in

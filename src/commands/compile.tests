@@ -3,6 +3,22 @@ import server/scenarios { run_command }
 import /src/graphs
 import /src/main { expect_report, printed, with_graph }
 
+const readme: Str = embed "../../README.md"
+const first_example: Str = embed "../../examples/decimator.flow"
+
+// Returns the text as README.md would quote it.
+fn indented(text: Str) -> Text {
+  text.lines().map(line => if line.is_empty() { "\n" } else { "    {line}\n" }).join("")
+}
+
+test "README.md shows its first example's file and report as they are" with scenarios {
+  with_graph(first_example, () => {
+    result = run_command("compile g")
+    expect result.exit_code == 0 and readme.contains("\n\n{indented(result.stdout)}\n")
+    expect readme.contains("\n\n{indented(first_example)}\n")
+  })
+}
+
 test "compile prints the schedule, the layout and the memory saved" with scenarios {
   graph = """
     a = block out=1
